@@ -1,0 +1,85 @@
+// Keeps each message from when it's queued until it's settled, and chooses those for each packet.
+
+import sorted
+import ./flight { PacketSize, Range }
+
+// A message, without its payload, which stays with the server.
+pub data Message {
+  // The sender's number for it, which counts up from 0. It's the same each time that the message is
+  // sent, so a receiver can use it to drop copies.
+  id: Int,
+  // Whatever the server gave to find the payload by, such as an index or an address.
+  tag: u64,
+  // The bytes that it takes in a packet.
+  size: PacketSize,
+}
+
+// Something that the server should know. The sender never names a message again after its event, so
+// its payload can then be freed.
+pub type Event = acknowledged(Message)
+
+pub data Pending {
+  message: Message,
+  // The packets that have carried it, oldest first.
+  packets: List<Int> = [],
+}
+
+// One trip of a message: the number of the packet that carried it, and its id.
+type Trip = (Int, Int)
+
+pub type Outbox {
+  // The messages that aren't settled, by id.
+  pub readonly pending: Map<Int, Pending> = Map(),
+  // The ids of those that need to be sent.
+  pub readonly waiting: sorted.SortedMap<Int, ()>,
+  // Every trip of every pending message.
+  trips: sorted.SortedMap<Trip, ()>,
+  pub readonly next_id: Int = 0,
+}
+
+pub fn Outbox.new() -> Outbox {
+  Outbox { waiting: sorted.SortedMap.new(), trips: sorted.SortedMap.new() }
+}
+
+// Queues a message, and returns its id.
+pub fn Outbox.add(edit self, tag: u64, size: PacketSize) -> Int {
+  id = @next_id
+  @pending[id] = Pending { message: Message { id, tag, size } }
+  _ = @waiting.put(id, ())
+  @next_id += 1
+  id
+}
+
+// Chooses the messages for a packet that has `room` bytes for them. The oldest go first, and none
+// jumps the queue to fill a gap, since a stream of small ones could then starve a large one.
+pub fn Outbox.fill(edit self, packet: Int, room: PacketSize) -> List<Message> {
+  var chosen = List<Message>(), left = room
+  while @waiting.first()?.key is some(id) {
+    edit entry = @pending.get(id) else panic("a waiting message is pending")
+    if entry.message.size > left { break }
+
+    left -= entry.message.size
+    chosen.push(entry.message)
+    entry.packets.push(packet)
+    _ = @trips.put((packet, id), ())
+    _ = @waiting.remove(id)
+  }
+
+  chosen
+}
+
+// Settles each message that was ever in one of these packets.
+pub fn Outbox.acknowledge(edit self, range: Range, edit events: Deque<Event>) {
+  while @trips.iter().at_least((range.first, 0)).first()?.key is some((packet, id)) {
+    if packet > range.last { break }
+    events.push_back(:acknowledged(@settle(id)))
+  }
+}
+
+// Forgets a message, so that nothing can send it again.
+fn Outbox.settle(edit self, id: Int) -> Message {
+  entry = @pending.swap_remove(id) else panic("only a pending message is settled")
+  _ = @waiting.remove(id)
+  for packet in entry.packets { _ = @trips.remove((packet, id)) }
+  entry.message
+}
