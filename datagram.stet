@@ -1,1 +1,125 @@
-// The sending half of a reliable datagram protocol.
+// The sending half of a reliable datagram protocol. The server keeps the socket, the payloads and
+// the clock, and a Sender says what to send and when.
+
+import ./core/flight { BadAck, Flight, PacketSize, Range }
+import ./core/outbox { Event, Message, Outbox }
+import ./core/round_trip { RoundTrip }
+
+pub data Settings {
+  // The largest packet, with its header. It's at most 65,535 bytes.
+  max_packet_size: Int = 1200,
+  // The bytes of a packet that aren't messages. It's at least 1, and less than max_packet_size.
+  header_size: Int = 16,
+  // The round trip to assume until one has been measured. It's more than 0.
+  initial_round_trip: Duration = 333ms,
+  // The longest that the peer holds an acknowledgment back. It's 0 or more.
+  max_ack_delay: Duration = 25ms,
+}
+
+// The setting that's out of range.
+pub type BadSetting = max_packet_size | header_size | initial_round_trip | max_ack_delay
+
+pub type BadMessage = negative_size | too_large
+
+// A packet that the server has to send now. It already counts as sent.
+pub data Packet {
+  number: Int,
+  // The size of its header and its messages.
+  size: Int,
+  messages: List<Message>,
+}
+
+pub data Stats {
+  bytes_in_flight: Int,
+  // The smoothed round trip.
+  round_trip: Duration,
+  // The messages that haven't been settled, whether or not they've been sent.
+  pending_messages: Int,
+  // Those of them that are waiting to be sent.
+  waiting_messages: Int,
+}
+
+type ValidSettings = Settings where 1 <= it.header_size < it.max_packet_size <= 65_535
+
+// The state of sending to one peer. Times are microseconds on the server's clock, which should be
+// monotonic and may start anywhere. A time that's before one already given counts as that one.
+pub type Sender {
+  settings: ValidSettings,
+  now: Moment,
+  round_trip: RoundTrip,
+  flight: Flight,
+  outbox: Outbox,
+  events: Deque<Event> = Deque(),
+}
+
+export fn default_settings() -> Settings { Settings {} }
+
+export fn Sender.new(settings: Settings, now: Moment) -> Sender fails BadSetting {
+  if not 1 <= settings.max_packet_size <= 65_535 { fail :max_packet_size }
+  if not 1 <= settings.header_size < settings.max_packet_size { fail :header_size }
+  if settings.initial_round_trip <= 0s { fail :initial_round_trip }
+  if settings.max_ack_delay < 0s { fail :max_ack_delay }
+
+  Sender {
+    settings,
+    now,
+    round_trip: RoundTrip.new(settings.initial_round_trip),
+    flight: Flight.new(),
+    outbox: Outbox.new(),
+  }
+}
+
+// Queues a message that takes `size` bytes in a packet, and returns its id.
+export fn Sender.queue(edit self, tag: u64, size: Int) -> Int fails BadMessage {
+  if size < 0 { fail :negative_size }
+  if size > @room() { fail :too_large }
+  @outbox.add(tag, size)
+}
+
+// Returns the next packet to send, if there's one that may go now. Call it until it returns none.
+export fn Sender.next_packet(edit self, now: Moment) -> Packet? {
+  @now = max(@now, now)
+  if @outbox.waiting.is_empty() { return none }
+
+  messages = @outbox.fill(@flight.next_number, @room())
+  size = @settings.header_size + messages.sum(message => message.size)
+  Packet { number: @flight.send(size, @now), size, messages }
+}
+
+// Reports an acknowledgment. `delay_micros` is how long the peer says that it held it, after the
+// highest packet in it arrived. It and the ranges can come straight from the network, unchecked.
+export fn Sender.on_ack(edit self, now: Moment, ranges: [Range], delay_micros: u64) fails BadAck {
+  largest_before = @flight.largest_acknowledged
+  acknowledged = @flight.acknowledge(ranges)
+  @now = max(@now, now)
+  for range in ranges { @outbox.acknowledge(range, edit @events) }
+
+  // The peer's delay is that of its highest packet, so only that one measures the round trip.
+  if acknowledged.max_by(packet => packet.number) is some(newest)
+      and newest.number > largest_before {
+    @round_trip.add_sample(
+      @now - newest.time,
+      believed_delay(delay_micros, @settings.max_ack_delay),
+    )
+  }
+}
+
+// Returns the oldest event that the server hasn't seen. Call it until it returns none.
+export fn Sender.next_event(edit self) -> Event? { @events.pop_front() }
+
+export fn Sender.stats(self) -> Stats {
+  Stats {
+    bytes_in_flight: @flight.bytes,
+    round_trip: @round_trip.smoothed,
+    pending_messages: @outbox.pending.size,
+    waiting_messages: @outbox.waiting.size,
+  }
+}
+
+// The bytes that a packet has for messages.
+fn Sender.room(self) -> PacketSize { @settings.max_packet_size - @settings.header_size }
+
+// Any delay beyond what the peer promised counts as part of the round trip.
+fn believed_delay(micros: u64, promised: Duration) -> Duration {
+  if micros < promised.micros() { Int(micros) * 1us } else { promised }
+}

@@ -1,0 +1,104 @@
+// A message of this size fills a packet of 1,000 bytes.
+const full = 990
+
+const small_packets = Settings { max_packet_size: 1000, header_size: 10, initial_round_trip: 100ms }
+
+fn at(ms: Int) -> Moment { Moment.from_ms(ms) }
+fn new_sender() -> Sender { Sender.new(small_packets, at(0)) }
+
+fn Sender.queue_full(edit self, count: Int) {
+  for _ in 0..count { _ = @queue(0, full) }
+}
+
+// Sends all that may go, and returns the packets as in "7: 2 3", where packet 7 has messages 2
+// and 3.
+fn Sender.flush(edit self, ms: Int) -> List<Text> {
+  var sent = List<Text>()
+  while @next_packet(at(ms)) is some(packet) {
+    sent.push("{packet.number}:" + packet.messages.map(message => " {message.id}").join(""))
+  }
+
+  sent
+}
+
+fn Sender.ack(edit self, ms: Int, first: Int, last: Int, delay_micros: u64 = 0) {
+  @on_ack(at(ms), [Range { first, last }], delay_micros)
+}
+
+fn Sender.drain(edit self) -> List<Text> {
+  var seen = List<Text>()
+  while @next_event() is some(event) {
+    seen.push(match event {
+      :acknowledged(message) => "acknowledged {message.id}"
+    })
+  }
+
+  seen
+}
+
+test "a setting that's out of range is named" {
+  expect Sender.new(Settings { max_packet_size: 0 }, at(0)) fails :max_packet_size
+  expect Sender.new(Settings { max_packet_size: 65_536 }, at(0)) fails :max_packet_size
+  expect Sender.new(Settings { header_size: 0 }, at(0)) fails :header_size
+  expect Sender.new(Settings { header_size: 1200 }, at(0)) fails :header_size
+  expect Sender.new(Settings { initial_round_trip: 0s }, at(0)) fails :initial_round_trip
+  expect Sender.new(Settings { max_ack_delay: -1us }, at(0)) fails :max_ack_delay
+  expect Sender.new(default_settings(), at(0)) succeeds
+}
+
+test "a message has to fit in a packet" {
+  var sender = new_sender()
+  expect sender.queue(0, full + 1) fails :too_large
+  expect sender.queue(0, -1) fails :negative_size
+  expect sender.queue(0, full) == 0
+}
+
+test "messages share a packet, which is in flight until it's acknowledged" {
+  var sender = new_sender()
+  _ = sender.queue(71, 30)
+  _ = sender.queue(72, 40)
+  messages = [Message { id: 0, tag: 71, size: 30 }, Message { id: 1, tag: 72, size: 40 }]
+  expect sender.next_packet(at(0)) == Packet { number: 0, size: 80, messages: copy messages[..] }
+  expect sender.next_packet(at(0)) is none and sender.stats().bytes_in_flight == 80
+
+  sender.ack(50, 0, 0)
+  expect sender.drain() == ["acknowledged 0", "acknowledged 1"]
+  expect sender.stats().bytes_in_flight == 0 and sender.stats().pending_messages == 0
+}
+
+test "only the first acknowledgment of the highest packet measures the round trip" {
+  var sender = new_sender()
+  sender.queue_full(2)
+  _ = sender.flush(0)
+  sender.ack(80, 1, 1)
+  sender.ack(85, 0, 0)
+  sender.ack(500, 0, 1)
+  expect sender.stats().round_trip == 80ms
+}
+
+test "the peer's delay is believed up to what it promised" {
+  (delay, round_trip) = each((u64(8000), 84ms), (u64.max_value(), 81_875us))
+  var sender = new_sender()
+  sender.queue_full(2)
+  _ = sender.flush(0)
+  sender.ack(80, 0, 0)
+  sender.ack(120, 1, 1, delay)
+  expect sender.stats().round_trip == round_trip
+}
+
+test "a clock that steps back doesn't give a negative round trip" {
+  var sender = new_sender()
+  sender.queue_full(1)
+  _ = sender.flush(100)
+  sender.ack(90, 0, 0)
+  expect sender.stats().round_trip == 0s
+}
+
+test "an acknowledgment of a packet that wasn't sent changes nothing" {
+  var sender = new_sender()
+  sender.queue_full(1)
+  _ = sender.flush(0)
+  before = sender.stats()
+  expect sender.ack(50, 0, 1) fails :never_sent
+  expect sender.stats() == before and sender.drain().is_empty()
+}

@@ -1,0 +1,85 @@
+// Tests each export as C sees it.
+#include <stdio.h>
+#include <stdlib.h>
+#include "datagram.h"
+
+#define EXPECT(condition) \
+  do { \
+    if (!(condition)) { \
+      fprintf(stderr, "%s:%d: failed: %s\n", __FILE__, __LINE__, #condition); \
+      exit(1); \
+    } \
+  } while (0)
+
+enum { MS = 1000 };
+
+static datagram_Sender new_sender(void) {
+  datagram_Settings settings = datagram_default_settings();
+  datagram_SenderOrBadSetting made = datagram_Sender_new(&settings, 0);
+  EXPECT(made.kind == datagram_SenderOrBadSetting_ok);
+  return made.ok;
+}
+
+static datagram_IntOrBadMessage queue(datagram_Sender *sender, uint64_t tag, int64_t size) {
+  return datagram_Sender_queue(sender, tag, size);
+}
+
+static datagram_NothingOrBadAck ack(datagram_Sender *sender, datagram_Moment now, int64_t first,
+                                    int64_t last) {
+  datagram_Range range = {.first = first, .last = last};
+  return datagram_Sender_on_ack(sender, now, (datagram_RangeSlice){&range, 1}, 0);
+}
+
+// Expects the next packet to have this number, and just the message with this tag.
+static void expect_packet(datagram_Sender *sender, datagram_Moment now, int64_t number, uint64_t tag) {
+  datagram_PacketOrNone next = datagram_Sender_next_packet(sender, now);
+  EXPECT(next.is_some && next.value.number == number);
+  EXPECT(next.value.messages.size == 1 && next.value.messages.data[0].tag == tag);
+  datagram_drop_Packet(&next.value);
+}
+
+static datagram_Event next_event(datagram_Sender *sender, uint8_t kind) {
+  datagram_EventOrNone next = datagram_Sender_next_event(sender);
+  EXPECT(next.is_some && next.value.kind == kind);
+  return next.value;
+}
+
+static void test_a_message_is_sent_and_acknowledged(void) {
+  datagram_Sender sender = new_sender();
+  EXPECT(queue(&sender, UINT64_MAX, 100).kind == datagram_IntOrBadMessage_ok);
+  expect_packet(&sender, 0, 0, UINT64_MAX);
+  EXPECT(!datagram_Sender_next_packet(&sender, 0).is_some);
+  EXPECT(datagram_Sender_stats(&sender).bytes_in_flight == 116);
+
+  EXPECT(ack(&sender, 40 * MS, 0, 0).kind == datagram_NothingOrBadAck_ok);
+  EXPECT(next_event(&sender, datagram_Event_acknowledged).acknowledged.tag == UINT64_MAX);
+  EXPECT(!datagram_Sender_next_event(&sender).is_some);
+  datagram_Stats stats = datagram_Sender_stats(&sender);
+  EXPECT(stats.bytes_in_flight == 0 && stats.round_trip == 40 * MS);
+  datagram_drop_Sender(&sender);
+}
+
+static void test_bad_input_is_refused_without_a_crash(void) {
+  datagram_Settings zeros = {0};
+  datagram_SenderOrBadSetting made = datagram_Sender_new(&zeros, 0);
+  EXPECT(made.kind == datagram_SenderOrBadSetting_failed);
+  EXPECT(made.failed == datagram_BadSetting_max_packet_size);
+
+  datagram_Sender sender = new_sender();
+  datagram_IntOrBadMessage queued = queue(&sender, 0, INT64_MAX);
+  EXPECT(queued.kind == datagram_IntOrBadMessage_failed);
+  EXPECT(queued.failed == datagram_BadMessage_too_large);
+
+  datagram_NothingOrBadAck acked = ack(&sender, 0, INT64_MIN, INT64_MAX);
+  EXPECT(acked.kind == datagram_NothingOrBadAck_failed && acked.failed == datagram_BadAck_never_sent);
+
+  datagram_RangeSlice no_ranges = {NULL, 0};
+  EXPECT(datagram_Sender_on_ack(&sender, 0, no_ranges, UINT64_MAX).kind == datagram_NothingOrBadAck_ok);
+  datagram_drop_Sender(&sender);
+}
+
+int main(void) {
+  test_a_message_is_sent_and_acknowledged();
+  test_bad_input_is_refused_without_a_crash();
+  puts("The C tests passed.");
+}
