@@ -95,14 +95,23 @@ export fn Sender.on_ack(edit self, now: Moment, ranges: [Range], delay_micros: u
   for range in ranges { @outbox.acknowledge(range, edit @events) }
 
   // The peer's delay is that of its highest packet, so only that one measures the round trip.
-  if acknowledged.max_by(packet => packet.number) is some(newest)
-      and newest.number > largest_before {
-    @round_trip.add_sample(
-      @now - newest.time,
-      believed_delay(delay_micros, @settings.max_ack_delay),
-    )
+  newest = acknowledged.max_by(packet => packet.number)
+  if newest is some(packet) and packet.number > largest_before {
+    @round_trip.add_sample(@now - packet.time, believed(delay_micros, @settings.max_ack_delay))
   }
+
+  @declare_losses()
 }
+
+// Reports that the timer went off. A call that's early, late or repeated does no harm.
+export fn Sender.on_timer(edit self, now: Moment) {
+  @now = max(@now, now)
+  @declare_losses()
+}
+
+// When to call on_timer and then next_packet, or none if there's nothing to wait for. It may be in
+// the past. Any call that edits the sender can change it.
+export fn Sender.next_timer(self) -> Moment? { @flight.next_loss_time(@round_trip.loss_delay()) }
 
 // Returns the oldest event that the server hasn't seen. Call it until it returns none.
 export fn Sender.next_event(edit self) -> Event? { @events.pop_front() }
@@ -116,10 +125,17 @@ export fn Sender.stats(self) -> Stats {
   }
 }
 
+fn Sender.declare_losses(edit self) {
+  for packet in @flight.declare_losses(@now, @round_trip.loss_delay()) {
+    @outbox.resend(packet.number)
+    @events.push_back(:packet_lost(packet.number))
+  }
+}
+
 // The bytes that a packet has for messages.
 fn Sender.room(self) -> PacketSize { @settings.max_packet_size - @settings.header_size }
 
 // Any delay beyond what the peer promised counts as part of the round trip.
-fn believed_delay(micros: u64, promised: Duration) -> Duration {
+fn believed(micros: u64, promised: Duration) -> Duration {
   if micros < promised.micros() { Int(micros) * 1us } else { promised }
 }

@@ -30,6 +30,7 @@ fn Sender.drain(edit self) -> List<Text> {
   while @next_event() is some(event) {
     seen.push(match event {
       :acknowledged(message) => "acknowledged {message.id}"
+      :packet_lost(number) => "lost {number}"
     })
   }
 
@@ -101,4 +102,39 @@ test "an acknowledgment of a packet that wasn't sent changes nothing" {
   before = sender.stats()
   expect sender.ack(50, 0, 1) fails :never_sent
   expect sender.stats() == before and sender.drain().is_empty()
+}
+
+test "a lost message is sent again under a new number" {
+  var sender = new_sender()
+  sender.queue_full(4)
+  _ = sender.flush(0)
+  sender.ack(80, 1, 3)
+  expect sender.drain() == ["acknowledged 1", "acknowledged 2", "acknowledged 3", "lost 0"]
+  expect sender.stats().bytes_in_flight == 0
+  expect sender.flush(80) == ["4: 0"]
+}
+
+test "a packet that's only a little behind is lost when the timer goes off" {
+  var sender = new_sender()
+  sender.queue_full(2)
+  _ = sender.flush(0)
+  sender.ack(80, 1, 1)
+  expect sender.next_timer() == at(90)
+
+  sender.on_timer(at(89))
+  expect sender.flush(89).is_empty()
+  sender.on_timer(at(90))
+  expect sender.flush(90) == ["2: 0"]
+}
+
+test "a late acknowledgment of a lost packet stops its resend" {
+  var sender = new_sender()
+  sender.queue_full(4)
+  _ = sender.flush(0)
+  sender.ack(80, 1, 3)
+  _ = sender.drain()
+
+  sender.ack(81, 0, 3)
+  expect sender.drain() == ["acknowledged 0"]
+  expect sender.flush(81).is_empty()
 }

@@ -2,6 +2,10 @@
 
 import sorted
 
+// A packet is lost once one that's this many numbers later has been acknowledged. Fewer would
+// mistake ordinary reordering for loss.
+const reordering_limit = 3
+
 pub type PacketSize = Int where 0 <= it <= 65_535
 
 // The packets from `first` to `last`, including both.
@@ -52,6 +56,32 @@ pub fn Flight.acknowledge(edit self, ranges: [Range]) -> List<Sent> fails BadAck
   }
 
   acknowledged
+}
+
+// Takes the packets that are now lost out of flight, and returns them, oldest first.
+pub fn Flight.declare_losses(edit self, now: Moment, loss_delay: Duration) -> List<Sent> {
+  var lost = List<Sent>()
+  while @oldest_overtaken() is some(packet) {
+    is_far_behind = @largest_acknowledged - packet.number >= reordering_limit
+    if not is_far_behind and now < packet.time + loss_delay { break }
+
+    _ = @packets.remove(packet.number)
+    @bytes -= packet.size
+    lost.push(packet)
+  }
+
+  lost
+}
+
+// When the next packet will count as lost, unless it's acknowledged first.
+pub fn Flight.next_loss_time(self, loss_delay: Duration) -> Moment? {
+  @oldest_overtaken().map(packet => packet.time + loss_delay)
+}
+
+// The oldest packet in flight, if a later one has been acknowledged.
+fn Flight.oldest_overtaken(self) -> Sent? {
+  entry = try @packets.first()
+  if entry.key < @largest_acknowledged { entry.value } else { none }
 }
 
 fn Flight.first_in(self, range: Range) -> Sent? {

@@ -33,3 +33,27 @@ test "one bad range spoils the whole acknowledgment" {
   expect flight.acknowledge([range(Int.min_value(), Int.max_value())]) fails :never_sent
   expect flight.packets.size == 3 and flight.bytes == 303 and flight.largest_acknowledged == -1
 }
+
+test "a packet is lost at once when it's three behind, and otherwise after the delay" {
+  var flight = flight_of(6)
+  _ = flight.acknowledge([range(4, 4)])
+  expect numbers(flight.declare_losses(Moment.from_ms(50), 100ms)) == [0, 1]
+  expect flight.next_loss_time(100ms) == Moment.from_ms(102)
+  expect flight.declare_losses(Moment.from_ms(102) - 1us, 100ms).is_empty()
+  expect numbers(flight.declare_losses(Moment.from_ms(102), 100ms)) == [2]
+  expect flight.bytes == 103 + 105
+}
+
+test "silence alone loses nothing" {
+  var flight = flight_of(6)
+  _ = flight.acknowledge([range(0, 0)])
+  expect flight.declare_losses(Moment.from_ms(1_000_000), 100ms).is_empty()
+  expect flight.next_loss_time(100ms) is none
+}
+
+test "a late acknowledgment of a lost packet doesn't take its bytes off again" {
+  var flight = flight_of(5)
+  _ = flight.acknowledge([range(3, 3)])
+  _ = flight.declare_losses(Moment.from_ms(500), 100ms)
+  expect flight.acknowledge([range(0, 3)]).is_empty() and flight.bytes == 104
+}

@@ -15,8 +15,8 @@ pub data Message {
 }
 
 // Something that the server should know. The sender never names a message again after its event, so
-// its payload can then be freed.
-pub type Event = acknowledged(Message)
+// its payload can then be freed. `packet_lost` has a packet's number, and needs no action.
+pub type Event = acknowledged(Message) | packet_lost(Int)
 
 pub data Pending {
   message: Message,
@@ -32,7 +32,8 @@ pub type Outbox {
   pub readonly pending: Map<Int, Pending> = Map(),
   // The ids of those that need to be sent.
   pub readonly waiting: sorted.SortedMap<Int, ()>,
-  // Every trip of every pending message.
+  // Every trip of every pending message. Those in lost packets are kept too, since such a packet
+  // may only have been late, and its acknowledgment then has to stop the resend.
   trips: sorted.SortedMap<Trip, ()>,
   pub readonly next_id: Int = 0,
 }
@@ -74,6 +75,19 @@ pub fn Outbox.acknowledge(edit self, range: Range, edit events: Deque<Event>) {
     if packet > range.last { break }
     events.push_back(:acknowledged(@settle(id)))
   }
+}
+
+// Queues the messages of a lost packet again, apart from any that a later packet has carried.
+pub fn Outbox.resend(edit self, packet: Int) {
+  for id in @carried_by(packet) {
+    entry = @pending.get(id) else panic("only a pending message has trips")
+    if entry.packets.last() == packet { _ = @waiting.put(id, ()) }
+  }
+}
+
+// The ids of the pending messages that were in this packet.
+fn Outbox.carried_by(self, packet: Int) -> List<Int> {
+  @trips.iter().at_least((packet, 0)).at_most((packet, @next_id)).map((trip, _) => trip.1)
 }
 
 // Forgets a message, so that nothing can send it again.

@@ -16,6 +16,7 @@ fn Outbox.ack(edit self, first: Int, last: Int) -> List<Text> {
 fn describe(event: Event) -> Text {
   match event {
     :acknowledged(message) => "acknowledged {message.id}"
+    :packet_lost(number) => "lost {number}"
   }
 }
 
@@ -44,4 +45,32 @@ test "an acknowledgment settles just the messages of its packets, once" {
   expect outbox.ack(1, 1) == ["acknowledged 1", "acknowledged 2"]
   expect outbox.ack(0, 2) == ["acknowledged 0", "acknowledged 3"]
   expect outbox.holds_nothing()
+}
+
+test "a lost message goes ahead of newer ones" {
+  var outbox = outbox_of([50, 50, 100, 50])
+  _ = outbox.fill(0, 100)
+  outbox.resend(0)
+  expect ids(outbox.fill(1, 200)) == [0, 1, 2]
+}
+
+test "a message is settled by any packet that carried it" {
+  var outbox = outbox_of([100])
+  for packet in 0..3 {
+    expect ids(outbox.fill(packet, 100)) == [0]
+    outbox.resend(packet)
+  }
+
+  arrived = each(0..3)
+  expect outbox.ack(arrived, arrived) == ["acknowledged 0"]
+  expect outbox.holds_nothing()
+}
+
+test "losing an earlier copy doesn't resend a message that's on its way again" {
+  var outbox = outbox_of([100])
+  _ = outbox.fill(0, 100)
+  outbox.resend(0)
+  _ = outbox.fill(1, 100)
+  outbox.resend(0)
+  expect outbox.waiting.is_empty()
 }
