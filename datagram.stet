@@ -69,16 +69,18 @@ export fn Sender.new(settings: Settings, now: Moment) -> Sender fails BadSetting
   }
 }
 
-// Queues a message that takes `size` bytes in a packet, and returns its id.
-export fn Sender.queue(edit self, tag: u64, size: Int) -> Int fails BadMessage {
+// Queues a message that takes `size` bytes in a packet, and returns its id. It's sent until it's
+// acknowledged, but never at or after `expires_at`. Give none for a message that must arrive.
+export fn Sender.queue(edit self, tag: u64, size: Int, expires_at: Moment?) -> Int
+    fails BadMessage {
   if size < 0 { fail :negative_size }
   if size > @room() { fail :too_large }
-  @outbox.add(tag, size)
+  @outbox.add(tag, size, expires_at)
 }
 
 // Returns the next packet to send, if there's one that may go now. Call it until it returns none.
 export fn Sender.next_packet(edit self, now: Moment) -> Packet? {
-  @now = max(@now, now)
+  @advance(now)
   if @outbox.waiting.is_empty() { return none }
 
   messages = @outbox.fill(@flight.next_number, @room())
@@ -91,8 +93,10 @@ export fn Sender.next_packet(edit self, now: Moment) -> Packet? {
 export fn Sender.on_ack(edit self, now: Moment, ranges: [Range], delay_micros: u64) fails BadAck {
   largest_before = @flight.largest_acknowledged
   acknowledged = @flight.acknowledge(ranges)
-  @now = max(@now, now)
+
+  // This comes before expiry, so that a message that's known to have arrived is reported that way.
   for range in ranges { @outbox.acknowledge(range, edit @events) }
+  @advance(now)
 
   // The peer's delay is that of its highest packet, so only that one measures the round trip.
   newest = acknowledged.max_by(packet => packet.number)
@@ -105,13 +109,15 @@ export fn Sender.on_ack(edit self, now: Moment, ranges: [Range], delay_micros: u
 
 // Reports that the timer went off. A call that's early, late or repeated does no harm.
 export fn Sender.on_timer(edit self, now: Moment) {
-  @now = max(@now, now)
+  @advance(now)
   @declare_losses()
 }
 
 // When to call on_timer and then next_packet, or none if there's nothing to wait for. It may be in
 // the past. Any call that edits the sender can change it.
-export fn Sender.next_timer(self) -> Moment? { @flight.next_loss_time(@round_trip.loss_delay()) }
+export fn Sender.next_timer(self) -> Moment? {
+  earlier(@flight.next_loss_time(@round_trip.loss_delay()), @outbox.next_expiry())
+}
 
 // Returns the oldest event that the server hasn't seen. Call it until it returns none.
 export fn Sender.next_event(edit self) -> Event? { @events.pop_front() }
@@ -123,6 +129,11 @@ export fn Sender.stats(self) -> Stats {
     pending_messages: @outbox.pending.size,
     waiting_messages: @outbox.waiting.size,
   }
+}
+
+fn Sender.advance(edit self, now: Moment) {
+  @now = max(@now, now)
+  @outbox.expire(@now, edit @events)
 }
 
 fn Sender.declare_losses(edit self) {
@@ -138,4 +149,8 @@ fn Sender.room(self) -> PacketSize { @settings.max_packet_size - @settings.heade
 // Any delay beyond what the peer promised counts as part of the round trip.
 fn believed(micros: u64, promised: Duration) -> Duration {
   if micros < promised.micros() { Int(micros) * 1us } else { promised }
+}
+
+fn earlier(a: Moment?, b: Moment?) -> Moment? {
+  if a is some(first) and b is some(second) { min(first, second) } else { a else b }
 }

@@ -7,7 +7,7 @@ fn at(ms: Int) -> Moment { Moment.from_ms(ms) }
 fn new_sender() -> Sender { Sender.new(small_packets, at(0)) }
 
 fn Sender.queue_full(edit self, count: Int) {
-  for _ in 0..count { _ = @queue(0, full) }
+  for _ in 0..count { _ = @queue(0, full, none) }
 }
 
 // Sends all that may go, and returns the packets as in "7: 2 3", where packet 7 has messages 2
@@ -30,6 +30,7 @@ fn Sender.drain(edit self) -> List<Text> {
   while @next_event() is some(event) {
     seen.push(match event {
       :acknowledged(message) => "acknowledged {message.id}"
+      :expired(message) => "expired {message.id}"
       :packet_lost(number) => "lost {number}"
     })
   }
@@ -49,15 +50,15 @@ test "a setting that's out of range is named" {
 
 test "a message has to fit in a packet" {
   var sender = new_sender()
-  expect sender.queue(0, full + 1) fails :too_large
-  expect sender.queue(0, -1) fails :negative_size
-  expect sender.queue(0, full) == 0
+  expect sender.queue(0, full + 1, none) fails :too_large
+  expect sender.queue(0, -1, none) fails :negative_size
+  expect sender.queue(0, full, none) == 0
 }
 
 test "messages share a packet, which is in flight until it's acknowledged" {
   var sender = new_sender()
-  _ = sender.queue(71, 30)
-  _ = sender.queue(72, 40)
+  _ = sender.queue(71, 30, none)
+  _ = sender.queue(72, 40, none)
   messages = [Message { id: 0, tag: 71, size: 30 }, Message { id: 1, tag: 72, size: 40 }]
   expect sender.next_packet(at(0)) == Packet { number: 0, size: 80, messages: copy messages[..] }
   expect sender.next_packet(at(0)) is none and sender.stats().bytes_in_flight == 80
@@ -137,4 +138,46 @@ test "a late acknowledgment of a lost packet stops its resend" {
   sender.ack(81, 0, 3)
   expect sender.drain() == ["acknowledged 0"]
   expect sender.flush(81).is_empty()
+}
+
+test "a lost message is sent again only until it expires" {
+  var sender = new_sender()
+  _ = sender.queue(0, full, at(100))
+  sender.queue_full(3)
+  _ = sender.flush(0)
+  sender.ack(80, 1, 3)
+
+  if each(true, false) {
+    expect sender.flush(99) == ["4: 0"]
+  } else {
+    expect sender.flush(100).is_empty()
+    expect sender.drain().last() == "expired 0"
+  }
+}
+
+test "a packet stays in flight after its message expires" {
+  var sender = new_sender()
+  _ = sender.queue(0, full, at(30))
+  _ = sender.flush(0)
+  expect sender.next_timer() == at(30)
+
+  sender.on_timer(at(30))
+  expect sender.drain() == ["expired 0"] and sender.stats().bytes_in_flight == 1000
+  sender.ack(80, 0, 0)
+  expect sender.drain().is_empty() and sender.stats().bytes_in_flight == 0
+}
+
+test "an acknowledgment wins over an expiry that hasn't been reported" {
+  var sender = new_sender()
+  _ = sender.queue(0, full, at(30))
+  _ = sender.flush(0)
+  sender.ack(80, 0, 0)
+  expect sender.drain() == ["acknowledged 0"]
+}
+
+test "a clock that steps back doesn't revive a message" {
+  var sender = new_sender()
+  sender.on_timer(at(50))
+  _ = sender.queue(0, full, at(30))
+  expect sender.flush(10).is_empty() and sender.drain() == ["expired 0"]
 }

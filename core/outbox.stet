@@ -14,12 +14,14 @@ pub data Message {
   size: PacketSize,
 }
 
-// Something that the server should know. The sender never names a message again after its event, so
-// its payload can then be freed. `packet_lost` has a packet's number, and needs no action.
-pub type Event = acknowledged(Message) | packet_lost(Int)
+// Something that the server should know. A message is either acknowledged or expired, once, and its
+// payload can then be freed. One that expired may still have arrived. `packet_lost` has a packet's
+// number, and needs no action.
+pub type Event = acknowledged(Message) | expired(Message) | packet_lost(Int)
 
 pub data Pending {
   message: Message,
+  expires_at: Moment?,
   // The packets that have carried it, oldest first.
   packets: List<Int> = [],
 }
@@ -35,17 +37,24 @@ pub type Outbox {
   // Every trip of every pending message. Those in lost packets are kept too, since such a packet
   // may only have been late, and its acknowledgment then has to stop the resend.
   trips: sorted.SortedMap<Trip, ()>,
+  // The time and the id of each pending message that may expire.
+  expiries: sorted.SortedMap<(Moment, Int), ()>,
   pub readonly next_id: Int = 0,
 }
 
 pub fn Outbox.new() -> Outbox {
-  Outbox { waiting: sorted.SortedMap.new(), trips: sorted.SortedMap.new() }
+  Outbox {
+    waiting: sorted.SortedMap.new(),
+    trips: sorted.SortedMap.new(),
+    expiries: sorted.SortedMap.new(),
+  }
 }
 
 // Queues a message, and returns its id.
-pub fn Outbox.add(edit self, tag: u64, size: PacketSize) -> Int {
+pub fn Outbox.add(edit self, tag: u64, size: PacketSize, expires_at: Moment?) -> Int {
   id = @next_id
-  @pending[id] = Pending { message: Message { id, tag, size } }
+  @pending[id] = Pending { message: Message { id, tag, size }, expires_at }
+  if expires_at is some(time) { _ = @expiries.put((time, id), ()) }
   _ = @waiting.put(id, ())
   @next_id += 1
   id
@@ -77,6 +86,16 @@ pub fn Outbox.acknowledge(edit self, range: Range, edit events: Deque<Event>) {
   }
 }
 
+// Settles each message whose time is up, even if it's in flight.
+pub fn Outbox.expire(edit self, now: Moment, edit events: Deque<Event>) {
+  while @expiries.first()?.key is some((time, id)) {
+    if time > now { break }
+    events.push_back(:expired(@settle(id)))
+  }
+}
+
+pub fn Outbox.next_expiry(self) -> Moment? { @expiries.first().map(entry => entry.key.0) }
+
 // Queues the messages of a lost packet again, apart from any that a later packet has carried.
 pub fn Outbox.resend(edit self, packet: Int) {
   for id in @carried_by(packet) {
@@ -94,6 +113,7 @@ fn Outbox.carried_by(self, packet: Int) -> List<Int> {
 fn Outbox.settle(edit self, id: Int) -> Message {
   entry = @pending.swap_remove(id) else panic("only a pending message is settled")
   _ = @waiting.remove(id)
+  if entry.expires_at is some(time) { _ = @expiries.remove((time, id)) }
   for packet in entry.packets { _ = @trips.remove((packet, id)) }
   entry.message
 }

@@ -1,6 +1,6 @@
 fn outbox_of(sizes: [PacketSize]) -> Outbox {
   var outbox = Outbox.new()
-  for size in sizes { _ = outbox.add(u64(size), size) }
+  for size in sizes { _ = outbox.add(u64(size), size, none) }
   outbox
 }
 
@@ -13,15 +13,22 @@ fn Outbox.ack(edit self, first: Int, last: Int) -> List<Text> {
   events.map(describe)
 }
 
+fn Outbox.expire_at(edit self, ms: Int) -> List<Text> {
+  var events = Deque<Event>()
+  @expire(Moment.from_ms(ms), edit events)
+  events.map(describe)
+}
+
 fn describe(event: Event) -> Text {
   match event {
     :acknowledged(message) => "acknowledged {message.id}"
+    :expired(message) => "expired {message.id}"
     :packet_lost(number) => "lost {number}"
   }
 }
 
 fn Outbox.holds_nothing(self) -> Bool {
-  @pending.is_empty() and @waiting.is_empty() and @trips.is_empty()
+  @pending.is_empty() and @waiting.is_empty() and @trips.is_empty() and @expiries.is_empty()
 }
 
 test "a packet is filled in order, to its last byte" {
@@ -73,4 +80,24 @@ test "losing an earlier copy doesn't resend a message that's on its way again" {
   _ = outbox.fill(1, 100)
   outbox.resend(0)
   expect outbox.waiting.is_empty()
+}
+
+test "messages expire in order of time, whether or not they've been sent" {
+  var outbox = Outbox.new()
+  for ms in [30, 10, 20, 10] { _ = outbox.add(0, 100, Moment.from_ms(ms)) }
+  _ = outbox.fill(0, 200)
+
+  expect outbox.expire_at(9).is_empty()
+  expect outbox.expire_at(10) == ["expired 1", "expired 3"]
+  expect outbox.next_expiry() == Moment.from_ms(20)
+  expect outbox.expire_at(99) == ["expired 2", "expired 0"]
+  expect outbox.holds_nothing() and outbox.ack(0, 0).is_empty()
+}
+
+test "a message that was acknowledged doesn't expire too" {
+  var outbox = Outbox.new()
+  _ = outbox.add(0, 100, Moment.from_ms(10))
+  _ = outbox.fill(0, 100)
+  expect outbox.ack(0, 0) == ["acknowledged 0"]
+  expect outbox.holds_nothing() and outbox.expire_at(10).is_empty()
 }

@@ -21,7 +21,7 @@ static datagram_Sender new_sender(void) {
 }
 
 static datagram_IntOrBadMessage queue(datagram_Sender *sender, uint64_t tag, int64_t size) {
-  return datagram_Sender_queue(sender, tag, size);
+  return datagram_Sender_queue(sender, tag, size, (datagram_MomentOrNone){.is_some = false});
 }
 
 static datagram_NothingOrBadAck ack(datagram_Sender *sender, datagram_Moment now, int64_t first,
@@ -59,6 +59,29 @@ static void test_a_message_is_sent_and_acknowledged(void) {
   datagram_drop_Sender(&sender);
 }
 
+static void test_only_the_message_that_must_arrive_is_resent(void) {
+  datagram_Sender sender = new_sender();
+  datagram_Sender_queue(&sender, 7, 1000, (datagram_MomentOrNone){true, 42 * MS});
+  expect_packet(&sender, 0, 0, 7);
+  queue(&sender, 8, 1000);
+  expect_packet(&sender, 0, 1, 8);
+  queue(&sender, 9, 1000);
+  expect_packet(&sender, 0, 2, 9);
+
+  ack(&sender, 40 * MS, 2, 2);
+  EXPECT(next_event(&sender, datagram_Event_acknowledged).acknowledged.tag == 9);
+  datagram_MomentOrNone timer = datagram_Sender_next_timer(&sender);
+  EXPECT(timer.is_some && timer.value == 42 * MS);
+
+  datagram_Sender_on_timer(&sender, 45 * MS);
+  EXPECT(next_event(&sender, datagram_Event_expired).expired.tag == 7);
+  EXPECT(next_event(&sender, datagram_Event_packet_lost).packet_lost == 0);
+  EXPECT(next_event(&sender, datagram_Event_packet_lost).packet_lost == 1);
+  expect_packet(&sender, 45 * MS, 3, 8);
+  EXPECT(!datagram_Sender_next_packet(&sender, 45 * MS).is_some);
+  datagram_drop_Sender(&sender);
+}
+
 static void test_bad_input_is_refused_without_a_crash(void) {
   datagram_Settings zeros = {0};
   datagram_SenderOrBadSetting made = datagram_Sender_new(&zeros, 0);
@@ -80,6 +103,7 @@ static void test_bad_input_is_refused_without_a_crash(void) {
 
 int main(void) {
   test_a_message_is_sent_and_acknowledged();
+  test_only_the_message_that_must_arrive_is_resent();
   test_bad_input_is_refused_without_a_crash();
   puts("The C tests passed.");
 }
