@@ -3,6 +3,7 @@
 
 import ./core/flight { BadAck, Flight, PacketSize, Range }
 import ./core/outbox { Event, Message, Outbox }
+import ./core/probes { Probes }
 import ./core/round_trip { RoundTrip }
 
 pub data Settings {
@@ -26,7 +27,10 @@ pub data Packet {
   number: Int,
   // The size of its header and its messages.
   size: Int,
+  // Only a probe can have none. Send it anyway, since the peer has to acknowledge every packet.
   messages: List<Message>,
+  // Whether it's sent because the peer has been silent.
+  is_probe: Bool,
 }
 
 pub data Stats {
@@ -37,6 +41,9 @@ pub data Stats {
   pending_messages: Int,
   // Those of them that are waiting to be sent.
   waiting_messages: Int,
+  // The probes since the peer last acknowledged anything in flight. The sender never gives up, so
+  // this is for the server to decide by.
+  unanswered_probes: Int,
 }
 
 type ValidSettings = Settings where 1 <= it.header_size < it.max_packet_size <= 65_535
@@ -49,6 +56,7 @@ pub type Sender {
   round_trip: RoundTrip,
   flight: Flight,
   outbox: Outbox,
+  probes: Probes,
   events: Deque<Event> = Deque(),
 }
 
@@ -66,6 +74,7 @@ export fn Sender.new(settings: Settings, now: Moment) -> Sender fails BadSetting
     round_trip: RoundTrip.new(settings.initial_round_trip),
     flight: Flight.new(),
     outbox: Outbox.new(),
+    probes: Probes.new(now),
   }
 }
 
@@ -81,11 +90,17 @@ export fn Sender.queue(edit self, tag: u64, size: Int, expires_at: Moment?) -> I
 // Returns the next packet to send, if there's one that may go now. Call it until it returns none.
 export fn Sender.next_packet(edit self, now: Moment) -> Packet? {
   @advance(now)
-  if @outbox.waiting.is_empty() { return none }
+  is_probe = @probes.is_due
+  if @outbox.waiting.is_empty() {
+    if not is_probe { return none }
+    @outbox.repeat_oldest()
+  }
 
   messages = @outbox.fill(@flight.next_number, @room())
   size = @settings.header_size + messages.sum(message => message.size)
-  Packet { number: @flight.send(size, @now), size, messages }
+  number = @flight.send(size, @now)
+  @probes.on_sent(@now)
+  Packet { number, size, messages, is_probe }
 }
 
 // Reports an acknowledgment. `delay_micros` is how long the peer says that it held it, after the
@@ -97,6 +112,8 @@ export fn Sender.on_ack(edit self, now: Moment, ranges: [Range], delay_micros: u
   // This comes before expiry, so that a message that's known to have arrived is reported that way.
   for range in ranges { @outbox.acknowledge(range, edit @events) }
   @advance(now)
+
+  if not acknowledged.is_empty() { @probes.on_answer() }
 
   // The peer's delay is that of its highest packet, so only that one measures the round trip.
   newest = acknowledged.max_by(packet => packet.number)
@@ -110,13 +127,17 @@ export fn Sender.on_ack(edit self, now: Moment, ranges: [Range], delay_micros: u
 // Reports that the timer went off. A call that's early, late or repeated does no harm.
 export fn Sender.on_timer(edit self, now: Moment) {
   @advance(now)
-  @declare_losses()
+  if @loss_time() is not none {
+    @declare_losses()
+  } else if not @flight.packets.is_empty() {
+    @probes.on_timer(@now, @probe_timeout())
+  }
 }
 
 // When to call on_timer and then next_packet, or none if there's nothing to wait for. It may be in
 // the past. Any call that edits the sender can change it.
 export fn Sender.next_timer(self) -> Moment? {
-  earlier(@flight.next_loss_time(@round_trip.loss_delay()), @outbox.next_expiry())
+  earlier(@loss_time() else @probe_time(), @outbox.next_expiry())
 }
 
 // Returns the oldest event that the server hasn't seen. Call it until it returns none.
@@ -128,6 +149,7 @@ export fn Sender.stats(self) -> Stats {
     round_trip: @round_trip.smoothed,
     pending_messages: @outbox.pending.size,
     waiting_messages: @outbox.waiting.size,
+    unanswered_probes: @probes.unanswered,
   }
 }
 
@@ -142,6 +164,14 @@ fn Sender.declare_losses(edit self) {
     @events.push_back(:packet_lost(packet.number))
   }
 }
+
+fn Sender.loss_time(self) -> Moment? { @flight.next_loss_time(@round_trip.loss_delay()) }
+
+fn Sender.probe_time(self) -> Moment? {
+  if @flight.packets.is_empty() { none } else { @probes.deadline(@probe_timeout()) }
+}
+
+fn Sender.probe_timeout(self) -> Duration { @round_trip.probe_timeout(@settings.max_ack_delay) }
 
 // The bytes that a packet has for messages.
 fn Sender.room(self) -> PacketSize { @settings.max_packet_size - @settings.header_size }

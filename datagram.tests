@@ -60,7 +60,8 @@ test "messages share a packet, which is in flight until it's acknowledged" {
   _ = sender.queue(71, 30, none)
   _ = sender.queue(72, 40, none)
   messages = [Message { id: 0, tag: 71, size: 30 }, Message { id: 1, tag: 72, size: 40 }]
-  expect sender.next_packet(at(0)) == Packet { number: 0, size: 80, messages: copy messages[..] }
+  packet = Packet { number: 0, size: 80, messages: copy messages[..], is_probe: false }
+  expect sender.next_packet(at(0)) == packet
   expect sender.next_packet(at(0)) is none and sender.stats().bytes_in_flight == 80
 
   sender.ack(50, 0, 0)
@@ -180,4 +181,64 @@ test "a clock that steps back doesn't revive a message" {
   sender.on_timer(at(50))
   _ = sender.queue(0, full, at(30))
   expect sender.flush(10).is_empty() and sender.drain() == ["expired 0"]
+}
+
+test "silence brings a probe, and then another after twice as long" {
+  var sender = new_sender()
+  expect sender.next_timer() is none
+  sender.queue_full(2)
+  _ = sender.flush(0)
+  expect sender.next_timer() == at(325)
+
+  sender.on_timer(at(324))
+  expect sender.flush(324).is_empty()
+  sender.on_timer(at(325))
+  sender.on_timer(at(325))
+  expect sender.flush(325) == ["2: 0"] and sender.drain().is_empty()
+  expect sender.stats().unanswered_probes == 1 and sender.next_timer() == at(325 + 650)
+
+  // The answer shows that both packets were lost, but message 0 arrived in the probe.
+  sender.ack(405, 2, 2)
+  expect sender.drain() == ["acknowledged 0", "lost 0", "lost 1"]
+  expect sender.flush(405) == ["3: 1"] and sender.stats().unanswered_probes == 0
+}
+
+test "a probe carries a new message if there is one" {
+  var sender = new_sender()
+  _ = sender.queue(0, 10, none)
+  _ = sender.flush(0)
+  sender.on_timer(at(325))
+  _ = sender.queue(0, 10, none)
+  expect sender.flush(325) == ["1: 1"]
+}
+
+test "a probe is empty if everything has expired, and its answer clears the flight" {
+  var sender = new_sender()
+  _ = sender.queue(0, full, at(100))
+  _ = sender.flush(0)
+  sender.on_timer(at(325))
+  expect sender.next_packet(at(325)) == Packet { number: 1, size: 10, messages: [], is_probe: true }
+
+  sender.ack(405, 1, 1)
+  expect sender.stats().bytes_in_flight == 0 and sender.next_timer() is none
+}
+
+test "an acknowledgment calls off a probe that hasn't gone yet" {
+  var sender = new_sender()
+  sender.queue_full(1)
+  _ = sender.flush(0)
+  sender.on_timer(at(325))
+  sender.ack(326, 0, 0)
+  expect sender.flush(326).is_empty()
+}
+
+test "a silence that lasts to the end of time overflows nothing" {
+  var sender = new_sender()
+  sender.queue_full(1)
+  _ = sender.flush(0)
+  for _ in 0..100 {
+    time = sender.next_timer() else panic("a packet is in flight")
+    sender.on_timer(time)
+    expect sender.next_packet(time)?.is_probe == true
+  }
 }

@@ -104,6 +104,13 @@ pub fn Outbox.resend(edit self, packet: Int) {
   }
 }
 
+// Queues the messages that have gone longest without an acknowledgment, though they aren't lost
+// yet.
+pub fn Outbox.repeat_oldest(edit self) {
+  (packet, _) = @trips.first()?.key else return
+  for id in @carried_by(packet) { _ = @waiting.put(id, ()) }
+}
+
 // The ids of the pending messages that were in this packet.
 fn Outbox.carried_by(self, packet: Int) -> List<Int> {
   @trips.iter().at_least((packet, 0)).at_most((packet, @next_id)).map((trip, _) => trip.1)

@@ -1,0 +1,29 @@
+// Decides when to send a probe. If the last packets are all lost, no later acknowledgment comes to
+// reveal it, so after a silence one more is sent to draw one out.
+
+pub type Probes {
+  last_sent: Moment,
+  // The probes that were sent since a packet in flight was last acknowledged.
+  pub readonly unanswered: Size = 0,
+  pub readonly is_due: Bool = false,
+}
+
+pub fn Probes.new(now: Moment) -> Probes { Probes { last_sent: now } }
+
+// When a probe becomes due. Each one that goes unanswered doubles the wait.
+pub fn Probes.deadline(self, timeout: Duration) -> Moment {
+  // Sixty doublings take any timeout past the end of time.
+  @last_sent + timeout * (1 << min(@unanswered, 60))
+}
+
+pub fn Probes.on_timer(edit self, now: Moment, timeout: Duration) {
+  if now >= @deadline(timeout) { @is_due = true }
+}
+
+// Records that a packet was sent. If a probe was due, this was it.
+pub fn Probes.on_sent(edit self, now: Moment) {
+  if @is_due { @unanswered += 1 }
+  (@last_sent, @is_due) = (now, false)
+}
+
+pub fn Probes.on_answer(edit self) { (@unanswered, @is_due) = (0, false) }
