@@ -5,6 +5,10 @@ import ./core/flight { BadAck, Flight, PacketSize, Range }
 import ./core/outbox { Event, Message, Outbox }
 import ./core/probes { Probes }
 import ./core/round_trip { RoundTrip }
+import ./core/window { Window }
+
+// Losing every packet for this many probe timeouts is an outage, and not just congestion.
+const outage_timeouts = 3
 
 pub data Settings {
   // The largest packet, with its header. It's at most 65,535 bytes.
@@ -35,6 +39,10 @@ pub data Packet {
 
 pub data Stats {
   bytes_in_flight: Int,
+  // How many bytes may be in flight.
+  window: Int,
+  // How many times losses have slowed the sender.
+  slowdowns: Int,
   // The smoothed round trip.
   round_trip: Duration,
   // The messages that haven't been settled, whether or not they've been sent.
@@ -57,6 +65,7 @@ pub type Sender {
   flight: Flight,
   outbox: Outbox,
   probes: Probes,
+  window: Window,
   events: Deque<Event> = Deque(),
 }
 
@@ -75,6 +84,7 @@ export fn Sender.new(settings: Settings, now: Moment) -> Sender fails BadSetting
     flight: Flight.new(),
     outbox: Outbox.new(),
     probes: Probes.new(now),
+    window: Window.new(settings.max_packet_size),
   }
 }
 
@@ -91,15 +101,14 @@ export fn Sender.queue(edit self, tag: u64, size: Int, expires_at: Moment?) -> I
 export fn Sender.next_packet(edit self, now: Moment) -> Packet? {
   @advance(now)
   is_probe = @probes.is_due
-  if @outbox.waiting.is_empty() {
-    if not is_probe { return none }
-    @outbox.repeat_oldest()
-  }
+  if not is_probe and not @has_work_and_room() { return none }
+  if @outbox.waiting.is_empty() { @outbox.repeat_oldest() }
 
   messages = @outbox.fill(@flight.next_number, @room())
   size = @settings.header_size + messages.sum(message => message.size)
   number = @flight.send(size, @now)
   @probes.on_sent(@now)
+  @window.on_sent(number, @flight.bytes)
   Packet { number, size, messages, is_probe }
 }
 
@@ -121,7 +130,9 @@ export fn Sender.on_ack(edit self, now: Moment, ranges: [Range], delay_micros: u
     @round_trip.add_sample(@now - packet.time, believed(delay_micros, @settings.max_ack_delay))
   }
 
+  // Losses come first, so that packets from a burst that has just been found don't grow the window.
   @declare_losses()
+  for packet in acknowledged { @window.on_acknowledged(packet) }
 }
 
 // Reports that the timer went off. A call that's early, late or repeated does no harm.
@@ -146,6 +157,8 @@ export fn Sender.next_event(edit self) -> Event? { @events.pop_front() }
 export fn Sender.stats(self) -> Stats {
   Stats {
     bytes_in_flight: @flight.bytes,
+    window: @window.bytes,
+    slowdowns: @window.slowdowns,
     round_trip: @round_trip.smoothed,
     pending_messages: @outbox.pending.size,
     waiting_messages: @outbox.waiting.size,
@@ -159,10 +172,16 @@ fn Sender.advance(edit self, now: Moment) {
 }
 
 fn Sender.declare_losses(edit self) {
-  for packet in @flight.declare_losses(@now, @round_trip.loss_delay()) {
+  lost = @flight.declare_losses(@now, @round_trip.loss_delay())
+  @window.on_lost(lost, @flight.next_number, @probe_timeout() * outage_timeouts)
+  for packet in lost {
     @outbox.resend(packet.number)
     @events.push_back(:packet_lost(packet.number))
   }
+}
+
+fn Sender.has_work_and_room(self) -> Bool {
+  not @outbox.waiting.is_empty() and @window.has_room(@flight.bytes)
 }
 
 fn Sender.loss_time(self) -> Moment? { @flight.next_loss_time(@round_trip.loss_delay()) }

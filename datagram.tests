@@ -242,3 +242,38 @@ test "a silence that lasts to the end of time overflows nothing" {
     expect sender.next_packet(time)?.is_probe == true
   }
 }
+
+test "a full window holds back everything but a probe" {
+  var sender = new_sender()
+  sender.queue_full(20)
+  expect sender.flush(0).size == 10 and sender.flush(300).is_empty()
+  sender.on_timer(at(325))
+  expect sender.flush(325) == ["10: 10"] and sender.stats().bytes_in_flight == 11_000
+}
+
+test "a burst that's found bit by bit slows the sender once, and the next burst again" {
+  var sender = new_sender()
+  sender.queue_full(10)
+  _ = sender.flush(0)
+  for arrived in [4, 7, 9] { sender.ack(80, arrived, arrived) }
+  sender.on_timer(at(90))
+  expect sender.drain().count(event => event.starts_with("lost")) == 7
+  expect sender.stats().window == 5000 and sender.stats().slowdowns == 1
+
+  expect sender.flush(90) == ["10: 0", "11: 1", "12: 2", "13: 3", "14: 5"]
+  sender.ack(170, 11, 14)
+  expect sender.stats().window == 2500 and sender.stats().slowdowns == 2
+}
+
+test "probes don't slow the sender, and the outage behind them does so once" {
+  var sender = new_sender()
+  sender.queue_full(1)
+  _ = sender.flush(0)
+  for ms in [325, 975, 2275] {
+    sender.on_timer(at(ms))
+    expect sender.flush(ms).size == 1 and sender.stats().window == 10_000
+  }
+
+  sender.ack(2355, 3, 3)
+  expect sender.stats().window == 2000 and sender.stats().slowdowns == 1
+}
