@@ -3,6 +3,7 @@
 
 import ./core/flight { BadAck, Flight, PacketSize, Range }
 import ./core/outbox { Event, Message, Outbox }
+import ./core/pacer { Pacer, Rate }
 import ./core/probes { Probes }
 import ./core/round_trip { RoundTrip }
 import ./core/window { Window }
@@ -19,10 +20,13 @@ pub data Settings {
   initial_round_trip: Duration = 333ms,
   // The longest that the peer holds an acknowledgment back. It's 0 or more.
   max_ack_delay: Duration = 25ms,
+  // How many full packets may go at once, before the rest are spaced out. It's at least 1. A server
+  // that only sends once a tick should allow all that a tick may need.
+  max_burst: Int = 10,
 }
 
 // The setting that's out of range.
-pub type BadSetting = max_packet_size | header_size | initial_round_trip | max_ack_delay
+pub type BadSetting = max_packet_size | header_size | initial_round_trip | max_ack_delay | max_burst
 
 pub type BadMessage = negative_size | too_large
 
@@ -66,6 +70,7 @@ pub type Sender {
   outbox: Outbox,
   probes: Probes,
   window: Window,
+  pacer: Pacer,
   events: Deque<Event> = Deque(),
 }
 
@@ -76,6 +81,7 @@ export fn Sender.new(settings: Settings, now: Moment) -> Sender fails BadSetting
   if not 1 <= settings.header_size < settings.max_packet_size { fail :header_size }
   if settings.initial_round_trip <= 0s { fail :initial_round_trip }
   if settings.max_ack_delay < 0s { fail :max_ack_delay }
+  if settings.max_burst < 1 { fail :max_burst }
 
   Sender {
     settings,
@@ -85,6 +91,7 @@ export fn Sender.new(settings: Settings, now: Moment) -> Sender fails BadSetting
     outbox: Outbox.new(),
     probes: Probes.new(now),
     window: Window.new(settings.max_packet_size),
+    pacer: Pacer.new(settings.max_packet_size, settings.max_burst),
   }
 }
 
@@ -101,7 +108,8 @@ export fn Sender.queue(edit self, tag: u64, size: Int, expires_at: Moment?) -> I
 export fn Sender.next_packet(edit self, now: Moment) -> Packet? {
   @advance(now)
   is_probe = @probes.is_due
-  if not is_probe and not @has_work_and_room() { return none }
+  may_send = @send_time() is some(time) and time <= @now
+  if not is_probe and not may_send { return none }
   if @outbox.waiting.is_empty() { @outbox.repeat_oldest() }
 
   messages = @outbox.fill(@flight.next_number, @room())
@@ -109,6 +117,7 @@ export fn Sender.next_packet(edit self, now: Moment) -> Packet? {
   number = @flight.send(size, @now)
   @probes.on_sent(@now)
   @window.on_sent(number, @flight.bytes)
+  @pacer.on_sent(@now, size, @rate())
   Packet { number, size, messages, is_probe }
 }
 
@@ -145,10 +154,12 @@ export fn Sender.on_timer(edit self, now: Moment) {
   }
 }
 
-// When to call on_timer and then next_packet, or none if there's nothing to wait for. It may be in
-// the past. Any call that edits the sender can change it.
+// When to call on_timer and then next_packet, or none if there's nothing to wait for. Any call
+// that edits the sender can change it.
 export fn Sender.next_timer(self) -> Moment? {
-  earlier(@loss_time() else @probe_time(), @outbox.next_expiry())
+  recovery_time = @loss_time() else @probe_time()
+  time = try earlier(recovery_time, earlier(@send_time(), @outbox.next_expiry()))
+  max(time, @now)
 }
 
 // Returns the oldest event that the server hasn't seen. Call it until it returns none.
@@ -180,8 +191,17 @@ fn Sender.declare_losses(edit self) {
   }
 }
 
-fn Sender.has_work_and_room(self) -> Bool {
-  not @outbox.waiting.is_empty() and @window.has_room(@flight.bytes)
+// When the next packet may go, if there's a message for it and the window has room.
+fn Sender.send_time(self) -> Moment? {
+  if @outbox.waiting.is_empty() or not @window.has_room(@flight.bytes) { return none }
+  @pacer.ready_at
+}
+
+// A window is sent in less than a round trip, so that pacing doesn't keep it from growing.
+fn Sender.rate(self) -> Rate {
+  round_trip = @round_trip.smoothed
+  per = if @window.is_doubling() { round_trip / 2 } else { round_trip * 4 / 5 }
+  Rate { bytes: @window.bytes, per }
 }
 
 fn Sender.loss_time(self) -> Moment? { @flight.next_loss_time(@round_trip.loss_delay()) }

@@ -45,6 +45,7 @@ test "a setting that's out of range is named" {
   expect Sender.new(Settings { header_size: 1200 }, at(0)) fails :header_size
   expect Sender.new(Settings { initial_round_trip: 0s }, at(0)) fails :initial_round_trip
   expect Sender.new(Settings { max_ack_delay: -1us }, at(0)) fails :max_ack_delay
+  expect Sender.new(Settings { max_burst: 0 }, at(0)) fails :max_burst
   expect Sender.new(default_settings(), at(0)) succeeds
 }
 
@@ -276,4 +277,18 @@ test "probes don't slow the sender, and the outage behind them does so once" {
 
   sender.ack(2355, 3, 3)
   expect sender.stats().window == 2000 and sender.stats().slowdowns == 1
+}
+
+test "a window is paced over half a round trip at first, and four fifths after a loss" {
+  var sender = Sender.new(Settings { ..small_packets, max_burst: 1 }, at(0))
+  sender.queue_full(20)
+  expect sender.next_timer() == at(0)
+  for ms in 0..=15 by 5 {
+    expect sender.flush(ms).size == 1 and sender.next_timer() == at(ms + 5)
+    expect sender.flush(ms + 4).is_empty()
+  }
+
+  sender.ack(115, 1, 3)
+  expect sender.stats().window == 5000
+  expect sender.flush(115) == ["4: 0"] and sender.next_timer() == at(115 + 16)
 }

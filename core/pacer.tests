@@ -1,0 +1,28 @@
+// Sends all that may go at a byte a microsecond, and returns how many packets that is.
+fn Pacer.flush(edit self, ms: Int, size: PacketSize = 1000) -> Int {
+  var count = 0
+  while @ready_at <= Moment.from_ms(ms) {
+    @on_sent(Moment.from_ms(ms), size, Rate { bytes: 1_000_000, per: 1s })
+    count += 1
+  }
+
+  count
+}
+
+test "a burst goes at once, and the rest at the rate" {
+  var pacer = Pacer.new(1000, 4)
+  expect pacer.flush(0) == 4 and pacer.ready_at == Moment.from_ms(1)
+  expect pacer.flush(1) == 1 and pacer.flush(4) == 3
+}
+
+test "a long rest saves up only one burst" {
+  burst = each(1, 4)
+  var pacer = Pacer.new(1000, burst)
+  expect pacer.flush(0) == burst and pacer.flush(60_000) == burst
+}
+
+test "small packets are paced by their bytes" {
+  var pacer = Pacer.new(1000, 4)
+  _ = pacer.flush(0, 100)
+  expect pacer.flush(2, 100) == 20
+}
