@@ -1,0 +1,167 @@
+// Checks a Sender against the rules in NOTES.md after every call. It sees only what a server would,
+// and keeps its own record of all that has happened, in plain lists.
+
+import ../core/flight { Range }
+import ../datagram { Packet, Sender, Settings }
+
+pub type Fate = open | acknowledged | lost | expired
+
+pub data PacketRecord { size: Int, time: Moment, ids: List<Int>, fate: Fate = :open }
+
+pub data MessageRecord {
+  size: Int,
+  expires_at: Moment?,
+  fate: Fate = :open,
+  reported: Fate = :open,
+}
+
+pub data Audit {
+  sender: Sender,
+  settings: Settings,
+  now: Moment = Moment.epoch(),
+  // These are indexed by packet number and by message id.
+  packets: List<PacketRecord> = [],
+  messages: List<MessageRecord> = [],
+  highest_acknowledged: Int = -1,
+  latest_sample: Duration = 0s,
+  sent_at_last_slowdown: Int = 0,
+}
+
+pub fn Audit.new(settings: Settings) -> Audit {
+  Audit { sender: Sender.new(settings, Moment.epoch()), settings }
+}
+
+pub fn Audit.queue(edit self, size: Int, expires_at: Moment?) {
+  expect @sender.queue(u64(@messages.size) + 1000, size, expires_at) == @messages.size
+  @messages.push(MessageRecord { size, expires_at })
+}
+
+pub fn Audit.next_packet(edit self, now: Moment) -> Packet? {
+  before = @sender.stats()
+  next = @sender.next_packet(now)
+  @pass_time(now)
+
+  if next is some(packet) {
+    expect packet.number == @packets.size
+    expect packet.size == @settings.header_size + packet.messages.sum(message => message.size)
+    expect packet.size <= @settings.max_packet_size
+    expect packet.is_probe or before.bytes_in_flight + packet.size <= before.window
+    expect packet.is_probe or not packet.messages.is_empty()
+
+    ids = packet.messages.map(message => message.id)
+    expect Set.of(ids).size == ids.size
+    for message in packet.messages {
+      record = @messages[message.id]
+      expect record.fate == :open and record.size == message.size
+      expect message.tag == u64(message.id) + 1000
+      expect packet.is_probe or @needs_sending(message.id)
+    }
+
+    @packets.push(PacketRecord { size: packet.size, time: @now, ids })
+  }
+
+  @check(before.window, before.slowdowns, false)
+  next
+}
+
+pub fn Audit.on_ack(edit self, now: Moment, ranges: [Range], delay_micros: u64) {
+  before = @sender.stats()
+  if not ranges.all(range => 0 <= range.first <= range.last < @packets.size) {
+    expect @sender.on_ack(now, ranges, delay_micros) fails _
+    expect @sender.stats() == before and @sender.next_event() is none
+    return
+  }
+
+  @sender.on_ack(now, ranges, delay_micros)
+  for range in ranges {
+    for number in range.first..=range.last {
+      edit packet = @packets[number]
+      if packet.fate == :open { packet.fate = :acknowledged }
+      for id in packet.ids {
+        if @messages[id].fate == :open { @messages[id].fate = :acknowledged }
+      }
+    }
+  }
+
+  @pass_time(now)
+  if ranges.map(range => range.last).max() is some(highest) and highest > @highest_acknowledged {
+    (@highest_acknowledged, @latest_sample) = (highest, @now - @packets[highest].time)
+  }
+
+  @check(before.window, before.slowdowns, true)
+}
+
+pub fn Audit.on_timer(edit self, now: Moment) {
+  before = @sender.stats()
+  @sender.on_timer(now)
+  @pass_time(now)
+  @check(before.window, before.slowdowns, true)
+}
+
+fn Audit.pass_time(edit self, now: Moment) {
+  if now > @now { @now = now }
+  for edit message in @messages {
+    if message.fate == :open and message.expires_at is some(time) and time <= @now {
+      message.fate = :expired
+    }
+  }
+}
+
+// Whether it has never been sent, or the last packet that had it was lost.
+fn Audit.needs_sending(self, id: Int) -> Bool {
+  latest = @packets.last_where(packet => packet.ids.has(id)) else return true
+  latest.fate == :lost
+}
+
+// Marks the packets that RFC 9002 calls lost, and returns their numbers.
+fn Audit.find_losses(edit self) -> List<Int> {
+  patience = max(max(@sender.stats().round_trip, @latest_sample) * 9 / 8, 1ms)
+  var lost = List<Int>()
+  for number in 0..max(@highest_acknowledged, 0) {
+    edit packet = @packets[number]
+    if packet.fate != :open { continue }
+    if number + 3 <= @highest_acknowledged or @now - packet.time >= patience {
+      packet.fate = :lost
+      lost.push(number)
+    }
+  }
+
+  lost
+}
+
+fn Audit.check(edit self, old_window: Int, old_slowdowns: Int, finds_losses: Bool) {
+  var lost = List<Int>()
+  while @sender.next_event() is some(event) {
+    match event {
+      :acknowledged(message) => @report(message.id, :acknowledged)
+      :expired(message) => @report(message.id, :expired)
+      :packet_lost(number) => lost.push(number)
+    }
+  }
+
+  expect lost == if finds_losses { @find_losses() } else { [] }
+  expect @messages.all(message => message.reported == message.fate)
+
+  stats = @sender.stats()
+  expect stats.bytes_in_flight
+    == @packets.sum(each => if each.fate == :open { each.size } else { 0 })
+  expect stats.pending_messages == @messages.count(message => message.fate == :open)
+  expect stats.window >= 2 * @settings.max_packet_size
+
+  if lost.any(number => number >= @sent_at_last_slowdown) {
+    expect stats.slowdowns == old_slowdowns + 1
+    expect stats.window <= max(old_window / 2, 2 * @settings.max_packet_size)
+    @sent_at_last_slowdown = @packets.size
+  } else {
+    expect stats.slowdowns == old_slowdowns and stats.window >= old_window
+  }
+
+  // The sender never falls asleep with work to do, and never keeps a timer without any.
+  has_work = stats.pending_messages > 0 or stats.bytes_in_flight > 0
+  expect (@sender.next_timer() is not none) == has_work
+}
+
+fn Audit.report(edit self, id: Int, fate: Fate) {
+  expect @messages[id].reported == :open
+  @messages[id].reported = fate
+}
