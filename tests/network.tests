@@ -1,0 +1,141 @@
+// Runs an audited sender over a simulated path, to see that it's useful as well as correct.
+
+import random
+import ../core/flight { Range }
+import ../datagram { Packet, Settings }
+import ./audit { Audit }
+
+// A link that carries a full packet each millisecond, with a queue of 20 ms in front of it.
+const bytes_per_ms = 1200
+const longest_queue = 20ms
+
+data Conditions {
+  one_way: Duration = 10ms,
+  // These apply to packets and to acknowledgments. Jitter reorders them.
+  loss_percent: Int = 0,
+  copy_percent: Int = 0,
+  jitter_ms: Int = 0,
+  // Every packet that's sent between these two times is dropped.
+  outage_ms: (Int, Int) = (0, 0),
+}
+
+type Datagram = packet(Packet) | ack(List<Range>)
+
+type Network {
+  audit: Audit,
+  conditions: Conditions,
+  rng: random.Rng,
+  now: Moment = Moment.epoch(),
+  link_free_at: Moment = Moment.epoch(),
+  on_the_way: List<(Moment, Datagram)> = [],
+  // What the receiver has had: packet numbers, and message ids.
+  received: List<Int> = [],
+  delivered: Set<Int> = Set(),
+}
+
+fn Network.new(conditions: Conditions, seed: u64 = 0) -> Network {
+  Network { audit: Audit.new(Settings {}), conditions, rng: random.new(seed) }
+}
+
+// Runs until `end`, or until nothing is left to happen. The sender is only woken by its own timer
+// and by acknowledgments, so a timer that it forgot to ask for leaves it stuck.
+fn Network.run_until(edit self, end: Moment) {
+  loop {
+    while @audit.next_packet(@now) is some(packet) { @send(packet) }
+
+    timer = @audit.sender.next_timer() else end
+    expect timer > @now or timer == end
+    first = @on_the_way.find_min_by(item => item.0)
+    if first is some(at) and @on_the_way[at].0 <= min(timer, end) {
+      (time, datagram) = @on_the_way.remove(at)
+      @now = time
+      @receive(datagram)
+      if time == timer { @audit.on_timer(@now) }
+    } else {
+      @now = min(timer, end)
+      @audit.on_timer(@now)
+      if @now == end { return }
+    }
+  }
+}
+
+fn Network.send(edit self, packet: Packet) {
+  (from, to) = @conditions.outage_ms
+  start = max(@link_free_at, @now)
+  if from <= @now.ms() < to or start - @now > longest_queue { return }
+
+  @link_free_at = start + 1ms * packet.size / bytes_per_ms
+  @carry(@link_free_at, :packet(packet))
+}
+
+fn Network.carry(edit self, from: Moment, datagram: Datagram) {
+  if @rng.below(100) < @conditions.loss_percent { return }
+  copies = if @rng.below(100) < @conditions.copy_percent { 2 } else { 1 }
+  for _ in 0..copies {
+    jitter = @rng.below(@conditions.jitter_ms + 1) * 1ms
+    @on_the_way.push((from + @conditions.one_way + jitter, datagram))
+  }
+}
+
+fn Network.receive(edit self, datagram: Datagram) {
+  match datagram {
+    :ack(ranges) => @audit.on_ack(@now, ranges, 0)
+    :packet(packet) => {
+      @received.push(packet.number)
+      for message in packet.messages { @delivered.add(message.id) }
+      @carry(@now, :ack(@received.last_items(8).map(n => Range { first: n, last: n })))
+    }
+  }
+}
+
+// Each tick has a position that's good for 50 ms, and every third a message that must arrive.
+fn Network.play(edit self, ticks: Int) {
+  for tick in 0..ticks {
+    @audit.queue(60, @now + 50ms)
+    if tick % 3 == 0 { @audit.queue(700, none) }
+    @run_until(@now + 16ms)
+  }
+}
+
+fn Network.finish(edit self) {
+  @run_until(@now + 1000h)
+  expect @audit.sender.next_timer() is none
+  for id, message in @audit.messages {
+    expect message.expires_at is not none or message.fate == :acknowledged
+    expect message.fate == :expired or @delivered.has(id)
+  }
+}
+
+test "on a clean path, each message is sent once and the round trip is found" {
+  var network = Network.new(Conditions {})
+  network.play(60)
+  network.finish()
+  expect network.audit.packets.sum(packet => packet.ids.size) == 80 and network.delivered.size == 80
+
+  stats = network.audit.sender.stats()
+  expect 20ms <= stats.round_trip <= 21ms and stats.slowdowns == 0 and stats.window == 12_000
+}
+
+test "what must arrive does, through loss, copies, reordering and an outage" (seed: u64) {
+  bad = Conditions { loss_percent: 20, copy_percent: 10, jitter_ms: 30, outage_ms: (300, 600) }
+  var network = Network.new(bad, seed)
+  network.play(60)
+  network.finish()
+}
+
+test "one outage slows the sender once, however long it lasts" {
+  var network = Network.new(Conditions { outage_ms: (200, 200 + each(20, 50, 100, 400, 5000)) })
+  network.play(50)
+  network.finish()
+  expect network.audit.sender.stats().slowdowns == 1
+}
+
+test "a large transfer fills the link without flooding it" {
+  var network = Network.new(Conditions {})
+  for _ in 0..1000 { network.audit.queue(1184, none) }
+
+  // The link needs 1,000 ms for these, so this is over 85% of its speed.
+  network.run_until(Moment.from_ms(1170))
+  expect network.delivered.size == 1000
+  expect network.audit.packets.size <= 1050
+}
