@@ -1,0 +1,211 @@
+// A small game server that sends positions and chat to one player over UDP, on the loopback address.
+// The player is in this process too, and drops every seventh packet.
+#define _POSIX_C_SOURCE 200809L
+#include <arpa/inet.h>
+#include <poll.h>
+#include <stdio.h>
+#include <stdlib.h>
+#include <string.h>
+#include <sys/socket.h>
+#include <time.h>
+#include <unistd.h>
+#include "datagram.h"
+
+enum { MS = 1000, TICK = 16 * MS, TICKS = 60, POSITION_LIFETIME = TICK, TICKS_PER_CHAT = 5 };
+
+// The wire format is the server's own. A packet is its number followed by these, and an
+// acknowledgment is an array of datagram_Range. A real one would fix the byte order.
+typedef struct {
+  int64_t id;
+  bool is_chat;
+  char text[55];
+} Frame;
+
+enum { MAX_FRAMES = 18, MAX_RANGES = 8 };
+
+typedef struct {
+  int64_t number;
+  Frame frames[MAX_FRAMES];
+} WirePacket;
+
+static void check(bool is_fine, const char *what) {
+  if (is_fine) return;
+  fprintf(stderr, "demo: failed: %s\n", what);
+  exit(1);
+}
+
+static datagram_Moment now(void) {
+  struct timespec time;
+  clock_gettime(CLOCK_MONOTONIC, &time);
+  return (int64_t)time.tv_sec * 1000000 + time.tv_nsec / 1000;
+}
+
+// ---- The server ----
+
+typedef struct {
+  int socket;
+  datagram_Sender sender;
+  int acknowledged, expired, lost;
+} Server;
+
+// The frame's address is its tag, so it has to live until the sender reports an event for it.
+static void queue_text(Server *server, bool is_chat, int tick) {
+  Frame *frame = calloc(1, sizeof *frame);
+  check(frame != NULL, "allocating a frame");
+  frame->is_chat = is_chat;
+  snprintf(frame->text, sizeof frame->text, "%s from tick %d", is_chat ? "chat" : "position", tick);
+
+  datagram_MomentOrNone expires_at = {.is_some = !is_chat, .value = now() + POSITION_LIFETIME};
+  datagram_IntOrBadMessage id =
+      datagram_Sender_queue(&server->sender, (uintptr_t)frame, sizeof *frame, expires_at);
+  check(id.kind == datagram_IntOrBadMessage_ok, "queueing a message");
+  frame->id = id.ok;
+}
+
+static void read_ack(Server *server) {
+  datagram_Range ranges[MAX_RANGES];
+  ssize_t size = recv(server->socket, ranges, sizeof ranges, 0);
+  check(size >= 0, "receiving an acknowledgment");
+
+  // A real server would drop a peer whose acknowledgment is refused.
+  datagram_RangeSlice slice = {ranges, (size_t)size / sizeof ranges[0]};
+  datagram_NothingOrBadAck result = datagram_Sender_on_ack(&server->sender, now(), slice, 0);
+  check(result.kind == datagram_NothingOrBadAck_ok, "the player acknowledges only what was sent");
+}
+
+static void send_packets(Server *server) {
+  datagram_PacketOrNone next;
+  while ((next = datagram_Sender_next_packet(&server->sender, now())).is_some) {
+    WirePacket wire = {.number = next.value.number};
+    for (size_t i = 0; i < next.value.messages.size; i++) {
+      wire.frames[i] = *(Frame *)(uintptr_t)next.value.messages.data[i].tag;
+    }
+
+    // A send that fails is one more lost packet, which the sender will find and repair.
+    if (send(server->socket, &wire, (size_t)next.value.size, 0) < 0) perror("send");
+    datagram_drop_Packet(&next.value);
+  }
+}
+
+static void handle_events(Server *server) {
+  datagram_EventOrNone next;
+  while ((next = datagram_Sender_next_event(&server->sender)).is_some) {
+    switch (next.value.kind) {
+      case datagram_Event_acknowledged:
+        free((Frame *)(uintptr_t)next.value.acknowledged.tag);
+        server->acknowledged++;
+        break;
+      case datagram_Event_expired:
+        free((Frame *)(uintptr_t)next.value.expired.tag);
+        server->expired++;
+        break;
+      case datagram_Event_packet_lost:
+        server->lost++;
+        break;
+    }
+  }
+}
+
+// ---- The player ----
+
+typedef struct {
+  int socket, packets, chats;
+  bool has_message[2 * TICKS];
+  // The latest runs of packets that arrived, newest first.
+  datagram_Range ranges[MAX_RANGES];
+  size_t range_count;
+} Player;
+
+static void read_packet(Player *player) {
+  WirePacket wire;
+  ssize_t size = recv(player->socket, &wire, sizeof wire, 0);
+  check(size >= (ssize_t)sizeof wire.number, "receiving a packet");
+  if (++player->packets % 7 == 0) return;
+
+  // A message can arrive twice, if its first packet was only late.
+  for (size_t i = 0; i < ((size_t)size - sizeof wire.number) / sizeof(Frame); i++) {
+    Frame *frame = &wire.frames[i];
+    check(0 <= frame->id && frame->id < 2 * TICKS, "a message has a known id");
+    if (player->has_message[frame->id]) continue;
+    player->has_message[frame->id] = true;
+    if (!frame->is_chat) continue;
+    player->chats++;
+    printf("Packet %2lld: %.*s\n", (long long)wire.number, (int)sizeof frame->text, frame->text);
+  }
+
+  if (player->range_count > 0 && player->ranges[0].last + 1 == wire.number) {
+    player->ranges[0].last = wire.number;
+  } else {
+    memmove(&player->ranges[1], &player->ranges[0], (MAX_RANGES - 1) * sizeof(datagram_Range));
+    player->ranges[0] = (datagram_Range){.first = wire.number, .last = wire.number};
+    if (player->range_count < MAX_RANGES) player->range_count++;
+  }
+
+  size_t ack_size = player->range_count * sizeof(datagram_Range);
+  if (send(player->socket, player->ranges, ack_size, 0) < 0) perror("send");
+}
+
+// ---- The event loop ----
+
+static void open_sockets(int sockets[2]) {
+  struct sockaddr_in addresses[2];
+  socklen_t size = sizeof addresses[0];
+  for (int i = 0; i < 2; i++) {
+    addresses[i] = (struct sockaddr_in){.sin_family = AF_INET, .sin_addr = {htonl(INADDR_LOOPBACK)}};
+    sockets[i] = socket(AF_INET, SOCK_DGRAM, 0);
+    check(bind(sockets[i], (struct sockaddr *)&addresses[i], size) == 0, "binding a socket");
+    check(getsockname(sockets[i], (struct sockaddr *)&addresses[i], &size) == 0, "naming a socket");
+  }
+
+  for (int i = 0; i < 2; i++) {
+    check(connect(sockets[i], (struct sockaddr *)&addresses[1 - i], size) == 0, "connecting");
+  }
+}
+
+int main(void) {
+  int sockets[2];
+  open_sockets(sockets);
+
+  datagram_Settings settings = datagram_default_settings();
+  settings.header_size = offsetof(WirePacket, frames);
+  settings.max_packet_size = sizeof(WirePacket);
+  datagram_SenderOrBadSetting made = datagram_Sender_new(&settings, now());
+  check(made.kind == datagram_SenderOrBadSetting_ok, "making a sender");
+
+  Server server = {.socket = sockets[0], .sender = made.ok};
+  Player player = {.socket = sockets[1]};
+  datagram_Moment next_tick = now();
+  for (int tick = 0;;) {
+    if (tick < TICKS && now() >= next_tick) {
+      queue_text(&server, false, tick);
+      if (tick % TICKS_PER_CHAT == 0) queue_text(&server, true, tick);
+      tick++;
+      next_tick += TICK;
+    }
+
+    datagram_Sender_on_timer(&server.sender, now());
+    send_packets(&server);
+    handle_events(&server);
+    check(datagram_Sender_stats(&server.sender).unanswered_probes < 8, "the player answers");
+
+    // Sleep until the next tick, the sender's timer or a datagram.
+    datagram_MomentOrNone timer = datagram_Sender_next_timer(&server.sender);
+    if (tick == TICKS && !timer.is_some) break;
+    bool is_tick_next = tick < TICKS && (!timer.is_some || next_tick < timer.value);
+    int64_t wait = (is_tick_next ? next_tick : timer.value) - now();
+    struct pollfd ready[2] = {{server.socket, POLLIN, 0}, {player.socket, POLLIN, 0}};
+    poll(ready, 2, wait <= 0 ? 0 : (int)((wait + MS - 1) / MS));
+    if (ready[0].revents) read_ack(&server);
+    if (ready[1].revents) read_packet(&player);
+  }
+
+  printf("%d packets were lost. %d messages were acknowledged, and %d expired.\n", server.lost,
+         server.acknowledged, server.expired);
+  check(player.chats == TICKS / TICKS_PER_CHAT, "every chat line arrives");
+  check(server.acknowledged + server.expired == TICKS + player.chats, "every frame is freed");
+  printf("All %d chat lines arrived.\n", player.chats);
+
+  datagram_drop_Sender(&server.sender);
+  close(sockets[0]);
+  close(sockets[1]);
+}
