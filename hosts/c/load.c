@@ -1,0 +1,131 @@
+// Runs the built library at a busy server's size and at a hostile one, and prints how long it takes.
+#define _POSIX_C_SOURCE 200809L
+#include <stdio.h>
+#include <stdlib.h>
+#include <time.h>
+#include "datagram.h"
+
+enum { MS = 1000 };
+
+static void check(bool is_fine, const char *what) {
+  if (is_fine) return;
+  fprintf(stderr, "load: failed: %s\n", what);
+  exit(1);
+}
+
+static datagram_Sender new_sender(void) {
+  datagram_Settings settings = datagram_default_settings();
+  settings.max_burst = INT64_MAX;
+  datagram_SenderOrBadSetting made = datagram_Sender_new(&settings, 0);
+  check(made.kind == datagram_SenderOrBadSetting_ok, "making a sender");
+  return made.ok;
+}
+
+static void ack(datagram_Sender *sender, datagram_Moment now, datagram_Range *ranges, size_t count) {
+  datagram_RangeSlice slice = {ranges, count};
+  check(datagram_Sender_on_ack(sender, now, slice, 0).kind == datagram_NothingOrBadAck_ok, "an ack");
+}
+
+// Sends all that may go, and returns the numbers. The range is backward if there were none.
+static datagram_Range flush(datagram_Sender *sender, datagram_Moment now) {
+  datagram_Range sent = {.first = 0, .last = -1};
+  datagram_PacketOrNone next;
+  while ((next = datagram_Sender_next_packet(sender, now)).is_some) {
+    if (sent.last < 0) sent.first = next.value.number;
+    sent.last = next.value.number;
+    datagram_drop_Packet(&next.value);
+  }
+
+  return sent;
+}
+
+// Returns how many messages were settled.
+static int64_t drain(datagram_Sender *sender) {
+  int64_t settled = 0;
+  datagram_EventOrNone next;
+  while ((next = datagram_Sender_next_event(sender)).is_some) {
+    settled += next.value.kind != datagram_Event_packet_lost;
+  }
+
+  return settled;
+}
+
+static void report(const char *title, clock_t start, int64_t messages) {
+  double seconds = (double)(clock() - start) / CLOCKS_PER_SEC;
+  printf("%s: %.2f s, %.0f ns a message\n", title, seconds, seconds * 1e9 / (double)messages);
+}
+
+// Each player gets eight messages a tick. An acknowledgment takes four ticks, and 5% never come.
+static void many_players(void) {
+  enum { PLAYERS = 1000, TICKS = 600, MESSAGES = 8, LAG = 4 };
+  static datagram_Sender senders[PLAYERS];
+  static datagram_Range sent[PLAYERS][LAG];
+  for (int player = 0; player < PLAYERS; player++) senders[player] = new_sender();
+
+  clock_t start = clock();
+  int64_t accounted = 0;
+  for (int tick = 0; tick < TICKS; tick++) {
+    datagram_Moment now = (int64_t)tick * 16 * MS;
+    for (int player = 0; player < PLAYERS; player++) {
+      datagram_Sender *sender = &senders[player];
+      datagram_Range *range = &sent[player][tick % LAG];
+      if (tick >= LAG && range->last >= 0 && rand() % 20 != 0) ack(sender, now, range, 1);
+      for (int i = 0; i < MESSAGES; i++) {
+        datagram_Sender_queue(sender, 0, 30, (datagram_MomentOrNone){i > 0, now + 100 * MS});
+      }
+
+      datagram_Sender_on_timer(sender, now);
+      *range = flush(sender, now);
+      accounted += drain(sender);
+    }
+  }
+
+  report("1,000 players for 600 ticks", start, PLAYERS * TICKS * MESSAGES);
+  for (int player = 0; player < PLAYERS; player++) {
+    accounted += datagram_Sender_stats(&senders[player]).pending_messages;
+    datagram_drop_Sender(&senders[player]);
+  }
+
+  check(accounted == PLAYERS * TICKS * MESSAGES, "every message is settled or pending");
+}
+
+// The window doubles until 327,680 packets are in flight. The peer then acknowledges every other one,
+// newest first, and after that repeats a range of every packet as many times.
+static void huge_backlog(void) {
+  enum { MESSAGES = 1000000, WIDEST = 327680 };
+  static datagram_Range ranges[WIDEST / 2];
+  datagram_Sender sender = new_sender();
+  clock_t start = clock();
+  for (int i = 0; i < MESSAGES; i++) {
+    datagram_Sender_queue(&sender, 0, 1184, (datagram_MomentOrNone){i % 2, INT64_C(1000000) * MS - i});
+  }
+
+  datagram_Moment now = 0;
+  datagram_Range sent;
+  while (sent = flush(&sender, now), sent.last - sent.first + 1 < WIDEST) {
+    ack(&sender, now += 50 * MS, &sent, 1);
+  }
+
+  for (int i = 0; i < WIDEST / 2; i++) {
+    ranges[i] = (datagram_Range){.first = sent.last - 2 * i, .last = sent.last - 2 * i};
+  }
+
+  ack(&sender, now += 50 * MS, ranges, WIDEST / 2);
+  for (int i = 0; i < WIDEST / 2; i++) ranges[i] = (datagram_Range){.first = 0, .last = sent.last};
+  ack(&sender, now, ranges, WIDEST / 2);
+
+  while (datagram_Sender_next_timer(&sender).is_some) {
+    sent = flush(&sender, now += 50 * MS);
+    if (sent.last >= 0) ack(&sender, now += 50 * MS, &sent, 1);
+  }
+
+  check(drain(&sender) == MESSAGES, "every message is settled");
+  check(datagram_Sender_stats(&sender).slowdowns == 1, "one burst slows the sender once");
+  report("A backlog of a million messages", start, MESSAGES);
+  datagram_drop_Sender(&sender);
+}
+
+int main(void) {
+  many_players();
+  huge_backlog();
+}
