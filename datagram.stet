@@ -1,7 +1,7 @@
 // The sending half of a reliable datagram protocol. The server keeps the socket, the payloads and
 // the clock, and a Sender says what to send and when.
 
-import ./core/flight { BadAck, Flight, PacketSize, Range }
+import ./core/flight { BadAck, Flight, PacketSize, Range, covers }
 import ./core/outbox { Event, Message, Outbox }
 import ./core/pacer { Pacer, Rate }
 import ./core/probes { Probes }
@@ -73,6 +73,10 @@ pub type Sender {
   pacer: Pacer,
   events: Deque<Event> = Deque(),
 }
+  // **Rising numbers.** Only sending a packet moves the count, or puts anything in flight.
+  claim every method except [next_packet] {
+    @flight.next_number == old @flight.next_number and @flight.only_shrank_from(old @flight)
+  }
 
 export fn default_settings() -> Settings { Settings {} }
 
@@ -106,6 +110,20 @@ export fn Sender.queue(edit self, tag: u64, size: Int, expires_at: Moment?) -> I
 
 // Returns the next packet to send, if there's one that may go now. Call it until it returns none.
 export fn Sender.next_packet(edit self, now: Moment) -> Packet? {
+  // **Rising numbers.** Each packet takes the next number.
+  claim @flight.next_number == old @flight.next_number + if result is none { 0 } else { 1 }
+  claim if result is some(packet) { packet.number == old @flight.next_number }
+
+  // **Bytes in flight.** The packet goes in flight with its true size, and no other is touched.
+  claim if result is some(packet) {
+    @flight.packets.get(packet.number)?.size == packet.size
+      and packet.size == @settings.header_size + packet.messages.sum(message => message.size)
+  }
+
+  claim every number: Int {
+    result?.number == number or @flight.packets.get(number) == (old @flight.packets).get(number)
+  }
+
   @advance(now)
   is_probe = @probes.is_due
   may_send = @send_time() is some(time) and time <= @now
@@ -124,6 +142,21 @@ export fn Sender.next_packet(edit self, now: Moment) -> Packet? {
 // Reports an acknowledgment. `delay_micros` is how long the peer says that it held it, after the
 // highest packet in it arrived. It and the ranges can come straight from the network, unchecked.
 export fn Sender.on_ack(edit self, now: Moment, ranges: [Range], delay_micros: u64) fails BadAck {
+  // **Bad peers.** Just the acknowledgments that can't be true are refused, and they change
+  // nothing.
+  claim succeeds == every range in ranges { 0 <= range.first <= range.last < @flight.next_number }
+  claim if fails { identical(self, old self) }
+
+  // **Bytes in flight.** The packets that it names leave the flight. Any other that leaves was
+  // overtaken by one that arrived.
+  claim if succeeds {
+    every number: Int { not (covers(ranges, number) and @flight.packets.has(number)) }
+  }
+
+  claim every number in @flight.largest_acknowledged + 1..@flight.next_number {
+    @flight.packets.has(number) == (old @flight.packets).has(number)
+  }
+
   largest_before = @flight.largest_acknowledged
   acknowledged = @flight.acknowledge(ranges)
 
@@ -146,6 +179,11 @@ export fn Sender.on_ack(edit self, now: Moment, ranges: [Range], delay_micros: u
 
 // Reports that the timer went off. A call that's early, late or repeated does no harm.
 export fn Sender.on_timer(edit self, now: Moment) {
+  // **Bytes in flight.** Silence alone loses no packet.
+  claim every number in @flight.largest_acknowledged + 1..@flight.next_number {
+    @flight.packets.has(number) == (old @flight.packets).has(number)
+  }
+
   @advance(now)
   if @loss_time() is not none {
     @declare_losses()
@@ -166,6 +204,9 @@ export fn Sender.next_timer(self) -> Moment? {
 export fn Sender.next_event(edit self) -> Event? { @events.pop_front() }
 
 export fn Sender.stats(self) -> Stats {
+  // **Bytes in flight.**
+  claim result.bytes_in_flight == @flight.packets.entries().sum(entry => entry.value.size)
+
   Stats {
     bytes_in_flight: @flight.bytes,
     window: @window.bytes,
@@ -183,6 +224,12 @@ fn Sender.advance(edit self, now: Moment) {
 }
 
 fn Sender.declare_losses(edit self) {
+  claim @flight.largest_acknowledged == old @flight.largest_acknowledged
+  claim every number: Int {
+    number < @flight.largest_acknowledged
+      or @flight.packets.has(number) == (old @flight.packets).has(number)
+  }
+
   lost = @flight.declare_losses(@now, @round_trip.loss_delay())
   @window.on_lost(lost, @flight.next_number, @probe_timeout() * outage_timeouts)
   for packet in lost {

@@ -23,11 +23,38 @@ pub type Flight {
   // This is -1 until a packet has been acknowledged.
   pub readonly largest_acknowledged: Int = -1,
 }
+  claim @packets.is_valid()
+  claim @bytes == @packets.entries().sum(entry => entry.value.size)
+  claim -1 <= @largest_acknowledged < @next_number
+  claim every entry in @packets.entries() {
+    entry.value.number == entry.key and 0 <= entry.key < @next_number
+  }
+
+pub spec fn Range.has(self, number: Int) -> Bool { @first <= number <= @last }
+
+pub spec fn covers(ranges: [Range], number: Int) -> Bool {
+  any range in ranges { range.has(number) }
+}
+
+// Whether each packet in flight was there before, unchanged.
+pub spec fn Flight.only_shrank_from(self, before: Flight) -> Bool {
+  every number: Int {
+    not @packets.has(number) or @packets.get(number) == before.packets.get(number)
+  }
+}
 
 pub fn Flight.new() -> Flight { Flight { packets: sorted.SortedMap.new() } }
 
 // Records a new packet, and returns its number.
 pub fn Flight.send(edit self, size: PacketSize, now: Moment) -> Int {
+  claim result == old @next_number and @next_number == result + 1
+  claim @packets.get(result) == Sent { number: result, size, time: now }
+  claim every other: Int {
+    other == result or @packets.get(other) == (old @packets).get(other)
+  }
+
+  claim @bytes == old @bytes + size and @largest_acknowledged == old @largest_acknowledged
+
   number = @next_number
   _ = @packets.put(number, Sent { number, size, time: now })
   @bytes += size
@@ -38,28 +65,73 @@ pub fn Flight.send(edit self, size: PacketSize, now: Moment) -> Int {
 // Takes the packets in these ranges out of flight, and returns them. The ranges come from the
 // network, so they may repeat, overlap or be in any order.
 pub fn Flight.acknowledge(edit self, ranges: [Range]) -> List<Sent> fails BadAck {
+  claim succeeds == every range in ranges { 0 <= range.first <= range.last < @next_number }
+  claim if fails { identical(self, old self) }
+  claim @next_number == old @next_number
+  claim if succeeds {
+    every range in ranges { range.last <= @largest_acknowledged }
+  }
+
+  claim @largest_acknowledged == old @largest_acknowledged
+    or any range in ranges { range.last == @largest_acknowledged }
+
+  claim if succeeds {
+    every number: Int {
+      @packets.get(number) == if covers(ranges, number) { none } else { (old @packets).get(number) }
+    }
+  }
+
   for range in ranges {
     if range.first > range.last { fail :backward_range }
     if range.first < 0 or range.last >= @next_number { fail :never_sent }
   }
 
   var acknowledged = List<Sent>()
-  for range in ranges {
-    // This visits packets and not numbers, so a huge range costs no more than a small one.
-    while @first_in(range) is some(packet) {
-      _ = @packets.remove(packet.number)
-      @bytes -= packet.size
-      acknowledged.push(packet)
+  for at, range in ranges {
+    invariant every number: Int {
+      @packets.get(number)
+        == if covers(ranges[..at], number) { none } else { (old @packets).get(number) }
     }
 
+    @remove_range(range, edit acknowledged)
     @largest_acknowledged = max(@largest_acknowledged, range.last)
   }
 
   acknowledged
 }
 
+// This visits packets and not numbers, so a huge range costs no more than a small one.
+fn Flight.remove_range(edit self, range: Range, edit removed: List<Sent>) {
+  claim every number: Int {
+    @packets.get(number) == if range.has(number) { none } else { (old @packets).get(number) }
+  }
+
+  claim @next_number == old @next_number and @largest_acknowledged == old @largest_acknowledged
+
+  while @first_in(range) is some(packet) {
+    invariant every number: Int {
+      range.has(number) or @packets.get(number) == (old @packets).get(number)
+    }
+
+    _ = @packets.remove(packet.number)
+    @bytes -= packet.size
+    removed.push(packet)
+  }
+}
+
 // Takes the packets that are now lost out of flight, and returns them, oldest first.
 pub fn Flight.declare_losses(edit self, now: Moment, loss_delay: Duration) -> List<Sent> {
+  claim every packet in result {
+    (old @packets).has(packet.number) and packet.number < @largest_acknowledged
+  }
+
+  claim every number: Int {
+    is_lost = any packet in result { packet.number == number }
+    @packets.get(number) == if is_lost { none } else { (old @packets).get(number) }
+  }
+
+  claim @next_number == old @next_number and @largest_acknowledged == old @largest_acknowledged
+
   var lost = List<Sent>()
   while @oldest_overtaken() is some(packet) {
     is_far_behind = @largest_acknowledged - packet.number >= reordering_limit
@@ -85,6 +157,14 @@ fn Flight.oldest_overtaken(self) -> Sent? {
 }
 
 fn Flight.first_in(self, range: Range) -> Sent? {
+  claim if result is some(packet) {
+    range.has(packet.number) and @packets.get(packet.number) == packet
+  }
+
+  claim if result is none {
+    every number: Int { not (range.has(number) and @packets.has(number)) }
+  }
+
   entry = try @packets.iter().at_least(range.first).first()
   if entry.key <= range.last { entry.value } else { none }
 }
