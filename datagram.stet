@@ -78,6 +78,18 @@ pub type Sender {
     @flight.next_number == old @flight.next_number and @flight.only_shrank_from(old @flight)
   }
 
+  // **No stale resend.** A settled message never comes back, and a pending one stays as it is. The
+  // two methods that are left out have claims of their own.
+  claim every method except [queue, next_packet] {
+    @outbox.next_id == old @outbox.next_id
+      and every id, entry in @outbox.pending { (old @outbox.pending).get(id) == entry }
+  }
+
+  // **Nothing forgotten.** Without an acknowledgment, a message is only given up when it expires.
+  claim every method except [on_ack] {
+    every id, entry in old @outbox.pending { @outbox.pending.has(id) or entry.has_expired(@now) }
+  }
+
 export fn default_settings() -> Settings { Settings {} }
 
 export fn Sender.new(settings: Settings, now: Moment) -> Sender fails BadSetting {
@@ -103,6 +115,21 @@ export fn Sender.new(settings: Settings, now: Moment) -> Sender fails BadSetting
 // acknowledged, but never at or after `expires_at`. Give none for a message that must arrive.
 export fn Sender.queue(edit self, tag: u64, size: Int, expires_at: Moment?) -> Int
     fails BadMessage {
+  claim succeeds == (0 <= size <= @settings.max_packet_size - @settings.header_size)
+  claim if fails { identical(self, old self) }
+  claim if succeeds {
+    result == old @outbox.next_id
+      and @outbox.next_id == result + 1
+      and @outbox.pending.get(result) is some(entry)
+      and entry.message == Message { id: result, tag, size }
+      and entry.expires_at == expires_at
+      and entry.packets.is_empty()
+  }
+
+  claim every id: Int {
+    id == old @outbox.next_id or @outbox.pending.get(id) == (old @outbox.pending).get(id)
+  }
+
   if size < 0 { fail :negative_size }
   if size > @room() { fail :too_large }
   @outbox.add(tag, size, expires_at)
@@ -122,6 +149,24 @@ export fn Sender.next_packet(edit self, now: Moment) -> Packet? {
 
   claim every number: Int {
     result?.number == number or @flight.packets.get(number) == (old @flight.packets).get(number)
+  }
+
+  // **No stale resend.** It has only pending messages that haven't expired. Just those record that
+  // it carried them, and no message is added.
+  claim @now == max(old @now, now) and @outbox.next_id == old @outbox.next_id
+  claim if result is some(packet) {
+    every message in packet.messages {
+      @outbox.pending.get(message.id) is some(entry)
+        and entry.message == message
+        and not entry.has_expired(@now)
+    }
+  }
+
+  claim every id, entry in @outbox.pending {
+    (old @outbox.pending).get(id) is some(before) and match result {
+      some(packet) => entry.follows(before, packet.number, packet.messages)
+      none => entry == before
+    }
   }
 
   @advance(now)
@@ -157,11 +202,29 @@ export fn Sender.on_ack(edit self, now: Moment, ranges: [Range], delay_micros: u
     @flight.packets.has(number) == (old @flight.packets).has(number)
   }
 
+  // **No stale resend, and nothing forgotten.** It settles just the messages that were ever in a
+  // packet that it names, and those that have expired.
+  claim if succeeds { @now == max(old @now, now) }
+  claim if succeeds {
+    every id, entry in old @outbox.pending {
+      has_arrived = any range in ranges { entry.was_in(range) }
+      @outbox.pending.has(id) == not (has_arrived or entry.has_expired(@now))
+    }
+  }
+
   largest_before = @flight.largest_acknowledged
   acknowledged = @flight.acknowledge(ranges)
 
   // This comes before expiry, so that a message that's known to have arrived is reported that way.
-  for range in ranges { @outbox.acknowledge(range, edit @events) }
+  for at, range in ranges {
+    invariant every id, entry in @outbox.pending { (old @outbox.pending).get(id) == entry }
+    invariant every id, entry in old @outbox.pending {
+      @outbox.pending.has(id) == not any done in ranges[..at] { entry.was_in(done) }
+    }
+
+    @outbox.acknowledge(range, edit @events)
+  }
+
   @advance(now)
 
   if not acknowledged.is_empty() { @probes.on_answer() }
@@ -179,6 +242,8 @@ export fn Sender.on_ack(edit self, now: Moment, ranges: [Range], delay_micros: u
 
 // Reports that the timer went off. A call that's early, late or repeated does no harm.
 export fn Sender.on_timer(edit self, now: Moment) {
+  claim @now == max(old @now, now)
+
   // **Bytes in flight.** Silence alone loses no packet.
   claim every number in @flight.largest_acknowledged + 1..@flight.next_number {
     @flight.packets.has(number) == (old @flight.packets).has(number)
@@ -224,6 +289,7 @@ fn Sender.advance(edit self, now: Moment) {
 }
 
 fn Sender.declare_losses(edit self) {
+  claim identical(@outbox.pending, old @outbox.pending)
   claim @flight.largest_acknowledged == old @flight.largest_acknowledged
   claim every number: Int {
     number < @flight.largest_acknowledged

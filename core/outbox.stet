@@ -26,6 +26,22 @@ pub data Pending {
   packets: List<Int> = [],
 }
 
+pub spec fn Pending.has_expired(self, now: Moment) -> Bool {
+  @expires_at is some(time) and time <= now
+}
+
+pub spec fn Pending.was_in(self, range: Range) -> Bool {
+  any packet in @packets { range.has(packet) }
+}
+
+// Whether this is `before`, with the packet added to its record just if it's one of those messages.
+pub spec fn Pending.follows(self, before: Pending, packet: Int, messages: [Message]) -> Bool {
+  is_carried = any message in messages { message.id == @message.id }
+  @message == before.message
+    and @expires_at == before.expires_at
+    and @packets == if is_carried { before.packets + [packet] } else { before.packets }
+}
+
 // One trip of a message: the number of the packet that carried it, and its id.
 type Trip = (Int, Int)
 
@@ -41,6 +57,26 @@ pub type Outbox {
   expiries: sorted.SortedMap<(Moment, Int), ()>,
   pub readonly next_id: Int = 0,
 }
+  claim @waiting.is_valid() and @trips.is_valid() and @expiries.is_valid()
+  claim @next_id >= 0
+  claim every id, entry in @pending { entry.message.id == id and 0 <= id < @next_id }
+
+  // Each index agrees with `pending`, both ways.
+  claim every id, entry in @pending {
+    every packet in entry.packets { @trips.has((packet, id)) }
+  }
+
+  claim every trip in @trips.entries() {
+    @pending.get(trip.key.1) is some(entry) and entry.packets.has(trip.key.0)
+  }
+
+  claim every id, entry in @pending {
+    if entry.expires_at is some(time) { @expiries.has((time, id)) }
+  }
+
+  claim every expiry in @expiries.entries() {
+    @pending.get(expiry.key.1) is some(entry) and entry.expires_at == expiry.key.0
+  }
 
 pub fn Outbox.new() -> Outbox {
   Outbox {
@@ -52,6 +88,15 @@ pub fn Outbox.new() -> Outbox {
 
 // Queues a message, and returns its id.
 pub fn Outbox.add(edit self, tag: u64, size: PacketSize, expires_at: Moment?) -> Int {
+  claim result == old @next_id and @next_id == result + 1
+  claim @pending.get(result) is some(entry)
+    and entry.message == Message { id: result, tag, size }
+    and entry.expires_at == expires_at
+    and entry.packets.is_empty()
+  claim every other: Int {
+    other == result or @pending.get(other) == (old @pending).get(other)
+  }
+
   id = @next_id
   @pending[id] = Pending { message: Message { id, tag, size }, expires_at }
   if expires_at is some(time) { _ = @expiries.put((time, id), ()) }
@@ -63,8 +108,20 @@ pub fn Outbox.add(edit self, tag: u64, size: PacketSize, expires_at: Moment?) ->
 // Chooses the messages for a packet that has `room` bytes for them. The oldest go first, and none
 // jumps the queue to fill a gap, since a stream of small ones could then starve a large one.
 pub fn Outbox.fill(edit self, packet: Int, room: PacketSize) -> List<Message> {
+  claim result.sum(message => message.size) <= room
+  claim every message in result { @pending.get(message.id)?.message == message }
+  claim every id: Int { @pending.has(id) == (old @pending).has(id) }
+  claim every id, entry in @pending { entry.follows((old @pending)[id], packet, result) }
+  claim @next_id == old @next_id
+
   var chosen = List<Message>(), left = room
   while @waiting.first()?.key is some(id) {
+    invariant every key: Int { @pending.has(key) == (old @pending).has(key) }
+    invariant every key, each in @pending { each.follows((old @pending)[key], packet, chosen) }
+    invariant every message in chosen {
+      not @waiting.has(message.id) and @pending.get(message.id)?.message == message
+    }
+
     edit entry = @pending.get(id) else panic("a waiting message is pending")
     if entry.message.size > left { break }
 
@@ -80,7 +137,14 @@ pub fn Outbox.fill(edit self, packet: Int, room: PacketSize) -> List<Message> {
 
 // Settles each message that was ever in one of these packets.
 pub fn Outbox.acknowledge(edit self, range: Range, edit events: Deque<Event>) {
+  claim every id, entry in @pending { (old @pending).get(id) == entry and not entry.was_in(range) }
+  claim every id, entry in old @pending { @pending.has(id) or entry.was_in(range) }
+  claim @next_id == old @next_id
+
   while @trips.iter().at_least((range.first, 0)).first()?.key is some((packet, id)) {
+    invariant every key, entry in @pending { (old @pending).get(key) == entry }
+    invariant every key, entry in old @pending { @pending.has(key) or entry.was_in(range) }
+
     if packet > range.last { break }
     events.push_back(:acknowledged(@settle(id)))
   }
@@ -88,7 +152,17 @@ pub fn Outbox.acknowledge(edit self, range: Range, edit events: Deque<Event>) {
 
 // Settles each message whose time is up, even if it's in flight.
 pub fn Outbox.expire(edit self, now: Moment, edit events: Deque<Event>) {
+  claim every id, entry in @pending {
+    (old @pending).get(id) == entry and not entry.has_expired(now)
+  }
+
+  claim every id, entry in old @pending { @pending.has(id) or entry.has_expired(now) }
+  claim @next_id == old @next_id
+
   while @expiries.first()?.key is some((time, id)) {
+    invariant every key, entry in @pending { (old @pending).get(key) == entry }
+    invariant every key, entry in old @pending { @pending.has(key) or entry.has_expired(now) }
+
     if time > now { break }
     events.push_back(:expired(@settle(id)))
   }
@@ -118,9 +192,23 @@ fn Outbox.carried_by(self, packet: Int) -> List<Int> {
 
 // Forgets a message, so that nothing can send it again.
 fn Outbox.settle(edit self, id: Int) -> Message {
+  claim not @pending.has(id) and @next_id == old @next_id
+  claim every other: Int {
+    other == id or @pending.get(other) == (old @pending).get(other)
+  }
+
   entry = @pending.swap_remove(id) else panic("only a pending message is settled")
   _ = @waiting.remove(id)
   if entry.expires_at is some(time) { _ = @expiries.remove((time, id)) }
-  for packet in entry.packets { _ = @trips.remove((packet, id)) }
+  for at, packet in entry.packets {
+    invariant @trips.is_valid()
+    invariant every trip: Trip {
+      @trips.has(trip)
+        == ((old @trips).has(trip) and not (trip.1 == id and entry.packets[..at].has(trip.0)))
+    }
+
+    _ = @trips.remove((packet, id))
+  }
+
   entry.message
 }
