@@ -73,6 +73,8 @@ pub type Sender {
   pacer: Pacer,
   events: Deque<Event> = Deque(),
 }
+  claim @window.packet_size == @settings.max_packet_size
+
   // **Rising numbers.** Only sending a packet moves the count, or puts anything in flight.
   claim every method except [next_packet] {
     @flight.next_number == old @flight.next_number and @flight.only_shrank_from(old @flight)
@@ -89,6 +91,28 @@ pub type Sender {
   claim every method except [on_ack] {
     every id, entry in old @outbox.pending { @outbox.pending.has(id) or entry.has_expired(@now) }
   }
+
+  // **One slowdown.**
+  claim every method except [on_ack] { @slows_once_a_burst(old self, []) }
+
+// Either the window didn't shrink, or a packet that was sent after the last slowdown has left the
+// flight unacknowledged. Then every packet that has been sent so far belongs to this burst.
+spec fn Sender.slows_once_a_burst(self, before: Sender, acknowledged: [Range]) -> Bool {
+  has_new_loss = any number: Int {
+    number >= before.window.burst_end
+      and not covers(acknowledged, number)
+      and before.flight.packets.has(number)
+      and not @flight.packets.has(number)
+  }
+
+  if @window.slowdowns == before.window.slowdowns {
+    @window.bytes >= before.window.bytes and @window.burst_end == before.window.burst_end
+  } else {
+    has_new_loss
+      and @window.slowdowns == before.window.slowdowns + 1
+      and @window.burst_end == @flight.next_number
+  }
+}
 
 export fn default_settings() -> Settings { Settings {} }
 
@@ -169,6 +193,14 @@ export fn Sender.next_packet(edit self, now: Moment) -> Packet? {
     }
   }
 
+  // **No flooding.** A packet is never too large, and only a probe goes past the window.
+  claim if result is some(packet) {
+    packet.size <= @settings.max_packet_size
+      and packet.is_probe == old @probes.is_due
+      and (packet.is_probe or @flight.bytes <= @window.bytes)
+      and not @probes.is_due
+  }
+
   @advance(now)
   is_probe = @probes.is_due
   may_send = @send_time() is some(time) and time <= @now
@@ -212,6 +244,9 @@ export fn Sender.on_ack(edit self, now: Moment, ranges: [Range], delay_micros: u
     }
   }
 
+  // **One slowdown.**
+  claim @slows_once_a_burst(old self, ranges)
+
   largest_before = @flight.largest_acknowledged
   acknowledged = @flight.acknowledge(ranges)
 
@@ -237,7 +272,13 @@ export fn Sender.on_ack(edit self, now: Moment, ranges: [Range], delay_micros: u
 
   // Losses come first, so that packets from a burst that has just been found don't grow the window.
   @declare_losses()
-  for packet in acknowledged { @window.on_acknowledged(packet) }
+  spec after_losses = @window
+  for packet in acknowledged {
+    invariant @window.bytes >= after_losses.bytes and @window.burst_end == after_losses.burst_end
+    invariant @window.slowdowns == after_losses.slowdowns
+
+    @window.on_acknowledged(packet)
+  }
 }
 
 // Reports that the timer went off. A call that's early, late or repeated does no harm.

@@ -7,7 +7,7 @@ const min_packets = 2
 
 pub type Window {
   // The size of a full packet.
-  packet_size: PacketSize,
+  pub readonly packet_size: PacketSize,
   pub readonly bytes: Int,
   // The window doubles in each round trip until it reaches this, and then grows by a packet in
   // each.
@@ -21,6 +21,8 @@ pub type Window {
   last_busy: Int = -1,
   pub readonly slowdowns: Int = 0,
 }
+  // With nothing in flight, there's always room.
+  claim @bytes >= min_packets * @packet_size
 
 pub fn Window.new(packet_size: PacketSize) -> Window {
   Window { packet_size, bytes: initial_packets * packet_size }
@@ -54,6 +56,14 @@ pub fn Window.on_acknowledged(edit self, packet: Sent) {
 // Slows down, unless all of these packets belong to a burst that has already had its slowdown.
 // `lost` is in order, and `next_number` is that of the next packet to be sent.
 pub fn Window.on_lost(edit self, lost: [Sent], next_number: Int, outage: Duration) {
+  claim if lost.all(packet => packet.number < old @burst_end) {
+    identical(self, old self)
+  } else {
+    @burst_end == next_number
+      and @slowdowns == old @slowdowns + 1
+      and @bytes <= max(old @bytes / 2, 2 * @packet_size)
+  }
+
   if lost.all(packet => packet.number < @burst_end) { return }
 
   least = min_packets * @packet_size
