@@ -75,6 +75,12 @@ pub type Sender {
 }
   claim @window.packet_size == @settings.max_packet_size
 
+  // **Nothing forgotten.** Each pending message is waiting to be sent, or else is in flight.
+  claim every id, entry in @outbox.pending {
+    @outbox.waiting.has(id)
+      or (entry.packets.last() is some(number) and @flight.packets.has(number))
+  }
+
   // **Rising numbers.** Only sending a packet moves the count, or puts anything in flight.
   claim every method except [next_packet] {
     @flight.next_number == old @flight.next_number and @flight.only_shrank_from(old @flight)
@@ -253,6 +259,7 @@ export fn Sender.on_ack(edit self, now: Moment, ranges: [Range], delay_micros: u
   // This comes before expiry, so that a message that's known to have arrived is reported that way.
   for at, range in ranges {
     invariant every id, entry in @outbox.pending { (old @outbox.pending).get(id) == entry }
+    invariant @outbox.keeps_waiting(old @outbox)
     invariant every id, entry in old @outbox.pending {
       @outbox.pending.has(id) == not any done in ranges[..at] { entry.was_in(done) }
     }
@@ -301,6 +308,9 @@ export fn Sender.on_timer(edit self, now: Moment) {
 // When to call on_timer and then next_packet, or none if there's nothing to wait for. Any call
 // that edits the sender can change it.
 export fn Sender.next_timer(self) -> Moment? {
+  // **Nothing forgotten.** The sender doesn't fall asleep with work to do.
+  claim if @outbox.pending.size > 0 or @flight.bytes > 0 { result is not none }
+
   recovery_time = @loss_time() else @probe_time()
   time = try earlier(recovery_time, earlier(@send_time(), @outbox.next_expiry()))
   max(time, @now)
@@ -337,9 +347,15 @@ fn Sender.declare_losses(edit self) {
       or @flight.packets.has(number) == (old @flight.packets).has(number)
   }
 
+  outage = @probe_timeout() * outage_timeouts
   lost = @flight.declare_losses(@now, @round_trip.loss_delay())
-  @window.on_lost(lost, @flight.next_number, @probe_timeout() * outage_timeouts)
-  for packet in lost {
+  @window.on_lost(lost, @flight.next_number, outage)
+  for at, packet in lost {
+    invariant @outbox.keeps_waiting(old @outbox)
+    invariant every id, entry in @outbox.pending {
+      @outbox.waiting.has(id) or every done in lost[..at] { entry.packets.last() != done.number }
+    }
+
     @outbox.resend(packet.number)
     @events.push_back(:packet_lost(packet.number))
   }

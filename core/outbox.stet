@@ -78,6 +78,11 @@ pub type Outbox {
     @pending.get(expiry.key.1) is some(entry) and entry.expires_at == expiry.key.0
   }
 
+// Whether each message that was waiting still is, unless it has been settled.
+pub spec fn Outbox.keeps_waiting(self, before: Outbox) -> Bool {
+  every id, _ in @pending { @waiting.has(id) or not before.waiting.has(id) }
+}
+
 pub fn Outbox.new() -> Outbox {
   Outbox {
     waiting: sorted.SortedMap.new(),
@@ -89,6 +94,7 @@ pub fn Outbox.new() -> Outbox {
 // Queues a message, and returns its id.
 pub fn Outbox.add(edit self, tag: u64, size: PacketSize, expires_at: Moment?) -> Int {
   claim result == old @next_id and @next_id == result + 1
+  claim @waiting.has(result) and @keeps_waiting(old self)
   claim @pending.get(result) is some(entry)
     and entry.message == Message { id: result, tag, size }
     and entry.expires_at == expires_at
@@ -112,12 +118,20 @@ pub fn Outbox.fill(edit self, packet: Int, room: PacketSize) -> List<Message> {
   claim every message in result { @pending.get(message.id)?.message == message }
   claim every id: Int { @pending.has(id) == (old @pending).has(id) }
   claim every id, entry in @pending { entry.follows((old @pending)[id], packet, result) }
+  claim every id: Int {
+    not (old @waiting).has(id) or @waiting.has(id) or result.any(each => each.id == id)
+  }
+
   claim @next_id == old @next_id
 
   var chosen = List<Message>(), left = room
   while @waiting.first()?.key is some(id) {
     invariant every key: Int { @pending.has(key) == (old @pending).has(key) }
     invariant every key, each in @pending { each.follows((old @pending)[key], packet, chosen) }
+    invariant every key: Int {
+      not (old @waiting).has(key) or @waiting.has(key) or chosen.any(each => each.id == key)
+    }
+
     invariant every message in chosen {
       not @waiting.has(message.id) and @pending.get(message.id)?.message == message
     }
@@ -139,11 +153,13 @@ pub fn Outbox.fill(edit self, packet: Int, room: PacketSize) -> List<Message> {
 pub fn Outbox.acknowledge(edit self, range: Range, edit events: Deque<Event>) {
   claim every id, entry in @pending { (old @pending).get(id) == entry and not entry.was_in(range) }
   claim every id, entry in old @pending { @pending.has(id) or entry.was_in(range) }
+  claim @keeps_waiting(old self)
   claim @next_id == old @next_id
 
   while @trips.iter().at_least((range.first, 0)).first()?.key is some((packet, id)) {
     invariant every key, entry in @pending { (old @pending).get(key) == entry }
     invariant every key, entry in old @pending { @pending.has(key) or entry.was_in(range) }
+    invariant @keeps_waiting(old self)
 
     if packet > range.last { break }
     events.push_back(:acknowledged(@settle(id)))
@@ -157,11 +173,13 @@ pub fn Outbox.expire(edit self, now: Moment, edit events: Deque<Event>) {
   }
 
   claim every id, entry in old @pending { @pending.has(id) or entry.has_expired(now) }
+  claim @keeps_waiting(old self)
   claim @next_id == old @next_id
 
   while @expiries.first()?.key is some((time, id)) {
     invariant every key, entry in @pending { (old @pending).get(key) == entry }
     invariant every key, entry in old @pending { @pending.has(key) or entry.has_expired(now) }
+    invariant @keeps_waiting(old self)
 
     if time > now { break }
     events.push_back(:expired(@settle(id)))
@@ -172,7 +190,16 @@ pub fn Outbox.next_expiry(self) -> Moment? { @expiries.first().map(entry => entr
 
 // Queues the messages of a lost packet again, apart from any that a later packet has carried.
 pub fn Outbox.resend(edit self, packet: Int) {
-  for id in @carried_by(packet) {
+  claim @keeps_waiting(old self)
+  claim every id, entry in @pending { entry.packets.last() != packet or @waiting.has(id) }
+
+  ids = @carried_by(packet)
+  for at, id in ids {
+    invariant @keeps_waiting(old self)
+    invariant every done in ids[..at] {
+      @pending.get(done)?.packets.last() != packet or @waiting.has(done)
+    }
+
     entry = @pending.get(id) else panic("only a pending message has trips")
     if entry.packets.last() == packet { _ = @waiting.put(id, ()) }
   }
@@ -181,18 +208,22 @@ pub fn Outbox.resend(edit self, packet: Int) {
 // Queues the messages that have gone longest without an acknowledgment, though they aren't lost
 // yet.
 pub fn Outbox.repeat_oldest(edit self) {
+  claim @keeps_waiting(old self)
+
   (packet, _) = @trips.first()?.key else return
   for id in @carried_by(packet) { _ = @waiting.put(id, ()) }
 }
 
 // The ids of the pending messages that were in this packet.
 fn Outbox.carried_by(self, packet: Int) -> List<Int> {
+  claim every id, entry in @pending { not entry.packets.has(packet) or result.has(id) }
+
   @trips.iter().at_least((packet, 0)).at_most((packet, @next_id)).map((trip, _) => trip.1)
 }
 
 // Forgets a message, so that nothing can send it again.
 fn Outbox.settle(edit self, id: Int) -> Message {
-  claim not @pending.has(id) and @next_id == old @next_id
+  claim not @pending.has(id) and @next_id == old @next_id and @keeps_waiting(old self)
   claim every other: Int {
     other == id or @pending.get(other) == (old @pending).get(other)
   }
