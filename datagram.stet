@@ -1,6 +1,9 @@
 // The sending half of a reliable datagram protocol. The server keeps the socket, the payloads and
 // the clock, and a Sender says what to send and when.
 
+// A panic would abort the server, so every index and sum has to be proved safe.
+must only panic explicitly
+
 import ./core/flight { BadAck, Flight, PacketSize, Range, covers }
 import ./core/outbox { Event, Message, Outbox }
 import ./core/pacer { Pacer, Rate }

@@ -14,7 +14,11 @@ pub data Range { first: Int, last: Int }
 // Why an acknowledgment was refused. A peer that follows the protocol never sends such a one.
 pub type BadAck = backward_range | never_sent
 
-pub data Sent { number: Int, size: PacketSize, time: Moment }
+pub data Sent { number: Int, size: PacketSize, time: Moment } where number >= 0
+
+pub fn add_bytes(total: Int, size: PacketSize) -> Int {
+  total.checked_add(size) else panic("a sender sends fewer than 2^63 bytes")
+}
 
 pub type Flight {
   pub readonly packets: sorted.SortedMap<Int, Sent>,
@@ -57,7 +61,7 @@ pub fn Flight.send(edit self, size: PacketSize, now: Moment) -> Int {
 
   number = @next_number
   _ = @packets.put(number, Sent { number, size, time: now })
-  @bytes += size
+  @bytes = add_bytes(@bytes, size)
   @next_number += 1
   number
 }

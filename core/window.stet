@@ -1,6 +1,6 @@
 // Decides how many bytes may be in flight, in the manner of NewReno (section 7 of RFC 9002).
 
-import ./flight { PacketSize, Sent }
+import ./flight { PacketSize, Sent, add_bytes }
 
 const initial_packets = 10
 const min_packets = 2
@@ -42,14 +42,14 @@ pub fn Window.on_acknowledged(edit self, packet: Sent) {
   if not @burst_end <= packet.number <= @last_busy { return }
 
   if @is_doubling() {
-    @bytes += packet.size
+    @bytes = add_bytes(@bytes, packet.size)
     return
   }
 
-  @credit += packet.size
+  @credit = add_bytes(@credit, packet.size)
   if @credit >= @bytes {
     @credit -= @bytes
-    @bytes += @packet_size
+    @bytes = add_bytes(@bytes, @packet_size)
   }
 }
 
