@@ -322,6 +322,12 @@ export fn Sender.next_timer(self) -> Moment? {
 // Returns the oldest event that the server hasn't seen. Call it until it returns none.
 export fn Sender.next_event(edit self) -> Event? { @events.pop_front() }
 
+// Returns the messages that aren't settled, oldest first. Before a server drops a sender, it can
+// free the payloads of these, and of any events that it hasn't seen.
+export fn Sender.pending_messages(self) -> List<Message> {
+  @outbox.pending.map((_, entry) => entry.message).sorted_by(message => message.id)
+}
+
 export fn Sender.stats(self) -> Stats {
   // **Bytes in flight.**
   claim result.bytes_in_flight == @flight.packets.entries().sum(entry => entry.value.size)

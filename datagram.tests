@@ -70,6 +70,15 @@ test "messages share a packet, which is in flight until it's acknowledged" {
   expect sender.stats().bytes_in_flight == 0 and sender.stats().pending_messages == 0
 }
 
+test "the pending messages are listed in order, whether or not they've been sent" {
+  var sender = new_sender()
+  sender.queue_full(3)
+  _ = sender.flush(0)
+  sender.queue_full(1)
+  sender.ack(50, 0, 0)
+  expect sender.pending_messages().map(message => message.id) == [1, 2, 3]
+}
+
 test "only the first acknowledgment of the highest packet measures the round trip" {
   var sender = new_sender()
   sender.queue_full(2)

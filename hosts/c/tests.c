@@ -79,6 +79,10 @@ static void test_only_the_message_that_must_arrive_is_resent(void) {
   EXPECT(next_event(&sender, datagram_Event_packet_lost).packet_lost == 1);
   expect_packet(&sender, 45 * MS, 3, 8);
   EXPECT(!datagram_Sender_next_packet(&sender, 45 * MS).is_some);
+
+  datagram_MessageList pending = datagram_Sender_pending_messages(&sender);
+  EXPECT(pending.size == 1 && pending.data[0].tag == 8);
+  datagram_drop_MessageList(&pending);
   datagram_drop_Sender(&sender);
 }
 
