@@ -77,6 +77,10 @@ pub type Sender {
   events: Deque<Event> = Deque(),
 }
   claim @window.packet_size == @settings.max_packet_size
+  claim every method { @settings == old @settings }
+  claim every pub method except [next_packet, on_ack, on_timer] {
+    @now == old @now and identical(@flight, old @flight)
+  }
 
   // **Nothing forgotten.** Each pending message is waiting to be sent, or else is in flight.
   claim every id, entry in @outbox.pending {
@@ -126,6 +130,11 @@ spec fn Sender.slows_once_a_burst(self, before: Sender, acknowledged: [Range]) -
 export fn default_settings() -> Settings { Settings {} }
 
 export fn Sender.new(settings: Settings, now: Moment) -> Sender fails BadSetting {
+  claim if succeeds { result.settings == settings and result.now == now }
+  claim if succeeds {
+    result.flight.packets.size == 0 and result.outbox.pending.is_empty()
+  }
+
   if not 1 <= settings.max_packet_size <= 65_535 { fail :max_packet_size }
   if not 1 <= settings.header_size < settings.max_packet_size { fail :header_size }
   if settings.initial_round_trip <= 0s { fail :initial_round_trip }
