@@ -17,3 +17,24 @@
    the server which, once.
 6. The sender doesn't flood the path. No packet is too large, and only a probe goes past the window.
 7. A peer that acknowledges a packet that was never sent changes nothing, and can't crash the server.
+
+## Other rules that a server would notice
+- Messages go oldest first, so resends go ahead of new ones. None jumps the queue to fill a gap.
+- A message has to fit in one packet. Splitting a larger one is up to the server.
+- A message expires at its time exactly, even in flight, and its packet still counts as in flight. If
+  its acknowledgment is reported before its expiry has been noticed, it counts as acknowledged.
+- A time that's earlier than one already given counts as that one, so a receive timestamp may lag.
+- A packet is lost when one that's three numbers later is acknowledged, or when any later one is and
+  9/8 of a round trip has passed since it was sent. A late acknowledgment doesn't undo the slowdown.
+- After a silence of a round trip, four times its variation and `max_ack_delay`, one probe is sent. It
+  skips the window and the pacing. Each unanswered probe doubles the wait, without limit.
+- A probe carries waiting messages, or else the oldest unacknowledged ones, or else nothing.
+- A peer's reported delay is believed only up to `max_ack_delay`.
+- The window starts at ten full packets. It doubles each round trip until the first loss, and then
+  grows by a packet each round trip. It grows only while at least half of it is in use.
+- A burst of losses halves the window, but not below two packets. If the burst lost every packet for
+  three probe timeouts, its one slowdown goes straight to two packets.
+- Beyond `max_burst` packets, a window is spread over half a round trip while it's doubling, and over
+  four fifths of one otherwise.
+- A pending message remembers every packet that carried it, so its memory grows with each resend.
+- A peer that acknowledges a packet that was sent, but that it never got, is believed.
