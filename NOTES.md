@@ -24,6 +24,7 @@
 - A message expires at its time exactly, even in flight, and its packet still counts as in flight. If
   its acknowledgment is reported before its expiry has been noticed, it counts as acknowledged.
 - A time that's earlier than one already given counts as that one, so a receive timestamp may lag.
+- A deadline past the end of the clock, at 2^59 µs, falls at that end, so that its timer can go off.
 - A packet is lost when one that's three numbers later is acknowledged, or when any later one is and
   9/8 of a round trip has passed since it was sent. A late acknowledgment doesn't undo the slowdown.
 - After a silence of a round trip, four times its variation and `max_ack_delay`, one probe is sent. It

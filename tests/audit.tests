@@ -4,6 +4,9 @@
 import ../core/flight { Range }
 import ../datagram { Packet, Sender, Settings }
 
+// The clock ends here, and a deadline that would be later falls here instead.
+const last_microsecond = 1 << 59
+
 pub type Fate = open | acknowledged | lost | expired
 
 pub data PacketRecord { size: Int, time: Moment, ids: List<Int>, fate: Fate = :open }
@@ -115,12 +118,13 @@ fn Audit.needs_sending(self, id: Int) -> Bool {
 
 // Marks the packets that RFC 9002 calls lost, and returns their numbers.
 fn Audit.find_losses(edit self) -> List<Int> {
-  patience = max(max(@sender.stats().round_trip, @latest_sample) * 9 / 8, 1ms)
+  patience = max(max(@sender.stats().round_trip, @latest_sample).micros() * 9 / 8, 1000)
   var lost = List<Int>()
   for number in 0..max(@highest_acknowledged, 0) {
     edit packet = @packets[number]
     if packet.fate != :open { continue }
-    if number + 3 <= @highest_acknowledged or @now - packet.time >= patience {
+    deadline = min(packet.time.micros() + patience, last_microsecond)
+    if number + 3 <= @highest_acknowledged or @now.micros() >= deadline {
       packet.fate = :lost
       lost.push(number)
     }

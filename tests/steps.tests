@@ -67,6 +67,12 @@ fn finish(edit audit: Audit) {
 
 test "any calls keep the rules" (steps: List<Step>) { run(steps) }
 
+test "a silence that runs the clock to its end leaves nothing stuck" {
+  var steps: List<Step> = [:queue(0, none), :send]
+  for _ in 0..each(40..46) { steps.extend([:wait_for_timer, :send]) }
+  run(steps)
+}
+
 // Generated lists are mostly too short to fill the window, or to lose a message twice.
 test "long runs of calls keep the rules" (seed: u64) {
   var rng = random.new(seed), steps = List<Step>()
