@@ -49,6 +49,19 @@ test "a setting that's out of range is named" {
   expect Sender.new(default_settings(), at(0)) succeeds
 }
 
+test "a setting at either end of its range is accepted" {
+  least = Settings {
+    max_packet_size: 2,
+    header_size: 1,
+    initial_round_trip: 1us,
+    max_ack_delay: 0s,
+    max_burst: 1,
+  }
+
+  expect Sender.new(least, at(0)) succeeds
+  expect Sender.new(Settings { max_packet_size: 65_535, header_size: 65_534 }, at(0)) succeeds
+}
+
 test "a message has to fit in a packet" {
   var sender = new_sender()
   expect sender.queue(0, full + 1, none) fails :too_large
@@ -77,6 +90,31 @@ test "the pending messages are listed in order, whether or not they've been sent
   sender.queue_full(1)
   sender.ack(50, 0, 0)
   expect sender.pending_messages().map(message => message.id) == [1, 2, 3]
+}
+
+test "the stats count a message as waiting only until it's sent, and again when it's lost" {
+  var sender = new_sender()
+  sender.queue_full(12)
+  _ = sender.flush(0)
+  expect sender.stats().pending_messages == 12 and sender.stats().waiting_messages == 2
+
+  sender.ack(80, 1, 3)
+  expect sender.stats().pending_messages == 9 and sender.stats().waiting_messages == 3
+}
+
+test "events keep until the server reads them, whatever it calls first" {
+  var sender = new_sender()
+  _ = sender.queue(0, full, at(30))
+  sender.queue_full(3)
+  _ = sender.flush(0)
+  sender.on_timer(at(30))
+  sender.ack(80, 3, 3)
+  sender.queue_full(1)
+  _ = sender.flush(80)
+  expect sender.ack(81, 9, 9) fails :never_sent
+  sender.ack(82, 1, 1)
+  sender.on_timer(at(83))
+  expect sender.drain() == ["expired 0", "acknowledged 3", "lost 0", "acknowledged 1"]
 }
 
 test "only the first acknowledgment of the highest packet measures the round trip" {
@@ -213,6 +251,42 @@ test "silence brings a probe, and then another after twice as long" {
   expect sender.flush(405) == ["3: 1"] and sender.stats().unanswered_probes == 0
 }
 
+test "a dead path gets one probe for each doubling of the wait, however often the timer is called" {
+  var sender = new_sender(), probed_at = List<Int>()
+  sender.queue_full(20)
+  _ = sender.flush(0)
+  for ms in 0..100_000 by 25 {
+    sender.on_timer(at(ms))
+    for _ in sender.flush(ms) { probed_at.push(ms) }
+  }
+
+  expect probed_at == [325, 975, 2275, 4875, 10_075, 20_475, 41_275, 82_875]
+  expect sender.stats().unanswered_probes == 8
+}
+
+test "an acknowledgment that's empty, repeated or of a lost packet doesn't answer a probe" {
+  var sender = new_sender()
+  sender.queue_full(5)
+  _ = sender.flush(0)
+  sender.ack(80, 1, 3)
+  _ = sender.flush(80)
+  sender.on_timer(at(345))
+  expect sender.flush(345) == ["6: 0"]
+  sender.on_timer(at(875))
+
+  stale: List<Range> = each([], [Range { first: 1, last: 3 }], [Range { first: 0, last: 0 }])
+  sender.on_ack(at(875), stale, 0)
+  expect sender.stats().unanswered_probes == 1
+  expect sender.next_packet(at(875))?.is_probe == true and sender.stats().unanswered_probes == 2
+}
+
+test "a clock that steps back doesn't bring a probe forward" {
+  var sender = new_sender()
+  sender.on_timer(at(1000))
+  sender.queue_full(1)
+  expect sender.flush(0).size == 1 and sender.next_timer() == at(1325)
+}
+
 test "a probe carries a new message if there is one" {
   var sender = new_sender()
   _ = sender.queue(0, 10, none)
@@ -288,6 +362,20 @@ test "probes don't slow the sender, and the outage behind them does so once" {
   expect sender.stats().window == 2000 and sender.stats().slowdowns == 1
 }
 
+test "losses are an outage only if they span more than three probe timeouts" {
+  // The round trip turns out to be 80 ms, so a probe timeout is 265 ms.
+  (span, window) = each((795, 5000), (796, 2000))
+  var sender = new_sender()
+  for ms in [0, span, span + 20] {
+    sender.queue_full(1)
+    _ = sender.flush(ms)
+  }
+
+  sender.ack(span + 100, 2, 2)
+  expect sender.drain() == ["acknowledged 2", "lost 0", "lost 1"]
+  expect sender.stats().window == window
+}
+
 test "a window is paced over half a round trip at first, and four fifths after a loss" {
   var sender = Sender.new(Settings { ..small_packets, max_burst: 1 }, at(0))
   sender.queue_full(20)
@@ -300,4 +388,11 @@ test "a window is paced over half a round trip at first, and four fifths after a
   sender.ack(115, 1, 3)
   expect sender.stats().window == 5000
   expect sender.flush(115) == ["4: 0"] and sender.next_timer() == at(115 + 16)
+}
+
+test "a small packet is paced by its own size" {
+  var sender = Sender.new(Settings { ..small_packets, max_burst: 1 }, at(0))
+  _ = sender.queue(0, 190, none)
+  sender.queue_full(1)
+  expect sender.flush(0) == ["0: 0"] and sender.next_timer() == at(1)
 }

@@ -27,6 +27,17 @@ test "the window doubles until a loss halves it, and then grows a packet at a ti
   expect window.bytes == 12_000
 }
 
+test "what was acknowledged before a slowdown doesn't count toward growth after it" {
+  var window = Window.new(1000)
+  window.on_lost([sent(0)], 1, 1s)
+  window.round(1, 4)
+  window.on_lost([sent(5)], 6, 1s)
+  window.round(6, 2)
+  expect window.bytes == 2500
+  window.round(8, 2)
+  expect window.bytes == 3500
+}
+
 test "a window that isn't used doesn't grow" {
   var window = Window.new(1000)
   for round in 0..100 { window.round(round * 4, 4) }
