@@ -2,10 +2,9 @@
 // and keeps its own record of all that has happened, in plain lists.
 
 import ../core/flight { Range }
+import ../core/outbox { Message }
 import ../datagram { Packet, Sender, Settings }
-
-// The clock ends here, and a deadline that would be later falls here instead.
-const last_microsecond = 1 << 59
+import ./model { Estimate }
 
 pub type Fate = open | acknowledged | lost | expired
 
@@ -16,6 +15,7 @@ pub data MessageRecord {
   expires_at: Moment?,
   fate: Fate = :open,
   reported: Fate = :open,
+  last_packet: Int? = none,
 }
 
 pub data Audit {
@@ -26,12 +26,18 @@ pub data Audit {
   packets: List<PacketRecord> = [],
   messages: List<MessageRecord> = [],
   highest_acknowledged: Int = -1,
-  latest_sample: Duration = 0s,
+  estimate: Estimate,
+  is_probe_due: Bool = false,
+  unanswered_probes: Int = 0,
   sent_at_last_slowdown: Int = 0,
 }
 
 pub fn Audit.new(settings: Settings) -> Audit {
-  Audit { sender: Sender.new(settings, Moment.epoch()), settings }
+  Audit {
+    sender: Sender.new(settings, Moment.epoch()),
+    settings,
+    estimate: Estimate.new(settings.initial_round_trip),
+  }
 }
 
 pub fn Audit.queue(edit self, size: Int, expires_at: Moment?) {
@@ -44,6 +50,7 @@ pub fn Audit.next_packet(edit self, now: Moment) -> Packet? {
   next = @sender.next_packet(now)
   @pass_time(now)
 
+  expect (next?.is_probe == true) == @is_probe_due
   if next is some(packet) {
     expect packet.number == @packets.size
     expect packet.size == @settings.header_size + packet.messages.sum(message => message.size)
@@ -52,15 +59,18 @@ pub fn Audit.next_packet(edit self, now: Moment) -> Packet? {
     expect packet.is_probe or not packet.messages.is_empty()
 
     ids = packet.messages.map(message => message.id)
-    expect Set.of(ids).size == ids.size
+    expect Set.of(ids).size == ids.size and ids == @next_ids()
     for message in packet.messages {
       record = @messages[message.id]
       expect record.fate == :open and record.size == message.size
       expect message.tag == u64(message.id) + 1000
-      expect packet.is_probe or @needs_sending(message.id)
+      expect packet.is_probe or @is_waiting(record)
+      @messages[message.id].last_packet = packet.number
     }
 
     @packets.push(PacketRecord { size: packet.size, time: @now, ids })
+    if packet.is_probe { @unanswered_probes += 1 }
+    @is_probe_due = false
   }
 
   @check(before.window, before.slowdowns, false)
@@ -79,7 +89,11 @@ pub fn Audit.on_ack(edit self, now: Moment, ranges: [Range], delay_micros: u64) 
   for range in ranges {
     for number in range.first..=range.last {
       edit packet = @packets[number]
-      if packet.fate == :open { packet.fate = :acknowledged }
+      if packet.fate == :open {
+        packet.fate = :acknowledged
+        (@unanswered_probes, @is_probe_due) = (0, false)
+      }
+
       for id in packet.ids {
         if @messages[id].fate == :open { @messages[id].fate = :acknowledged }
       }
@@ -88,7 +102,9 @@ pub fn Audit.on_ack(edit self, now: Moment, ranges: [Range], delay_micros: u64) 
 
   @pass_time(now)
   if ranges.map(range => range.last).max() is some(highest) and highest > @highest_acknowledged {
-    (@highest_acknowledged, @latest_sample) = (highest, @now - @packets[highest].time)
+    @highest_acknowledged = highest
+    delay = min(delay_micros, u64(@settings.max_ack_delay.micros()))
+    @estimate.measure(@now - @packets[highest].time, Int(delay) * 1us)
   }
 
   @check(before.window, before.slowdowns, true)
@@ -98,6 +114,7 @@ pub fn Audit.on_timer(edit self, now: Moment) {
   before = @sender.stats()
   @sender.on_timer(now)
   @pass_time(now)
+  if @probe_time() is some(time) and time <= @now { @is_probe_due = true }
   @check(before.window, before.slowdowns, true)
 }
 
@@ -110,21 +127,50 @@ fn Audit.pass_time(edit self, now: Moment) {
   }
 }
 
-// Whether it has never been sent, or the last packet that had it was lost.
-fn Audit.needs_sending(self, id: Int) -> Bool {
-  latest = @packets.last_where(packet => packet.ids.has(id)) else return true
-  latest.fate == :lost
+// Whether it's pending, and has never been sent or the last packet that had it was lost.
+fn Audit.is_waiting(self, message: MessageRecord) -> Bool {
+  if message.fate != :open { return false }
+  number = message.last_packet else return true
+  @packets[number].fate == :lost
 }
 
-// Marks the packets that RFC 9002 calls lost, and returns their numbers.
+// The messages that belong in the next packet: the oldest waiting ones that fit. With none waiting,
+// it's a probe, and repeats what's still pending of the earliest packet that has any.
+fn Audit.next_ids(self) -> List<Int> {
+  var ids = List<Int>(), size = @settings.header_size
+  for id, message in @messages {
+    if not @is_waiting(message) { continue }
+    size += message.size
+    if size > @settings.max_packet_size { break }
+    ids.push(id)
+  }
+
+  for packet in @packets {
+    if ids.is_empty() { ids = packet.ids.filter(id => @messages[id].fate == :open) }
+  }
+
+  ids
+}
+
+// When a probe is due. None is while a packet has been overtaken, since that one's loss comes
+// first.
+fn Audit.probe_time(self) -> Moment? {
+  oldest = try @packets.find_where(packet => packet.fate == :open)
+  if oldest < @highest_acknowledged { return none }
+
+  var wait = @estimate.probe_timeout(@settings.max_ack_delay)
+  for _ in 0..@unanswered_probes { wait += wait }
+  @packets[@packets.size - 1].time + wait
+}
+
+// Marks the packets that RFC 9002 calls lost, and returns their numbers. A sum of times stops at
+// the end of the clock, as NOTES.md says that a deadline does.
 fn Audit.find_losses(edit self) -> List<Int> {
-  patience = max(max(@sender.stats().round_trip, @latest_sample).micros() * 9 / 8, 1000)
   var lost = List<Int>()
   for number in 0..max(@highest_acknowledged, 0) {
     edit packet = @packets[number]
     if packet.fate != :open { continue }
-    deadline = min(packet.time.micros() + patience, last_microsecond)
-    if number + 3 <= @highest_acknowledged or @now.micros() >= deadline {
+    if number + 3 <= @highest_acknowledged or @now >= packet.time + @estimate.patience() {
       packet.fate = :lost
       lost.push(number)
     }
@@ -137,8 +183,8 @@ fn Audit.check(edit self, old_window: Int, old_slowdowns: Int, finds_losses: Boo
   var lost = List<Int>()
   while @sender.next_event() is some(event) {
     match event {
-      :acknowledged(message) => @report(message.id, :acknowledged)
-      :expired(message) => @report(message.id, :expired)
+      :acknowledged(message) => @report(message, :acknowledged)
+      :expired(message) => @report(message, :expired)
       :packet_lost(number) => lost.push(number)
     }
   }
@@ -150,6 +196,8 @@ fn Audit.check(edit self, old_window: Int, old_slowdowns: Int, finds_losses: Boo
   expect stats.bytes_in_flight
     == @packets.sum(each => if each.fate == :open { each.size } else { 0 })
   expect stats.pending_messages == @messages.count(message => message.fate == :open)
+  expect stats.waiting_messages == @messages.count(message => @is_waiting(message))
+  expect stats.round_trip == @estimate.smoothed and stats.unanswered_probes == @unanswered_probes
   expect stats.window >= 2 * @settings.max_packet_size
 
   if lost.any(number => number >= @sent_at_last_slowdown) {
@@ -165,7 +213,10 @@ fn Audit.check(edit self, old_window: Int, old_slowdowns: Int, finds_losses: Boo
   expect (@sender.next_timer() is not none) == has_work
 }
 
-fn Audit.report(edit self, id: Int, fate: Fate) {
-  expect @messages[id].reported == :open
-  @messages[id].reported = fate
+// The server would free the payload with this tag.
+fn Audit.report(edit self, message: Message, fate: Fate) {
+  edit record = @messages[message.id]
+  expect message.tag == u64(message.id) + 1000 and message.size == record.size
+  expect record.reported == :open
+  record.reported = fate
 }
