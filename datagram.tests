@@ -177,6 +177,19 @@ test "a packet that's only a little behind is lost when the timer goes off" {
   expect sender.flush(90) == ["2: 0"]
 }
 
+test "no probe is timed while a packet is about to be lost, even if it would come first" {
+  var sender = Sender.new(Settings { ..small_packets, max_ack_delay: 400ms }, at(0))
+  sender.queue_full(1)
+  _ = sender.flush(0)
+  sender.ack(8, 0, 0)
+  sender.queue_full(2)
+  _ = sender.flush(8)
+
+  // A probe timeout is now 420 ms, and 9/8 of this round trip is 459 ms.
+  sender.ack(416, 2, 2, 400_000)
+  expect sender.next_timer() == at(8 + 459)
+}
+
 test "a late acknowledgment of a lost packet stops its resend" {
   var sender = new_sender()
   sender.queue_full(4)

@@ -3,8 +3,8 @@
 
 import ../core/flight { Range }
 import ../core/outbox { Message }
-import ../datagram { Packet, Sender, Settings }
-import ./model { Estimate }
+import ../datagram { Packet, Sender, Settings, Stats }
+import ./model { Estimate, Throttle }
 
 pub type Fate = open | acknowledged | lost | expired
 
@@ -21,7 +21,7 @@ pub data MessageRecord {
 pub data Audit {
   sender: Sender,
   settings: Settings,
-  now: Moment = Moment.epoch(),
+  now: Moment,
   // These are indexed by packet number and by message id.
   packets: List<PacketRecord> = [],
   messages: List<MessageRecord> = [],
@@ -29,14 +29,16 @@ pub data Audit {
   estimate: Estimate,
   is_probe_due: Bool = false,
   unanswered_probes: Int = 0,
-  sent_at_last_slowdown: Int = 0,
+  throttle: Throttle,
 }
 
-pub fn Audit.new(settings: Settings) -> Audit {
+pub fn Audit.new(settings: Settings, now: Moment = Moment.epoch()) -> Audit {
   Audit {
-    sender: Sender.new(settings, Moment.epoch()),
+    sender: Sender.new(settings, now),
     settings,
+    now,
     estimate: Estimate.new(settings.initial_round_trip),
+    throttle: Throttle.new(settings.max_packet_size, settings.max_burst),
   }
 }
 
@@ -50,6 +52,8 @@ pub fn Audit.next_packet(edit self, now: Moment) -> Packet? {
   next = @sender.next_packet(now)
   @pass_time(now)
 
+  may_send = @send_time() is some(time) and time <= @now
+  expect (next is not none) == (may_send or @is_probe_due)
   expect (next?.is_probe == true) == @is_probe_due
   if next is some(packet) {
     expect packet.number == @packets.size
@@ -71,9 +75,10 @@ pub fn Audit.next_packet(edit self, now: Moment) -> Packet? {
     @packets.push(PacketRecord { size: packet.size, time: @now, ids })
     if packet.is_probe { @unanswered_probes += 1 }
     @is_probe_due = false
+    @throttle.send(@now, packet.number, packet.size, @bytes_in_flight(), @estimate.smoothed)
   }
 
-  @check(before.window, before.slowdowns, false)
+  @check(before, [])
   next
 }
 
@@ -86,11 +91,13 @@ pub fn Audit.on_ack(edit self, now: Moment, ranges: [Range], delay_micros: u64) 
   }
 
   @sender.on_ack(now, ranges, delay_micros)
+  var arrived = List<Int>()
   for range in ranges {
     for number in range.first..=range.last {
       edit packet = @packets[number]
       if packet.fate == :open {
         packet.fate = :acknowledged
+        arrived.push(number)
         (@unanswered_probes, @is_probe_due) = (0, false)
       }
 
@@ -107,7 +114,9 @@ pub fn Audit.on_ack(edit self, now: Moment, ranges: [Range], delay_micros: u64) 
     @estimate.measure(@now - @packets[highest].time, Int(delay) * 1us)
   }
 
-  @check(before.window, before.slowdowns, true)
+  lost = @find_losses()
+  for number in arrived { @throttle.grow(number, @packets[number].size) }
+  @check(before, lost)
 }
 
 pub fn Audit.on_timer(edit self, now: Moment) {
@@ -115,7 +124,20 @@ pub fn Audit.on_timer(edit self, now: Moment) {
   @sender.on_timer(now)
   @pass_time(now)
   if @probe_time() is some(time) and time <= @now { @is_probe_due = true }
-  @check(before.window, before.slowdowns, true)
+  lost = @find_losses()
+  @check(before, lost)
+}
+
+// A server that dropped the peer now would free just the payloads that it still holds.
+pub fn Audit.check_pending(self) {
+  var held = List<Message>()
+  for id, record in @messages {
+    if record.reported == :open {
+      held.push(Message { id, tag: u64(id) + 1000, size: record.size })
+    }
+  }
+
+  expect @sender.pending_messages() == held
 }
 
 fn Audit.pass_time(edit self, now: Moment) {
@@ -163,8 +185,29 @@ fn Audit.probe_time(self) -> Moment? {
   @packets[@packets.size - 1].time + wait
 }
 
-// Marks the packets that RFC 9002 calls lost, and returns their numbers. A sum of times stops at
-// the end of the clock, as NOTES.md says that a deadline does.
+fn Audit.bytes_in_flight(self) -> Int {
+  @packets.sum(packet => if packet.fate == :open { packet.size } else { 0 })
+}
+
+fn Audit.send_time(self) -> Moment? {
+  if not @messages.any(message => @is_waiting(message)) { return none }
+  @throttle.send_time(@now, @bytes_in_flight())
+}
+
+// The first time at which there's something to do.
+fn Audit.next_timer(self) -> Moment? {
+  var times = @messages.filter(each => each.fate == :open).filter_map(each => each.expires_at)
+  if @send_time() is some(time) { times.push(time) }
+  if @probe_time() is some(time) { times.push(time) }
+  for packet in @packets[..max(@highest_acknowledged, 0)] {
+    if packet.fate == :open { times.push(packet.time + @estimate.patience()) }
+  }
+
+  times.min().map(time => max(time, @now))
+}
+
+// Marks the packets that RFC 9002 calls lost, slows down if they start a burst, and returns their
+// numbers. A sum of times stops at the end of the clock, as NOTES.md says that a deadline does.
 fn Audit.find_losses(edit self) -> List<Int> {
   var lost = List<Int>()
   for number in 0..max(@highest_acknowledged, 0) {
@@ -176,10 +219,28 @@ fn Audit.find_losses(edit self) -> List<Int> {
     }
   }
 
+  if lost.any(number => number >= @throttle.sent_at_last_slowdown) {
+    @throttle.slow_down(@packets.size, @is_outage(lost))
+  }
+
   lost
 }
 
-fn Audit.check(edit self, old_window: Int, old_slowdowns: Int, finds_losses: Bool) {
+// Whether two of these were sent over three probe timeouts apart, with only these between them.
+fn Audit.is_outage(self, lost: [Int]) -> Bool {
+  limit = @estimate.probe_timeout(@settings.max_ack_delay) * 3
+  for i, first in lost {
+    for j, last in lost {
+      if last - first == j - i and @packets[last].time - @packets[first].time > limit {
+        return true
+      }
+    }
+  }
+
+  false
+}
+
+fn Audit.check(edit self, before: Stats, expected_losses: [Int]) {
   var lost = List<Int>()
   while @sender.next_event() is some(event) {
     match event {
@@ -189,28 +250,29 @@ fn Audit.check(edit self, old_window: Int, old_slowdowns: Int, finds_losses: Boo
     }
   }
 
-  expect lost == if finds_losses { @find_losses() } else { [] }
+  expect lost == expected_losses
   expect @messages.all(message => message.reported == message.fate)
 
   stats = @sender.stats()
-  expect stats.bytes_in_flight
-    == @packets.sum(each => if each.fate == :open { each.size } else { 0 })
+  expect stats.bytes_in_flight == @bytes_in_flight()
   expect stats.pending_messages == @messages.count(message => message.fate == :open)
   expect stats.waiting_messages == @messages.count(message => @is_waiting(message))
   expect stats.round_trip == @estimate.smoothed and stats.unanswered_probes == @unanswered_probes
-  expect stats.window >= 2 * @settings.max_packet_size
+  expect stats.window == @throttle.window and stats.slowdowns == @throttle.slowdowns
 
-  if lost.any(number => number >= @sent_at_last_slowdown) {
-    expect stats.slowdowns == old_slowdowns + 1
-    expect stats.window <= max(old_window / 2, 2 * @settings.max_packet_size)
-    @sent_at_last_slowdown = @packets.size
+  // These hold whatever the model says.
+  expect stats.window >= 2 * @settings.max_packet_size
+  if stats.slowdowns == before.slowdowns {
+    expect stats.window >= before.window
   } else {
-    expect stats.slowdowns == old_slowdowns and stats.window >= old_window
+    expect stats.slowdowns == before.slowdowns + 1
+    expect stats.window <= max(before.window / 2, 2 * @settings.max_packet_size)
   }
 
   // The sender never falls asleep with work to do, and never keeps a timer without any.
   has_work = stats.pending_messages > 0 or stats.bytes_in_flight > 0
   expect (@sender.next_timer() is not none) == has_work
+  expect @sender.next_timer() == @next_timer()
 }
 
 // The server would free the payload with this tag.

@@ -29,3 +29,66 @@ pub fn Estimate.patience(self) -> Duration {
 pub fn Estimate.probe_timeout(self, max_ack_delay: Duration) -> Duration {
   @smoothed + max(@variation * 4, 1ms) + max_ack_delay
 }
+
+// The window and the pacing.
+pub data Throttle {
+  full_packet: Int,
+  max_burst: Int,
+  window: Int,
+  slowdowns: Int = 0,
+  sent_at_last_slowdown: Int = 0,
+  // The window doubles up to this, or without limit before the first loss.
+  doubles_to: Int? = none,
+  // The bytes that have been acknowledged toward the window's next packet.
+  earned: Int = 0,
+  sent_when_last_busy: Int = 0,
+  paced_until: Moment? = none,
+}
+
+pub fn Throttle.new(full_packet: Int, max_burst: Int) -> Throttle {
+  Throttle { full_packet, max_burst, window: 10 * full_packet }
+}
+
+fn Throttle.is_doubling(self) -> Bool {
+  limit = @doubles_to else return true
+  @window < limit
+}
+
+// When a packet that isn't a probe may go, or none until the window has room.
+pub fn Throttle.send_time(self, now: Moment, in_flight: Int) -> Moment? {
+  if in_flight + @full_packet > @window { none } else { @paced_until else now }
+}
+
+// `in_flight` includes this packet.
+pub fn Throttle.send(
+  edit self,
+  now: Moment,
+  number: Int,
+  size: Int,
+  in_flight: Int,
+  round_trip: Duration,
+) {
+  if in_flight >= @window / 2 { @sent_when_last_busy = number + 1 }
+
+  spread = if @is_doubling() { round_trip / 2 } else { round_trip * 4 / 5 }
+  rested = now - spread * @full_packet / @window * (@max_burst - 1)
+  @paced_until = max(@paced_until else rested, rested) + spread * size / @window
+}
+
+pub fn Throttle.grow(edit self, number: Int, size: Int) {
+  if number < @sent_at_last_slowdown or number >= @sent_when_last_busy { return }
+  if @is_doubling() {
+    @window += size
+  } else if @earned + size < @window {
+    @earned += size
+  } else {
+    (@earned, @window) = (@earned + size - @window, @window + @full_packet)
+  }
+}
+
+pub fn Throttle.slow_down(edit self, packets_sent: Int, is_outage: Bool) {
+  half = max(@window / 2, 2 * @full_packet)
+  @window = if is_outage { 2 * @full_packet } else { half }
+  (@doubles_to, @earned, @sent_at_last_slowdown) = (half, 0, packets_sent)
+  @slowdowns += 1
+}

@@ -20,10 +20,23 @@ type Step =
   | tick
   | wait_for_timer
 
-const settings = Settings { max_packet_size: 100, header_size: 10, initial_round_trip: 50ms }
+type Burst = Int where 1 <= it <= 10
+type AckDelay = Int where 0 <= it <= 40
 
-fn run(steps: [Step]) {
-  var audit = Audit.new(settings), now = Moment.epoch()
+// What differs from one server to the next.
+data Server { max_burst: Burst = 10, max_ack_delay_ms: AckDelay = 25, start_ms: i32 = 0 }
+
+fn run(steps: [Step], server: Server = Server {}) {
+  settings = Settings {
+    max_packet_size: 100,
+    header_size: 10,
+    initial_round_trip: 50ms,
+    max_ack_delay: server.max_ack_delay_ms * 1ms,
+    max_burst: server.max_burst,
+  }
+
+  var now = Moment.from_ms(server.start_ms)
+  var audit = Audit.new(settings, now)
   for step in steps {
     match step {
       :queue(size, lifetime) => audit.queue(size, lifetime.map(ms => now + ms * 1ms))
@@ -46,6 +59,7 @@ fn run(steps: [Step]) {
     }
   }
 
+  audit.check_pending()
   finish(edit audit)
 }
 
@@ -65,7 +79,7 @@ fn finish(edit audit: Audit) {
   )
 }
 
-test "any calls keep the rules" (steps: List<Step>) { run(steps) }
+test "any calls keep the rules" (steps: List<Step>, server: Server) { run(steps, server) }
 
 test "a silence that runs the clock to its end leaves nothing stuck" {
   var steps: List<Step> = [:queue(0, none), :send]
@@ -74,7 +88,7 @@ test "a silence that runs the clock to its end leaves nothing stuck" {
 }
 
 // Generated lists are mostly too short to fill the window, or to lose a message twice.
-test "long runs of calls keep the rules" (seed: u64) {
+test "long runs of calls keep the rules" (seed: u64, server: Server) {
   var rng = random.new(seed), steps = List<Step>()
   for _ in 0..300 {
     back = rng.below(10)
@@ -90,5 +104,19 @@ test "long runs of calls keep the rules" (seed: u64) {
     })
   }
 
-  run(steps)
+  run(steps, server)
+}
+
+// The runs above lose so much that the window stays small. Here the peer names most of the last
+// packets, and the clock often steps back.
+test "long runs with few losses keep the rules" (seed: u64, server: Server) {
+  var rng = random.new(seed), steps = List<Step>()
+  for _ in 0..60 {
+    for _ in 0..rng.below(12) { steps.push(:queue(rng.below(91), none)) }
+    steps.extend([:wait(rng.below(20) - 10), :flush, :wait(rng.below(40)), :flush])
+    steps.push(:ack([(if rng.below(8) == 0 { 2 } else { 12 }, rng.below(3))], 0))
+    steps.extend([:wait(rng.below(20) - 10), :tick])
+  }
+
+  run(steps, server)
 }
