@@ -77,6 +77,7 @@ pub type Sender {
   events: Deque<Event> = Deque(),
 }
   claim @window.packet_size == @settings.max_packet_size
+  claim @flight.last_sent <= @now
   claim every method { @settings == old @settings }
   claim every pub method except [next_packet, on_ack, on_timer] {
     @now == old @now and identical(@flight, old @flight)
@@ -93,6 +94,12 @@ pub type Sender {
     @flight.next_number == old @flight.next_number and @flight.only_shrank_from(old @flight)
   }
 
+  // **Bytes in flight.** Only an acknowledgment can overtake a packet, or change the round trip.
+  claim every method except [on_ack] {
+    @flight.largest_acknowledged == old @flight.largest_acknowledged
+      and identical(@round_trip, old @round_trip)
+  }
+
   // **No stale resend.** A settled message never comes back, and a pending one stays as it is. The
   // two methods that are left out have claims of their own.
   claim every method except [queue, next_packet] {
@@ -107,6 +114,16 @@ pub type Sender {
 
   // **One slowdown.**
   claim every method except [on_ack] { @slows_once_a_burst(old self, []) }
+
+// Whether the packets that have left the flight are just the acknowledged ones and the lost ones.
+spec fn Sender.drops_just_the_lost(self, before: Sender, acknowledged: [Range]) -> Bool {
+  every number: Int {
+    if before.flight.packets.get(number) is some(packet) {
+      is_lost = packet.is_lost(@flight.largest_acknowledged, @now, @round_trip.loss_delay())
+      @flight.packets.has(number) == not (covers(acknowledged, number) or is_lost)
+    }
+  }
+}
 
 // Either the window didn't shrink, or a packet that was sent after the last slowdown has left the
 // flight unacknowledged. Then every packet that has been sent so far belongs to this burst.
@@ -145,7 +162,7 @@ export fn Sender.new(settings: Settings, now: Moment) -> Sender fails BadSetting
     settings,
     now,
     round_trip: RoundTrip.new(settings.initial_round_trip),
-    flight: Flight.new(),
+    flight: Flight.new(now),
     outbox: Outbox.new(),
     probes: Probes.new(now),
     window: Window.new(settings.max_packet_size),
@@ -252,6 +269,14 @@ export fn Sender.on_ack(edit self, now: Moment, ranges: [Range], delay_micros: u
     @flight.packets.has(number) == (old @flight.packets).has(number)
   }
 
+  claim if succeeds { @drops_just_the_lost(old self, ranges) }
+  claim if succeeds {
+    every range in ranges { range.last <= @flight.largest_acknowledged }
+  }
+
+  claim @flight.largest_acknowledged == old @flight.largest_acknowledged
+    or any range in ranges { range.last == @flight.largest_acknowledged }
+
   // **No stale resend, and nothing forgotten.** It settles just the messages that were ever in a
   // packet that it names, and those that have expired.
   claim if succeeds { @now == max(old @now, now) }
@@ -309,6 +334,8 @@ export fn Sender.on_timer(edit self, now: Moment) {
     @flight.packets.has(number) == (old @flight.packets).has(number)
   }
 
+  claim @drops_just_the_lost(old self, [])
+
   @advance(now)
   if @loss_time() is not none {
     @declare_losses()
@@ -364,6 +391,8 @@ fn Sender.declare_losses(edit self) {
     number < @flight.largest_acknowledged
       or @flight.packets.has(number) == (old @flight.packets).has(number)
   }
+
+  claim @drops_just_the_lost(old self, [])
 
   outage = @probe_timeout() * outage_timeouts
   lost = @flight.declare_losses(@now, @round_trip.loss_delay())

@@ -26,6 +26,8 @@ pub type Flight {
   pub readonly next_number: Int = 0,
   // This is -1 until a packet has been acknowledged.
   pub readonly largest_acknowledged: Int = -1,
+  // When the newest packet was sent.
+  pub readonly last_sent: ProofOnly<Moment>,
 }
   claim @packets.is_valid()
   claim @bytes == @packets.entries().sum(entry => entry.value.size)
@@ -33,6 +35,18 @@ pub type Flight {
   claim every entry in @packets.entries() {
     entry.value.number == entry.key and 0 <= entry.key < @next_number
   }
+
+  // A later packet wasn't sent earlier, so the search for losses can stop at the first that isn't.
+  claim every entry in @packets.entries() { entry.value.time <= @last_sent }
+  claim every a in @packets.entries() {
+    every b in @packets.entries() { a.key > b.key or a.value.time <= b.value.time }
+  }
+
+// Whether a later packet has been acknowledged that's three numbers on, or that's nearer and has
+// left this one waiting for too long.
+pub spec fn Sent.is_lost(self, largest_acknowledged: Int, now: Moment, delay: Duration) -> Bool {
+  @number + 3 <= largest_acknowledged or (@number < largest_acknowledged and now >= @time + delay)
+}
 
 pub spec fn Range.has(self, number: Int) -> Bool { @first <= number <= @last }
 
@@ -47,22 +61,28 @@ pub spec fn Flight.only_shrank_from(self, before: Flight) -> Bool {
   }
 }
 
-pub fn Flight.new() -> Flight { Flight { packets: sorted.SortedMap.new() } }
+pub fn Flight.new(now: Moment) -> Flight {
+  Flight { packets: sorted.SortedMap.new(), last_sent: proof_only(now) }
+}
 
 // Records a new packet, and returns its number.
 pub fn Flight.send(edit self, size: PacketSize, now: Moment) -> Int {
+  proved require @last_sent <= now
+
   claim result == old @next_number and @next_number == result + 1
   claim @packets.get(result) == Sent { number: result, size, time: now }
   claim every other: Int {
     other == result or @packets.get(other) == (old @packets).get(other)
   }
 
+  claim @last_sent == now
   claim @bytes == old @bytes + size and @largest_acknowledged == old @largest_acknowledged
 
   number = @next_number
   _ = @packets.put(number, Sent { number, size, time: now })
   @bytes = add_bytes(@bytes, size)
   @next_number += 1
+  @last_sent = proof_only(now)
   number
 }
 
@@ -126,7 +146,12 @@ fn Flight.remove_range(edit self, range: Range, edit removed: List<Sent>) {
 // Takes the packets that are now lost out of flight, and returns them, oldest first.
 pub fn Flight.declare_losses(edit self, now: Moment, loss_delay: Duration) -> List<Sent> {
   claim every packet in result {
-    (old @packets).has(packet.number) and packet.number < @largest_acknowledged
+    (old @packets).get(packet.number) == packet
+      and packet.is_lost(@largest_acknowledged, now, loss_delay)
+  }
+
+  claim every entry in @packets.entries() {
+    not entry.value.is_lost(@largest_acknowledged, now, loss_delay)
   }
 
   claim every number: Int {

@@ -34,6 +34,8 @@ pub fn RoundTrip.add_sample(edit self, sample: Duration, ack_delay: Duration) {
 
 // How long after it was sent a packet counts as lost, once a later one has been acknowledged.
 pub fn RoundTrip.loss_delay(self) -> Duration {
+  claim result.micros() == min(max(max(@smoothed, @latest).micros() * 9 / 8, 1000), 1 << 60)
+
   longer = max(@smoothed, @latest)
   max(longer + longer / 8, granularity)
 }
