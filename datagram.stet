@@ -5,7 +5,7 @@
 must only panic explicitly
 
 import ./core/flight { BadAck, Flight, PacketSize, Range, covers }
-import ./core/outbox { Event, Message, Outbox }
+import ./core/outbox { Event, Message, Outbox, releases }
 import ./core/pacer { Pacer, Rate }
 import ./core/probes { Probes }
 import ./core/round_trip { RoundTrip }
@@ -75,6 +75,8 @@ pub type Sender {
   window: Window,
   pacer: Pacer,
   events: Deque<Event> = Deque(),
+  // The events that the server has read.
+  told: ProofOnly<List<Event>> = proof_only([]),
 }
   claim @window.packet_size == @settings.max_packet_size
   claim @flight.last_sent <= @now
@@ -112,6 +114,16 @@ pub type Sender {
     every id, entry in old @outbox.pending { @outbox.pending.has(id) or entry.has_expired(@now) }
   }
 
+  // **Told once.** No payload leaks, is freed twice, or is freed while it may still be sent.
+  claim every id: Int {
+    releases(@told, id) + releases(@events.items(), id) + Int(@outbox.pending.has(id))
+      == Int(0 <= id < @outbox.next_id)
+  }
+
+  // **Told which.** The events say what happened, and each stays until the server reads it.
+  claim every method except [on_ack, next_event] { @tells_what_happened(old self, []) }
+  claim every method except [next_event] { @told == old @told }
+
   // **One slowdown.**
   claim every method except [on_ack] { @slows_once_a_burst(old self, []) }
 
@@ -125,14 +137,33 @@ spec fn Sender.drops_just_the_lost(self, before: Sender, acknowledged: [Range]) 
   }
 }
 
+// Whether the unread events were all kept, and gained just one for each thing that has happened.
+spec fn Sender.tells_what_happened(self, before: Sender, acknowledged: [Range]) -> Bool {
+  every event: Event {
+    has_happened = match event {
+      :acknowledged(message) => @outbox.has_settled(before.outbox, message)
+        and before.outbox.pending[message.id].was_in_any(acknowledged)
+      :expired(message) => @outbox.has_settled(before.outbox, message)
+        and not before.outbox.pending[message.id].was_in_any(acknowledged)
+      :packet_lost(number) => @has_lost(before, acknowledged, number)
+    }
+
+    @events.items().count_of(event) == before.events.items().count_of(event) + Int(has_happened)
+  }
+}
+
+// Whether this packet has left the flight unacknowledged.
+spec fn Sender.has_lost(self, before: Sender, acknowledged: [Range], number: Int) -> Bool {
+  before.flight.packets.has(number)
+    and not @flight.packets.has(number)
+    and not covers(acknowledged, number)
+}
+
 // Either the window didn't shrink, or a packet that was sent after the last slowdown has left the
 // flight unacknowledged. Then every packet that has been sent so far belongs to this burst.
 spec fn Sender.slows_once_a_burst(self, before: Sender, acknowledged: [Range]) -> Bool {
   has_new_loss = any number: Int {
-    number >= before.window.burst_end
-      and not covers(acknowledged, number)
-      and before.flight.packets.has(number)
-      and not @flight.packets.has(number)
+    number >= before.window.burst_end and @has_lost(before, acknowledged, number)
   }
 
   if @window.slowdowns == before.window.slowdowns {
@@ -282,10 +313,12 @@ export fn Sender.on_ack(edit self, now: Moment, ranges: [Range], delay_micros: u
   claim if succeeds { @now == max(old @now, now) }
   claim if succeeds {
     every id, entry in old @outbox.pending {
-      has_arrived = any range in ranges { entry.was_in(range) }
-      @outbox.pending.has(id) == not (has_arrived or entry.has_expired(@now))
+      @outbox.pending.has(id) == not (entry.was_in_any(ranges) or entry.has_expired(@now))
     }
   }
+
+  // **Told which.**
+  claim @tells_what_happened(old self, ranges)
 
   // **One slowdown.**
   claim @slows_once_a_burst(old self, ranges)
@@ -294,16 +327,7 @@ export fn Sender.on_ack(edit self, now: Moment, ranges: [Range], delay_micros: u
   acknowledged = @flight.acknowledge(ranges)
 
   // This comes before expiry, so that a message that's known to have arrived is reported that way.
-  for at, range in ranges {
-    invariant every id, entry in @outbox.pending { (old @outbox.pending).get(id) == entry }
-    invariant @outbox.keeps_waiting(old @outbox)
-    invariant every id, entry in old @outbox.pending {
-      @outbox.pending.has(id) == not any done in ranges[..at] { entry.was_in(done) }
-    }
-
-    @outbox.acknowledge(range, edit @events)
-  }
-
+  @outbox.acknowledge(ranges, edit @events)
   @advance(now)
 
   if not acknowledged.is_empty() { @probes.on_answer() }
@@ -356,11 +380,25 @@ export fn Sender.next_timer(self) -> Moment? {
 }
 
 // Returns the oldest event that the server hasn't seen. Call it until it returns none.
-export fn Sender.next_event(edit self) -> Event? { @events.pop_front() }
+export fn Sender.next_event(edit self) -> Event? {
+  // **Told once.**
+  claim result == (old @events).items().first()
+  claim @told == if result is some(event) { old @told + [event] } else { old @told }
+  claim @told + @events.items() == old @told + old @events.items()
+
+  event = try @events.pop_front()
+  @told = proof_only(@told + [event])
+  event
+}
 
 // Returns the messages that aren't settled, oldest first. Before a server drops a sender, it can
 // free the payloads of these, and of any events that it hasn't seen.
 export fn Sender.pending_messages(self) -> List<Message> {
+  // **Told once.** It lists each message that no event has settled, once.
+  claim every message: Message {
+    result.count_of(message) == Int(@outbox.pending.get(message.id)?.message == message)
+  }
+
   @outbox.pending.map((_, entry) => entry.message).sorted_by(message => message.id)
 }
 
@@ -380,6 +418,13 @@ export fn Sender.stats(self) -> Stats {
 }
 
 fn Sender.advance(edit self, now: Moment) {
+  claim @now == max(old @now, now)
+  claim every id, entry in old @outbox.pending {
+    @outbox.pending.has(id) == not entry.has_expired(@now)
+  }
+
+  claim every _, entry in @outbox.pending { not entry.has_expired(@now) }
+
   @now = max(@now, now)
   @outbox.expire(@now, edit @events)
 }
@@ -401,6 +446,15 @@ fn Sender.declare_losses(edit self) {
     invariant @outbox.keeps_waiting(old @outbox)
     invariant every id, entry in @outbox.pending {
       @outbox.waiting.has(id) or every done in lost[..at] { entry.packets.last() != done.number }
+    }
+
+    invariant every id: Int {
+      releases(@events.items(), id) == releases(old @events.items(), id)
+    }
+
+    invariant every event: Event {
+      is_new = event is :packet_lost(number) and any done in lost[..at] { done.number == number }
+      @events.items().count_of(event) == (old @events).items().count_of(event) + Int(is_new)
     }
 
     @outbox.resend(packet.number)

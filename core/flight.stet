@@ -150,6 +150,10 @@ pub fn Flight.declare_losses(edit self, now: Moment, loss_delay: Duration) -> Li
       and packet.is_lost(@largest_acknowledged, now, loss_delay)
   }
 
+  claim every i in 0..result.size {
+    every j in 0..i { result[j].number < result[i].number }
+  }
+
   claim every entry in @packets.entries() {
     not entry.value.is_lost(@largest_acknowledged, now, loss_delay)
   }
@@ -163,6 +167,11 @@ pub fn Flight.declare_losses(edit self, now: Moment, loss_delay: Duration) -> Li
 
   var lost = List<Sent>()
   while @oldest_overtaken() is some(packet) {
+    // This keeps the proof of their order quick.
+    invariant every done in lost {
+      every entry in @packets.entries() { done.number < entry.key }
+    }
+
     is_far_behind = @largest_acknowledged - packet.number >= reordering_limit
     if not is_far_behind and now < packet.time + loss_delay { break }
 

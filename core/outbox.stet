@@ -19,6 +19,11 @@ pub data Message {
 // number, and needs no action.
 pub type Event = acknowledged(Message) | expired(Message) | packet_lost(Int)
 
+// How many of these events tell the server that it can free this message's payload.
+pub spec fn releases(events: [Event], id: Int) -> Int {
+  events.count(event => event is (:acknowledged(message) | :expired(message)) and message.id == id)
+}
+
 pub data Pending {
   message: Message,
   expires_at: Moment?,
@@ -32,6 +37,10 @@ pub spec fn Pending.has_expired(self, now: Moment) -> Bool {
 
 pub spec fn Pending.was_in(self, range: Range) -> Bool {
   any packet in @packets { range.has(packet) }
+}
+
+pub spec fn Pending.was_in_any(self, ranges: [Range]) -> Bool {
+  any range in ranges { @was_in(range) }
 }
 
 // Whether this is `before`, with the packet added to its record just if it's one of those messages.
@@ -81,6 +90,37 @@ pub type Outbox {
 // Whether each message that was waiting still is, unless it has been settled.
 pub spec fn Outbox.keeps_waiting(self, before: Outbox) -> Bool {
   every id, _ in @pending { @waiting.has(id) or not before.waiting.has(id) }
+}
+
+// Whether this message was pending, with this tag and size, and no longer is.
+pub spec fn Outbox.has_settled(self, before: Outbox, message: Message) -> Bool {
+  before.pending.get(message.id)?.message == message and not @pending.has(message.id)
+}
+
+type Outcome = acknowledged | expired
+
+// Whether the events gained one for each message that was settled, with this outcome, and no other.
+spec fn Outbox.reports(
+  self,
+  before: Outbox,
+  earlier: [Event],
+  events: [Event],
+  outcome: Outcome,
+) -> Bool {
+  has_right_events = every event: Event {
+    is_new = match event {
+      :acknowledged(message) => outcome == :acknowledged and @has_settled(before, message)
+      :expired(message) => outcome == :expired and @has_settled(before, message)
+      :packet_lost(_) => false
+    }
+
+    events.count_of(event) == earlier.count_of(event) + Int(is_new)
+  }
+
+  has_right_events and every id: Int {
+    releases(events, id) + Int(@pending.has(id))
+      == releases(earlier, id) + Int(before.pending.has(id))
+  }
 }
 
 pub fn Outbox.new() -> Outbox {
@@ -150,7 +190,29 @@ pub fn Outbox.fill(edit self, packet: Int, room: PacketSize) -> List<Message> {
 }
 
 // Settles each message that was ever in one of these packets.
-pub fn Outbox.acknowledge(edit self, range: Range, edit events: Deque<Event>) {
+pub fn Outbox.acknowledge(edit self, ranges: [Range], edit events: Deque<Event>) {
+  claim every id, entry in @pending { (old @pending).get(id) == entry }
+  claim every id, entry in old @pending { @pending.has(id) == not entry.was_in_any(ranges) }
+  claim @keeps_waiting(old self)
+  claim @next_id == old @next_id
+  claim @reports(old self, old events.items(), events.items(), :acknowledged)
+
+  for at, range in ranges {
+    invariant every id, entry in @pending { (old @pending).get(id) == entry }
+    invariant every id, entry in old @pending {
+      @pending.has(id) == not entry.was_in_any(ranges[..at])
+    }
+
+    invariant @keeps_waiting(old self)
+    invariant @reports(old self, old events.items(), events.items(), :acknowledged)
+
+    @acknowledge_range(range, edit events)
+  }
+}
+
+fn Outbox.acknowledge_range(edit self, range: Range, edit events: Deque<Event>) {
+  claim @reports(old self, old events.items(), events.items(), :acknowledged)
+
   claim every id, entry in @pending { (old @pending).get(id) == entry and not entry.was_in(range) }
   claim every id, entry in old @pending { @pending.has(id) or entry.was_in(range) }
   claim @keeps_waiting(old self)
@@ -160,6 +222,7 @@ pub fn Outbox.acknowledge(edit self, range: Range, edit events: Deque<Event>) {
     invariant every key, entry in @pending { (old @pending).get(key) == entry }
     invariant every key, entry in old @pending { @pending.has(key) or entry.was_in(range) }
     invariant @keeps_waiting(old self)
+    invariant @reports(old self, old events.items(), events.items(), :acknowledged)
 
     if packet > range.last { break }
     events.push_back(:acknowledged(@settle(id)))
@@ -175,11 +238,13 @@ pub fn Outbox.expire(edit self, now: Moment, edit events: Deque<Event>) {
   claim every id, entry in old @pending { @pending.has(id) or entry.has_expired(now) }
   claim @keeps_waiting(old self)
   claim @next_id == old @next_id
+  claim @reports(old self, old events.items(), events.items(), :expired)
 
   while @expiries.first()?.key is some((time, id)) {
     invariant every key, entry in @pending { (old @pending).get(key) == entry }
     invariant every key, entry in old @pending { @pending.has(key) or entry.has_expired(now) }
     invariant @keeps_waiting(old self)
+    invariant @reports(old self, old events.items(), events.items(), :expired)
 
     if time > now { break }
     events.push_back(:expired(@settle(id)))
@@ -223,6 +288,7 @@ fn Outbox.carried_by(self, packet: Int) -> List<Int> {
 
 // Forgets a message, so that nothing can send it again.
 fn Outbox.settle(edit self, id: Int) -> Message {
+  claim (old @pending).get(id)?.message == result
   claim not @pending.has(id) and @next_id == old @next_id and @keeps_waiting(old self)
   claim every other: Int {
     other == id or @pending.get(other) == (old @pending).get(other)

@@ -9,7 +9,7 @@ fn ids(messages: [Message]) -> List<Int> { messages.map(message => message.id) }
 // Returns the events, as in "acknowledged 3".
 fn Outbox.ack(edit self, first: Int, last: Int) -> List<Text> {
   var events = Deque<Event>()
-  @acknowledge(Range { first, last }, edit events)
+  @acknowledge([Range { first, last }], edit events)
   events.map(describe)
 }
 
