@@ -79,7 +79,8 @@ pub type Sender {
   told: ProofOnly<List<Event>> = proof_only([]),
 }
   claim @window.packet_size == @settings.max_packet_size
-  claim @flight.last_sent <= @now
+  claim @settings.max_ack_delay >= 0s
+  claim @probes.last_sent == @flight.last_sent <= @now
   claim every method { @settings == old @settings }
   claim every pub method except [next_packet, on_ack, on_timer] {
     @now == old @now and identical(@flight, old @flight)
@@ -114,6 +115,10 @@ pub type Sender {
     every id, entry in old @outbox.pending { @outbox.pending.has(id) or entry.has_expired(@now) }
   }
 
+  // **No flooding.** A probe is due only once its wait is over.
+  claim if @probes.is_due { @now >= @probe_deadline() }
+  claim every method except [next_packet, on_ack, on_timer] { @probes == old @probes }
+
   // **Told once.** No payload leaks, is freed twice, or is freed while it may still be sent.
   claim every id: Int {
     releases(@told, id) + releases(@events.items(), id) + Int(@outbox.pending.has(id))
@@ -135,6 +140,10 @@ spec fn Sender.drops_just_the_lost(self, before: Sender, acknowledged: [Range]) 
       @flight.packets.has(number) == not (covers(acknowledged, number) or is_lost)
     }
   }
+}
+
+spec fn Sender.probe_deadline(self) -> Moment {
+  @probes.deadline(@round_trip.probe_timeout(@settings.max_ack_delay))
 }
 
 // Whether the unread events were all kept, and gained just one for each thing that has happened.
@@ -267,6 +276,23 @@ export fn Sender.next_packet(edit self, now: Moment) -> Packet? {
       and not @probes.is_due
   }
 
+  // **No flooding.** Each packet starts the wait for a probe again, and each probe is counted.
+  claim match result {
+    some(packet) => @probes.last_sent == @now
+      and @flight.packets.get(packet.number)?.time == @now
+      and @probes.unanswered == old @probes.unanswered + Int(packet.is_probe)
+    none => @probes == old @probes
+  }
+
+  // However the server calls it, a dead path gets ever fewer packets, until the clock ends.
+  claim if result is some(packet) and packet.is_probe and @now.micros() < 1 << 59 {
+    (@now - old @probes.last_sent).micros() >= 1000 * (1 << old @probes.unanswered)
+  }
+
+  // This keeps the proof of that last claim quick.
+  spec doubled = 1 << @probes.unanswered
+  prove @probe_timeout().micros() * doubled >= 1000 * doubled
+
   @advance(now)
   is_probe = @probes.is_due
   may_send = @send_time() is some(time) and time <= @now
@@ -317,6 +343,14 @@ export fn Sender.on_ack(edit self, now: Moment, ranges: [Range], delay_micros: u
     }
   }
 
+  // **No flooding, and bad peers.** Only news of a packet in flight answers the probes.
+  claim @probes.last_sent == old @probes.last_sent
+  claim if succeeds and (old @flight).is_answered_by(ranges) {
+    @probes.unanswered == 0 and not @probes.is_due
+  } else {
+    @probes == old @probes and @round_trip == old @round_trip
+  }
+
   // **Told which.**
   claim @tells_what_happened(old self, ranges)
 
@@ -359,6 +393,17 @@ export fn Sender.on_timer(edit self, now: Moment) {
   }
 
   claim @drops_just_the_lost(old self, [])
+
+  // **No flooding.** A probe becomes due just when its wait is over, if there are packets in flight
+  // and none has been overtaken.
+  claim @probes.last_sent == old @probes.last_sent and @probes.unanswered == old @probes.unanswered
+  claim {
+    is_silent = old @flight.packets.size > 0 and every entry in (old @flight.packets).entries() {
+      entry.key >= @flight.largest_acknowledged
+    }
+
+    @probes.is_due == (old @probes.is_due or (is_silent and @now >= @probe_deadline()))
+  }
 
   @advance(now)
   if @loss_time() is not none {
@@ -405,6 +450,7 @@ export fn Sender.pending_messages(self) -> List<Message> {
 export fn Sender.stats(self) -> Stats {
   // **Bytes in flight.**
   claim result.bytes_in_flight == @flight.packets.entries().sum(entry => entry.value.size)
+  claim result.unanswered_probes == @probes.unanswered
 
   Stats {
     bytes_in_flight: @flight.bytes,

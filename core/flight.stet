@@ -61,6 +61,11 @@ pub spec fn Flight.only_shrank_from(self, before: Flight) -> Bool {
   }
 }
 
+// Whether these ranges name a packet that's in flight.
+pub spec fn Flight.is_answered_by(self, ranges: [Range]) -> Bool {
+  any number: Int { @packets.has(number) and covers(ranges, number) }
+}
+
 pub fn Flight.new(now: Moment) -> Flight {
   Flight { packets: sorted.SortedMap.new(), last_sent: proof_only(now) }
 }
@@ -105,6 +110,15 @@ pub fn Flight.acknowledge(edit self, ranges: [Range]) -> List<Sent> fails BadAck
     }
   }
 
+  // It returns the packets that it took out.
+  claim if succeeds {
+    every packet in result {
+      (old @packets).get(packet.number) == packet and covers(ranges, packet.number)
+    }
+  }
+
+  claim if succeeds { result.is_empty() == not (old self).is_answered_by(ranges) }
+
   for range in ranges {
     if range.first > range.last { fail :backward_range }
     if range.first < 0 or range.last >= @next_number { fail :never_sent }
@@ -116,6 +130,13 @@ pub fn Flight.acknowledge(edit self, ranges: [Range]) -> List<Sent> fails BadAck
       @packets.get(number)
         == if covers(ranges[..at], number) { none } else { (old @packets).get(number) }
     }
+
+    invariant every packet in acknowledged {
+      (old @packets).get(packet.number) == packet and covers(ranges[..at], packet.number)
+    }
+
+    invariant not acknowledged.is_empty()
+      or every number: Int { @packets.has(number) == (old @packets).has(number) }
 
     @remove_range(range, edit acknowledged)
     @largest_acknowledged = max(@largest_acknowledged, range.last)
@@ -131,11 +152,26 @@ fn Flight.remove_range(edit self, range: Range, edit removed: List<Sent>) {
   }
 
   claim @next_number == old @next_number and @largest_acknowledged == old @largest_acknowledged
+  claim every packet in removed {
+    (old removed).has(packet)
+      or ((old @packets).get(packet.number) == packet and range.has(packet.number))
+  }
+
+  claim not removed.is_empty() or ((old removed).is_empty() and identical(@packets, old @packets))
 
   while @first_in(range) is some(packet) {
     invariant every number: Int {
       range.has(number) or @packets.get(number) == (old @packets).get(number)
     }
+
+    invariant @only_shrank_from(old self)
+    invariant every each in removed {
+      (old removed).has(each)
+        or ((old @packets).get(each.number) == each and range.has(each.number))
+    }
+
+    invariant not removed.is_empty()
+      or ((old removed).is_empty() and identical(@packets, old @packets))
 
     _ = @packets.remove(packet.number)
     @bytes -= packet.size

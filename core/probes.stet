@@ -2,7 +2,7 @@
 // reveal it, so after a silence one more is sent to draw one out.
 
 pub type Probes {
-  last_sent: Moment,
+  pub readonly last_sent: Moment,
   // The probes that were sent since a packet in flight was last acknowledged.
   pub readonly unanswered: Size = 0,
   pub readonly is_due: Bool = false,
@@ -12,6 +12,11 @@ pub fn Probes.new(now: Moment) -> Probes { Probes { last_sent: now } }
 
 // When a probe becomes due. Each one that goes unanswered doubles the wait.
 pub fn Probes.deadline(self, timeout: Duration) -> Moment {
+  // The clock ends at 2^59 µs.
+  claim if timeout > 0s {
+    result.micros() == min(@last_sent.micros() + timeout.micros() * (1 << @unanswered), 1 << 59)
+  }
+
   // Sixty doublings take any timeout past the end of time.
   @last_sent + timeout * (1 << min(@unanswered, 60))
 }

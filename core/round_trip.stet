@@ -10,13 +10,19 @@ pub type RoundTrip {
   // The shortest sample so far, or none while the estimate is still a guess.
   pub readonly shortest: Duration?,
 }
+  claim @smoothed >= 0s
+  claim if @shortest is some(sample) { sample >= 0s }
 
 pub fn RoundTrip.new(guess: Duration) -> RoundTrip {
+  proved require guess >= 0s
+
   RoundTrip { smoothed: guess, variation: guess / 2, latest: guess, shortest: none }
 }
 
 // Adds a measured round trip, of which the peer says that it spent `ack_delay` holding its answer.
 pub fn RoundTrip.add_sample(edit self, sample: Duration, ack_delay: Duration) {
+  proved require sample >= 0s
+
   @latest = sample
   previous = @shortest else {
     (@smoothed, @variation, @shortest) = (sample, sample / 2, sample)
@@ -42,5 +48,10 @@ pub fn RoundTrip.loss_delay(self) -> Duration {
 
 // How long an answer may take before the silence is suspicious.
 pub fn RoundTrip.probe_timeout(self, max_ack_delay: Duration) -> Duration {
+  claim if max_ack_delay >= 0s {
+    exact = @smoothed.micros() + max(4 * @variation.micros(), 1000) + max_ack_delay.micros()
+    result.micros() == min(exact, 1 << 60)
+  }
+
   @smoothed + max(@variation * 4, granularity) + max_ack_delay
 }
