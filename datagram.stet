@@ -132,6 +132,11 @@ pub type Sender {
   // **One slowdown.**
   claim every method except [on_ack] { @slows_once_a_burst(old self, []) }
 
+  // **No flooding.** Only an acknowledgment grows the window, or earns credit toward that.
+  claim every method except [on_ack] {
+    @window.bytes <= old @window.bytes and @window.credit <= old @window.credit
+  }
+
 // Whether the packets that have left the flight are just the acknowledged ones and the lost ones.
 spec fn Sender.drops_just_the_lost(self, before: Sender, acknowledged: [Range]) -> Bool {
   every number: Int {
@@ -168,19 +173,23 @@ spec fn Sender.has_lost(self, before: Sender, acknowledged: [Range], number: Int
     and not covers(acknowledged, number)
 }
 
-// Either the window didn't shrink, or a packet that was sent after the last slowdown has left the
-// flight unacknowledged. Then every packet that has been sent so far belongs to this burst.
+// The window is cut just if a packet that was sent after the last slowdown has left the flight
+// unacknowledged. Then every packet that has been sent so far belongs to this burst.
 spec fn Sender.slows_once_a_burst(self, before: Sender, acknowledged: [Range]) -> Bool {
   has_new_loss = any number: Int {
     number >= before.window.burst_end and @has_lost(before, acknowledged, number)
   }
 
   if @window.slowdowns == before.window.slowdowns {
-    @window.bytes >= before.window.bytes and @window.burst_end == before.window.burst_end
+    not has_new_loss
+      and @window.bytes >= before.window.bytes
+      and @window.burst_end == before.window.burst_end
   } else {
     has_new_loss
       and @window.slowdowns == before.window.slowdowns + 1
       and @window.burst_end == @flight.next_number
+      and @window.bytes <= max(before.window.bytes / 2, 2 * @settings.max_packet_size)
+      and @window.credit == 0
   }
 }
 
@@ -357,6 +366,11 @@ export fn Sender.on_ack(edit self, now: Moment, ranges: [Range], delay_micros: u
   // **One slowdown.**
   claim @slows_once_a_burst(old self, ranges)
 
+  // **No flooding, and bad peers.** The window gains no more than the bytes that left the flight,
+  // so a peer earns nothing by repeating or splitting its acknowledgments.
+  claim @window.bytes + @window.credit + @flight.bytes
+    <= old (@window.bytes + @window.credit + @flight.bytes)
+
   largest_before = @flight.largest_acknowledged
   acknowledged = @flight.acknowledge(ranges)
 
@@ -375,7 +389,10 @@ export fn Sender.on_ack(edit self, now: Moment, ranges: [Range], delay_micros: u
   // Losses come first, so that packets from a burst that has just been found don't grow the window.
   @declare_losses()
   spec after_losses = @window
-  for packet in acknowledged {
+  for at, packet in acknowledged {
+    invariant @window.bytes + @window.credit
+      <= after_losses.bytes + after_losses.credit + acknowledged[..at].sum(each => each.size)
+    invariant @window.burst_end < @flight.next_number or identical(@window, after_losses)
     invariant @window.bytes >= after_losses.bytes and @window.burst_end == after_losses.burst_end
     invariant @window.slowdowns == after_losses.slowdowns
 
@@ -450,6 +467,7 @@ export fn Sender.pending_messages(self) -> List<Message> {
 export fn Sender.stats(self) -> Stats {
   // **Bytes in flight.**
   claim result.bytes_in_flight == @flight.packets.entries().sum(entry => entry.value.size)
+  claim result.window == @window.bytes and result.slowdowns == @window.slowdowns
   claim result.unanswered_probes == @probes.unanswered
 
   Stats {
@@ -484,6 +502,7 @@ fn Sender.declare_losses(edit self) {
   }
 
   claim @drops_just_the_lost(old self, [])
+  claim @flight.bytes <= old @flight.bytes
 
   outage = @probe_timeout() * outage_timeouts
   lost = @flight.declare_losses(@now, @round_trip.loss_delay())

@@ -117,6 +117,7 @@ pub fn Flight.acknowledge(edit self, ranges: [Range]) -> List<Sent> fails BadAck
     }
   }
 
+  claim if succeeds { @bytes + result.sum(packet => packet.size) == old @bytes }
   claim if succeeds { result.is_empty() == not (old self).is_answered_by(ranges) }
 
   for range in ranges {
@@ -152,6 +153,7 @@ fn Flight.remove_range(edit self, range: Range, edit removed: List<Sent>) {
   }
 
   claim @next_number == old @next_number and @largest_acknowledged == old @largest_acknowledged
+  claim @bytes + removed.sum(each => each.size) == old @bytes + (old removed).sum(each => each.size)
   claim every packet in removed {
     (old removed).has(packet)
       or ((old @packets).get(packet.number) == packet and range.has(packet.number))

@@ -13,7 +13,7 @@ pub type Window {
   // each.
   threshold: Int = Int.max_value(),
   // The bytes that were acknowledged toward that next packet.
-  credit: Int = 0,
+  pub readonly credit: Int = 0,
   // The first packet that was sent after the last slowdown. What becomes of earlier ones says
   // nothing about the new rate. It's a number and not a time, since a whole tick shares one time.
   pub readonly burst_end: Int = 0,
@@ -23,6 +23,7 @@ pub type Window {
 }
   // With nothing in flight, there's always room.
   claim @bytes >= min_packets * @packet_size
+  claim @credit >= 0
 
 pub fn Window.new(packet_size: PacketSize) -> Window {
   Window { packet_size, bytes: initial_packets * packet_size }
@@ -38,6 +39,10 @@ pub fn Window.on_sent(edit self, number: Int, in_flight: Int) {
 }
 
 pub fn Window.on_acknowledged(edit self, packet: Sent) {
+  // It never grows by more than the path has been seen to carry.
+  claim old @bytes <= @bytes and @bytes + @credit <= old @bytes + old @credit + packet.size
+  claim if packet.number < @burst_end { identical(self, old self) }
+
   // A game that sends little mustn't earn a window that the path has never been seen to carry.
   if not @burst_end <= packet.number <= @last_busy { return }
 
@@ -62,6 +67,7 @@ pub fn Window.on_lost(edit self, lost: [Sent], next_number: Int, outage: Duratio
     @burst_end == next_number
       and @slowdowns == old @slowdowns + 1
       and @bytes <= max(old @bytes / 2, 2 * @packet_size)
+      and @credit == 0
   }
 
   if lost.all(packet => packet.number < @burst_end) { return }
