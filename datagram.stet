@@ -223,6 +223,7 @@ export fn Sender.new(settings: Settings, now: Moment) -> Sender fails BadSetting
 // acknowledged, but never at or after `expires_at`. Give none for a message that must arrive.
 export fn Sender.queue(edit self, tag: u64, size: Int, expires_at: Moment?) -> Int
     fails BadMessage {
+  claim terminates
   claim succeeds == (0 <= size <= @settings.max_packet_size - @settings.header_size)
   claim if fails { identical(self, old self) }
   claim if succeeds {
@@ -245,6 +246,8 @@ export fn Sender.queue(edit self, tag: u64, size: Int, expires_at: Moment?) -> I
 
 // Returns the next packet to send, if there's one that may go now. Call it until it returns none.
 export fn Sender.next_packet(edit self, now: Moment) -> Packet? {
+  claim terminates
+
   // **Rising numbers.** Each packet takes the next number.
   claim @flight.next_number == old @flight.next_number + if result is none { 0 } else { 1 }
   claim if result is some(packet) { packet.number == old @flight.next_number }
@@ -320,6 +323,8 @@ export fn Sender.next_packet(edit self, now: Moment) -> Packet? {
 // Reports an acknowledgment. `delay_micros` is how long the peer says that it held it, after the
 // highest packet in it arrived. It and the ranges can come straight from the network, unchecked.
 export fn Sender.on_ack(edit self, now: Moment, ranges: [Range], delay_micros: u64) fails BadAck {
+  claim terminates
+
   // **Bad peers.** Just the acknowledgments that can't be true are refused, and they change
   // nothing.
   claim succeeds == every range in ranges { 0 <= range.first <= range.last < @flight.next_number }
@@ -402,6 +407,7 @@ export fn Sender.on_ack(edit self, now: Moment, ranges: [Range], delay_micros: u
 
 // Reports that the timer went off. A call that's early, late or repeated does no harm.
 export fn Sender.on_timer(edit self, now: Moment) {
+  claim terminates
   claim @now == max(old @now, now)
 
   // **Bytes in flight.** Silence alone loses no packet.
@@ -433,6 +439,8 @@ export fn Sender.on_timer(edit self, now: Moment) {
 // When to call on_timer and then next_packet, or none if there's nothing to wait for. Any call
 // that edits the sender can change it.
 export fn Sender.next_timer(self) -> Moment? {
+  claim terminates
+
   // **Nothing forgotten.** The sender doesn't fall asleep with work to do.
   claim if @outbox.pending.size > 0 or @flight.bytes > 0 { result is not none }
 
@@ -443,6 +451,8 @@ export fn Sender.next_timer(self) -> Moment? {
 
 // Returns the oldest event that the server hasn't seen. Call it until it returns none.
 export fn Sender.next_event(edit self) -> Event? {
+  claim terminates
+
   // **Told once.**
   claim result == (old @events).items().first()
   claim @told == if result is some(event) { old @told + [event] } else { old @told }
@@ -456,6 +466,8 @@ export fn Sender.next_event(edit self) -> Event? {
 // Returns the messages that aren't settled, oldest first. Before a server drops a sender, it can
 // free the payloads of these, and of any events that it hasn't seen.
 export fn Sender.pending_messages(self) -> List<Message> {
+  claim terminates
+
   // **Told once.** It lists each message that no event has settled, once.
   claim every message: Message {
     result.count_of(message) == Int(@outbox.pending.get(message.id)?.message == message)

@@ -162,6 +162,7 @@ fn Flight.remove_range(edit self, range: Range, edit removed: List<Sent>) {
   claim not removed.is_empty() or ((old removed).is_empty() and identical(@packets, old @packets))
 
   while @first_in(range) is some(packet) {
+    decreases @packets.size
     invariant every number: Int {
       range.has(number) or @packets.get(number) == (old @packets).get(number)
     }
@@ -205,6 +206,8 @@ pub fn Flight.declare_losses(edit self, now: Moment, loss_delay: Duration) -> Li
 
   var lost = List<Sent>()
   while @oldest_overtaken() is some(packet) {
+    decreases @packets.size
+
     // This keeps the proof of their order quick.
     invariant every done in lost {
       every entry in @packets.entries() { done.number < entry.key }

@@ -70,6 +70,8 @@ pub type Outbox {
   claim @next_id >= 0
   claim every id, entry in @pending { entry.message.id == id and 0 <= id < @next_id }
 
+  claim every entry in @waiting.entries() { @pending.has(entry.key) }
+
   // Each index agrees with `pending`, both ways.
   claim every id, entry in @pending {
     every packet in entry.packets { @trips.has((packet, id)) }
@@ -166,6 +168,7 @@ pub fn Outbox.fill(edit self, packet: Int, room: PacketSize) -> List<Message> {
 
   var chosen = List<Message>(), left = room
   while @waiting.first()?.key is some(id) {
+    decreases @waiting.size
     invariant every key: Int { @pending.has(key) == (old @pending).has(key) }
     invariant every key, each in @pending { each.follows((old @pending)[key], packet, chosen) }
     invariant every key: Int {
@@ -176,7 +179,7 @@ pub fn Outbox.fill(edit self, packet: Int, room: PacketSize) -> List<Message> {
       not @waiting.has(message.id) and @pending.get(message.id)?.message == message
     }
 
-    edit entry = @pending.get(id) else panic("a waiting message is pending")
+    edit entry = @pending.get(id) else never
     if entry.message.size > left { break }
 
     left -= entry.message.size
@@ -219,6 +222,7 @@ fn Outbox.acknowledge_range(edit self, range: Range, edit events: Deque<Event>) 
   claim @next_id == old @next_id
 
   while @trips.iter().at_least((range.first, 0)).first()?.key is some((packet, id)) {
+    decreases @pending.size
     invariant every key, entry in @pending { (old @pending).get(key) == entry }
     invariant every key, entry in old @pending { @pending.has(key) or entry.was_in(range) }
     invariant @keeps_waiting(old self)
@@ -241,6 +245,7 @@ pub fn Outbox.expire(edit self, now: Moment, edit events: Deque<Event>) {
   claim @reports(old self, old events.items(), events.items(), :expired)
 
   while @expiries.first()?.key is some((time, id)) {
+    decreases @pending.size
     invariant every key, entry in @pending { (old @pending).get(key) == entry }
     invariant every key, entry in old @pending { @pending.has(key) or entry.has_expired(now) }
     invariant @keeps_waiting(old self)
@@ -265,7 +270,7 @@ pub fn Outbox.resend(edit self, packet: Int) {
       @pending.get(done)?.packets.last() != packet or @waiting.has(done)
     }
 
-    entry = @pending.get(id) else panic("only a pending message has trips")
+    entry = @pending.get(id) else never
     if entry.packets.last() == packet { _ = @waiting.put(id, ()) }
   }
 }
@@ -282,19 +287,23 @@ pub fn Outbox.repeat_oldest(edit self) {
 // The ids of the pending messages that were in this packet.
 fn Outbox.carried_by(self, packet: Int) -> List<Int> {
   claim every id, entry in @pending { not entry.packets.has(packet) or result.has(id) }
+  claim every id in result { @pending.has(id) }
 
   @trips.iter().at_least((packet, 0)).at_most((packet, @next_id)).map((trip, _) => trip.1)
 }
 
 // Forgets a message, so that nothing can send it again.
 fn Outbox.settle(edit self, id: Int) -> Message {
+  proved require @pending.has(id)
+
   claim (old @pending).get(id)?.message == result
+  claim @pending.size == old @pending.size - 1
   claim not @pending.has(id) and @next_id == old @next_id and @keeps_waiting(old self)
   claim every other: Int {
     other == id or @pending.get(other) == (old @pending).get(other)
   }
 
-  entry = @pending.swap_remove(id) else panic("only a pending message is settled")
+  entry = @pending.swap_remove(id) else never
   _ = @waiting.remove(id)
   if entry.expires_at is some(time) { _ = @expiries.remove((time, id)) }
   for at, packet in entry.packets {
