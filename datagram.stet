@@ -92,6 +92,11 @@ pub type Sender {
       or (entry.packets.last() is some(number) and @flight.packets.has(number))
   }
 
+  // **Nothing forgotten.** Each fits in a packet, so none can block the queue.
+  claim every _, entry in @outbox.pending {
+    entry.message.size <= @settings.max_packet_size - @settings.header_size
+  }
+
   // **Rising numbers.** Only sending a packet moves the count, or puts anything in flight.
   claim every method except [next_packet] {
     @flight.next_number == old @flight.next_number and @flight.only_shrank_from(old @flight)
@@ -147,6 +152,9 @@ spec fn Sender.drops_just_the_lost(self, before: Sender, acknowledged: [Range]) 
   }
 }
 
+// Whether a full packet would fit in the window.
+spec fn Sender.has_room(self) -> Bool { @flight.bytes + @settings.max_packet_size <= @window.bytes }
+
 spec fn Sender.probe_deadline(self) -> Moment {
   @probes.deadline(@round_trip.probe_timeout(@settings.max_ack_delay))
 }
@@ -196,9 +204,19 @@ spec fn Sender.slows_once_a_burst(self, before: Sender, acknowledged: [Range]) -
 export fn default_settings() -> Settings { Settings {} }
 
 export fn Sender.new(settings: Settings, now: Moment) -> Sender fails BadSetting {
+  claim succeeds
+    == (1 <= settings.header_size < settings.max_packet_size <= 65_535
+      and settings.initial_round_trip > 0s
+      and settings.max_ack_delay >= 0s
+      and settings.max_burst >= 1)
+
   claim if succeeds { result.settings == settings and result.now == now }
   claim if succeeds {
     result.flight.packets.size == 0 and result.outbox.pending.is_empty()
+  }
+
+  claim if succeeds {
+    result.flight.next_number == 0 and result.outbox.next_id == 0
   }
 
   if not 1 <= settings.max_packet_size <= 65_535 { fail :max_packet_size }
@@ -286,6 +304,14 @@ export fn Sender.next_packet(edit self, now: Moment) -> Packet? {
       and packet.is_probe == old @probes.is_due
       and (packet.is_probe or @flight.bytes <= @window.bytes)
       and not @probes.is_due
+  }
+
+  // **Nothing forgotten.** Only the window or the pacing holds a waiting message back, and nothing
+  // holds back a probe. Any other packet has a message, and keeps to the pacing.
+  claim match result {
+    some(packet) => packet.is_probe or (packet.messages.size > 0 and @now >= old @pacer.ready_at)
+    none => not @probes.is_due
+      and (@outbox.waiting.is_empty() or not @has_room() or @now < @pacer.ready_at)
   }
 
   // **No flooding.** Each packet starts the wait for a probe again, and each probe is counted.
@@ -443,6 +469,17 @@ export fn Sender.next_timer(self) -> Moment? {
 
   // **Nothing forgotten.** The sender doesn't fall asleep with work to do.
   claim if @outbox.pending.size > 0 or @flight.bytes > 0 { result is not none }
+
+  // Nor does it sleep past an expiry, or past the time when a waiting message may go.
+  claim if result is some(time) {
+    time >= @now and every _, entry in @outbox.pending {
+      if entry.expires_at is some(expiry) { time <= max(expiry, @now) }
+    }
+  }
+
+  claim if not @outbox.waiting.is_empty() and @has_room() {
+    result is some(time) and time <= max(@pacer.ready_at, @now)
+  }
 
   recovery_time = @loss_time() else @probe_time()
   time = try earlier(recovery_time, earlier(@send_time(), @outbox.next_expiry()))

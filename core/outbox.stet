@@ -166,6 +166,19 @@ pub fn Outbox.fill(edit self, packet: Int, room: PacketSize) -> List<Message> {
 
   claim @next_id == old @next_id
 
+  // It takes the oldest waiting messages, and stops only at one that doesn't fit.
+  claim every message in result {
+    (old @waiting).has(message.id) and every entry in @waiting.entries() { message.id < entry.key }
+  }
+
+  claim if @waiting.first()?.key is some(id) {
+    result.sum(message => message.size) + @pending[id].message.size > room
+  }
+
+  claim if (old @waiting).first()?.key is some(id) and (old @pending)[id].message.size <= room {
+    result.size > 0
+  }
+
   var chosen = List<Message>(), left = room
   while @waiting.first()?.key is some(id) {
     decreases @waiting.size
@@ -177,6 +190,13 @@ pub fn Outbox.fill(edit self, packet: Int, room: PacketSize) -> List<Message> {
 
     invariant every message in chosen {
       not @waiting.has(message.id) and @pending.get(message.id)?.message == message
+    }
+
+    invariant chosen.size > 0 or identical(self, old self)
+    invariant every entry in @waiting.entries() { (old @waiting).has(entry.key) }
+    invariant every message in chosen {
+      (old @waiting).has(message.id)
+        and every entry in @waiting.entries() { message.id < entry.key }
     }
 
     edit entry = @pending.get(id) else never
