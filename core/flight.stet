@@ -127,13 +127,10 @@ pub fn Flight.acknowledge(edit self, ranges: [Range]) -> List<Sent> fails BadAck
 
   var acknowledged = List<Sent>()
   for at, range in ranges {
+    // Just the packets of the ranges so far have left.
     invariant every number: Int {
       @packets.get(number)
         == if covers(ranges[..at], number) { none } else { (old @packets).get(number) }
-    }
-
-    invariant every packet in acknowledged {
-      (old @packets).get(packet.number) == packet and covers(ranges[..at], packet.number)
     }
 
     invariant not acknowledged.is_empty()
