@@ -215,8 +215,14 @@ export fn Sender.new(settings: Settings, now: Moment) -> Sender fails BadSetting
     result.flight.packets.size == 0 and result.outbox.pending.is_empty()
   }
 
+  // Every count starts at 0.
   claim if succeeds {
-    result.flight.next_number == 0 and result.outbox.next_id == 0
+    result.flight.next_number == 0
+      and result.outbox.next_id == 0
+      and result.probes.unanswered == 0
+      and result.window.slowdowns == 0
+      and result.window.burst_end == 0
+      and result.window.credit == 0
   }
 
   if not 1 <= settings.max_packet_size <= 65_535 { fail :max_packet_size }
@@ -322,7 +328,7 @@ export fn Sender.next_packet(edit self, now: Moment) -> Packet? {
     none => @probes == old @probes
   }
 
-  // However the server calls it, a dead path gets ever fewer packets, until the clock ends.
+  // However the server calls it, the least gap before a probe keeps doubling, until the clock ends.
   claim if result is some(packet) and packet.is_probe and @now.micros() < 1 << 59 {
     (@now - old @probes.last_sent).micros() >= 1000 * (1 << old @probes.unanswered)
   }
@@ -366,7 +372,9 @@ export fn Sender.on_ack(edit self, now: Moment, ranges: [Range], delay_micros: u
     @flight.packets.has(number) == (old @flight.packets).has(number)
   }
 
+  // Just the lost ones do, going by the highest packet that the peer has ever named.
   claim if succeeds { @drops_just_the_lost(old self, ranges) }
+  claim @flight.largest_acknowledged >= old @flight.largest_acknowledged
   claim if succeeds {
     every range in ranges { range.last <= @flight.largest_acknowledged }
   }

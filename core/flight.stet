@@ -96,7 +96,7 @@ pub fn Flight.send(edit self, size: PacketSize, now: Moment) -> Int {
 pub fn Flight.acknowledge(edit self, ranges: [Range]) -> List<Sent> fails BadAck {
   claim succeeds == every range in ranges { 0 <= range.first <= range.last < @next_number }
   claim if fails { identical(self, old self) }
-  claim @next_number == old @next_number
+  claim @next_number == old @next_number and @largest_acknowledged >= old @largest_acknowledged
   claim if succeeds {
     every range in ranges { range.last <= @largest_acknowledged }
   }
