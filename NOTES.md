@@ -29,13 +29,19 @@
   9/8 of a round trip has passed since it was sent. A late acknowledgment doesn't undo the slowdown.
 - After a silence of a round trip, four times its variation and `max_ack_delay`, one probe is sent. It
   skips the window and the pacing. Each unanswered probe doubles the wait, without limit.
+- Only an acknowledgment of a packet in flight answers the probes. One that's empty, repeated or of a
+  lost packet doesn't.
+- The silence counts from the last packet of any kind. No probe is timed while a packet that has been
+  overtaken is still in flight.
 - A probe carries waiting messages, or else the oldest unacknowledged ones, or else nothing.
 - A peer's reported delay is believed only up to `max_ack_delay`.
 - The window starts at ten full packets. It doubles each round trip until the first loss, and then
   grows by a packet each round trip. It grows only while at least half of it is in use.
-- A burst of losses halves the window, but not below two packets. If the burst lost every packet for
-  three probe timeouts, its one slowdown goes straight to two packets.
+- A burst of losses halves the window, but not below two packets. Growth toward the next packet then
+  starts again.
+- If the losses that start a burst include every packet for more than three probe timeouts, its one
+  slowdown goes straight to two packets. The window then doubles back to half of what it was.
 - Beyond `max_burst` packets, a window is spread over half a round trip while it's doubling, and over
-  four fifths of one otherwise.
+  four fifths of one otherwise. Each packet counts by its own size, and so does a probe.
 - A pending message remembers every packet that carried it, so its memory grows with each resend.
 - A peer that acknowledges a packet that was sent, but that it never got, is believed.

@@ -75,26 +75,56 @@ A message costs about a microsecond in all, with a thousand players or with a ba
 
 For every sequence of calls:
 - Each packet's number is one more than the last, whatever it carries.
-- The bytes in flight are the total size of the packets in flight. A packet joins them when it's sent
-  and leaves when it's acknowledged. It leaves otherwise only after a later one was acknowledged.
+- The bytes in flight are the total size of the packets in flight. A packet joins them when it's sent,
+  and leaves just when it's acknowledged or declared lost.
+- `on_ack` and `on_timer` declare a packet lost just if one that's three or more numbers later has
+  been acknowledged, or any later one has and 9/8 of a round trip (at least 1 ms) has passed since it
+  was sent.
 - A message is never sent at or after its expiry, or after any packet that carried it was
   acknowledged, even one that had been declared lost.
 - A message is given up for no other reason. Until then it's waiting or in flight, and `next_timer`
-  gives a time.
-- The window shrinks only when a packet that was sent after the last slowdown is lost, so one burst of
-  losses shrinks it at most once.
-- No packet is larger than `max_packet_size`, and only a probe goes past the window.
+  gives a time, which is no later than its expiry unless that has passed. `next_packet` holds a waiting
+  message back only for the window or the pacing.
+- Each settled message gets exactly one event, with its own tag, and a pending one gets none. The event
+  is `acknowledged` if a packet that carried it was acknowledged while it was pending, and otherwise
+  `expired`. Each lost packet gets one `packet_lost`. No event is dropped before you read it, and
+  `pending_messages` lists each of the other messages once. So freeing payloads by these never leaks
+  one, frees one twice, or frees one that will still be sent.
+- The window is cut just when a packet that was sent after the last slowdown is lost, and then to half
+  or less, unless that's under two packets. So one burst of losses slows the sender once.
+- The window grows only on an acknowledgment, and in all by no more than the bytes that have left the
+  flight.
+- No packet is larger than `max_packet_size`, and only a probe goes past the window or is empty.
+- A probe goes only after a silence of a probe timeout (at least 1 ms), doubled for each probe that's
+  unanswered, however often you call `on_timer`. The wait stops at the end of the clock, 2^59 µs.
+  Only an acknowledgment of a packet in flight resets `unanswered_probes` or moves the round trip.
 - An acknowledgment is refused just if it has a backward range or names a packet that was never sent,
-  and it then changes nothing.
+  and it then changes nothing. Settings and messages are refused just if they're out of range.
+- No call on a sender loops forever. Lookups, indexes and arithmetic are safe, apart from counters that
+  would have to pass 2^63, which are checked at run time. So are the ranges of the times that C passes.
+
+Where the proofs stop:
+- They take the estimate of the round trip and the pacer's times as given. Working those out is only
+  tested.
+- They're about the Stet source. The compiler and the C interface are trusted, and memory can run out.
+
+**The header disagrees, and it's wrong.** `datagram.h` lists the claims that begin with `every method`
+or `every pub method` under "stated in the Stet source, and not proved". Stet's header writer does that
+to any claim of this form, even in a release, which doesn't build unless they're proved.
+`stet prove --list-claims` shows each as proved for each method that it covers. That includes a method
+that's added later, but not a plain function that edits a Sender, and there's none. A header from
+`stet build` lists every claim as not proved, since that command doesn't run the prover.
 
 ## What's only tested
 
-- The round trip's estimate, the moment when a packet counts as lost, the times of probes and timers,
-  that a loss does shrink the window, how the window grows, pacing, and the order of messages.
-- The events, including that each message gets exactly one.
-- That messages do get through, and that a large transfer fills a link. These run on a simulated path
-  with loss, copies, reordering and outages, beside a plain record of every packet and message.
-- That each call returns, and the C interface.
+An [audit](tests/audit.tests) predicts each packet, event, timer and statistic from a plain record and
+[a second copy of the arithmetic](tests/model.tests). It runs under generated calls and settings, and on
+a simulated path with loss, copies, reordering and outages. Along with examples, that covers:
+- The round trip's estimate, the pacing, the window's first size and exactly how it grows, and what
+  counts as an outage.
+- That `next_timer` gives the exact time of a loss or a probe, and is never early.
+- The order of messages and of events, and what a probe carries.
+- The round trip and the counts of messages in `stats`.
+- That messages do get through, and that a large transfer fills a link.
 
-Indexes and arithmetic are proved safe, apart from counters that would have to pass 2^63. Those, and
-three lookups of a message by its id, are checked at run time.
+The programs in hosts/c test the C interface, and time the library under load.

@@ -65,6 +65,10 @@ type ValidSettings = Settings where 1 <= it.header_size < it.max_packet_size <= 
 
 // The state of sending to one peer. Times are microseconds on the server's clock, which should be
 // monotonic and may start anywhere. A time that's before one already given counts as that one.
+//
+// A release proves all of this type's claims. Its C header still lists those that begin with
+// `every method` or `every pub method` as not proved, which is a fault in how Stet writes headers.
+// `stet prove --list-claims` gives their verdicts, method by method.
 pub type Sender {
   settings: ValidSettings,
   now: Moment,
