@@ -43,5 +43,7 @@
   slowdown goes straight to two packets. The window then doubles back to half of what it was.
 - Beyond `max_burst` packets, a window is spread over half a round trip while it's doubling, and over
   four fifths of one otherwise. Each packet counts by its own size, and so does a probe.
+- The pacing counts in nanoseconds, and rounds up. However short the round trip, even 0, at most
+  `max_burst` full packets go in one microsecond, so a server whose clock is coarse needs a larger one.
 - A pending message remembers every packet that carried it, so its memory grows with each resend.
 - A peer that acknowledges a packet that was sent, but that it never got, is believed.

@@ -319,9 +319,9 @@ export fn Sender.next_packet(edit self, now: Moment) -> Packet? {
   // **Nothing forgotten.** Only the window or the pacing holds a waiting message back, and nothing
   // holds back a probe. Any other packet has a message, and keeps to the pacing.
   claim match result {
-    some(packet) => packet.is_probe or (packet.messages.size > 0 and @now >= old @pacer.ready_at)
+    some(packet) => packet.is_probe or (packet.messages.size > 0 and @now >= old @pacer.ready_at())
     none => not @probes.is_due
-      and (@outbox.waiting.is_empty() or not @has_room() or @now < @pacer.ready_at)
+      and (@outbox.waiting.is_empty() or not @has_room() or @now < @pacer.ready_at())
   }
 
   // **No flooding.** Each packet starts the wait for a probe again, and each probe is counted.
@@ -490,7 +490,7 @@ export fn Sender.next_timer(self) -> Moment? {
   }
 
   claim if not @outbox.waiting.is_empty() and @has_room() {
-    result is some(time) and time <= max(@pacer.ready_at, @now)
+    result is some(time) and time <= max(@pacer.ready_at(), @now)
   }
 
   recovery_time = @loss_time() else @probe_time()
@@ -591,7 +591,7 @@ fn Sender.declare_losses(edit self) {
 // When the next packet may go, if there's a message for it and the window has room.
 fn Sender.send_time(self) -> Moment? {
   if @outbox.waiting.is_empty() or not @window.has_room(@flight.bytes) { return none }
-  @pacer.ready_at
+  @pacer.ready_at()
 }
 
 // A window is sent in less than a round trip, so that pacing doesn't keep it from growing.

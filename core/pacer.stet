@@ -2,26 +2,45 @@
 
 import ./flight { PacketSize }
 
+pub type FullSize = PacketSize where it >= 1
 pub type Burst = Int where it >= 1
 
 // A speed: this many bytes in this much time.
 pub data Rate { bytes: Int, per: Duration } where bytes >= 1
 
-fn Rate.time_for(self, size: PacketSize) -> Duration { @per * size / @bytes }
+// The clock counts microseconds, but on a fast path several packets fit in one. So the pacer counts
+// nanoseconds, and rounds each gap up, so that no packet goes for free.
+const nanos_per_micro = 1000
+const clock_end = i128(1 << 59) * nanos_per_micro
 
-const distant_past = Moment.epoch() - Duration.from_seconds(Int.max_value())
+type Nanos = i128 where -clock_end <= it <= clock_end
 
 pub type Pacer {
   // The size of a full packet, and how many of those may go at once after a rest.
-  packet_size: PacketSize,
+  packet_size: FullSize,
   burst: Burst,
-  // The next packet may go at this time. It falls behind the present during a rest.
-  pub readonly ready_at: Moment = distant_past,
+  // When the packets so far will have had their time. It falls behind the present during a rest.
+  paid_until: Nanos = -clock_end,
 }
 
-pub fn Pacer.new(packet_size: PacketSize, burst: Burst) -> Pacer { Pacer { packet_size, burst } }
+pub fn Pacer.new(packet_size: FullSize, burst: Burst) -> Pacer { Pacer { packet_size, burst } }
+
+// The next packet may go at this time.
+pub fn Pacer.ready_at(self) -> Moment {
+  Moment.epoch() + Int(divide_up(@paid_until, nanos_per_micro)) * 1us
+}
 
 pub fn Pacer.on_sent(edit self, now: Moment, size: PacketSize, rate: Rate) {
-  most_saved = rate.time_for(@packet_size) * (@burst - 1)
-  @ready_at = max(@ready_at, now - most_saved) + rate.time_for(size)
+  full_gap = max(divide_up(i128(rate.per.micros()) * nanos_per_micro * @packet_size, rate.bytes), 1)
+  gap = divide_up(full_gap * size, @packet_size)
+
+  // A burst that's too large to count sets no limit on what a rest saves up.
+  if full_gap.checked_mul(@burst - 1) is some(most_saved) {
+    present = i128(now.micros()) * nanos_per_micro
+    if present - @paid_until > most_saved { @paid_until = present - most_saved }
+  }
+
+  @paid_until = min(@paid_until + gap, clock_end)
 }
+
+inline fn divide_up(n: i128, by: Int) -> i128 { (n + by - 1).floor_div(by) }

@@ -42,7 +42,8 @@ pub data Throttle {
   // The bytes that have been acknowledged toward the window's next packet.
   earned: Int = 0,
   sent_when_last_busy: Int = 0,
-  paced_until: Moment? = none,
+  // In nanoseconds.
+  paced_until: i128? = none,
 }
 
 pub fn Throttle.new(full_packet: Int, max_burst: Int) -> Throttle {
@@ -56,7 +57,9 @@ fn Throttle.is_doubling(self) -> Bool {
 
 // When a packet that isn't a probe may go, or none until the window has room.
 pub fn Throttle.send_time(self, now: Moment, in_flight: Int) -> Moment? {
-  if in_flight + @full_packet > @window { none } else { @paced_until else now }
+  if in_flight + @full_packet > @window { return none }
+  nanos = @paced_until else return now
+  Moment.epoch() + Int(scale_up(nanos, 1, 1000)) * 1us
 }
 
 // `in_flight` includes this packet.
@@ -71,8 +74,13 @@ pub fn Throttle.send(
   if in_flight >= @window / 2 { @sent_when_last_busy = number + 1 }
 
   spread = if @is_doubling() { round_trip / 2 } else { round_trip * 4 / 5 }
-  rested = now - spread * @full_packet / @window * (@max_burst - 1)
-  @paced_until = max(@paced_until else rested, rested) + spread * size / @window
+  full = if spread == 0s { 1 } else { scale_up(spread.micros(), 1000 * @full_packet, @window) }
+  rested = i128(now.micros()) * 1000 - full * (@max_burst - 1)
+  @paced_until = max(@paced_until else rested, rested) + scale_up(full, size, @full_packet)
+}
+
+fn scale_up(n: i128, times: Int, over: Int) -> i128 {
+  n.mul_div(times, over, :ceiling) else panic("a time in nanoseconds fits")
 }
 
 pub fn Throttle.grow(edit self, number: Int, size: Int) {
