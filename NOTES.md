@@ -6,6 +6,24 @@
 - **Where does a burst of losses end?** SPEC.md doesn't say. Here it takes in every packet that had
   been sent when the sender slowed down.
 - **Which algorithms?** SPEC.md names none, so they follow QUIC's (RFC 9002).
+- **Should a message's resends be limited?** It remembers every packet that carried it, since an
+  acknowledgment of any of them has to stop it. A peer that refuses one packet of 59 small messages,
+  and acknowledges the rest, costs 320 MB an hour at 60 ticks a second, and the call that finally
+  settles them takes over 4 s. A limit means either dropping the peer or forgetting old packets,
+  which bends rule 3. For now README.md tells the server to set an expiry.
+- **Should the sender notice a dead peer while the game keeps sending?** Each packet puts the probe
+  off, so none goes until the window is full. With 60 bytes a tick, that's 4 s at first, and 255 s
+  after a download of 1.2 MB. The silence could count from the oldest packet in flight instead.
+- **Should the wait between probes have a limit?** With a full window, nothing was sent for 29 s after
+  an outage of 60 s had ended. A limit would recover sooner, and send more to dead peers.
+- **Should a message that may expire go ahead of a backlog?** None does, so during a download of
+  1.2 MB, 102 of 106 positions expired. Today the server has to queue a download bit by bit.
+- **Should a time that's out of range be a failure?** It aborts the process, even as an expiry of
+  `INT64_MAX` that's meant as "never". A failure would change the C signatures.
+- **Should a peer be able to claim packets that it never got?** It's believed, so it can grow its
+  window and have the server flood its path. The usual defense is to skip a number now and then.
+- **Is it an outage if the very first packet and its probe are lost?** Here it is, on a short path.
+  RFC 9002 waits for a measured round trip, and would only halve the window.
 
 ## Rules that must always hold
 1. No packet number is used twice. They only rise, even when a message is sent again.
@@ -20,6 +38,7 @@
 
 ## Other rules that a server would notice
 - Messages go oldest first, so resends go ahead of new ones. None jumps the queue to fill a gap.
+- A packet waits until the window has room for a full one, however small it is.
 - A message has to fit in one packet. Splitting a larger one is up to the server.
 - A message expires at its time exactly, even in flight, and its packet still counts as in flight. If
   its acknowledgment is reported before its expiry has been noticed, it counts as acknowledged.

@@ -60,8 +60,13 @@ After each `queue`, `on_ack` or `on_timer`, or a batch of them:
 Also:
 - The peer has to acknowledge every packet, even an empty one. It can get a message twice or out of
   order, so send the message's `id` with it.
-- The sender never gives up on a peer, and its queue has no limit. Watch `unanswered_probes` and
-  `pending_messages` in `stats`. When you drop a peer, the function `pending_messages` lists the
+- The sender never gives up on a peer, so that's up to you:
+  - Drop one that has gone too long without an `acknowledged` event for what you send.
+    `unanswered_probes` in `stats` can stay 0 for minutes after a peer has gone, if you keep sending.
+  - Give even a message that must arrive an expiry, such as 30 s, and drop the peer if it expires.
+    Otherwise a peer that acknowledges all but that message makes the sender's memory grow for ever.
+  - The queue has no limit, so watch `pending_messages` in `stats`.
+- When you drop a peer, read its remaining events first. The function `pending_messages` then lists the
   payloads that are left to free.
 - Use a monotonic clock, with any origin. The header's "since 1970" doesn't apply. A time beyond
   ±2^59 µs, such as `INT64_MAX`, aborts the process, and so does a setting beyond ±2^60 µs or a lack of
