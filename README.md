@@ -89,7 +89,7 @@ For every sequence of calls:
   acknowledged, even one that had been declared lost.
 - A message is given up for no other reason. Until then it's waiting or in flight, and `next_timer`
   gives a time, which is no later than its expiry unless that has passed. `next_packet` holds a waiting
-  message back only for the window or the pacing.
+  message back only for the pacing, or while the window has no room for a full packet.
 - Each settled message gets exactly one event, with its own tag, and a pending one gets none. The event
   is `acknowledged` if a packet that carried it was acknowledged while it was pending, and otherwise
   `expired`. Each lost packet gets one `packet_lost`. No event is dropped before you read it, and
@@ -97,12 +97,13 @@ For every sequence of calls:
   one, frees one twice, or frees one that will still be sent.
 - The window is cut just when a packet that was sent after the last slowdown is lost, and then to half
   or less, unless that's under two packets. So one burst of losses slows the sender once.
-- The window grows only on an acknowledgment, and in all by no more than the bytes that have left the
-  flight.
+- The window grows only on an acknowledgment, and in all by no more than the bytes that were
+  acknowledged or lost.
 - No packet is larger than `max_packet_size`, and only a probe goes past the window or is empty.
-- A probe goes only after a silence of a probe timeout (at least 1 ms), doubled for each probe that's
-  unanswered, however often you call `on_timer`. The wait stops at the end of the clock, 2^59 µs.
-  Only an acknowledgment of a packet in flight resets `unanswered_probes` or moves the round trip.
+- A probe goes only once the sender has sent nothing for a probe timeout (at least 1 ms), doubled for
+  each probe that's unanswered, however often you call `on_timer`. The wait stops at the end of the
+  clock, 2^59 µs. Only an acknowledgment of a packet in flight resets `unanswered_probes` or moves the
+  round trip.
 - An acknowledgment is refused just if it has a backward range or names a packet that was never sent,
   and it then changes nothing. Settings and messages are refused just if they're out of range.
 - No call on a sender loops forever. Lookups, indexes and arithmetic are safe, apart from counters that
@@ -111,6 +112,8 @@ For every sequence of calls:
 Where the proofs stop:
 - They take the estimate of the round trip and the pacer's times as given. Working those out is only
   tested.
+- They don't say that `next_timer` wakes you in time for a loss or a probe. So that a lost message is
+  resent promptly is only tested.
 - They're about the Stet source. The compiler and the C interface are trusted, and memory can run out.
 
 **The header disagrees, and it's wrong.** `datagram.h` lists the claims that begin with `every method`
@@ -125,11 +128,13 @@ that's added later, but not a plain function that edits a Sender, and there's no
 An [audit](tests/audit.tests) predicts each packet, event, timer and statistic from a plain record and
 [a second copy of the arithmetic](tests/model.tests). It runs under generated calls and settings, and on
 a simulated path with loss, copies, reordering and outages. Along with examples, that covers:
-- The round trip's estimate, the pacing, the window's first size and exactly how it grows, and what
-  counts as an outage.
+- The round trip's estimate, the pacing, the window's first size and exactly how it grows.
+- That a loss only halves the window unless there was an outage, and what counts as one.
+- That a message is resent only when its last packet is lost, or in a probe.
 - That `next_timer` gives the exact time of a loss or a probe, and is never early.
 - The order of messages and of events, and what a probe carries.
 - The round trip and the counts of messages in `stats`.
 - That messages do get through, and that a large transfer fills a link.
 
+[Another test](tests/pacing.tests) measures the pacing from outside, on round trips from 0 to 255 ms.
 The programs in hosts/c test the C interface, and time the library under load.
