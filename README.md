@@ -61,7 +61,7 @@ Also:
 - The peer has to acknowledge every packet, even an empty one. It can get a message twice or out of
   order, so send the message's `id` with it.
 - The sender never gives up on a peer, so that's up to you:
-  - Drop one that has gone too long without an `acknowledged` event for what you send.
+  - Drop one that has sent no acknowledgment for too long while you had bytes in flight.
     `unanswered_probes` in `stats` can stay 0 for minutes after a peer has gone, if you keep sending.
   - Give even a message that must arrive an expiry, such as 30 s, and drop the peer if it expires.
     Otherwise a peer that acknowledges all but that message makes the sender's memory grow for ever.
