@@ -60,6 +60,8 @@ After each `queue`, `on_ack` or `on_timer`, or a batch of them:
 Also:
 - The peer has to acknowledge every packet, even an empty one. It can get a message twice or out of
   order, so send the message's `id` with it.
+- A peer that acknowledges a packet that was sent, but that it never got, is believed. Its messages
+  count as acknowledged, and the window can grow past what the path carries.
 - The sender never gives up on a peer, so that's up to you:
   - Drop one that has sent no acknowledgment for too long while you had bytes in flight.
     `unanswered_probes` in `stats` can stay 0 for minutes after a peer has gone, if you keep sending.
