@@ -105,9 +105,47 @@ static void test_bad_input_is_refused_without_a_crash(void) {
   datagram_drop_Sender(&sender);
 }
 
+static void test_an_expiry_may_be_beyond_either_end_of_the_clock(void) {
+  datagram_Sender sender = new_sender();
+  datagram_IntOrBadMessage never =
+      datagram_Sender_queue(&sender, 0, 10, (datagram_MomentOrNone){true, INT64_MAX});
+  datagram_IntOrBadMessage long_ago =
+      datagram_Sender_queue(&sender, 0, 10, (datagram_MomentOrNone){true, INT64_MIN});
+  EXPECT(never.kind == datagram_IntOrBadMessage_ok && never.ok == 0);
+  EXPECT(long_ago.kind == datagram_IntOrBadMessage_ok && long_ago.ok == 1);
+
+  datagram_PacketOrNone next = datagram_Sender_next_packet(&sender, 0);
+  EXPECT(next.is_some && next.value.size == 26);
+  EXPECT(next.value.messages.size == 1 && next.value.messages.data[0].id == 0);
+  datagram_drop_Packet(&next.value);
+
+  EXPECT(next_event(&sender, datagram_Event_expired).expired.id == 1);
+  EXPECT(!datagram_Sender_next_event(&sender).is_some);
+  datagram_MomentOrNone timer = datagram_Sender_next_timer(&sender);
+  EXPECT(timer.is_some && timer.value == 1024 * MS);
+  datagram_drop_Sender(&sender);
+}
+
+static void expect_refused(datagram_Settings settings, datagram_BadSetting name) {
+  datagram_SenderOrBadSetting made = datagram_Sender_new(&settings, 0);
+  EXPECT(made.kind == datagram_SenderOrBadSetting_failed && made.failed == name);
+}
+
+static void test_a_huge_duration_is_a_bad_setting(void) {
+  datagram_Settings settings = datagram_default_settings();
+  settings.initial_round_trip = INT64_MAX;
+  expect_refused(settings, datagram_BadSetting_initial_round_trip);
+
+  settings = datagram_default_settings();
+  settings.max_ack_delay = INT64_MIN;
+  expect_refused(settings, datagram_BadSetting_max_ack_delay);
+}
+
 int main(void) {
   test_a_message_is_sent_and_acknowledged();
   test_only_the_message_that_must_arrive_is_resent();
   test_bad_input_is_refused_without_a_crash();
+  test_an_expiry_may_be_beyond_either_end_of_the_clock();
+  test_a_huge_duration_is_a_bad_setting();
   puts("The C tests passed.");
 }
