@@ -12,6 +12,8 @@
   } while (0)
 
 enum { MS = 1000 };
+#define CLOCK_END (INT64_C(1) << 59)
+#define LONGEST (INT64_C(1) << 60)
 
 static datagram_Sender new_sender(void) {
   datagram_Settings settings = datagram_default_settings();
@@ -141,11 +143,101 @@ static void test_a_huge_duration_is_a_bad_setting(void) {
   expect_refused(settings, datagram_BadSetting_max_ack_delay);
 }
 
+// Numbers of every size: each power of two and its neighbors, with either sign.
+enum { NUMBERS = 64 * 6 };
+
+static int64_t number(int i) {
+  uint64_t bits = (UINT64_C(1) << i / 6) + (uint64_t)(i % 3) - 1;
+  return (int64_t)(i % 2 ? -bits : bits);
+}
+
+static void test_any_expiry_is_kept_to(void) {
+  const datagram_Moment times[] = {-CLOCK_END, 0, CLOCK_END};
+  for (int i = 0; i < NUMBERS; i++) {
+    for (int t = 0; t < 3; t++) {
+      datagram_Settings settings = datagram_default_settings();
+      datagram_Sender sender = datagram_Sender_new(&settings, times[t]).ok;
+      datagram_IntOrBadMessage queued =
+          datagram_Sender_queue(&sender, 7, 10, (datagram_MomentOrNone){true, number(i)});
+      EXPECT(queued.kind == datagram_IntOrBadMessage_ok);
+
+      if (number(i) > times[t]) expect_packet(&sender, times[t], 0, 7);
+      EXPECT(!datagram_Sender_next_packet(&sender, times[t]).is_some);
+      EXPECT(datagram_Sender_stats(&sender).pending_messages == (number(i) > times[t]));
+
+      datagram_Sender_on_timer(&sender, CLOCK_END);
+      EXPECT(datagram_Sender_stats(&sender).pending_messages == (number(i) > CLOCK_END));
+      datagram_drop_Sender(&sender);
+    }
+  }
+}
+
+// Sends two messages, loses one and probes for it, and then has everything acknowledged.
+static void expect_to_work(datagram_Sender *sender) {
+  int64_t newest = -1;
+  datagram_Moment now = 0;
+  for (int turn = 0; turn < 5; turn++) {
+    if (turn < 2) EXPECT(queue(sender, 0, 1).kind == datagram_IntOrBadMessage_ok);
+    datagram_MomentOrNone timer = datagram_Sender_next_timer(sender);
+    EXPECT(timer.is_some);
+    datagram_Sender_on_timer(sender, now = timer.value);
+
+    datagram_PacketOrNone next;
+    while ((next = datagram_Sender_next_packet(sender, now)).is_some) {
+      newest = next.value.number;
+      datagram_drop_Packet(&next.value);
+    }
+
+    if (turn == 1) EXPECT(ack(sender, now, newest, newest).kind == datagram_NothingOrBadAck_ok);
+  }
+
+  EXPECT(ack(sender, now, 0, newest).kind == datagram_NothingOrBadAck_ok);
+  EXPECT(!datagram_Sender_next_timer(sender).is_some);
+}
+
+static void test_any_setting_is_refused_or_works(void) {
+  // What each may be while the others have their defaults.
+#define SETTING(name, least, most) \
+  {offsetof(datagram_Settings, name), datagram_BadSetting_##name, least, most}
+  static const struct {
+    size_t offset;
+    datagram_BadSetting name;
+    int64_t least, most;
+  } all[] = {
+      SETTING(max_packet_size, 17, 65535),
+      SETTING(header_size, 1, 1199),
+      SETTING(initial_round_trip, 1, LONGEST),
+      SETTING(max_ack_delay, 0, LONGEST),
+      SETTING(max_burst, 1, INT64_MAX),
+  };
+  enum { SETTINGS = sizeof all / sizeof all[0] };
+  _Static_assert(SETTINGS * sizeof(int64_t) == sizeof(datagram_Settings), "each setting is listed");
+
+  for (int s = 0; s < SETTINGS; s++) {
+    for (int i = 0; i < NUMBERS; i++) {
+      datagram_Settings settings = datagram_default_settings();
+      *(int64_t *)((char *)&settings + all[s].offset) = number(i);
+      if (all[s].least <= number(i) && number(i) <= all[s].most) {
+        datagram_SenderOrBadSetting made = datagram_Sender_new(&settings, 0);
+        EXPECT(made.kind == datagram_SenderOrBadSetting_ok);
+        expect_to_work(&made.ok);
+        datagram_drop_Sender(&made.ok);
+      } else {
+        // If a packet has no room for a message, it's the header that's blamed.
+        bool is_all_header = 1 <= settings.max_packet_size && settings.max_packet_size <= 16;
+        expect_refused(settings, is_all_header ? datagram_BadSetting_header_size : all[s].name);
+      }
+    }
+  }
+}
+
 int main(void) {
   test_a_message_is_sent_and_acknowledged();
   test_only_the_message_that_must_arrive_is_resent();
   test_bad_input_is_refused_without_a_crash();
   test_an_expiry_may_be_beyond_either_end_of_the_clock();
   test_a_huge_duration_is_a_bad_setting();
+  test_any_expiry_is_kept_to();
+  test_any_setting_is_refused_or_works();
   puts("The C tests passed.");
 }
