@@ -5,8 +5,6 @@
   has gone while the game keeps sending, shows no unanswered probes.
 - **Should the wait between probes have a limit?** With a full window, nothing was sent for 29 s after
   an outage of 60 s had ended. A limit would recover sooner, and send more to dead peers.
-- **Should a time that's out of range be a failure?** It aborts the process, even as an expiry of
-  `INT64_MAX` that's meant as "never". A failure would change the C signatures.
 
 ## Rules that must always hold
 1. No packet number is used twice. They only rise, even when a message is sent again.
@@ -18,6 +16,7 @@
    the server which, once.
 6. The sender doesn't flood the path. No packet is too large, and only a probe goes past the window.
 7. A peer that acknowledges a packet that was never sent changes nothing, and can't crash the server.
+8. No expiry and no setting can abort the server.
 
 ## Other rules that a server would notice
 - The algorithms follow RFC 9002, apart from the differences in this list.

@@ -29,8 +29,8 @@ int main(void) {
   datagram_Sender *sender = &made.ok;
 
   // A message is a tag of yours, a size and an expiry. Times are in microseconds.
-  datagram_Sender_queue(sender, 1, 200, (datagram_MomentOrNone){.is_some = false});
-  datagram_Sender_queue(sender, 2, 40, (datagram_MomentOrNone){.is_some = true, .value = 50000});
+  datagram_Sender_queue(sender, 1, 200, (datagram_IntOrNone){.is_some = false});
+  datagram_Sender_queue(sender, 2, 40, (datagram_IntOrNone){.is_some = true, .value = 50000});
 
   datagram_PacketOrNone next;
   while ((next = datagram_Sender_next_packet(sender, 0)).is_some) {
@@ -70,9 +70,12 @@ Also:
   - The queue has no limit, so watch `pending_messages` in `stats`.
 - When you drop a peer, read its remaining events first. The function `pending_messages` then lists the
   payloads that are left to free.
-- Use a monotonic clock, with any origin. The header's "since 1970" doesn't apply. A time beyond
-  ±2^59 µs, such as `INT64_MAX`, aborts the process, and so does a setting beyond ±2^60 µs or a lack of
-  memory. Other bad values, including anything in an acknowledgment, are returned as failures.
+- Use a monotonic clock, with any origin. The header's "since 1970" doesn't apply. It runs from
+  -2^59 to 2^59 µs, and a current time outside that aborts the process, as does a lack of memory.
+- An expiry can be any 64-bit number. One past the clock's end, such as `INT64_MAX`, counts as no
+  expiry, and one before its start counts as that start.
+- Other bad values are returned as failures. That includes anything in an acknowledgment, and a setting
+  that's a duration beyond ±2^60 µs.
 - Use each sender from one thread at a time.
 
 A message costs about a microsecond in all, with a thousand players or with a backlog of a million

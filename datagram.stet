@@ -14,15 +14,21 @@ import ./core/window { Window }
 // Losing every packet for this many probe timeouts is an outage, and not just congestion.
 const outage_timeouts = 3
 
+// The first Moment and the longest Duration, in microseconds.
+const clock_start = -(1 << 59)
+const longest = 1 << 60
+
+// Its durations are in microseconds. They're plain numbers so that any value can be refused, since
+// a Duration that's out of range would abort the server on its way in.
 pub data Settings {
   // The largest packet, with its header. It's at most 65,535 bytes.
   max_packet_size: Int = 1200,
   // The bytes of a packet that aren't messages. It's at least 1, and less than max_packet_size.
   header_size: Int = 16,
-  // The round trip to assume until one has been measured. It's more than 0.
-  initial_round_trip: Duration = 333ms,
-  // The longest that the peer holds an acknowledgment back. It's 0 or more.
-  max_ack_delay: Duration = 25ms,
+  // The round trip to assume until one has been measured. It's from 1 to 2^60.
+  initial_round_trip: Int = 333_000,
+  // The longest that the peer holds an acknowledgment back. It's from 0 to 2^60.
+  max_ack_delay: Int = 25_000,
   // How many full packets may go at once, before the rest are spaced out. It's at least 1. A server
   // that only sends once a tick should allow all that a tick may need.
   max_burst: Int = 10,
@@ -83,7 +89,7 @@ pub type Sender {
   told: ProofOnly<List<Event>> = proof_only([]),
 }
   claim @window.packet_size == @settings.max_packet_size
-  claim @settings.max_ack_delay >= 0s
+  claim 0 <= @settings.max_ack_delay <= longest
   claim @probes.last_sent == @flight.last_sent <= @now
   claim every method { @settings == old @settings }
   claim every pub method except [next_packet, on_ack, on_timer] {
@@ -160,7 +166,7 @@ spec fn Sender.drops_just_the_lost(self, before: Sender, acknowledged: [Range]) 
 spec fn Sender.has_room(self) -> Bool { @flight.bytes + @settings.max_packet_size <= @window.bytes }
 
 spec fn Sender.probe_deadline(self) -> Moment {
-  @probes.deadline(@round_trip.probe_timeout(@settings.max_ack_delay))
+  @probes.deadline(@round_trip.probe_timeout(@settings.max_ack_delay * 1us))
 }
 
 // Whether the unread events were all kept, and gained just one for each thing that has happened.
@@ -208,10 +214,11 @@ spec fn Sender.slows_once_a_burst(self, before: Sender, acknowledged: [Range]) -
 export fn default_settings() -> Settings { Settings {} }
 
 export fn Sender.new(settings: Settings, now: Moment) -> Sender fails BadSetting {
+  claim never panics
   claim succeeds
     == (1 <= settings.header_size < settings.max_packet_size <= 65_535
-      and settings.initial_round_trip > 0s
-      and settings.max_ack_delay >= 0s
+      and 0 < settings.initial_round_trip <= 1 << 60
+      and 0 <= settings.max_ack_delay <= 1 << 60
       and settings.max_burst >= 1)
 
   claim if succeeds { result.settings == settings and result.now == now }
@@ -231,14 +238,14 @@ export fn Sender.new(settings: Settings, now: Moment) -> Sender fails BadSetting
 
   if not 1 <= settings.max_packet_size <= 65_535 { fail :max_packet_size }
   if not 1 <= settings.header_size < settings.max_packet_size { fail :header_size }
-  if settings.initial_round_trip <= 0s { fail :initial_round_trip }
-  if settings.max_ack_delay < 0s { fail :max_ack_delay }
+  if not 1 <= settings.initial_round_trip <= longest { fail :initial_round_trip }
+  if not 0 <= settings.max_ack_delay <= longest { fail :max_ack_delay }
   if settings.max_burst < 1 { fail :max_burst }
 
   Sender {
     settings,
     now,
-    round_trip: RoundTrip.new(settings.initial_round_trip),
+    round_trip: RoundTrip.new(settings.initial_round_trip * 1us),
     flight: Flight.new(now),
     outbox: Outbox.new(),
     probes: Probes.new(now),
@@ -249,8 +256,10 @@ export fn Sender.new(settings: Settings, now: Moment) -> Sender fails BadSetting
 
 // Queues a message that takes `size` bytes in a packet, and returns its id. It's sent until it's
 // acknowledged, but never at or after `expires_at`. Give none for a message that must arrive.
-export fn Sender.queue(edit self, tag: u64, size: Int, expires_at: Moment?) -> Int
-    fails BadMessage {
+//
+// An expiry is in microseconds, and may be any number. One past the clock's end, 2^59, counts as
+// none, and one before its start, -2^59, counts as that start.
+export fn Sender.queue(edit self, tag: u64, size: Int, expires_at: Int?) -> Int fails BadMessage {
   claim terminates
   claim succeeds == (0 <= size <= @settings.max_packet_size - @settings.header_size)
   claim if fails { identical(self, old self) }
@@ -259,8 +268,11 @@ export fn Sender.queue(edit self, tag: u64, size: Int, expires_at: Moment?) -> I
       and @outbox.next_id == result + 1
       and @outbox.pending.get(result) is some(entry)
       and entry.message == Message { id: result, tag, size }
-      and entry.expires_at == expires_at
       and entry.packets.is_empty()
+      and match entry.expires_at {
+        some(time) => expires_at is some(micros) and time.micros() == max(micros, -(1 << 59))
+        none => expires_at is none or (expires_at is some(micros) and micros > 1 << 59)
+      }
   }
 
   claim every id: Int {
@@ -269,7 +281,7 @@ export fn Sender.queue(edit self, tag: u64, size: Int, expires_at: Moment?) -> I
 
   if size < 0 { fail :negative_size }
   if size > @room() { fail :too_large }
-  @outbox.add(tag, size, expires_at)
+  @outbox.add(tag, size, on_clock(expires_at))
 }
 
 // Returns the next packet to send, if there's one that may go now. Call it until it returns none.
@@ -426,7 +438,7 @@ export fn Sender.on_ack(edit self, now: Moment, ranges: [Range], delay_micros: u
   // The peer's delay is that of its highest packet, so only that one measures the round trip.
   newest = acknowledged.max_by(packet => packet.number)
   if newest is some(packet) and packet.number > largest_before {
-    @round_trip.add_sample(@now - packet.time, believed(delay_micros, @settings.max_ack_delay))
+    @round_trip.add_sample(@now - packet.time, believed(delay_micros, @max_ack_delay()))
   }
 
   // Losses come first, so that packets from a burst that has just been found don't grow the window.
@@ -607,10 +619,15 @@ fn Sender.probe_time(self) -> Moment? {
   if @flight.packets.is_empty() { none } else { @probes.deadline(@probe_timeout()) }
 }
 
-fn Sender.probe_timeout(self) -> Duration { @round_trip.probe_timeout(@settings.max_ack_delay) }
+fn Sender.probe_timeout(self) -> Duration { @round_trip.probe_timeout(@max_ack_delay()) }
+
+fn Sender.max_ack_delay(self) -> Duration { @settings.max_ack_delay * 1us }
 
 // The bytes that a packet has for messages.
 fn Sender.room(self) -> PacketSize { @settings.max_packet_size - @settings.header_size }
+
+// An expiry that the clock never reaches is none.
+fn on_clock(micros: Int?) -> Moment? { Moment.checked_from_micros(max(try micros, clock_start)) }
 
 // Any delay beyond what the peer promised counts as part of the round trip.
 fn believed(micros: u64, promised: Duration) -> Duration {

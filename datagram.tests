@@ -1,7 +1,11 @@
 // A message of this size fills a packet of 1,000 bytes.
 const full = 990
 
-const small_packets = Settings { max_packet_size: 1000, header_size: 10, initial_round_trip: 100ms }
+const small_packets = Settings {
+  max_packet_size: 1000,
+  header_size: 10,
+  initial_round_trip: 100_000,
+}
 
 fn at(ms: Int) -> Moment { Moment.from_ms(ms) }
 fn new_sender() -> Sender { Sender.new(small_packets, at(0)) }
@@ -43,8 +47,8 @@ test "a setting that's out of range is named" {
   expect Sender.new(Settings { max_packet_size: 65_536 }, at(0)) fails :max_packet_size
   expect Sender.new(Settings { header_size: 0 }, at(0)) fails :header_size
   expect Sender.new(Settings { header_size: 1200 }, at(0)) fails :header_size
-  expect Sender.new(Settings { initial_round_trip: 0s }, at(0)) fails :initial_round_trip
-  expect Sender.new(Settings { max_ack_delay: -1us }, at(0)) fails :max_ack_delay
+  expect Sender.new(Settings { initial_round_trip: 0 }, at(0)) fails :initial_round_trip
+  expect Sender.new(Settings { max_ack_delay: -1 }, at(0)) fails :max_ack_delay
   expect Sender.new(Settings { max_burst: 0 }, at(0)) fails :max_burst
   expect Sender.new(default_settings(), at(0)) succeeds
 }
@@ -53,8 +57,8 @@ test "a setting at either end of its range is accepted" {
   least = Settings {
     max_packet_size: 2,
     header_size: 1,
-    initial_round_trip: 1us,
-    max_ack_delay: 0s,
+    initial_round_trip: 1,
+    max_ack_delay: 0,
     max_burst: 1,
   }
 
@@ -104,7 +108,7 @@ test "the stats count a message as waiting only until it's sent, and again when 
 
 test "events keep until the server reads them, whatever it calls first" {
   var sender = new_sender()
-  _ = sender.queue(0, full, at(30))
+  _ = sender.queue(0, full, 30_000)
   sender.queue_full(3)
   _ = sender.flush(0)
   sender.on_timer(at(30))
@@ -178,7 +182,7 @@ test "a packet that's only a little behind is lost when the timer goes off" {
 }
 
 test "no probe is timed while a packet is about to be lost, even if it would come first" {
-  var sender = Sender.new(Settings { ..small_packets, max_ack_delay: 400ms }, at(0))
+  var sender = Sender.new(Settings { ..small_packets, max_ack_delay: 400_000 }, at(0))
   sender.queue_full(1)
   _ = sender.flush(0)
   sender.ack(8, 0, 0)
@@ -204,7 +208,7 @@ test "a late acknowledgment of a lost packet stops its resend" {
 
 test "a lost message is sent again only until it expires" {
   var sender = new_sender()
-  _ = sender.queue(0, full, at(100))
+  _ = sender.queue(0, full, 100_000)
   sender.queue_full(3)
   _ = sender.flush(0)
   sender.ack(80, 1, 3)
@@ -219,7 +223,7 @@ test "a lost message is sent again only until it expires" {
 
 test "a packet stays in flight after its message expires" {
   var sender = new_sender()
-  _ = sender.queue(0, full, at(30))
+  _ = sender.queue(0, full, 30_000)
   _ = sender.flush(0)
   expect sender.next_timer() == at(30)
 
@@ -231,7 +235,7 @@ test "a packet stays in flight after its message expires" {
 
 test "an acknowledgment wins over an expiry that hasn't been reported" {
   var sender = new_sender()
-  _ = sender.queue(0, full, at(30))
+  _ = sender.queue(0, full, 30_000)
   _ = sender.flush(0)
   sender.ack(80, 0, 0)
   expect sender.drain() == ["acknowledged 0"]
@@ -240,7 +244,7 @@ test "an acknowledgment wins over an expiry that hasn't been reported" {
 test "a clock that steps back doesn't revive a message" {
   var sender = new_sender()
   sender.on_timer(at(50))
-  _ = sender.queue(0, full, at(30))
+  _ = sender.queue(0, full, 30_000)
   expect sender.flush(10).is_empty() and sender.drain() == ["expired 0"]
 }
 
@@ -311,7 +315,7 @@ test "a probe carries a new message if there is one" {
 
 test "a probe is empty if everything has expired, and its answer clears the flight" {
   var sender = new_sender()
-  _ = sender.queue(0, full, at(100))
+  _ = sender.queue(0, full, 100_000)
   _ = sender.flush(0)
   sender.on_timer(at(325))
   expect sender.next_packet(at(325)) == Packet { number: 1, size: 10, messages: [], is_probe: true }

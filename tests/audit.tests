@@ -37,13 +37,14 @@ pub fn Audit.new(settings: Settings, now: Moment = Moment.epoch()) -> Audit {
     sender: Sender.new(settings, now),
     settings,
     now,
-    estimate: Estimate.new(settings.initial_round_trip),
+    estimate: Estimate.new(settings.initial_round_trip * 1us),
     throttle: Throttle.new(settings.max_packet_size, settings.max_burst),
   }
 }
 
 pub fn Audit.queue(edit self, size: Int, expires_at: Moment?) {
-  expect @sender.queue(u64(@messages.size) + 1000, size, expires_at) == @messages.size
+  micros = expires_at.map(time => time.micros())
+  expect @sender.queue(u64(@messages.size) + 1000, size, micros) == @messages.size
   @messages.push(MessageRecord { size, expires_at })
 }
 
@@ -110,7 +111,7 @@ pub fn Audit.on_ack(edit self, now: Moment, ranges: [Range], delay_micros: u64) 
   @pass_time(now)
   if ranges.map(range => range.last).max() is some(highest) and highest > @highest_acknowledged {
     @highest_acknowledged = highest
-    delay = min(delay_micros, u64(@settings.max_ack_delay.micros()))
+    delay = min(delay_micros, u64(@settings.max_ack_delay))
     @estimate.measure(@now - @packets[highest].time, Int(delay) * 1us)
   }
 
@@ -180,10 +181,12 @@ fn Audit.probe_time(self) -> Moment? {
   oldest = try @packets.find_where(packet => packet.fate == :open)
   if oldest < @highest_acknowledged { return none }
 
-  var wait = @estimate.probe_timeout(@settings.max_ack_delay)
+  var wait = @probe_timeout()
   for _ in 0..@unanswered_probes { wait += wait }
   @packets[@packets.size - 1].time + wait
 }
+
+fn Audit.probe_timeout(self) -> Duration { @estimate.probe_timeout(@settings.max_ack_delay * 1us) }
 
 fn Audit.bytes_in_flight(self) -> Int {
   @packets.sum(packet => if packet.fate == :open { packet.size } else { 0 })
@@ -228,7 +231,7 @@ fn Audit.find_losses(edit self) -> List<Int> {
 
 // Whether two of these were sent over three probe timeouts apart, with only these between them.
 fn Audit.is_outage(self, lost: [Int]) -> Bool {
-  limit = @estimate.probe_timeout(@settings.max_ack_delay) * 3
+  limit = @probe_timeout() * 3
   for i, first in lost {
     for j, last in lost {
       if last - first == j - i and @packets[last].time - @packets[first].time > limit {

@@ -30,8 +30,8 @@ fn run(steps: [Step], server: Server = Server {}) {
   settings = Settings {
     max_packet_size: 100,
     header_size: 10,
-    initial_round_trip: 50ms,
-    max_ack_delay: server.max_ack_delay_ms * 1ms,
+    initial_round_trip: 50_000,
+    max_ack_delay: server.max_ack_delay_ms * 1000,
     max_burst: server.max_burst,
   }
 

@@ -55,7 +55,7 @@ static void queue_text(Server *server, bool is_chat, int tick) {
   frame->is_chat = is_chat;
   snprintf(frame->text, sizeof frame->text, "%s from tick %d", is_chat ? "chat" : "position", tick);
 
-  datagram_MomentOrNone expires_at = {.is_some = !is_chat, .value = now() + POSITION_LIFETIME};
+  datagram_IntOrNone expires_at = {.is_some = !is_chat, .value = now() + POSITION_LIFETIME};
   datagram_IntOrBadMessage id =
       datagram_Sender_queue(&server->sender, (uintptr_t)frame, sizeof *frame, expires_at);
   check(id.kind == datagram_IntOrBadMessage_ok, "queueing a message");

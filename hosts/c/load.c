@@ -71,7 +71,7 @@ static void many_players(void) {
       datagram_Range *range = &sent[player][tick % LAG];
       if (tick >= LAG && range->last >= 0 && rand() % 20 != 0) ack(sender, now, range, 1);
       for (int i = 0; i < MESSAGES; i++) {
-        datagram_Sender_queue(sender, 0, 30, (datagram_MomentOrNone){i > 0, now + 100 * MS});
+        datagram_Sender_queue(sender, 0, 30, (datagram_IntOrNone){i > 0, now + 100 * MS});
       }
 
       datagram_Sender_on_timer(sender, now);
@@ -97,7 +97,7 @@ static void huge_backlog(void) {
   datagram_Sender sender = new_sender();
   clock_t start = clock();
   for (int i = 0; i < MESSAGES; i++) {
-    datagram_Sender_queue(&sender, 0, 1184, (datagram_MomentOrNone){i % 2, INT64_C(1000000) * MS - i});
+    datagram_Sender_queue(&sender, 0, 1184, (datagram_IntOrNone){i % 2, INT64_C(1000000) * MS - i});
   }
 
   datagram_Moment now = 0;

@@ -23,7 +23,7 @@ static datagram_Sender new_sender(void) {
 }
 
 static datagram_IntOrBadMessage queue(datagram_Sender *sender, uint64_t tag, int64_t size) {
-  return datagram_Sender_queue(sender, tag, size, (datagram_MomentOrNone){.is_some = false});
+  return datagram_Sender_queue(sender, tag, size, (datagram_IntOrNone){.is_some = false});
 }
 
 static datagram_NothingOrBadAck ack(datagram_Sender *sender, datagram_Moment now, int64_t first,
@@ -63,7 +63,7 @@ static void test_a_message_is_sent_and_acknowledged(void) {
 
 static void test_only_the_message_that_must_arrive_is_resent(void) {
   datagram_Sender sender = new_sender();
-  datagram_Sender_queue(&sender, 7, 1000, (datagram_MomentOrNone){true, 42 * MS});
+  datagram_Sender_queue(&sender, 7, 1000, (datagram_IntOrNone){true, 42 * MS});
   expect_packet(&sender, 0, 0, 7);
   queue(&sender, 8, 1000);
   expect_packet(&sender, 0, 1, 8);
@@ -110,9 +110,9 @@ static void test_bad_input_is_refused_without_a_crash(void) {
 static void test_an_expiry_may_be_beyond_either_end_of_the_clock(void) {
   datagram_Sender sender = new_sender();
   datagram_IntOrBadMessage never =
-      datagram_Sender_queue(&sender, 0, 10, (datagram_MomentOrNone){true, INT64_MAX});
+      datagram_Sender_queue(&sender, 0, 10, (datagram_IntOrNone){true, INT64_MAX});
   datagram_IntOrBadMessage long_ago =
-      datagram_Sender_queue(&sender, 0, 10, (datagram_MomentOrNone){true, INT64_MIN});
+      datagram_Sender_queue(&sender, 0, 10, (datagram_IntOrNone){true, INT64_MIN});
   EXPECT(never.kind == datagram_IntOrBadMessage_ok && never.ok == 0);
   EXPECT(long_ago.kind == datagram_IntOrBadMessage_ok && long_ago.ok == 1);
 
@@ -158,7 +158,7 @@ static void test_any_expiry_is_kept_to(void) {
       datagram_Settings settings = datagram_default_settings();
       datagram_Sender sender = datagram_Sender_new(&settings, times[t]).ok;
       datagram_IntOrBadMessage queued =
-          datagram_Sender_queue(&sender, 7, 10, (datagram_MomentOrNone){true, number(i)});
+          datagram_Sender_queue(&sender, 7, 10, (datagram_IntOrNone){true, number(i)});
       EXPECT(queued.kind == datagram_IntOrBadMessage_ok);
 
       if (number(i) > times[t]) expect_packet(&sender, times[t], 0, 7);
