@@ -130,6 +130,15 @@ test "one outage slows the sender once, however long it lasts" {
   expect network.audit.sender.stats().slowdowns == 1
 }
 
+test "a player hears from the server soon after an outage of 15 s" {
+  var network = Network.new(Conditions { one_way: 40ms, outage_ms: (100, 15_100) })
+  network.audit.queue(100, none)
+  network.run_until(Moment.from_ms(100))
+  network.audit.queue(100, none)
+  network.run_until(Moment.from_ms(16_200))
+  expect network.delivered.has(1)
+}
+
 test "a large transfer fills the link without flooding it" {
   var network = Network.new(Conditions {})
   for _ in 0..1000 { network.audit.queue(1184, none) }
