@@ -139,6 +139,29 @@ test "a player hears from the server soon after an outage of 15 s" {
   expect network.delivered.has(1)
 }
 
+type OneWay = Int where 1 <= it <= 100
+type OutageLength = Int where 0 <= it <= 120_000
+type Backlog = Int where 1 <= it <= 30
+
+// This works out no timer, so it holds whatever the sender is waiting for to the same limit.
+test "however long an outage lasts, the player hears from the server within a second of its end" (
+  one_way_ms: OneWay,
+  length_ms: OutageLength,
+  backlog: Backlog,
+  has_played: Bool,
+) {
+  (one_way, end_ms) = (one_way_ms * 1ms, 1000 + length_ms)
+  var network = Network.new(Conditions { one_way, outage_ms: (1000, end_ms) })
+  network.play(if has_played { 60 } else { 1 })
+  network.run_until(Moment.from_ms(1000))
+  for _ in 0..backlog { network.audit.queue(1184, none) }
+
+  first = network.audit.packets.size
+  network.run_until(Moment.from_ms(end_ms) + 1s + 1ms + one_way)
+  expect network.received.any(number => number >= first)
+  network.finish()
+}
+
 test "a large transfer fills the link without flooding it" {
   var network = Network.new(Conditions {})
   for _ in 0..1000 { network.audit.queue(1184, none) }
