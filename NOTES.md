@@ -3,8 +3,9 @@
 ## Open questions
 - **How does a server tell which peer to drop?** One that refuses the same messages for ever, or that
   has gone while the game keeps sending, shows no unanswered probes.
-- **Should the wait between probes have a limit?** With a full window, nothing was sent for 29 s after
-  an outage of 60 s had ended. A limit would recover sooner, and send more to dead peers.
+- **May a probe come early at the very end of the clock?** Rule 9 says no sooner than a probe timeout,
+  but a deadline past 2^59 µs could never go off, and the sender would stop trying, against rule 5.
+  So it falls at that end, as before. That's 18,000 years from a clock's 0.
 
 ## Rules that must always hold
 1. No packet number is used twice. They only rise, even when a message is sent again.
@@ -17,6 +18,9 @@
 6. The sender doesn't flood the path. No packet is too large, and only a probe goes past the window.
 7. A peer that acknowledges a packet that was never sent changes nothing, and can't crash the server.
 8. No expiry and no setting can abort the server.
+9. Once a probe is being timed, it's due no later than the longer of `max_probe_wait` and one probe
+   timeout after the last packet. It's due no sooner than one probe timeout after it, unless the clock
+   ends first.
 
 ## Other rules that a server would notice
 - The algorithms follow RFC 9002, apart from the differences in this list.
@@ -31,8 +35,11 @@
 - A deadline past the end of the clock, at 2^59 µs, falls at that end, so that its timer can go off.
 - A packet is lost when one that's three numbers later is acknowledged, or when any later one is and
   9/8 of a round trip has passed since it was sent. A late acknowledgment doesn't undo the slowdown.
-- After a silence of a round trip, four times its variation and `max_ack_delay`, one probe is sent. It
-  skips the window and the pacing. Each unanswered probe doubles the wait, without limit.
+- A probe timeout is a round trip, four times its variation and `max_ack_delay`. After that long a
+  silence, one probe is sent. It skips the window and the pacing. Each unanswered probe doubles the
+  wait, up to `max_probe_wait`.
+- Settings are checked in the order of their fields, so `max_probe_wait` is last, and the first bad one
+  is named.
 - Only an acknowledgment of a packet in flight answers the probes. One that's empty, repeated or of a
   lost packet doesn't.
 - The silence counts from the last packet of any kind. No probe is timed while a packet that has been

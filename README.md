@@ -62,6 +62,8 @@ Also:
   order, so send the message's `id` with it.
 - A peer that acknowledges a packet that was sent, but that it never got, is believed. Its messages
   count as acknowledged, and the window can grow past what the path carries.
+- A silent peer gets probes, further and further apart, up to the setting `max_probe_wait` (1 s by
+  default). That's about how long a player can stay frozen after an outage ends.
 - The sender never gives up on a peer, so that's up to you:
   - Drop one that has sent no acknowledgment for too long while you had bytes in flight.
     `unanswered_probes` in `stats` can stay 0 for minutes after a peer has gone, if you keep sending.
@@ -106,9 +108,12 @@ For every sequence of calls:
   acknowledged or lost.
 - No packet is larger than `max_packet_size`, and only a probe goes past the window or is empty.
 - A probe goes only once the sender has sent nothing for a probe timeout (at least 1 ms), doubled for
-  each probe that's unanswered, however often you call `on_timer`. The wait stops at the end of the
-  clock, 2^59 µs. Only an acknowledgment of a packet in flight resets `unanswered_probes` or moves the
-  round trip.
+  each probe that's unanswered, however often you call `on_timer`. The doubling stops at
+  `max_probe_wait`, but the wait is never less than one probe timeout, unless the clock ends first.
+  Only an acknowledgment of a packet in flight resets `unanswered_probes` or moves the round trip.
+- While packets are in flight and none has been overtaken, a probe is due no later than
+  `max_probe_wait` after the last packet, or one probe timeout if that's longer. `next_timer` doesn't
+  let you sleep past that.
 - An acknowledgment is refused just if it has a backward range or names a packet that was never sent,
   and it then changes nothing. Settings and messages are refused just if they're out of range.
 - No call on a sender loops forever. Lookups, indexes and arithmetic are safe, apart from counters that
@@ -117,8 +122,8 @@ For every sequence of calls:
 Where the proofs stop:
 - They take the estimate of the round trip and the pacer's times as given. Working those out is only
   tested.
-- They don't say that `next_timer` wakes you in time for a loss or a probe. So that a lost message is
-  resent promptly is only tested.
+- They don't say that `next_timer` wakes you in time for a loss, or for a probe that's due before the
+  limit. So that a lost message is resent promptly is only tested.
 - They're about the Stet source. The compiler and the C interface are trusted, and memory can run out.
 
 **The header disagrees, and it's wrong.** `datagram.h` lists the claims that begin with `every method`
@@ -139,7 +144,7 @@ a simulated path with loss, copies, reordering and outages. Along with examples,
 - That `next_timer` gives the exact time of a loss or a probe, and is never early.
 - The order of messages and of events, and what a probe carries.
 - The round trip and the counts of messages in `stats`.
-- That messages do get through, and that a large transfer fills a link.
+- That messages do get through, soon after an outage too, and that a large transfer fills a link.
 
 [Another test](tests/pacing.tests) measures the pacing from outside, on round trips from 0 to 255 ms.
 The programs in hosts/c test the C interface, and time the library under load.

@@ -32,10 +32,19 @@ pub data Settings {
   // How many full packets may go at once, before the rest are spaced out. It's at least 1. A server
   // that only sends once a tick should allow all that a tick may need.
   max_burst: Int = 10,
+  // The wait before a probe doubles with each unanswered one, and stops at this. It's never less
+  // than one probe timeout, even where this is. It's from 1 to 2^60.
+  max_probe_wait: Int = 1_000_000,
 }
 
 // The setting that's out of range.
-pub type BadSetting = max_packet_size | header_size | initial_round_trip | max_ack_delay | max_burst
+pub type BadSetting =
+  | max_packet_size
+  | header_size
+  | initial_round_trip
+  | max_ack_delay
+  | max_burst
+  | max_probe_wait
 
 pub type BadMessage = negative_size | too_large
 
@@ -89,7 +98,7 @@ pub type Sender {
   told: ProofOnly<List<Event>> = proof_only([]),
 }
   claim @window.packet_size == @settings.max_packet_size
-  claim 0 <= @settings.max_ack_delay <= longest
+  claim 0 <= @settings.max_ack_delay <= longest and 0 < @settings.max_probe_wait <= longest
   claim @probes.last_sent == @flight.last_sent <= @now
   claim every method { @settings == old @settings }
   claim every pub method except [next_packet, on_ack, on_timer] {
@@ -130,8 +139,9 @@ pub type Sender {
     every id, entry in old @outbox.pending { @outbox.pending.has(id) or entry.has_expired(@now) }
   }
 
-  // **No flooding.** A probe is due only once its wait is over.
+  // **No flooding.** A probe is due only once its wait is over, and never before a probe timeout.
   claim if @probes.is_due { @now >= @probe_deadline() }
+  claim if @probes.is_due { @now >= @probes.last_sent + @probe_timeout() }
   claim every method except [next_packet, on_ack, on_timer] { @probes == old @probes }
 
   // **Told once.** No payload leaks, is freed twice, or is freed while it may still be sent.
@@ -166,7 +176,19 @@ spec fn Sender.drops_just_the_lost(self, before: Sender, acknowledged: [Range]) 
 spec fn Sender.has_room(self) -> Bool { @flight.bytes + @settings.max_packet_size <= @window.bytes }
 
 spec fn Sender.probe_deadline(self) -> Moment {
-  @probes.deadline(@round_trip.probe_timeout(@settings.max_ack_delay * 1us))
+  timeout = @round_trip.probe_timeout(@settings.max_ack_delay * 1us)
+  @probes.deadline(timeout, @settings.max_probe_wait * 1us)
+}
+
+// Whether a probe is being timed: there are packets in flight, and none has been overtaken.
+spec fn Sender.is_silent(self) -> Bool {
+  @flight.packets.size > 0
+    and every entry in @flight.packets.entries() { entry.key >= @flight.largest_acknowledged }
+}
+
+// The latest that a probe may fall due, however many have gone unanswered.
+spec fn Sender.latest_probe(self) -> Moment {
+  @probes.last_sent + max(@settings.max_probe_wait * 1us, @probe_timeout())
 }
 
 // Whether the unread events were all kept, and gained just one for each thing that has happened.
@@ -219,7 +241,8 @@ export fn Sender.new(settings: Settings, now: Moment) -> Sender fails BadSetting
     == (1 <= settings.header_size < settings.max_packet_size <= 65_535
       and 0 < settings.initial_round_trip <= 1 << 60
       and 0 <= settings.max_ack_delay <= 1 << 60
-      and settings.max_burst >= 1)
+      and settings.max_burst >= 1
+      and 0 < settings.max_probe_wait <= 1 << 60)
 
   claim if succeeds { result.settings == settings and result.now == now }
   claim if succeeds {
@@ -241,6 +264,7 @@ export fn Sender.new(settings: Settings, now: Moment) -> Sender fails BadSetting
   if not 1 <= settings.initial_round_trip <= longest { fail :initial_round_trip }
   if not 0 <= settings.max_ack_delay <= longest { fail :max_ack_delay }
   if settings.max_burst < 1 { fail :max_burst }
+  if not 1 <= settings.max_probe_wait <= longest { fail :max_probe_wait }
 
   Sender {
     settings,
@@ -344,9 +368,11 @@ export fn Sender.next_packet(edit self, now: Moment) -> Packet? {
     none => @probes == old @probes
   }
 
-  // However the server calls it, the least gap before a probe keeps doubling, until the clock ends.
+  // However the server calls it, the least gap before a probe keeps doubling, until it reaches the
+  // limit or the clock ends.
   claim if result is some(packet) and packet.is_probe and @now.micros() < 1 << 59 {
-    (@now - old @probes.last_sent).micros() >= 1000 * (1 << old @probes.unanswered)
+    (@now - old @probes.last_sent).micros()
+      >= max(min(1000 * (1 << old @probes.unanswered), @settings.max_probe_wait), 1000)
   }
 
   // This keeps the proof of that last claim quick.
@@ -470,19 +496,17 @@ export fn Sender.on_timer(edit self, now: Moment) {
   // **No flooding.** A probe becomes due just when its wait is over, if there are packets in flight
   // and none has been overtaken.
   claim @probes.last_sent == old @probes.last_sent and @probes.unanswered == old @probes.unanswered
-  claim {
-    is_silent = old @flight.packets.size > 0 and every entry in (old @flight.packets).entries() {
-      entry.key >= @flight.largest_acknowledged
-    }
+  claim @probes.is_due
+    == (old @probes.is_due or ((old self).is_silent() and @now >= @probe_deadline()))
 
-    @probes.is_due == (old @probes.is_due or (is_silent and @now >= @probe_deadline()))
-  }
+  // **No long freeze.**
+  claim if (old self).is_silent() and @now >= @latest_probe() { @probes.is_due }
 
   @advance(now)
   if @loss_time() is not none {
     @declare_losses()
   } else if not @flight.packets.is_empty() {
-    @probes.on_timer(@now, @probe_timeout())
+    @probes.on_timer(@now, @probe_timeout(), @max_probe_wait())
   }
 }
 
@@ -504,6 +528,9 @@ export fn Sender.next_timer(self) -> Moment? {
   claim if not @outbox.waiting.is_empty() and @has_room() {
     result is some(time) and time <= max(@pacer.ready_at(), @now)
   }
+
+  // **No long freeze.** Nor past the latest time for a probe.
+  claim if @is_silent() { result is some(time) and time <= max(@latest_probe(), @now) }
 
   recovery_time = @loss_time() else @probe_time()
   time = try earlier(recovery_time, earlier(@send_time(), @outbox.next_expiry()))
@@ -616,12 +643,17 @@ fn Sender.rate(self) -> Rate {
 fn Sender.loss_time(self) -> Moment? { @flight.next_loss_time(@round_trip.loss_delay()) }
 
 fn Sender.probe_time(self) -> Moment? {
-  if @flight.packets.is_empty() { none } else { @probes.deadline(@probe_timeout()) }
+  if @flight.packets.is_empty() {
+    none
+  } else {
+    @probes.deadline(@probe_timeout(), @max_probe_wait())
+  }
 }
 
 fn Sender.probe_timeout(self) -> Duration { @round_trip.probe_timeout(@max_ack_delay()) }
 
 fn Sender.max_ack_delay(self) -> Duration { @settings.max_ack_delay * 1us }
+fn Sender.max_probe_wait(self) -> Duration { @settings.max_probe_wait * 1us }
 
 // The bytes that a packet has for messages.
 fn Sender.room(self) -> PacketSize { @settings.max_packet_size - @settings.header_size }

@@ -10,6 +10,20 @@ const small_packets = Settings {
 fn at(ms: Int) -> Moment { Moment.from_ms(ms) }
 fn new_sender() -> Sender { Sender.new(small_packets, at(0)) }
 
+// Its wait between probes doubles until the clock ends.
+fn patient_sender() -> Sender {
+  Sender.new(Settings { ..small_packets, max_probe_wait: 1 << 60 }, at(0))
+}
+
+// Its first packet was acknowledged at 80 ms, so by default a probe timeout is 265 ms.
+fn after_round_trip(settings: Settings = Settings {}) -> Sender {
+  var sender = Sender.new(settings, at(0))
+  _ = sender.queue(0, 100, none)
+  _ = sender.flush(0)
+  sender.ack(80, 0, 0)
+  sender
+}
+
 fn Sender.queue_full(edit self, count: Int) {
   for _ in 0..count { _ = @queue(0, full, none) }
 }
@@ -27,6 +41,19 @@ fn Sender.flush(edit self, ms: Int) -> List<Text> {
 
 fn Sender.ack(edit self, ms: Int, first: Int, last: Int, delay_micros: u64 = 0) {
   @on_ack(at(ms), [Range { first, last }], delay_micros)
+}
+
+// Follows the timer, and returns the times of this many probes.
+fn Sender.probe_times(edit self, count: Int) -> List<Moment> {
+  var times = List<Moment>()
+  for _ in 0..count {
+    time = @next_timer() else panic("a packet is in flight")
+    @on_timer(time)
+    expect @next_packet(time)?.is_probe == true and @next_packet(time) is none
+    times.push(time)
+  }
+
+  times
 }
 
 fn Sender.drain(edit self) -> List<Text> {
@@ -53,6 +80,12 @@ test "a setting that's out of range is named" {
   expect Sender.new(default_settings(), at(0)) succeeds
 }
 
+test "the limit on a probe's wait is checked last" {
+  max_probe_wait = each(0, -1, (1 << 60) + 1, Int.max_value())
+  expect Sender.new(Settings { max_probe_wait }, at(0)) fails :max_probe_wait
+  expect Sender.new(Settings { max_burst: 0, max_probe_wait }, at(0)) fails :max_burst
+}
+
 test "a setting at either end of its range is accepted" {
   least = Settings {
     max_packet_size: 2,
@@ -60,6 +93,7 @@ test "a setting at either end of its range is accepted" {
     initial_round_trip: 1,
     max_ack_delay: 0,
     max_burst: 1,
+    max_probe_wait: 1,
   }
 
   expect Sender.new(least, at(0)) succeeds
@@ -269,7 +303,7 @@ test "silence brings a probe, and then another after twice as long" {
 }
 
 test "a dead path gets one probe for each doubling of the wait, however often the timer is called" {
-  var sender = new_sender(), probed_at = List<Int>()
+  var sender = patient_sender(), probed_at = List<Int>()
   sender.queue_full(20)
   _ = sender.flush(0)
   for ms in 0..100_000 by 25 {
@@ -279,6 +313,34 @@ test "a dead path gets one probe for each doubling of the wait, however often th
 
   expect probed_at == [325, 975, 2275, 4875, 10_075, 20_475, 41_275, 82_875]
   expect sender.stats().unanswered_probes == 8
+}
+
+test "the wait before a probe stops doubling at a second" {
+  var sender = after_round_trip()
+  _ = sender.queue(0, 100, none)
+  _ = sender.flush(100)
+  expect sender.probe_times(5) == [365, 895, 1895, 2895, 3895].map(at)
+  expect sender.stats().unanswered_probes == 5 and sender.stats().bytes_in_flight == 696
+
+  // The doubling stays at the limit after it would have overflowed.
+  expect sender.probe_times(100).last() == at(103_895)
+}
+
+test "the wait before a probe stops at the server's limit, but not short of a probe timeout" {
+  (max_probe_wait, times): (Int, List<Int>) =
+    each((3_000_000, [365, 895, 1955, 4075, 7075, 10_075]), (1, [365, 630, 895]))
+
+  var sender = after_round_trip(Settings { max_probe_wait })
+  _ = sender.queue(0, 100, none)
+  _ = sender.flush(100)
+  expect sender.probe_times(times.size) == times.map(at)
+}
+
+test "a first probe timeout that's over the default limit is kept to" {
+  var sender = Sender.new(Settings {}, at(0))
+  _ = sender.queue(0, 100, none)
+  _ = sender.flush(0)
+  expect sender.probe_times(3) == [1024, 2048, 3072].map(at)
 }
 
 test "an acknowledgment that's empty, repeated or of a lost packet doesn't answer a probe" {
@@ -334,7 +396,7 @@ test "an acknowledgment calls off a probe that hasn't gone yet" {
 }
 
 test "a silence that lasts to the end of time overflows nothing" {
-  var sender = new_sender()
+  var sender = patient_sender()
   sender.queue_full(1)
   _ = sender.flush(0)
   for _ in 0..100 {

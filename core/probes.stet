@@ -10,19 +10,22 @@ pub type Probes {
 
 pub fn Probes.new(now: Moment) -> Probes { Probes { last_sent: now } }
 
-// When a probe becomes due. Each one that goes unanswered doubles the wait.
-pub fn Probes.deadline(self, timeout: Duration) -> Moment {
+// When a probe becomes due. Each one that goes unanswered doubles the wait, up to `limit`, but the
+// wait is never less than `timeout`.
+pub fn Probes.deadline(self, timeout: Duration, limit: Duration) -> Moment {
   // The clock ends at 2^59 µs.
   claim if timeout > 0s {
-    result.micros() == min(@last_sent.micros() + timeout.micros() * (1 << @unanswered), 1 << 59)
+    wait = max(min(timeout.micros() * (1 << @unanswered), limit.micros()), timeout.micros())
+    result.micros() == min(@last_sent.micros() + wait, 1 << 59)
   }
 
-  // Sixty doublings take any timeout past the end of time.
-  @last_sent + timeout * (1 << min(@unanswered, 60))
+  // Sixty doublings take any timeout past any limit.
+  doubled = timeout * (1 << min(@unanswered, 60))
+  @last_sent + max(min(doubled, limit), timeout)
 }
 
-pub fn Probes.on_timer(edit self, now: Moment, timeout: Duration) {
-  if now >= @deadline(timeout) { @is_due = true }
+pub fn Probes.on_timer(edit self, now: Moment, timeout: Duration, limit: Duration) {
+  if now >= @deadline(timeout, limit) { @is_due = true }
 }
 
 // Records that a packet was sent. If a probe was due, this was it.

@@ -182,7 +182,11 @@ fn Audit.probe_time(self) -> Moment? {
   if oldest < @highest_acknowledged { return none }
 
   var wait = @probe_timeout()
-  for _ in 0..@unanswered_probes { wait += wait }
+  limit = @settings.max_probe_wait * 1us
+  for _ in 0..@unanswered_probes {
+    if wait < limit { wait = min(wait + wait, limit) }
+  }
+
   @packets[@packets.size - 1].time + wait
 }
 

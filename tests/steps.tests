@@ -22,9 +22,16 @@ type Step =
 
 type Burst = Int where 1 <= it <= 10
 type AckDelay = Int where 0 <= it <= 40
+type ProbeWait = Int where 1 <= it <= 2000
 
 // What differs from one server to the next.
-data Server { max_burst: Burst = 10, max_ack_delay_ms: AckDelay = 25, start_ms: i32 = 0 }
+data Server {
+  max_burst: Burst = 10,
+  max_ack_delay_ms: AckDelay = 25,
+  // With none, the limit is as long as a setting can be.
+  max_probe_wait_ms: ProbeWait? = none,
+  start_ms: i32 = 0,
+}
 
 fn run(steps: [Step], server: Server = Server {}) {
   settings = Settings {
@@ -33,6 +40,7 @@ fn run(steps: [Step], server: Server = Server {}) {
     initial_round_trip: 50_000,
     max_ack_delay: server.max_ack_delay_ms * 1000,
     max_burst: server.max_burst,
+    max_probe_wait: server.max_probe_wait_ms.map(ms => ms * 1000) else (1 << 60),
   }
 
   var now = Moment.from_ms(server.start_ms)

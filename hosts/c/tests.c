@@ -209,6 +209,7 @@ static void test_any_setting_is_refused_or_works(void) {
       SETTING(initial_round_trip, 1, LONGEST),
       SETTING(max_ack_delay, 0, LONGEST),
       SETTING(max_burst, 1, INT64_MAX),
+      SETTING(max_probe_wait, 1, LONGEST),
   };
   enum { SETTINGS = sizeof all / sizeof all[0] };
   _Static_assert(SETTINGS * sizeof(int64_t) == sizeof(datagram_Settings), "each setting is listed");
