@@ -1,8 +1,6 @@
 # Notes
 
 ## Open questions
-- **How does a server tell which peer to drop?** One that refuses the same messages for ever, or that
-  has gone while the game keeps sending, shows no unanswered probes.
 - **May a probe come early at the very end of the clock?** Rule 9 says no sooner than a probe timeout,
   but a deadline past 2^59 µs could never go off, and the sender would stop trying, against rule 5.
   So it falls at that end, as before. That's 18,000 years from a clock's 0.
@@ -21,6 +19,8 @@
 9. Once a probe is being timed, it's due no later than the longer of `max_probe_wait` and one probe
    timeout after the last packet. It's due no sooner than one probe timeout after it, unless the clock
    ends first.
+10. While a packet is in flight, or a message that was sent is still pending, `unanswered_since` is no
+    later than when it was first sent.
 
 ## Other rules that a server would notice
 - The algorithms follow RFC 9002, apart from the differences in this list.
@@ -58,3 +58,7 @@
 - The pacing counts in nanoseconds, and rounds up. However short the round trip, even 0, at most
   `max_burst` full packets go in one microsecond, so a server whose clock is coarse needs a larger one.
 - A pending message remembers every packet that carried it, so its memory grows with each resend.
+- `unanswered_since` is the earliest of when each packet in flight was sent and when each pending
+  message was first sent, or none. A message that has never been sent doesn't count. One that waits for
+  a resend does, and neither a loss nor a resend moves its time.
+- The statistics are cheap enough to read on each tick, even with a backlog of a million.
