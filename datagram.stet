@@ -71,9 +71,12 @@ pub data Stats {
   pending_messages: Int,
   // Those of them that are waiting to be sent.
   waiting_messages: Int,
-  // The probes since the peer last acknowledged anything in flight. The sender never gives up, so
-  // this is for the server to decide by.
+  // The probes since the peer last acknowledged anything in flight.
   unanswered_probes: Int,
+  // The earliest time at which a packet in flight was sent, or a pending message was first sent, or
+  // none if there's neither. The sender never gives up by itself, so drop a peer when this is too
+  // long ago, such as 30 s.
+  unanswered_since: Moment?,
 }
 
 type ValidSettings = Settings where 1 <= it.header_size < it.max_packet_size <= 65_535
@@ -339,7 +342,7 @@ export fn Sender.next_packet(edit self, now: Moment) -> Packet? {
 
   claim every id, entry in @outbox.pending {
     (old @outbox.pending).get(id) is some(before) and match result {
-      some(packet) => entry.follows(before, packet.number, packet.messages)
+      some(packet) => entry.follows(before, packet.number, @now, packet.messages)
       none => entry == before
     }
   }
@@ -385,7 +388,7 @@ export fn Sender.next_packet(edit self, now: Moment) -> Packet? {
   if not is_probe and not may_send { return none }
   if @outbox.waiting.is_empty() { @outbox.repeat_oldest() }
 
-  messages = @outbox.fill(@flight.next_number, @room())
+  messages = @outbox.fill(@flight.next_number, @now, @room())
   size = @settings.header_size + messages.sum(message => message.size)
   number = @flight.send(size, @now)
   @probes.on_sent(@now)
@@ -578,6 +581,7 @@ export fn Sender.stats(self) -> Stats {
     pending_messages: @outbox.pending.size,
     waiting_messages: @outbox.waiting.size,
     unanswered_probes: @probes.unanswered,
+    unanswered_since: earlier(@flight.oldest_time(), @outbox.oldest_time()),
   }
 }
 

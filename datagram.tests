@@ -321,6 +321,7 @@ test "the wait before a probe stops doubling at a second" {
   _ = sender.flush(100)
   expect sender.probe_times(5) == [365, 895, 1895, 2895, 3895].map(at)
   expect sender.stats().unanswered_probes == 5 and sender.stats().bytes_in_flight == 696
+  expect sender.stats().unanswered_since == at(100)
 
   // The doubling stays at the limit after it would have overflowed.
   expect sender.probe_times(100).last() == at(103_895)
@@ -474,4 +475,55 @@ test "a small packet is paced by its own size" {
   _ = sender.queue(0, 190, none)
   sender.queue_full(1)
   expect sender.flush(0) == ["0: 0"] and sender.next_timer() == at(1)
+}
+
+test "a player who has gone is unanswered from the first packet, though the game keeps sending" {
+  var sender = after_round_trip()
+  expect sender.stats().unanswered_since is none
+  for ms in 100..=2000 by 20 {
+    _ = sender.queue(0, 60, (ms + 100) * 1000)
+    sender.on_timer(at(ms))
+    number = (ms - 80) / 20
+    expect sender.flush(ms) == ["{number}: {number}"]
+  }
+
+  expect sender.stats().unanswered_probes == 0 and sender.stats().unanswered_since == at(100)
+  sender.ack(2010, 0, 0)
+  expect sender.stats().unanswered_since == at(100)
+  sender.ack(2080, 96, 96)
+  expect sender.stats().unanswered_since is none
+}
+
+test "a message is unanswered from when it was first sent, through a loss and a resend" {
+  var sender = Sender.new(Settings {}, at(0))
+  _ = sender.queue(0, 1184, none)
+  expect sender.stats().unanswered_since is none
+  expect sender.flush(5) == ["0: 0"]
+  for _ in 0..3 { _ = sender.queue(0, 1184, none) }
+  expect sender.flush(10) == ["1: 1", "2: 2", "3: 3"]
+
+  sender.ack(90, 1, 3)
+  expect sender.drain().last() == "lost 0" and sender.stats().bytes_in_flight == 0
+  expect sender.stats().unanswered_since == at(5)
+  expect sender.flush(90) == ["4: 0"] and sender.stats().unanswered_since == at(5)
+  sender.ack(170, 4, 4)
+  expect sender.stats().unanswered_since is none
+}
+
+test "a player who refuses one message stays unanswered, and one whose download waits doesn't" {
+  refuses = each(true, false)
+  var sender = Sender.new(Settings { max_burst: 4 }, at(0))
+  for _ in 0..2000 { _ = sender.queue(0, 1184, none) }
+  for ms in 0..40_000 by 100 {
+    var arrived = List<Range>()
+    sender.on_timer(at(ms))
+    while sender.next_packet(at(ms)) is some(packet) {
+      if refuses and packet.messages.any(message => message.id == 0) { continue }
+      arrived.push(Range { first: packet.number, last: packet.number })
+    }
+
+    expect sender.stats().unanswered_since == at(if refuses { 0 } else { ms })
+    sender.on_ack(at(ms + 80), arrived, 0)
+    expect sender.stats().unanswered_probes == 0 and sender.stats().waiting_messages > 0
+  }
 }

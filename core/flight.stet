@@ -221,6 +221,9 @@ pub fn Flight.declare_losses(edit self, now: Moment, loss_delay: Duration) -> Li
   lost
 }
 
+// When the oldest packet in flight was sent.
+pub fn Flight.oldest_time(self) -> Moment? { @packets.first().map(entry => entry.value.time) }
+
 // When the next packet will count as lost, unless it's acknowledged first.
 pub fn Flight.next_loss_time(self, loss_delay: Duration) -> Moment? {
   @oldest_overtaken().map(packet => packet.time + loss_delay)

@@ -29,6 +29,8 @@ pub data Pending {
   expires_at: Moment?,
   // The packets that have carried it, oldest first.
   packets: List<Int> = [],
+  // When the first of those was sent.
+  first_sent: Moment? = none,
 }
 
 pub spec fn Pending.has_expired(self, now: Moment) -> Bool {
@@ -44,11 +46,19 @@ pub spec fn Pending.was_in_any(self, ranges: [Range]) -> Bool {
 }
 
 // Whether this is `before`, with the packet added to its record just if it's one of those messages.
-pub spec fn Pending.follows(self, before: Pending, packet: Int, messages: [Message]) -> Bool {
+pub spec fn Pending.follows(
+  self,
+  before: Pending,
+  packet: Int,
+  time: Moment,
+  messages: [Message],
+) -> Bool {
   is_carried = any message in messages { message.id == @message.id }
   @message == before.message
     and @expires_at == before.expires_at
     and @packets == if is_carried { before.packets + [packet] } else { before.packets }
+    and @first_sent
+      == if is_carried and before.packets.is_empty() { time } else { before.first_sent }
 }
 
 // One trip of a message: the number of the packet that carried it, and its id.
@@ -155,11 +165,11 @@ pub fn Outbox.add(edit self, tag: u64, size: PacketSize, expires_at: Moment?) ->
 
 // Chooses the messages for a packet that has `room` bytes for them. The oldest go first, and none
 // jumps the queue to fill a gap, since a stream of small ones could then starve a large one.
-pub fn Outbox.fill(edit self, packet: Int, room: PacketSize) -> List<Message> {
+pub fn Outbox.fill(edit self, packet: Int, now: Moment, room: PacketSize) -> List<Message> {
   claim result.sum(message => message.size) <= room
   claim every message in result { @pending.get(message.id)?.message == message }
   claim every id: Int { @pending.has(id) == (old @pending).has(id) }
-  claim every id, entry in @pending { entry.follows((old @pending)[id], packet, result) }
+  claim every id, entry in @pending { entry.follows((old @pending)[id], packet, now, result) }
   claim every id: Int {
     not (old @waiting).has(id) or @waiting.has(id) or result.any(each => each.id == id)
   }
@@ -183,7 +193,7 @@ pub fn Outbox.fill(edit self, packet: Int, room: PacketSize) -> List<Message> {
   while @waiting.first()?.key is some(id) {
     decreases @waiting.size
     invariant every key: Int { @pending.has(key) == (old @pending).has(key) }
-    invariant every key, each in @pending { each.follows((old @pending)[key], packet, chosen) }
+    invariant every key, each in @pending { each.follows((old @pending)[key], packet, now, chosen) }
     invariant every key: Int {
       not (old @waiting).has(key) or @waiting.has(key) or chosen.any(each => each.id == key)
     }
@@ -204,6 +214,7 @@ pub fn Outbox.fill(edit self, packet: Int, room: PacketSize) -> List<Message> {
 
     left -= entry.message.size
     chosen.push(entry.message)
+    if entry.packets.is_empty() { entry.first_sent = now }
     entry.packets.push(packet)
     _ = @trips.put((packet, id), ())
     _ = @waiting.remove(id)
@@ -277,6 +288,14 @@ pub fn Outbox.expire(edit self, now: Moment, edit events: Deque<Event>) {
 }
 
 pub fn Outbox.next_expiry(self) -> Moment? { @expiries.first().map(entry => entry.key.0) }
+
+// The earliest time at which a pending message was first sent. Packets are numbered in the order
+// that they're sent, so the first trip gives it without a search.
+pub fn Outbox.oldest_time(self) -> Moment? {
+  (_, id) = try @trips.first()?.key
+  entry = @pending.get(id) else never
+  entry.first_sent
+}
 
 // Queues the messages of a lost packet again, apart from any that a later packet has carried.
 pub fn Outbox.resend(edit self, packet: Int) {

@@ -201,6 +201,15 @@ fn Audit.send_time(self) -> Moment? {
   @throttle.send_time(@now, @bytes_in_flight())
 }
 
+// When the first packet was sent that's still in flight, or has a message that's still pending.
+fn Audit.unanswered_since(self) -> Moment? {
+  unanswered = @packets.filter(
+    packet => packet.fate == :open or packet.ids.any(id => @messages[id].fate == :open)
+  )
+
+  unanswered.map(packet => packet.time).min()
+}
+
 // The first time at which there's something to do.
 fn Audit.next_timer(self) -> Moment? {
   var times = @messages.filter(each => each.fate == :open).filter_map(each => each.expires_at)
@@ -266,6 +275,7 @@ fn Audit.check(edit self, before: Stats, expected_losses: [Int]) {
   expect stats.waiting_messages == @messages.count(message => @is_waiting(message))
   expect stats.round_trip == @estimate.smoothed and stats.unanswered_probes == @unanswered_probes
   expect stats.window == @throttle.window and stats.slowdowns == @throttle.slowdowns
+  expect stats.unanswered_since == @unanswered_since()
 
   // These hold whatever the model says.
   expect stats.window >= 2 * @settings.max_packet_size

@@ -106,6 +106,12 @@ static void huge_backlog(void) {
     ack(&sender, now += 50 * MS, &sent, 1);
   }
 
+  // These would take hours if the statistics searched the packets or the messages.
+  for (int i = 0; i < MESSAGES; i++) {
+    datagram_MomentOrNone since = datagram_Sender_stats(&sender).unanswered_since;
+    check(since.is_some && since.value == now, "only the last window is unanswered");
+  }
+
   for (int i = 0; i < WIDEST / 2; i++) {
     ranges[i] = (datagram_Range){.first = sent.last - 2 * i, .last = sent.last - 2 * i};
   }

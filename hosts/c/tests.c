@@ -52,12 +52,14 @@ static void test_a_message_is_sent_and_acknowledged(void) {
   expect_packet(&sender, 0, 0, UINT64_MAX);
   EXPECT(!datagram_Sender_next_packet(&sender, 0).is_some);
   EXPECT(datagram_Sender_stats(&sender).bytes_in_flight == 116);
+  datagram_MomentOrNone since = datagram_Sender_stats(&sender).unanswered_since;
+  EXPECT(since.is_some && since.value == 0);
 
   EXPECT(ack(&sender, 40 * MS, 0, 0).kind == datagram_NothingOrBadAck_ok);
   EXPECT(next_event(&sender, datagram_Event_acknowledged).acknowledged.tag == UINT64_MAX);
   EXPECT(!datagram_Sender_next_event(&sender).is_some);
   datagram_Stats stats = datagram_Sender_stats(&sender);
-  EXPECT(stats.bytes_in_flight == 0 && stats.round_trip == 40 * MS);
+  EXPECT(stats.bytes_in_flight == 0 && stats.round_trip == 40 * MS && !stats.unanswered_since.is_some);
   datagram_drop_Sender(&sender);
 }
 
