@@ -114,10 +114,15 @@ For every sequence of calls:
 - While packets are in flight and none has been overtaken, a probe is due no later than
   `max_probe_wait` after the last packet, or one probe timeout if that's longer. `next_timer` doesn't
   let you sleep past that.
+- `unanswered_since` is the earliest time at which a packet that's in flight was sent, or a message
+  that's still pending was first sent. It's none just if there's neither. No loss or resend moves a
+  message's time.
 - An acknowledgment is refused just if it has a backward range or names a packet that was never sent,
-  and it then changes nothing. Settings and messages are refused just if they're out of range.
+  and it then changes nothing. Settings and messages are refused just if they're out of range, and no
+  expiry is. `Sender_new` never panics, whatever the settings.
 - No call on a sender loops forever. Lookups, indexes and arithmetic are safe, apart from counters that
-  would have to pass 2^63, which are checked at run time. So are the ranges of the times that C passes.
+  would have to pass 2^63, which are checked at run time. So is the range of the current time that C
+  passes.
 
 Where the proofs stop:
 - They take the estimate of the round trip and the pacer's times as given. Working those out is only
@@ -147,4 +152,5 @@ a simulated path with loss, copies, reordering and outages. Along with examples,
 - That messages do get through, soon after an outage too, and that a large transfer fills a link.
 
 [Another test](tests/pacing.tests) measures the pacing from outside, on round trips from 0 to 255 ms.
-The programs in hosts/c test the C interface, and time the library under load.
+The programs in hosts/c test the C interface, with expiries and settings of every size, and time the
+library and its statistics under load.

@@ -147,6 +147,13 @@ pub type Sender {
   claim if @probes.is_due { @now >= @probes.last_sent + @probe_timeout() }
   claim every method except [next_packet, on_ack, on_timer] { @probes == old @probes }
 
+  // **Stuck peers.** The messages' first times are in the same order as their first packets.
+  claim @outbox.is_in_time_order()
+  claim every _, entry in @outbox.pending {
+    (entry.first_sent else @now) <= @now
+      and every number in entry.packets { number < @flight.next_number }
+  }
+
   // **Told once.** No payload leaks, is freed twice, or is freed while it may still be sent.
   claim every id: Int {
     releases(@told, id) + releases(@events.items(), id) + Int(@outbox.pending.has(id))
@@ -572,6 +579,24 @@ export fn Sender.stats(self) -> Stats {
   claim result.bytes_in_flight == @flight.packets.entries().sum(entry => entry.value.size)
   claim result.window == @window.bytes and result.slowdowns == @window.slowdowns
   claim result.unanswered_probes == @probes.unanswered
+
+  // **Stuck peers.** Nothing that's unanswered was first sent before `unanswered_since`.
+  claim every entry in @flight.packets.entries() {
+    result.unanswered_since is some(since) and since <= entry.value.time
+  }
+
+  claim every _, entry in @outbox.pending {
+    entry.packets.is_empty()
+      or (entry.first_sent is some(time)
+        and result.unanswered_since is some(since)
+        and since <= time)
+  }
+
+  // And something was first sent just then, so a peer that has answered everything is never blamed.
+  claim if result.unanswered_since is some(since) {
+    (any entry in @flight.packets.entries() { entry.value.time == since })
+      or any _, entry in @outbox.pending { entry.packets.size > 0 and entry.first_sent == since }
+  }
 
   Stats {
     bytes_in_flight: @flight.bytes,

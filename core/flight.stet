@@ -222,7 +222,12 @@ pub fn Flight.declare_losses(edit self, now: Moment, loss_delay: Duration) -> Li
 }
 
 // When the oldest packet in flight was sent.
-pub fn Flight.oldest_time(self) -> Moment? { @packets.first().map(entry => entry.value.time) }
+pub fn Flight.oldest_time(self) -> Moment? {
+  claim every entry in @packets.entries() { result is some(time) and time <= entry.value.time }
+  claim result is none or any entry in @packets.entries() { result == entry.value.time }
+
+  @packets.first().map(entry => entry.value.time)
+}
 
 // When the next packet will count as lost, unless it's acknowledged first.
 pub fn Flight.next_loss_time(self, loss_delay: Duration) -> Moment? {

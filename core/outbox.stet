@@ -104,6 +104,18 @@ pub spec fn Outbox.keeps_waiting(self, before: Outbox) -> Bool {
   every id, _ in @pending { @waiting.has(id) or not before.waiting.has(id) }
 }
 
+// Whether each message that has been sent has a time, and one with an earlier time was in a packet
+// before any that carried the other.
+pub spec fn Outbox.is_in_time_order(self) -> Bool {
+  every _, entry in @pending {
+    (entry.first_sent is none) == entry.packets.is_empty() and every _, other in @pending {
+      if entry.first_sent is some(time) and other.first_sent is some(later) and time < later {
+        entry.packets.first() is some(first) and every packet in other.packets { first < packet }
+      }
+    }
+  }
+}
+
 // Whether this message was pending, with this tag and size, and no longer is.
 pub spec fn Outbox.has_settled(self, before: Outbox, message: Message) -> Bool {
   before.pending.get(message.id)?.message == message and not @pending.has(message.id)
@@ -151,6 +163,7 @@ pub fn Outbox.add(edit self, tag: u64, size: PacketSize, expires_at: Moment?) ->
     and entry.message == Message { id: result, tag, size }
     and entry.expires_at == expires_at
     and entry.packets.is_empty()
+    and entry.first_sent is none
   claim every other: Int {
     other == result or @pending.get(other) == (old @pending).get(other)
   }
@@ -292,6 +305,14 @@ pub fn Outbox.next_expiry(self) -> Moment? { @expiries.first().map(entry => entr
 // The earliest time at which a pending message was first sent. Packets are numbered in the order
 // that they're sent, so the first trip gives it without a search.
 pub fn Outbox.oldest_time(self) -> Moment? {
+  proved require @is_in_time_order()
+
+  claim every _, entry in @pending {
+    if entry.first_sent is some(sent) { result is some(time) and time <= sent }
+  }
+
+  claim result is none or any _, entry in @pending { result == entry.first_sent }
+
   (_, id) = try @trips.first()?.key
   entry = @pending.get(id) else never
   entry.first_sent
