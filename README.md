@@ -64,12 +64,11 @@ Also:
   count as acknowledged, and the window can grow past what the path carries.
 - A silent peer gets probes, further and further apart, up to the setting `max_probe_wait` (1 s by
   default). That's about how long a player can stay frozen after an outage ends.
-- The sender never gives up on a peer, so that's up to you:
-  - Drop one that has sent no acknowledgment for too long while you had bytes in flight.
-    `unanswered_probes` in `stats` can stay 0 for minutes after a peer has gone, if you keep sending.
-  - Give even a message that must arrive an expiry, such as 30 s, and drop the peer if it expires.
-    Otherwise a peer that acknowledges all but that message makes the sender's memory grow for ever.
-  - The queue has no limit, so watch `pending_messages` in `stats`.
+- The sender never gives up on a peer, so that's up to you. On each tick, read `unanswered_since` in
+  `stats`, and drop the peer if it's too long ago, such as 30 s. It's when the oldest thing that still
+  awaits an answer was first sent. So it shows a peer that has gone, and one that refuses some messages,
+  which would make the sender's memory grow for ever. A message that hasn't had its turn doesn't count.
+- The queue has no limit, so watch `pending_messages` in `stats`.
 - When you drop a peer, read its remaining events first. The function `pending_messages` then lists the
   payloads that are left to free.
 - Use a monotonic clock, with any origin. The header's "since 1970" doesn't apply. It runs from
@@ -81,7 +80,7 @@ Also:
 - Use each sender from one thread at a time.
 
 A message costs about a microsecond in all, with a thousand players or with a backlog of a million
-([load.c](hosts/c/load.c)).
+([load.c](hosts/c/load.c)). `stats` searches nothing, so it's cheap to read on each tick.
 
 ## What's proved
 

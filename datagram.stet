@@ -74,8 +74,7 @@ pub data Stats {
   // The probes since the peer last acknowledged anything in flight.
   unanswered_probes: Int,
   // The earliest time at which a packet in flight was sent, or a pending message was first sent, or
-  // none if there's neither. The sender never gives up by itself, so drop a peer when this is too
-  // long ago, such as 30 s.
+  // none if there's neither. Drop the peer when this is too long ago, such as 30 s.
   unanswered_since: Moment?,
 }
 
@@ -83,6 +82,9 @@ type ValidSettings = Settings where 1 <= it.header_size < it.max_packet_size <= 
 
 // The state of sending to one peer. Times are microseconds on the server's clock, which should be
 // monotonic and may start anywhere. A time that's before one already given counts as that one.
+//
+// It never gives up by itself. On each tick, read `unanswered_since` in its stats, and drop the
+// peer if that's too long ago, such as 30 s.
 //
 // A release proves all of this type's claims. Its C header still lists those that begin with
 // `every method` or `every pub method` as not proved, which is a fault in how Stet writes headers.

@@ -12,6 +12,7 @@
 #include "datagram.h"
 
 enum { MS = 1000, TICK = 16 * MS, TICKS = 60, POSITION_LIFETIME = TICK, TICKS_PER_CHAT = 5 };
+enum { PATIENCE = 30000 * MS };
 
 // The wire format is the server's own. A packet is its number followed by these, and an
 // acknowledgment is an array of datagram_Range. A real one would fix the byte order.
@@ -106,6 +107,21 @@ static void handle_events(Server *server) {
   }
 }
 
+// The sender never gives up, so the server drops a player who leaves anything unanswered for too long.
+static bool is_stuck(const Server *server) {
+  datagram_MomentOrNone since = datagram_Sender_stats(&server->sender).unanswered_since;
+  return since.is_some && now() - since.value > PATIENCE;
+}
+
+// Each frame that's left is named either by an unread event or as a pending message.
+static void drop_player(Server *server) {
+  handle_events(server);
+  datagram_MessageList pending = datagram_Sender_pending_messages(&server->sender);
+  for (size_t i = 0; i < pending.size; i++) free((Frame *)(uintptr_t)pending.data[i].tag);
+  datagram_drop_MessageList(&pending);
+  datagram_drop_Sender(&server->sender);
+}
+
 // ---- The player ----
 
 typedef struct {
@@ -186,7 +202,10 @@ int main(void) {
     datagram_Sender_on_timer(&server.sender, now());
     send_packets(&server);
     handle_events(&server);
-    check(datagram_Sender_stats(&server.sender).unanswered_probes < 8, "the player answers");
+    if (is_stuck(&server)) {
+      puts("The player is stuck, and is dropped.");
+      break;
+    }
 
     // Sleep until the next tick, the sender's timer or a datagram.
     datagram_MomentOrNone timer = datagram_Sender_next_timer(&server.sender);
@@ -199,13 +218,13 @@ int main(void) {
     if (ready[1].revents) read_packet(&player);
   }
 
+  drop_player(&server);
   printf("%d packets were lost. %d messages were acknowledged, and %d expired.\n", server.lost,
          server.acknowledged, server.expired);
   check(player.chats == TICKS / TICKS_PER_CHAT, "every chat line arrives");
   check(server.acknowledged + server.expired == TICKS + player.chats, "every frame is freed");
   printf("All %d chat lines arrived.\n", player.chats);
 
-  datagram_drop_Sender(&server.sender);
   close(sockets[0]);
   close(sockets[1]);
 }
