@@ -63,7 +63,8 @@ Also:
 - A peer that acknowledges a packet that was sent, but that it never got, is believed. Its messages
   count as acknowledged, and the window can grow past what the path carries.
 - A silent peer gets probes, further and further apart, up to the setting `max_probe_wait` (1 s by
-  default). That's about how long a player can stay frozen after an outage ends.
+  default), or one probe timeout if that's longer. That's about how long a player can go without a
+  packet after an outage ends.
 - The sender never gives up on a peer, so that's up to you. On each tick, read `unanswered_since` in
   `stats`, and drop the peer if it's too long ago, such as 30 s. It's when the oldest thing that still
   awaits an answer was first sent. So it shows a peer that has gone, and one that refuses some messages,
