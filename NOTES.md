@@ -1,9 +1,7 @@
 # Notes
 
 ## Open questions
-- **May a probe come early at the very end of the clock?** Rule 9 says no sooner than a probe timeout,
-  but a deadline past 2^59 µs could never go off, and the sender would stop trying, against rule 5.
-  So it falls at that end, as before. That's 18,000 years from a clock's 0.
+None.
 
 ## Rules that must always hold
 1. No packet number is used twice. They only rise, even when a message is sent again.
@@ -11,21 +9,40 @@
 3. A message that was acknowledged, in any packet that carried it, or that has expired, is never
    sent again.
 4. One burst of losses slows the sender only once.
-5. No message is forgotten. The sender keeps trying until it's acknowledged or it expires, and tells
-   the server which, once.
+5. No message is forgotten. The sender keeps trying until it's acknowledged, it expires or it's
+   outdated. Each settled message gets exactly one event: acknowledged, expired or replaced.
 6. The sender doesn't flood the path. No packet is too large, and only a probe goes past the window.
 7. A peer that acknowledges a packet that was never sent changes nothing, and can't crash the server.
-8. No expiry and no setting can abort the server.
+8. No expiry, setting, channel, weight or key can abort the server. A refused call changes nothing.
 9. Once a probe is being timed, it's due no later than the longer of `max_probe_wait` and one probe
    timeout after the last packet. It's due no sooner than one probe timeout after it, unless the clock
    ends first.
 10. While a packet is in flight, or a message that was sent is still pending, `unanswered_since` is no
     later than when it was first sent.
+11. No channel starves. While two channels both have messages waiting and keep their weights, the bytes
+    that each sends, divided by its weight, differ by at most two full packets. An empty message counts
+    as one byte.
+12. An outdated message is never sent, and only an outdated message is ever `replaced`.
 
 ## Other rules that a server would notice
 - The algorithms follow RFC 9002, apart from the differences in this list.
-- Messages go oldest first, whether or not they may expire, so resends go ahead of new ones. None
-  jumps the queue to fill a gap.
+- Each channel has its own line. A new message goes last, whether or not it may expire, and keeps that
+  place for its resends. All channels share the packets, the message ids, the window and the pacing.
+- Each channel has a debt, an exact fraction that starts at 0. Of the channels with a message waiting,
+  the one with the least debt goes next, and the lowest number wins a tie. If its first message doesn't
+  fit, the packet is complete, and no other fills the gap.
+- When a message goes in a packet, every debt falls by its channel's, but not below 0. Then its
+  channel's rises by its size, counted as at least 1, over the weight. Resends and probes are chosen
+  and charged likewise. Nothing else changes a debt, not even a new weight.
+- A message with a key outdates any earlier pending one with the same channel and key, whatever
+  either's expiry. That one stays outdated even if the newer one expires.
+- An outdated message that was waiting, for a first send or a resend, is `replaced` at once, and the
+  newer one takes its place in line. That's so even if its expiry has passed but hasn't been noticed.
+- One that was in flight passes on no place, and stays pending. It's acknowledged or expires as usual,
+  or else is `replaced` right after the `packet_lost` of the last packet that carried it. If one call
+  finds both its expiry and that loss, it expires.
+- When one packet's acknowledgment or loss settles several messages, their events come in order of id.
+- A message's size is checked before its channel, and a channel before a weight.
 - A message that may expire is resent until it does, and resends have no limit.
 - A packet waits until the window has room for a full one, however small it is.
 - A message has to fit in one packet. Splitting a larger one is up to the server.
@@ -33,6 +50,7 @@
   its acknowledgment is reported before its expiry has been noticed, it counts as acknowledged.
 - A time that's earlier than one already given counts as that one, so a receive timestamp may lag.
 - A deadline past the end of the clock, at 2^59 µs, falls at that end, so that its timer can go off.
+  That goes for a probe's too, even if it's then sooner than a probe timeout.
 - A packet is lost when one that's three numbers later is acknowledged, or when any later one is and
   9/8 of a round trip has passed since it was sent. A late acknowledgment doesn't undo the slowdown.
 - A probe timeout is a round trip, four times its variation and `max_ack_delay`. After that long a
@@ -44,7 +62,8 @@
   lost packet doesn't.
 - The silence counts from the last packet of any kind. No probe is timed while a packet that has been
   overtaken is still in flight.
-- A probe carries waiting messages, or else the oldest unacknowledged ones, or else nothing.
+- A probe carries waiting messages. With none, it repeats the pending messages of the oldest packet
+  that carried any, ignoring outdated ones throughout. With none of those, it's empty.
 - A peer's reported delay is believed only up to `max_ack_delay`.
 - The window starts at ten full packets. It doubles each round trip until the first loss, and then
   grows by a packet each round trip. It grows only while at least half of it is in use.
@@ -61,4 +80,5 @@
 - `unanswered_since` is the earliest of when each packet in flight was sent and when each pending
   message was first sent, or none. A message that has never been sent doesn't count. One that waits for
   a resend does, and neither a loss nor a resend moves its time.
-- The statistics are cheap enough to read on each tick, even with a backlog of a million.
+- Queuing, replacing, sending, and reading the statistics or a channel stay cheap with a backlog of a
+  million.
