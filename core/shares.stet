@@ -1,0 +1,46 @@
+// Decides which channel sends next, so that those with messages waiting share the link by weight.
+
+import ./flight { PacketSize }
+
+pub const channel_count = 8
+
+pub type Channel = Int where 0 <= it < channel_count
+pub type Weight = Int where 1 <= it <= 16
+
+// Debts are counted in these parts of a byte. Every weight divides it, so nothing is ever rounded.
+pub const parts_per_byte = 720_720
+
+pub type Debt = Int where 0 <= it <= 65_535 * parts_per_byte
+
+pub type Shares {
+  pub readonly weights: [Weight; channel_count] = [1; channel_count],
+  // How far each channel is ahead of its share.
+  pub readonly debts: [Debt; channel_count] = [0; channel_count],
+}
+
+pub fn Shares.new() -> Shares { Shares {} }
+
+pub fn Shares.set_weight(edit self, channel: Channel, weight: Weight) { @weights[channel] = weight }
+
+// The channel whose turn it is, given how many messages are waiting on each.
+pub fn Shares.choose(self, waiting: [Int; channel_count]) -> Channel? {
+  var best: Channel? = none
+  for channel in 0..channel_count {
+    if waiting[channel] == 0 { continue }
+    if best is some(other) and @debts[other] <= @debts[channel] { continue }
+    best = channel
+  }
+
+  best
+}
+
+// Records that the chosen channel has sent a message. No debt falls below 0, so a channel that's
+// idle saves nothing up.
+pub fn Shares.charge(edit self, channel: Channel, size: PacketSize) {
+  least = @debts[channel]
+  for other in 0..channel_count { @debts[other] = max(@debts[other] - least, 0) }
+  @debts[channel] = cost(size, @weights[channel])
+}
+
+// An empty message counts as a byte, or else a stream of them would never give up the turn.
+fn cost(size: PacketSize, weight: Weight) -> Debt { max(size, 1) * parts_per_byte / weight }
