@@ -9,6 +9,7 @@ import ./core/outbox { Event, Message, Outbox, releases }
 import ./core/pacer { Pacer, Rate }
 import ./core/probes { Probes }
 import ./core/round_trip { RoundTrip }
+import ./core/shares { Shares }
 import ./core/window { Window }
 
 // Losing every packet for this many probe timeouts is an outage, and not just congestion.
@@ -95,6 +96,7 @@ pub type Sender {
   round_trip: RoundTrip,
   flight: Flight,
   outbox: Outbox,
+  shares: Shares,
   probes: Probes,
   window: Window,
   pacer: Pacer,
@@ -111,8 +113,8 @@ pub type Sender {
   }
 
   // **Nothing forgotten.** Each pending message is waiting to be sent, or else is in flight.
-  claim every id, entry in @outbox.pending {
-    @outbox.waiting.has(id)
+  claim every _, entry in @outbox.pending {
+    @outbox.waiting.has(entry.spot())
       or (entry.packets.last() is some(number) and @flight.packets.has(number))
   }
 
@@ -284,6 +286,7 @@ export fn Sender.new(settings: Settings, now: Moment) -> Sender fails BadSetting
     round_trip: RoundTrip.new(settings.initial_round_trip * 1us),
     flight: Flight.new(now),
     outbox: Outbox.new(),
+    shares: Shares.new(),
     probes: Probes.new(now),
     window: Window.new(settings.max_packet_size),
     pacer: Pacer.new(settings.max_packet_size, settings.max_burst),
@@ -317,7 +320,7 @@ export fn Sender.queue(edit self, tag: u64, size: Int, expires_at: Int?) -> Int 
 
   if size < 0 { fail :negative_size }
   if size > @room() { fail :too_large }
-  @outbox.add(tag, size, on_clock(expires_at))
+  @outbox.add(tag, size, on_clock(expires_at), 0)
 }
 
 // Returns the next packet to send, if there's one that may go now. Call it until it returns none.
@@ -397,7 +400,7 @@ export fn Sender.next_packet(edit self, now: Moment) -> Packet? {
   if not is_probe and not may_send { return none }
   if @outbox.waiting.is_empty() { @outbox.repeat_oldest() }
 
-  messages = @outbox.fill(@flight.next_number, @now, @room())
+  messages = @outbox.fill(@flight.next_number, @now, @room(), edit @shares)
   size = @settings.header_size + messages.sum(message => message.size)
   number = @flight.send(size, @now)
   @probes.on_sent(@now)
@@ -606,7 +609,7 @@ export fn Sender.stats(self) -> Stats {
     slowdowns: @window.slowdowns,
     round_trip: @round_trip.smoothed,
     pending_messages: @outbox.pending.size,
-    waiting_messages: @outbox.waiting.size,
+    waiting_messages: @outbox.waiting.size(),
     unanswered_probes: @probes.unanswered,
     unanswered_since: earlier(@flight.oldest_time(), @outbox.oldest_time()),
   }
@@ -640,8 +643,9 @@ fn Sender.declare_losses(edit self) {
   @window.on_lost(lost, @flight.next_number, outage)
   for at, packet in lost {
     invariant @outbox.keeps_waiting(old @outbox)
-    invariant every id, entry in @outbox.pending {
-      @outbox.waiting.has(id) or every done in lost[..at] { entry.packets.last() != done.number }
+    invariant every _, entry in @outbox.pending {
+      @outbox.waiting.has(entry.spot())
+        or every done in lost[..at] { entry.packets.last() != done.number }
     }
 
     invariant every id: Int {

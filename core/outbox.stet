@@ -2,6 +2,8 @@
 
 import sorted
 import ./flight { PacketSize, Range }
+import ./lines { Lines, Spot, Waiter }
+import ./shares { Channel, Shares }
 
 // A message, without its payload, which stays with the server.
 pub data Message {
@@ -27,11 +29,17 @@ pub spec fn releases(events: [Event], id: Int) -> Int {
 pub data Pending {
   message: Message,
   expires_at: Moment?,
+  channel: Channel,
+  // Where it stands in its channel's line, whenever it's waiting. The lowest goes first.
+  place: Int,
   // The packets that have carried it, oldest first.
   packets: List<Int> = [],
   // When the first of those was sent.
   first_sent: Moment? = none,
 }
+
+pub fn Pending.spot(self) -> Spot { Spot { channel: @channel, place: @place } }
+fn Pending.waiter(self) -> Waiter { Waiter { id: @message.id, size: @message.size } }
 
 pub spec fn Pending.has_expired(self, now: Moment) -> Bool {
   @expires_at is some(time) and time <= now
@@ -56,6 +64,8 @@ pub spec fn Pending.follows(
   is_carried = any message in messages { message.id == @message.id }
   @message == before.message
     and @expires_at == before.expires_at
+    and @channel == before.channel
+    and @place == before.place
     and @packets == if is_carried { before.packets + [packet] } else { before.packets }
     and @first_sent
       == if is_carried and before.packets.is_empty() { time } else { before.first_sent }
@@ -67,8 +77,8 @@ type Trip = (Int, Int)
 pub type Outbox {
   // The messages that aren't settled, by id.
   pub readonly pending: Map<Int, Pending> = Map(),
-  // The ids of those that need to be sent.
-  pub readonly waiting: sorted.SortedMap<Int, ()>,
+  // Those that need to be sent.
+  pub readonly waiting: Lines,
   // Every trip of every pending message. Those in lost packets are kept too, since such a packet
   // may only have been late, and its acknowledgment then has to stop the resend.
   trips: sorted.SortedMap<Trip, ()>,
@@ -76,11 +86,21 @@ pub type Outbox {
   expiries: sorted.SortedMap<(Moment, Int), ()>,
   pub readonly next_id: Int = 0,
 }
-  claim @waiting.is_valid() and @trips.is_valid() and @expiries.is_valid()
+  claim @trips.is_valid() and @expiries.is_valid()
   claim @next_id >= 0
   claim every id, entry in @pending { entry.message.id == id and 0 <= id < @next_id }
 
-  claim every entry in @waiting.entries() { @pending.has(entry.key) }
+  // No two messages share a place, so the one that's waiting at a message's spot is that message.
+  claim every id, entry in @pending {
+    entry.place <= id
+      and every other_id, other in @pending { entry.place != other.place or id == other_id }
+  }
+
+  claim every spot: Spot {
+    if @waiting.at(spot) is some(waiter) {
+      @pending.get(waiter.id) is some(entry) and entry.spot() == spot and entry.waiter() == waiter
+    }
+  }
 
   // Each index agrees with `pending`, both ways.
   claim every id, entry in @pending {
@@ -101,7 +121,9 @@ pub type Outbox {
 
 // Whether each message that was waiting still is, unless it has been settled.
 pub spec fn Outbox.keeps_waiting(self, before: Outbox) -> Bool {
-  every id, _ in @pending { @waiting.has(id) or not before.waiting.has(id) }
+  every _, entry in @pending {
+    @waiting.has(entry.spot()) or not before.waiting.has(entry.spot())
+  }
 }
 
 // Whether each message that has been sent has a time, and one with an earlier time was in a packet
@@ -148,20 +170,24 @@ spec fn Outbox.reports(
 }
 
 pub fn Outbox.new() -> Outbox {
-  Outbox {
-    waiting: sorted.SortedMap.new(),
-    trips: sorted.SortedMap.new(),
-    expiries: sorted.SortedMap.new(),
-  }
+  Outbox { waiting: Lines.new(), trips: sorted.SortedMap.new(), expiries: sorted.SortedMap.new() }
 }
 
 // Queues a message, and returns its id.
-pub fn Outbox.add(edit self, tag: u64, size: PacketSize, expires_at: Moment?) -> Int {
+pub fn Outbox.add(
+  edit self,
+  tag: u64,
+  size: PacketSize,
+  expires_at: Moment?,
+  channel: Channel,
+) -> Int {
   claim result == old @next_id and @next_id == result + 1
-  claim @waiting.has(result) and @keeps_waiting(old self)
+  claim @keeps_waiting(old self)
   claim @pending.get(result) is some(entry)
     and entry.message == Message { id: result, tag, size }
     and entry.expires_at == expires_at
+    and entry.channel == channel
+    and @waiting.has(entry.spot())
     and entry.packets.is_empty()
     and entry.first_sent is none
   claim every other: Int {
@@ -169,71 +195,85 @@ pub fn Outbox.add(edit self, tag: u64, size: PacketSize, expires_at: Moment?) ->
   }
 
   id = @next_id
-  @pending[id] = Pending { message: Message { id, tag, size }, expires_at }
+  entry = Pending { message: Message { id, tag, size }, expires_at, channel, place: id }
+  @waiting.join(entry.spot(), entry.waiter())
+  @pending[id] = entry
   if expires_at is some(time) { _ = @expiries.put((time, id), ()) }
-  _ = @waiting.put(id, ())
   @next_id += 1
   id
 }
 
-// Chooses the messages for a packet that has `room` bytes for them. The oldest go first, and none
-// jumps the queue to fill a gap, since a stream of small ones could then starve a large one.
-pub fn Outbox.fill(edit self, packet: Int, now: Moment, room: PacketSize) -> List<Message> {
+// Chooses the messages for a packet that has `room` bytes for them. None jumps its turn to fill a
+// gap, since a stream of small ones could then starve a large one.
+pub fn Outbox.fill(
+  edit self,
+  packet: Int,
+  now: Moment,
+  room: PacketSize,
+  edit shares: Shares,
+) -> List<Message> {
   claim result.sum(message => message.size) <= room
   claim every message in result { @pending.get(message.id)?.message == message }
   claim every id: Int { @pending.has(id) == (old @pending).has(id) }
   claim every id, entry in @pending { entry.follows((old @pending)[id], packet, now, result) }
-  claim every id: Int {
-    not (old @waiting).has(id) or @waiting.has(id) or result.any(each => each.id == id)
+  claim every id, entry in @pending {
+    (old @waiting).has(entry.spot())
+      == (@waiting.has(entry.spot()) or result.any(each => each.id == id))
   }
 
   claim @next_id == old @next_id
 
-  // It takes the oldest waiting messages, and stops only at one that doesn't fit.
-  claim every message in result {
-    (old @waiting).has(message.id) and every entry in @waiting.entries() { message.id < entry.key }
+  // It takes the first waiting messages of each line, and stops only at one that doesn't fit.
+  claim every message in result { @is_ahead_of_its_line(@pending[message.id]) }
+  claim if shares.choose(@waiting.counts()) is some(channel) {
+    @waiting.first(channel) is some(id)
+      and result.sum(message => message.size) + @pending[id].message.size > room
   }
 
-  claim if @waiting.first()?.key is some(id) {
-    result.sum(message => message.size) + @pending[id].message.size > room
-  }
-
-  claim if (old @waiting).first()?.key is some(id) and (old @pending)[id].message.size <= room {
+  claim if not (old @waiting).is_empty()
+      and every _, entry in old @pending { entry.message.size <= room } {
     result.size > 0
   }
 
   var chosen = List<Message>(), left = room
-  while @waiting.first()?.key is some(id) {
-    decreases @waiting.size
+  while shares.choose(@waiting.counts()) is some(channel) {
+    decreases @waiting.size()
     invariant every key: Int { @pending.has(key) == (old @pending).has(key) }
     invariant every key, each in @pending { each.follows((old @pending)[key], packet, now, chosen) }
-    invariant every key: Int {
-      not (old @waiting).has(key) or @waiting.has(key) or chosen.any(each => each.id == key)
+    invariant every key, each in @pending {
+      (old @waiting).has(each.spot())
+        == (@waiting.has(each.spot()) or chosen.any(message => message.id == key))
     }
 
     invariant every message in chosen {
-      not @waiting.has(message.id) and @pending.get(message.id)?.message == message
+      @pending.get(message.id) is some(each)
+        and each.message == message
+        and @is_ahead_of_its_line(each)
     }
 
     invariant chosen.size > 0 or identical(self, old self)
-    invariant every entry in @waiting.entries() { (old @waiting).has(entry.key) }
-    invariant every message in chosen {
-      (old @waiting).has(message.id)
-        and every entry in @waiting.entries() { message.id < entry.key }
-    }
 
+    id = @waiting.first(channel) else never
     edit entry = @pending.get(id) else never
     if entry.message.size > left { break }
 
     left -= entry.message.size
     chosen.push(entry.message)
+    shares.charge(channel, entry.message.size)
     if entry.packets.is_empty() { entry.first_sent = now }
     entry.packets.push(packet)
     _ = @trips.put((packet, id), ())
-    _ = @waiting.remove(id)
+    @waiting.leave(entry.spot())
   }
 
   chosen
+}
+
+// Whether every message that's waiting on this one's channel stands behind it.
+spec fn Outbox.is_ahead_of_its_line(self, entry: Pending) -> Bool {
+  every spot: Spot {
+    spot.channel != entry.channel or spot.place > entry.place or not @waiting.has(spot)
+  }
 }
 
 // Settles each message that was ever in one of these packets.
@@ -321,17 +361,17 @@ pub fn Outbox.oldest_time(self) -> Moment? {
 // Queues the messages of a lost packet again, apart from any that a later packet has carried.
 pub fn Outbox.resend(edit self, packet: Int) {
   claim @keeps_waiting(old self)
-  claim every id, entry in @pending { entry.packets.last() != packet or @waiting.has(id) }
+  claim every _, entry in @pending { entry.packets.last() != packet or @waiting.has(entry.spot()) }
 
   ids = @carried_by(packet)
   for at, id in ids {
     invariant @keeps_waiting(old self)
     invariant every done in ids[..at] {
-      @pending.get(done)?.packets.last() != packet or @waiting.has(done)
+      @pending[done].packets.last() != packet or @waiting.has(@pending[done].spot())
     }
 
     entry = @pending.get(id) else never
-    if entry.packets.last() == packet { _ = @waiting.put(id, ()) }
+    if entry.packets.last() == packet { @waiting.join(entry.spot(), entry.waiter()) }
   }
 }
 
@@ -341,7 +381,10 @@ pub fn Outbox.repeat_oldest(edit self) {
   claim @keeps_waiting(old self)
 
   (packet, _) = @trips.first()?.key else return
-  for id in @carried_by(packet) { _ = @waiting.put(id, ()) }
+  for id in @carried_by(packet) {
+    entry = @pending.get(id) else never
+    @waiting.join(entry.spot(), entry.waiter())
+  }
 }
 
 // The ids of the pending messages that were in this packet.
@@ -364,7 +407,7 @@ fn Outbox.settle(edit self, id: Int) -> Message {
   }
 
   entry = @pending.swap_remove(id) else never
-  _ = @waiting.remove(id)
+  @waiting.leave(entry.spot())
   if entry.expires_at is some(time) { _ = @expiries.remove((time, id)) }
   for at, packet in entry.packets {
     invariant @trips.is_valid()

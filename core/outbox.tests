@@ -1,7 +1,17 @@
 fn outbox_of(sizes: [PacketSize]) -> Outbox {
   var outbox = Outbox.new()
-  for size in sizes { _ = outbox.add(u64(size), size, none) }
+  for size in sizes { _ = outbox.queue(u64(size), size, none) }
   outbox
+}
+
+fn Outbox.queue(edit self, tag: u64, size: PacketSize, expires_at: Moment?) -> Int {
+  @add(tag, size, expires_at, 0)
+}
+
+// Fills a packet, with no channel in debt.
+fn Outbox.send(edit self, packet: Int, room: PacketSize) -> List<Message> {
+  var shares = Shares.new()
+  @fill(packet, Moment.epoch(), room, edit shares)
 }
 
 fn ids(messages: [Message]) -> List<Int> { messages.map(message => message.id) }
@@ -33,21 +43,38 @@ fn Outbox.holds_nothing(self) -> Bool {
 
 test "a packet is filled in order, to its last byte" {
   var outbox = outbox_of([60, 40, 1])
-  expect outbox.fill(0, Moment.epoch(), 100)
+  expect outbox.send(0, 100)
     == [Message { id: 0, tag: 60, size: 60 }, Message { id: 1, tag: 40, size: 40 }]
-  expect ids(outbox.fill(1, Moment.epoch(), 100)) == [2]
-  expect outbox.fill(2, Moment.epoch(), 100).is_empty()
+  expect ids(outbox.send(1, 100)) == [2]
+  expect outbox.send(2, 100).is_empty()
 }
 
 test "a small message doesn't overtake a large one" {
   var outbox = outbox_of([60, 50, 10])
-  expect ids(outbox.fill(0, Moment.epoch(), 100)) == [0]
-  expect ids(outbox.fill(1, Moment.epoch(), 100)) == [1, 2]
+  expect ids(outbox.send(0, 100)) == [0]
+  expect ids(outbox.send(1, 100)) == [1, 2]
+}
+
+test "another channel's small message doesn't fill a gap either" {
+  var outbox = Outbox.new()
+  for channel, size in [60, 50, 10] { _ = outbox.add(0, size, none, channel) }
+  expect ids(outbox.send(0, 100)) == [0]
+  expect ids(outbox.send(1, 100)) == [1, 2]
+}
+
+test "a lost message goes back to its own line, ahead of newer ones" {
+  var outbox = Outbox.new()
+  for channel in [3, 3, 3, 1] { _ = outbox.add(0, 50, none, channel) }
+  expect ids(outbox.send(0, 100)) == [3, 0]
+  outbox.resend(0)
+  expect outbox.waiting.counts() == [0, 1, 0, 3, 0, 0, 0, 0]
+  expect outbox.waiting.bytes(1) == 50 and outbox.waiting.bytes(3) == 150
+  expect ids(outbox.send(1, 200)) == [3, 0, 1, 2]
 }
 
 test "an acknowledgment settles just the messages of its packets, once" {
   var outbox = outbox_of([100, 50, 50, 100])
-  for packet in 0..3 { _ = outbox.fill(packet, Moment.epoch(), 100) }
+  for packet in 0..3 { _ = outbox.send(packet, 100) }
 
   expect outbox.ack(1, 1) == ["acknowledged 1", "acknowledged 2"]
   expect outbox.ack(0, 2) == ["acknowledged 0", "acknowledged 3"]
@@ -56,15 +83,15 @@ test "an acknowledgment settles just the messages of its packets, once" {
 
 test "a lost message goes ahead of newer ones" {
   var outbox = outbox_of([50, 50, 100, 50])
-  _ = outbox.fill(0, Moment.epoch(), 100)
+  _ = outbox.send(0, 100)
   outbox.resend(0)
-  expect ids(outbox.fill(1, Moment.epoch(), 200)) == [0, 1, 2]
+  expect ids(outbox.send(1, 200)) == [0, 1, 2]
 }
 
 test "a message is settled by any packet that carried it" {
   var outbox = outbox_of([100])
   for packet in 0..3 {
-    expect ids(outbox.fill(packet, Moment.epoch(), 100)) == [0]
+    expect ids(outbox.send(packet, 100)) == [0]
     outbox.resend(packet)
   }
 
@@ -75,17 +102,17 @@ test "a message is settled by any packet that carried it" {
 
 test "losing an earlier copy doesn't resend a message that's on its way again" {
   var outbox = outbox_of([100])
-  _ = outbox.fill(0, Moment.epoch(), 100)
+  _ = outbox.send(0, 100)
   outbox.resend(0)
-  _ = outbox.fill(1, Moment.epoch(), 100)
+  _ = outbox.send(1, 100)
   outbox.resend(0)
   expect outbox.waiting.is_empty()
 }
 
 test "messages expire in order of time, whether or not they've been sent" {
   var outbox = Outbox.new()
-  for ms in [30, 10, 20, 10] { _ = outbox.add(0, 100, Moment.from_ms(ms)) }
-  _ = outbox.fill(0, Moment.epoch(), 200)
+  for ms in [30, 10, 20, 10] { _ = outbox.queue(0, 100, Moment.from_ms(ms)) }
+  _ = outbox.send(0, 200)
 
   expect outbox.expire_at(9).is_empty()
   expect outbox.expire_at(10) == ["expired 1", "expired 3"]
@@ -96,8 +123,8 @@ test "messages expire in order of time, whether or not they've been sent" {
 
 test "a message that was acknowledged doesn't expire too" {
   var outbox = Outbox.new()
-  _ = outbox.add(0, 100, Moment.from_ms(10))
-  _ = outbox.fill(0, Moment.epoch(), 100)
+  _ = outbox.queue(0, 100, Moment.from_ms(10))
+  _ = outbox.send(0, 100)
   expect outbox.ack(0, 0) == ["acknowledged 0"]
   expect outbox.holds_nothing() and outbox.expire_at(10).is_empty()
 }
