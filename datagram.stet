@@ -9,7 +9,7 @@ import ./core/outbox { Event, Message, Outbox, releases }
 import ./core/pacer { Pacer, Rate }
 import ./core/probes { Probes }
 import ./core/round_trip { RoundTrip }
-import ./core/shares { Shares }
+import ./core/shares { Channel, Shares, Weight }
 import ./core/window { Window }
 
 // Losing every packet for this many probe timeouts is an outage, and not just congestion.
@@ -47,7 +47,11 @@ pub type BadSetting =
   | max_burst
   | max_probe_wait
 
-pub type BadMessage = negative_size | too_large
+// Why a message was refused. Its size is checked before its channel, which is from 0 to 7.
+pub type BadMessage = negative_size | too_large | no_such_channel
+
+// A channel is from 0 to 7, and a weight is from 1 to 16. The channel is checked first.
+pub type BadChannel = no_such_channel | bad_weight
 
 // A packet that the server has to send now. It already counts as sent.
 pub data Packet {
@@ -77,6 +81,13 @@ pub data Stats {
   // The earliest time at which a packet in flight was sent, or a pending message was first sent, or
   // none if there's neither. Drop the peer when this is too long ago, such as 30 s.
   unanswered_since: Moment?,
+}
+
+pub data ChannelStats {
+  weight: Int,
+  // Its messages that are waiting for a first send or a resend, and their total size.
+  waiting_messages: Int,
+  waiting_bytes: Int,
 }
 
 type ValidSettings = Settings where 1 <= it.header_size < it.max_packet_size <= 65_535
@@ -135,8 +146,8 @@ pub type Sender {
   }
 
   // **No stale resend.** A settled message never comes back, and a pending one stays as it is. The
-  // two methods that are left out have claims of their own.
-  claim every method except [queue, next_packet] {
+  // methods that are left out have claims of their own.
+  claim every method except [queue, queue_on, next_packet] {
     @outbox.next_id == old @outbox.next_id
       and every id, entry in @outbox.pending { (old @outbox.pending).get(id) == entry }
   }
@@ -247,6 +258,14 @@ spec fn Sender.slows_once_a_burst(self, before: Sender, acknowledged: [Range]) -
   }
 }
 
+// Whether this is the expiry that the server asked for, as far as the clock reaches.
+spec fn is_expiry_for(expiry: Moment?, asked: Int?) -> Bool {
+  match expiry {
+    some(time) => asked is some(micros) and time.micros() == max(micros, -(1 << 59))
+    none => asked is none or (asked is some(micros) and micros > 1 << 59)
+  }
+}
+
 export fn default_settings() -> Settings { Settings {} }
 
 export fn Sender.new(settings: Settings, now: Moment) -> Sender fails BadSetting {
@@ -298,6 +317,8 @@ export fn Sender.new(settings: Settings, now: Moment) -> Sender fails BadSetting
 //
 // An expiry is in microseconds, and may be any number. One past the clock's end, 2^59, counts as
 // none, and one before its start, -2^59, counts as that start.
+//
+// The message is on channel 0. Use `queue_on` for another.
 export fn Sender.queue(edit self, tag: u64, size: Int, expires_at: Int?) -> Int fails BadMessage {
   claim terminates
   claim succeeds == (0 <= size <= @settings.max_packet_size - @settings.header_size)
@@ -308,10 +329,32 @@ export fn Sender.queue(edit self, tag: u64, size: Int, expires_at: Int?) -> Int 
       and @outbox.pending.get(result) is some(entry)
       and entry.message == Message { id: result, tag, size }
       and entry.packets.is_empty()
-      and match entry.expires_at {
-        some(time) => expires_at is some(micros) and time.micros() == max(micros, -(1 << 59))
-        none => expires_at is none or (expires_at is some(micros) and micros > 1 << 59)
-      }
+      and entry.channel == 0
+      and is_expiry_for(entry.expires_at, expires_at)
+  }
+
+  claim every id: Int {
+    id == old @outbox.next_id or @outbox.pending.get(id) == (old @outbox.pending).get(id)
+  }
+
+  @queue_on(0, tag, size, expires_at)
+}
+
+// Queues a message as `queue` does, but on a channel from 0 to 7.
+export fn Sender.queue_on(edit self, channel: Int, tag: u64, size: Int, expires_at: Int?) -> Int
+    fails BadMessage {
+  claim terminates
+  claim succeeds
+    == (0 <= size <= @settings.max_packet_size - @settings.header_size and 0 <= channel <= 7)
+  claim if fails { identical(self, old self) }
+  claim if succeeds {
+    result == old @outbox.next_id
+      and @outbox.next_id == result + 1
+      and @outbox.pending.get(result) is some(entry)
+      and entry.message == Message { id: result, tag, size }
+      and entry.packets.is_empty()
+      and entry.channel == channel
+      and is_expiry_for(entry.expires_at, expires_at)
   }
 
   claim every id: Int {
@@ -320,7 +363,30 @@ export fn Sender.queue(edit self, tag: u64, size: Int, expires_at: Int?) -> Int 
 
   if size < 0 { fail :negative_size }
   if size > @room() { fail :too_large }
-  @outbox.add(tag, size, on_clock(expires_at), 0)
+  known = Channel.of(channel) else fail :no_such_channel
+  @outbox.add(tag, size, on_clock(expires_at), known)
+}
+
+// Sets a channel's weight, which is from 1 to 16, and is 1 at first. The channels that have
+// messages waiting share the link in proportion to their weights.
+export fn Sender.set_weight(edit self, channel: Int, weight: Int) fails BadChannel {
+  claim succeeds == (0 <= channel <= 7 and 1 <= weight <= 16)
+  claim if fails { identical(self, old self) }
+
+  known = Channel.of(channel) else fail :no_such_channel
+  @shares.set_weight(known, Weight.of(weight) else fail :bad_weight)
+}
+
+// Reads a channel's weight, and how much is waiting on it.
+export fn Sender.channel_stats(self, channel: Int) -> ChannelStats fails BadChannel {
+  claim succeeds == (0 <= channel <= 7)
+
+  known = Channel.of(channel) else fail :no_such_channel
+  ChannelStats {
+    weight: @shares.weights[known],
+    waiting_messages: @outbox.waiting.counts()[known],
+    waiting_bytes: @outbox.waiting.bytes(known),
+  }
 }
 
 // Returns the next packet to send, if there's one that may go now. Call it until it returns none.

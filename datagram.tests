@@ -28,6 +28,12 @@ fn Sender.queue_full(edit self, count: Int) {
   for _ in 0..count { _ = @queue(0, full, none) }
 }
 
+fn default_sender() -> Sender { Sender.new(Settings {}, at(0)) }
+
+fn Sender.queue_many(edit self, channel: Int, count: Int, size: Int) {
+  for _ in 0..count { _ = @queue_on(channel, 0, size, none) }
+}
+
 // Sends all that may go, and returns the packets as in "7: 2 3", where packet 7 has messages 2
 // and 3.
 fn Sender.flush(edit self, ms: Int) -> List<Text> {
@@ -526,4 +532,62 @@ test "a player who refuses one message stays unanswered, and one whose download 
     sender.on_ack(at(ms + 80), arrived, 0)
     expect sender.stats().unanswered_probes == 0 and sender.stats().waiting_messages > 0
   }
+}
+
+test "channels share a packet by their weights" {
+  var sender = default_sender()
+  sender.set_weight(1, 3)
+  sender.queue_many(0, 6, 100)
+  sender.queue_many(1, 6, 100)
+  expect sender.channel_stats(1)
+    == ChannelStats { weight: 3, waiting_messages: 6, waiting_bytes: 600 }
+
+  packet = sender.next_packet(at(0)) else panic("messages are waiting")
+  expect packet.size == 1116
+  expect packet.messages.map(message => message.id) == [0, 6, 7, 8, 1, 9, 10, 11, 2, 3, 4]
+  expect sender.flush(0) == ["1: 5"]
+}
+
+test "a small message doesn't wait behind another channel's download" {
+  var sender = default_sender()
+  sender.queue_many(2, 20, 1184)
+  expect sender.flush(0).size == 10
+  sender.queue_many(5, 1, 60)
+  expect sender.flush(10).is_empty()
+  expect sender.channel_stats(2)
+    == ChannelStats { weight: 1, waiting_messages: 10, waiting_bytes: 11_840 }
+
+  sender.ack(80, 0, 0)
+  expect sender.flush(80) == ["10: 20", "11: 10"]
+  expect sender.stats().bytes_in_flight == 9 * 1200 + 76 + 1200
+}
+
+test "an idle channel saves nothing up" {
+  var sender = default_sender()
+  sender.queue_many(0, 5, 200)
+  expect sender.flush(0) == ["0: 0 1 2 3 4"]
+  sender.queue_many(0, 2, 200)
+  sender.queue_many(1, 3, 200)
+  expect sender.flush(0) == ["1: 7 5 8 6 9"]
+}
+
+test "an empty message takes its channel's turn" {
+  var sender = default_sender()
+  sender.queue_many(0, 3, 0)
+  sender.queue_many(7, 1, 10)
+  expect sender.flush(0) == ["0: 0 3 1 2"]
+}
+
+test "what a probe repeats is chosen and charged by debt" {
+  var sender = default_sender()
+  sender.queue_many(0, 1, 300)
+  sender.queue_many(1, 2, 100)
+  expect sender.flush(0) == ["0: 0 1 2"]
+  sender.on_timer(at(1024))
+  expect sender.flush(1024) == ["1: 1 0 2"]
+
+  // Channel 0 is now 200 bytes ahead, where it was 100 before the probe.
+  sender.queue_many(0, 1, 100)
+  sender.queue_many(1, 3, 100)
+  expect sender.flush(1024) == ["2: 4 5 3 6"]
 }

@@ -3,8 +3,8 @@
 
 import ../core/flight { Range }
 import ../core/outbox { Message }
-import ../datagram { Packet, Sender, Settings, Stats }
-import ./model { Estimate, Throttle }
+import ../datagram { ChannelStats, Packet, Sender, Settings, Stats }
+import ./model { Debts, Estimate, Throttle }
 
 pub type Fate = open | acknowledged | lost | expired
 
@@ -13,6 +13,7 @@ pub data PacketRecord { size: Int, time: Moment, ids: List<Int>, fate: Fate = :o
 pub data MessageRecord {
   size: Int,
   expires_at: Moment?,
+  channel: Int,
   fate: Fate = :open,
   reported: Fate = :open,
   last_packet: Int? = none,
@@ -30,6 +31,7 @@ pub data Audit {
   is_probe_due: Bool = false,
   unanswered_probes: Int = 0,
   throttle: Throttle,
+  debts: Debts = Debts {},
 }
 
 pub fn Audit.new(settings: Settings, now: Moment = Moment.epoch()) -> Audit {
@@ -42,10 +44,32 @@ pub fn Audit.new(settings: Settings, now: Moment = Moment.epoch()) -> Audit {
   }
 }
 
-pub fn Audit.queue(edit self, size: Int, expires_at: Moment?) {
+pub fn Audit.queue(edit self, size: Int, expires_at: Moment?, channel: Int = 0) {
+  (id, tag) = (@messages.size, u64(@messages.size) + 1000)
   micros = expires_at.map(time => time.micros())
-  expect @sender.queue(u64(@messages.size) + 1000, size, micros) == @messages.size
-  @messages.push(MessageRecord { size, expires_at })
+  if not 0 <= channel <= 7 {
+    expect @sender.queue_on(channel, tag, size, micros) fails :no_such_channel
+    return
+  }
+
+  if channel == 0 {
+    expect @sender.queue(tag, size, micros) == id
+  } else {
+    expect @sender.queue_on(channel, tag, size, micros) == id
+  }
+
+  @messages.push(MessageRecord { size, expires_at, channel })
+}
+
+pub fn Audit.set_weight(edit self, channel: Int, weight: Int) {
+  if not 0 <= channel <= 7 {
+    expect @sender.set_weight(channel, weight) fails :no_such_channel
+  } else if not 1 <= weight <= 16 {
+    expect @sender.set_weight(channel, weight) fails :bad_weight
+  } else {
+    @sender.set_weight(channel, weight)
+    @debts.weights[channel] = weight
+  }
 }
 
 pub fn Audit.next_packet(edit self, now: Moment) -> Packet? {
@@ -64,7 +88,7 @@ pub fn Audit.next_packet(edit self, now: Moment) -> Packet? {
     expect packet.is_probe or not packet.messages.is_empty()
 
     ids = packet.messages.map(message => message.id)
-    expect Set.of(ids).size == ids.size and ids == @next_ids()
+    expect Set.of(ids).size == ids.size and ids == @take_turns()
     for message in packet.messages {
       record = @messages[message.id]
       expect record.fate == :open and record.size == message.size
@@ -157,19 +181,31 @@ fn Audit.is_waiting(self, message: MessageRecord) -> Bool {
   @packets[number].fate == :lost
 }
 
-// The messages that belong in the next packet: the oldest waiting ones that fit. With none waiting,
-// it's a probe, and repeats what's still pending of the earliest packet that has any.
-fn Audit.next_ids(self) -> List<Int> {
-  var ids = List<Int>(), size = @settings.header_size
+// The messages that may go in the next packet: the waiting ones. With none waiting, it's a probe,
+// and repeats what's still pending of the earliest packet that has any.
+fn Audit.candidates(self) -> List<Int> {
+  var ids = List<Int>()
   for id, message in @messages {
-    if not @is_waiting(message) { continue }
-    size += message.size
-    if size > @settings.max_packet_size { break }
-    ids.push(id)
+    if @is_waiting(message) { ids.push(id) }
   }
 
   for packet in @packets {
     if ids.is_empty() { ids = packet.ids.filter(id => @messages[id].fate == :open) }
+  }
+
+  ids.sorted()
+}
+
+// Returns the messages that belong in the next packet, and charges their channels.
+fn Audit.take_turns(edit self) -> List<Int> {
+  var left = @candidates(), ids = List<Int>(), size = @settings.header_size
+  while @debts.least(Set.of(left.map(id => @messages[id].channel)).keys().sorted())
+      is some(channel) {
+    id = left.remove(left.find_where(each => @messages[each].channel == channel) else never)
+    size += @messages[id].size
+    if size > @settings.max_packet_size { break }
+    ids.push(id)
+    @debts.charge(channel, @messages[id].size)
   }
 
   ids
@@ -276,6 +312,7 @@ fn Audit.check(edit self, before: Stats, expected_losses: [Int]) {
   expect stats.round_trip == @estimate.smoothed and stats.unanswered_probes == @unanswered_probes
   expect stats.window == @throttle.window and stats.slowdowns == @throttle.slowdowns
   expect stats.unanswered_since == @unanswered_since()
+  @check_channels()
 
   // These hold whatever the model says.
   expect stats.window >= 2 * @settings.max_packet_size
@@ -290,6 +327,18 @@ fn Audit.check(edit self, before: Stats, expected_losses: [Int]) {
   has_work = stats.pending_messages > 0 or stats.bytes_in_flight > 0
   expect (@sender.next_timer() is not none) == has_work
   expect @sender.next_timer() == @next_timer()
+}
+
+fn Audit.check_channels(self) {
+  var expected =
+    @debts.weights.map(weight => ChannelStats { weight, waiting_messages: 0, waiting_bytes: 0 })
+  for message in @messages {
+    if not @is_waiting(message) { continue }
+    expected[message.channel].waiting_messages += 1
+    expected[message.channel].waiting_bytes += message.size
+  }
+
+  for channel in 0..8 { expect @sender.channel_stats(channel) == expected[channel] }
 }
 
 // The server would free the payload with this tag.

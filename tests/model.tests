@@ -100,3 +100,30 @@ pub fn Throttle.slow_down(edit self, packets_sent: Int, is_outage: Bool) {
   (@doubles_to, @earned, @sent_at_last_slowdown) = (half, 0, packets_sent)
   @slowdowns += 1
 }
+
+// A number of bytes that needn't be whole, in its lowest terms.
+pub data Fraction { top: Int = 0, bottom: Int = 1 }
+
+fn Fraction.is_below(self, other: Fraction) -> Bool { @top * other.bottom < other.top * @bottom }
+
+fn Fraction.plus(self, top: Int, bottom: Int) -> Fraction {
+  (sum, common) = (@top * bottom + top * @bottom, @bottom * bottom)
+  Fraction { top: sum / sum.gcd(common), bottom: common / sum.gcd(common) }
+}
+
+// The channels' weights and debts.
+pub data Debts { weights: [Int; 8] = [1; 8], debts: List<Fraction> = List.filled(8, Fraction {}) }
+
+// The first of these channels that has the least debt.
+pub fn Debts.least(self, channels: [Int]) -> Int? {
+  channels.first_where(a => not channels.any(b => @debts[b].is_below(@debts[a])))
+}
+
+pub fn Debts.charge(edit self, channel: Int, size: Int) {
+  least = @debts[channel]
+  for edit debt in @debts {
+    debt = if debt.is_below(least) { Fraction {} } else { debt.plus(-least.top, least.bottom) }
+  }
+
+  @debts[channel] = @debts[channel].plus(max(size, 1), @weights[channel])
+}

@@ -11,8 +11,14 @@ type MessageSize = Int where 0 <= it <= 90
 type Back = Int where -1 <= it <= 12
 type Millis = Int where -20 <= it <= 200
 
+// Each goes one past what's allowed, at either end.
+type AnyChannel = Int where -1 <= it <= 8
+type AnyWeight = Int where 0 <= it <= 17
+
 type Step =
   | queue(MessageSize, Millis?)
+  | queue_on(AnyChannel, MessageSize, Millis?)
+  | set_weight(AnyChannel, AnyWeight)
   | send
   | flush
   | ack(List<(Back, Back)>, u64)
@@ -48,6 +54,9 @@ fn run(steps: [Step], server: Server = Server {}) {
   for step in steps {
     match step {
       :queue(size, lifetime) => audit.queue(size, lifetime.map(ms => now + ms * 1ms))
+      :queue_on(channel, size, lifetime) =>
+        audit.queue(size, lifetime.map(ms => now + ms * 1ms), channel)
+      :set_weight(channel, weight) => audit.set_weight(channel, weight)
       :send => _ = audit.next_packet(now)
       :flush => while audit.next_packet(now) is not none {}
       :ack(pairs, delay) => {
@@ -124,6 +133,27 @@ test "long runs with few losses keep the rules" (seed: u64, server: Server) {
     steps.extend([:wait(rng.below(20) - 10), :flush, :wait(rng.below(40)), :flush])
     steps.push(:ack([(if rng.below(8) == 0 { 2 } else { 12 }, rng.below(3))], 0))
     steps.extend([:wait(rng.below(20) - 10), :tick])
+  }
+
+  run(steps, server)
+}
+
+// The messages are small, so that a packet has several and debts often tie.
+test "long runs on several channels keep the rules" (seed: u64, server: Server) {
+  var rng = random.new(seed), steps = List<Step>()
+  (channels, largest) = (2 + rng.below(7), if rng.below(2) == 0 { 6 } else { 90 })
+  for _ in 0..300 {
+    (back, channel, size) = (rng.below(6), rng.below(channels), rng.below(largest + 1))
+    steps.push(match rng.below(20) {
+      0..=7 => :queue_on(channel, size, none)
+      8..=10 => :queue_on(channel, size, rng.below(200) - 10)
+      11 => :set_weight(channel, rng.below(18))
+      12..=13 => :send
+      14 => :flush
+      15..=16 => :ack([(back + rng.below(3), back)], 0)
+      17 => :wait(rng.below(50) - 5)
+      else => :wait_for_timer
+    })
   }
 
   run(steps, server)
