@@ -224,6 +224,8 @@ spec fn Sender.tells_what_happened(self, before: Sender, acknowledged: [Range]) 
         and before.outbox.pending[message.id].was_in_any(acknowledged)
       :expired(message) => @outbox.has_settled(before.outbox, message)
         and not before.outbox.pending[message.id].was_in_any(acknowledged)
+      :replaced(message) => @outbox.has_settled(before.outbox, message)
+        and before.outbox.pending[message.id].is_outdated
       :packet_lost(number) => @has_lost(before, acknowledged, number)
     }
 
@@ -364,7 +366,7 @@ export fn Sender.queue_on(edit self, channel: Int, tag: u64, size: Int, expires_
   if size < 0 { fail :negative_size }
   if size > @room() { fail :too_large }
   known = Channel.of(channel) else fail :no_such_channel
-  @outbox.add(tag, size, on_clock(expires_at), known)
+  @outbox.add(tag, size, on_clock(expires_at), known, none, edit @events)
 }
 
 // Sets a channel's weight, which is from 1 to 16, and is 1 at first. The channels that have
@@ -725,6 +727,7 @@ fn Sender.declare_losses(edit self) {
 
     @outbox.resend(packet.number)
     @events.push_back(:packet_lost(packet.number))
+    @outbox.replace_lost(packet.number, edit @events)
   }
 }
 

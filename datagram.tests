@@ -68,6 +68,7 @@ fn Sender.drain(edit self) -> List<Text> {
     seen.push(match event {
       :acknowledged(message) => "acknowledged {message.id}"
       :expired(message) => "expired {message.id}"
+      :replaced(message) => "replaced {message.id}"
       :packet_lost(number) => "lost {number}"
     })
   }

@@ -18,9 +18,6 @@ type Line { waiters: sorted.SortedMap<Int, Waiter>, bytes: Int = 0 }
 
 pub type Lines { lines: [Line; channel_count] }
 
-pub spec fn Lines.at(self, spot: Spot) -> Waiter? { @lines[spot.channel].waiters.get(spot.place) }
-pub spec fn Lines.has(self, spot: Spot) -> Bool { @at(spot) is not none }
-
 pub fn Lines.new() -> Lines {
   Lines { lines: arrays.map([0; channel_count], _ => Line { waiters: sorted.SortedMap.new() }) }
 }
@@ -29,6 +26,9 @@ pub fn Lines.counts(self) -> [Int; channel_count] { arrays.map(@lines, line => l
 pub fn Lines.bytes(self, channel: Channel) -> Int { @lines[channel].bytes }
 pub fn Lines.size(self) -> Int { @counts().sum() }
 pub fn Lines.is_empty(self) -> Bool { @lines.all(line => line.waiters.is_empty()) }
+
+pub fn Lines.at(self, spot: Spot) -> Waiter? { @lines[spot.channel].waiters.get(spot.place) }
+pub fn Lines.has(self, spot: Spot) -> Bool { @at(spot) is not none }
 
 // The id of the first message in this channel's line.
 pub fn Lines.first(self, channel: Channel) -> Int? { @lines[channel].waiters.first()?.value.id }

@@ -16,14 +16,17 @@ pub data Message {
   size: PacketSize,
 }
 
-// Something that the server should know. A message is either acknowledged or expired, once, and its
-// payload can then be freed. One that expired may still have arrived. `packet_lost` has a packet's
-// number, and needs no action.
-pub type Event = acknowledged(Message) | expired(Message) | packet_lost(Int)
+// Something that the server should know. A message is acknowledged, expired or replaced, once, and
+// its payload can then be freed. One that expired or was replaced may still have arrived. Only one
+// with a key is ever replaced. `packet_lost` has a packet's number, and needs no action.
+pub type Event = acknowledged(Message) | expired(Message) | packet_lost(Int) | replaced(Message)
 
 // How many of these events tell the server that it can free this message's payload.
 pub spec fn releases(events: [Event], id: Int) -> Int {
-  events.count(event => event is (:acknowledged(message) | :expired(message)) and message.id == id)
+  events.count(
+    event => event is (:acknowledged(message) | :expired(message) | :replaced(message))
+      and message.id == id
+  )
 }
 
 pub data Pending {
@@ -32,6 +35,9 @@ pub data Pending {
   channel: Channel,
   // Where it stands in its channel's line, whenever it's waiting. The lowest goes first.
   place: Int,
+  key: u64?,
+  // Whether a later message has had the same channel and key.
+  is_outdated: Bool = false,
   // The packets that have carried it, oldest first.
   packets: List<Int> = [],
   // When the first of those was sent.
@@ -66,6 +72,8 @@ pub spec fn Pending.follows(
     and @expires_at == before.expires_at
     and @channel == before.channel
     and @place == before.place
+    and @key == before.key
+    and @is_outdated == before.is_outdated
     and @packets == if is_carried { before.packets + [packet] } else { before.packets }
     and @first_sent
       == if is_carried and before.packets.is_empty() { time } else { before.first_sent }
@@ -73,6 +81,7 @@ pub spec fn Pending.follows(
 
 // One trip of a message: the number of the packet that carried it, and its id.
 type Trip = (Int, Int)
+type Trips = sorted.SortedMap<Trip, ()>
 
 pub type Outbox {
   // The messages that aren't settled, by id.
@@ -80,13 +89,17 @@ pub type Outbox {
   // Those that need to be sent.
   pub readonly waiting: Lines,
   // Every trip of every pending message. Those in lost packets are kept too, since such a packet
-  // may only have been late, and its acknowledgment then has to stop the resend.
-  trips: sorted.SortedMap<Trip, ()>,
+  // may only have been late, and its acknowledgment then has to stop the resend. The trips of
+  // outdated messages are kept apart, so that a probe never has to search past them.
+  trips: Trips,
+  outdated_trips: Trips,
+  // The id of each pending message that has a key and isn't outdated, by its channel and key.
+  newest: Map<(Int, u64), Int> = Map(),
   // The time and the id of each pending message that may expire.
   expiries: sorted.SortedMap<(Moment, Int), ()>,
   pub readonly next_id: Int = 0,
 }
-  claim @trips.is_valid() and @expiries.is_valid()
+  claim @trips.is_valid() and @outdated_trips.is_valid() and @expiries.is_valid()
   claim @next_id >= 0
   claim every id, entry in @pending { entry.message.id == id and 0 <= id < @next_id }
 
@@ -98,17 +111,39 @@ pub type Outbox {
 
   claim every spot: Spot {
     if @waiting.at(spot) is some(waiter) {
-      @pending.get(waiter.id) is some(entry) and entry.spot() == spot and entry.waiter() == waiter
+      @pending.get(waiter.id) is some(entry)
+        and entry.spot() == spot
+        and entry.waiter() == waiter
+        and not entry.is_outdated
     }
   }
 
   // Each index agrees with `pending`, both ways.
   claim every id, entry in @pending {
-    every packet in entry.packets { @trips.has((packet, id)) }
+    every packet in entry.packets {
+      if entry.is_outdated { @outdated_trips.has((packet, id)) } else { @trips.has((packet, id)) }
+    }
   }
 
   claim every trip in @trips.entries() {
-    @pending.get(trip.key.1) is some(entry) and entry.packets.has(trip.key.0)
+    @pending.get(trip.key.1) is some(entry)
+      and entry.packets.has(trip.key.0)
+      and not entry.is_outdated
+  }
+
+  claim every trip in @outdated_trips.entries() {
+    @pending.get(trip.key.1) is some(entry) and entry.packets.has(trip.key.0) and entry.is_outdated
+  }
+
+  claim every id, entry in @pending {
+    if entry.key is some(key) { entry.is_outdated or @newest.get((entry.channel, key)) == id }
+  }
+
+  claim every name, id in @newest {
+    @pending.get(id) is some(entry)
+      and entry.channel == name.0
+      and entry.key == name.1
+      and not entry.is_outdated
   }
 
   claim every id, entry in @pending {
@@ -143,7 +178,7 @@ pub spec fn Outbox.has_settled(self, before: Outbox, message: Message) -> Bool {
   before.pending.get(message.id)?.message == message and not @pending.has(message.id)
 }
 
-type Outcome = acknowledged | expired
+type Outcome = acknowledged | expired | replaced
 
 // Whether the events gained one for each message that was settled, with this outcome, and no other.
 spec fn Outbox.reports(
@@ -157,6 +192,7 @@ spec fn Outbox.reports(
     is_new = match event {
       :acknowledged(message) => outcome == :acknowledged and @has_settled(before, message)
       :expired(message) => outcome == :expired and @has_settled(before, message)
+      :replaced(message) => outcome == :replaced and @has_settled(before, message)
       :packet_lost(_) => false
     }
 
@@ -170,7 +206,12 @@ spec fn Outbox.reports(
 }
 
 pub fn Outbox.new() -> Outbox {
-  Outbox { waiting: Lines.new(), trips: sorted.SortedMap.new(), expiries: sorted.SortedMap.new() }
+  Outbox {
+    waiting: Lines.new(),
+    trips: sorted.SortedMap.new(),
+    outdated_trips: sorted.SortedMap.new(),
+    expiries: sorted.SortedMap.new(),
+  }
 }
 
 // Queues a message, and returns its id.
@@ -180,6 +221,8 @@ pub fn Outbox.add(
   size: PacketSize,
   expires_at: Moment?,
   channel: Channel,
+  key: u64?,
+  edit events: Deque<Event>,
 ) -> Int {
   claim result == old @next_id and @next_id == result + 1
   claim @keeps_waiting(old self)
@@ -187,20 +230,43 @@ pub fn Outbox.add(
     and entry.message == Message { id: result, tag, size }
     and entry.expires_at == expires_at
     and entry.channel == channel
+    and entry.key == key
+    and not entry.is_outdated
     and @waiting.has(entry.spot())
     and entry.packets.is_empty()
     and entry.first_sent is none
   claim every other: Int {
-    other == result or @pending.get(other) == (old @pending).get(other)
+    other == result or key is not none or @pending.get(other) == (old @pending).get(other)
   }
 
   id = @next_id
-  entry = Pending { message: Message { id, tag, size }, expires_at, channel, place: id }
+  place = @outdate(channel, key, edit events) else id
+  entry = Pending { message: Message { id, tag, size }, expires_at, channel, place, key }
   @waiting.join(entry.spot(), entry.waiter())
   @pending[id] = entry
   if expires_at is some(time) { _ = @expiries.put((time, id), ()) }
+  if key is some(number) { @newest[(channel, number)] = id }
   @next_id += 1
   id
+}
+
+// Outdates the message with this channel and key, if there is one. If it was waiting, it's settled,
+// and its place is returned.
+fn Outbox.outdate(edit self, channel: Channel, key: u64?, edit events: Deque<Event>) -> Int? {
+  name: (Int, u64) = (channel, try key)
+  id = try @newest.get(name)
+  edit entry = @pending.get(id) else never
+  if @waiting.has(entry.spot()) {
+    place = entry.place
+    events.push_back(:replaced(@settle(id)))
+    return place
+  }
+
+  entry.is_outdated = true
+  _ = @newest.swap_remove(name)
+  remove_trips(edit @trips, entry.packets, id)
+  for packet in entry.packets { _ = @outdated_trips.put((packet, id), ()) }
+  none
 }
 
 // Chooses the messages for a packet that has `room` bytes for them. None jumps its turn to fill a
@@ -305,7 +371,7 @@ fn Outbox.acknowledge_range(edit self, range: Range, edit events: Deque<Event>) 
   claim @keeps_waiting(old self)
   claim @next_id == old @next_id
 
-  while @trips.iter().at_least((range.first, 0)).first()?.key is some((packet, id)) {
+  while @first_trip_from(range.first) is some((packet, id)) {
     decreases @pending.size
     invariant every key, entry in @pending { (old @pending).get(key) == entry }
     invariant every key, entry in old @pending { @pending.has(key) or entry.was_in(range) }
@@ -353,17 +419,20 @@ pub fn Outbox.oldest_time(self) -> Moment? {
 
   claim result is none or any _, entry in @pending { result == entry.first_sent }
 
-  (_, id) = try @trips.first()?.key
+  (_, id) = try @first_trip_from(Int.min_value())
   entry = @pending.get(id) else never
   entry.first_sent
 }
 
-// Queues the messages of a lost packet again, apart from any that a later packet has carried.
+// Queues the messages of a lost packet again, apart from any that are outdated, or that a later
+// packet has carried.
 pub fn Outbox.resend(edit self, packet: Int) {
   claim @keeps_waiting(old self)
-  claim every _, entry in @pending { entry.packets.last() != packet or @waiting.has(entry.spot()) }
+  claim every _, entry in @pending {
+    entry.is_outdated or entry.packets.last() != packet or @waiting.has(entry.spot())
+  }
 
-  ids = @carried_by(packet)
+  ids = carried_by(@trips, packet)
   for at, id in ids {
     invariant @keeps_waiting(old self)
     invariant every done in ids[..at] {
@@ -375,24 +444,31 @@ pub fn Outbox.resend(edit self, packet: Int) {
   }
 }
 
+// Settles the outdated messages of a lost packet, apart from any that a later packet has carried.
+pub fn Outbox.replace_lost(edit self, packet: Int, edit events: Deque<Event>) {
+  for id in carried_by(@outdated_trips, packet) {
+    entry = @pending.get(id) else never
+    if entry.packets.last() == packet { events.push_back(:replaced(@settle(id))) }
+  }
+}
+
 // Queues the messages that have gone longest without an acknowledgment, though they aren't lost
-// yet.
+// yet. It ignores those that are outdated.
 pub fn Outbox.repeat_oldest(edit self) {
   claim @keeps_waiting(old self)
 
   (packet, _) = @trips.first()?.key else return
-  for id in @carried_by(packet) {
+  for id in carried_by(@trips, packet) {
     entry = @pending.get(id) else never
     @waiting.join(entry.spot(), entry.waiter())
   }
 }
 
-// The ids of the pending messages that were in this packet.
-fn Outbox.carried_by(self, packet: Int) -> List<Int> {
-  claim every id, entry in @pending { not entry.packets.has(packet) or result.has(id) }
-  claim every id in result { @pending.has(id) }
-
-  @trips.iter().at_least((packet, 0)).at_most((packet, @next_id)).map((trip, _) => trip.1)
+// The first trip of any pending message, outdated or not, in this packet or a later one.
+fn Outbox.first_trip_from(self, packet: Int) -> Trip? {
+  current = @trips.iter().at_least((packet, 0)).first()?.key
+  outdated = @outdated_trips.iter().at_least((packet, 0)).first()?.key
+  if current is some(a) and outdated is some(b) { min(a, b) } else { current else outdated }
 }
 
 // Forgets a message, so that nothing can send it again.
@@ -409,15 +485,21 @@ fn Outbox.settle(edit self, id: Int) -> Message {
   entry = @pending.swap_remove(id) else never
   @waiting.leave(entry.spot())
   if entry.expires_at is some(time) { _ = @expiries.remove((time, id)) }
-  for at, packet in entry.packets {
-    invariant @trips.is_valid()
-    invariant every trip: Trip {
-      @trips.has(trip)
-        == ((old @trips).has(trip) and not (trip.1 == id and entry.packets[..at].has(trip.0)))
-    }
-
-    _ = @trips.remove((packet, id))
+  if entry.is_outdated {
+    remove_trips(edit @outdated_trips, entry.packets, id)
+  } else {
+    remove_trips(edit @trips, entry.packets, id)
+    if entry.key is some(key) { _ = @newest.swap_remove((entry.channel, key)) }
   }
 
   entry.message
+}
+
+// The ids of the messages that have a trip in this packet, in order.
+fn carried_by(trips: Trips, packet: Int) -> List<Int> {
+  trips.iter().at_least((packet, 0)).at_most((packet, Int.max_value())).map((trip, _) => trip.1)
+}
+
+fn remove_trips(edit trips: Trips, packets: [Int], id: Int) {
+  for packet in packets { _ = trips.remove((packet, id)) }
 }

@@ -4,8 +4,29 @@ fn outbox_of(sizes: [PacketSize]) -> Outbox {
   outbox
 }
 
-fn Outbox.queue(edit self, tag: u64, size: PacketSize, expires_at: Moment?) -> Int {
-  @add(tag, size, expires_at, 0)
+fn Outbox.queue(
+  edit self,
+  tag: u64,
+  size: PacketSize,
+  expires_at: Moment?,
+  channel: Channel = 0,
+) -> Int {
+  var events = Deque<Event>()
+  @add(tag, size, expires_at, channel, none, edit events)
+}
+
+// Queues 10 bytes with this key, and returns the events.
+fn Outbox.update(edit self, key: u64) -> List<Text> {
+  var events = Deque<Event>()
+  _ = @add(0, 10, none, 0, key, edit events)
+  events.map(describe)
+}
+
+fn Outbox.lose(edit self, packet: Int) -> List<Text> {
+  var events = Deque<Event>()
+  @resend(packet)
+  @replace_lost(packet, edit events)
+  events.map(describe)
 }
 
 // Fills a packet, with no channel in debt.
@@ -33,12 +54,18 @@ fn describe(event: Event) -> Text {
   match event {
     :acknowledged(message) => "acknowledged {message.id}"
     :expired(message) => "expired {message.id}"
+    :replaced(message) => "replaced {message.id}"
     :packet_lost(number) => "lost {number}"
   }
 }
 
 fn Outbox.holds_nothing(self) -> Bool {
-  @pending.is_empty() and @waiting.is_empty() and @trips.is_empty() and @expiries.is_empty()
+  @pending.is_empty()
+    and @waiting.is_empty()
+    and @trips.is_empty()
+    and @expiries.is_empty()
+    and @outdated_trips.is_empty()
+    and @newest.is_empty()
 }
 
 test "a packet is filled in order, to its last byte" {
@@ -57,14 +84,14 @@ test "a small message doesn't overtake a large one" {
 
 test "another channel's small message doesn't fill a gap either" {
   var outbox = Outbox.new()
-  for channel, size in [60, 50, 10] { _ = outbox.add(0, size, none, channel) }
+  for channel, size in [60, 50, 10] { _ = outbox.queue(0, size, none, channel) }
   expect ids(outbox.send(0, 100)) == [0]
   expect ids(outbox.send(1, 100)) == [1, 2]
 }
 
 test "a lost message goes back to its own line, ahead of newer ones" {
   var outbox = Outbox.new()
-  for channel in [3, 3, 3, 1] { _ = outbox.add(0, 50, none, channel) }
+  for channel in [3, 3, 3, 1] { _ = outbox.queue(0, 50, none, channel) }
   expect ids(outbox.send(0, 100)) == [3, 0]
   outbox.resend(0)
   expect outbox.waiting.counts() == [0, 1, 0, 3, 0, 0, 0, 0]
@@ -127,4 +154,65 @@ test "a message that was acknowledged doesn't expire too" {
   _ = outbox.send(0, 100)
   expect outbox.ack(0, 0) == ["acknowledged 0"]
   expect outbox.holds_nothing() and outbox.expire_at(10).is_empty()
+}
+
+test "a newer message takes the place of one that's waiting, for a first send or a resend" {
+  var outbox = Outbox.new()
+  for key in 0..3 { _ = outbox.update(u64(key)) }
+  if each(true, false) {
+    _ = outbox.send(0, 100)
+    expect outbox.lose(0).is_empty()
+  }
+
+  expect outbox.update(1) == ["replaced 1"] and outbox.update(1) == ["replaced 3"]
+  expect ids(outbox.send(1, 100)) == [0, 4, 2]
+
+  // It keeps that place for its own resend.
+  expect outbox.lose(1).is_empty() and ids(outbox.send(2, 100)) == [0, 4, 2]
+  expect outbox.ack(0, 2).size == 3 and outbox.holds_nothing()
+}
+
+test "an outdated message in flight passes on no place, and is replaced only with its last packet" {
+  var outbox = Outbox.new()
+  _ = outbox.update(7)
+  _ = outbox.send(0, 100)
+  outbox.repeat_oldest()
+  expect ids(outbox.send(1, 100)) == [0]
+
+  expect outbox.update(8).is_empty() and outbox.update(7).is_empty()
+  expect outbox.lose(0).is_empty() and outbox.lose(1) == ["replaced 0"]
+  expect ids(outbox.send(2, 100)) == [1, 2]
+  expect outbox.ack(0, 2) == ["acknowledged 1", "acknowledged 2"] and outbox.holds_nothing()
+}
+
+test "a packet's messages are settled in order of id, whatever their order in it" {
+  var outbox = Outbox.new()
+  for key in [0, 1, 2, 0] { _ = outbox.update(u64(key)) }
+  expect ids(outbox.send(0, 100)) == [3, 1, 2]
+  for key in [0, 1] { _ = outbox.update(u64(key)) }
+
+  if each(true, false) {
+    expect outbox.ack(0, 0) == ["acknowledged 1", "acknowledged 2", "acknowledged 3"]
+  } else {
+    expect outbox.lose(0) == ["replaced 1", "replaced 3"]
+  }
+}
+
+test "settling an outdated message leaves its key with the newer one" {
+  var outbox = Outbox.new()
+  _ = outbox.update(7)
+  _ = outbox.send(0, 100)
+  _ = outbox.update(7)
+  expect outbox.ack(0, 0) == ["acknowledged 0"] and outbox.update(7) == ["replaced 1"]
+}
+
+test "a probe repeats the oldest packet that has a message that isn't outdated" {
+  var outbox = Outbox.new()
+  for key in 0..4 { _ = outbox.update(u64(key)) }
+  for packet, room in [10, 20, 10] { _ = outbox.send(packet, room) }
+  for key in 0..2 { _ = outbox.update(u64(key)) }
+  _ = outbox.send(3, 100)
+
+  outbox.repeat_oldest()
+  expect ids(outbox.send(4, 100)) == [2]
 }

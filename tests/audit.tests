@@ -6,7 +6,7 @@ import ../core/outbox { Message }
 import ../datagram { ChannelStats, Packet, Sender, Settings, Stats }
 import ./model { Debts, Estimate, Throttle }
 
-pub type Fate = open | acknowledged | lost | expired
+pub type Fate = open | acknowledged | lost | expired | replaced
 
 pub data PacketRecord { size: Int, time: Moment, ids: List<Int>, fate: Fate = :open }
 
@@ -298,6 +298,7 @@ fn Audit.check(edit self, before: Stats, expected_losses: [Int]) {
     match event {
       :acknowledged(message) => @report(message, :acknowledged)
       :expired(message) => @report(message, :expired)
+      :replaced(message) => @report(message, :replaced)
       :packet_lost(number) => lost.push(number)
     }
   }
