@@ -320,7 +320,7 @@ export fn Sender.new(settings: Settings, now: Moment) -> Sender fails BadSetting
 // An expiry is in microseconds, and may be any number. One past the clock's end, 2^59, counts as
 // none, and one before its start, -2^59, counts as that start.
 //
-// The message is on channel 0. Use `queue_on` for another.
+// The message is on channel 0, and has no key. `queue_on` takes those too.
 export fn Sender.queue(edit self, tag: u64, size: Int, expires_at: Int?) -> Int fails BadMessage {
   claim terminates
   claim succeeds == (0 <= size <= @settings.max_packet_size - @settings.header_size)
@@ -332,6 +332,7 @@ export fn Sender.queue(edit self, tag: u64, size: Int, expires_at: Int?) -> Int 
       and entry.message == Message { id: result, tag, size }
       and entry.packets.is_empty()
       and entry.channel == 0
+      and entry.key is none
       and is_expiry_for(entry.expires_at, expires_at)
   }
 
@@ -339,12 +340,22 @@ export fn Sender.queue(edit self, tag: u64, size: Int, expires_at: Int?) -> Int 
     id == old @outbox.next_id or @outbox.pending.get(id) == (old @outbox.pending).get(id)
   }
 
-  @queue_on(0, tag, size, expires_at)
+  @queue_on(0, none, tag, size, expires_at)
 }
 
-// Queues a message as `queue` does, but on a channel from 0 to 7.
-export fn Sender.queue_on(edit self, channel: Int, tag: u64, size: Int, expires_at: Int?) -> Int
-    fails BadMessage {
+// Queues a message as `queue` does, but on a channel from 0 to 7, and with a key or none.
+//
+// A key outdates any earlier pending message with the same channel and key, which is never sent
+// again. If that one is waiting, it's `replaced` at once, and this one takes its place in line. If
+// it's in flight, it's acknowledged or expires as usual, or is `replaced` when it's lost.
+export fn Sender.queue_on(
+  edit self,
+  channel: Int,
+  key: u64?,
+  tag: u64,
+  size: Int,
+  expires_at: Int?,
+) -> Int fails BadMessage {
   claim terminates
   claim succeeds
     == (0 <= size <= @settings.max_packet_size - @settings.header_size and 0 <= channel <= 7)
@@ -356,17 +367,21 @@ export fn Sender.queue_on(edit self, channel: Int, tag: u64, size: Int, expires_
       and entry.message == Message { id: result, tag, size }
       and entry.packets.is_empty()
       and entry.channel == channel
+      and entry.key == key
+      and not entry.is_outdated
       and is_expiry_for(entry.expires_at, expires_at)
   }
 
   claim every id: Int {
-    id == old @outbox.next_id or @outbox.pending.get(id) == (old @outbox.pending).get(id)
+    id == old @outbox.next_id
+      or key is not none
+      or @outbox.pending.get(id) == (old @outbox.pending).get(id)
   }
 
   if size < 0 { fail :negative_size }
   if size > @room() { fail :too_large }
   known = Channel.of(channel) else fail :no_such_channel
-  @outbox.add(tag, size, on_clock(expires_at), known, none, edit @events)
+  @outbox.add(tag, size, on_clock(expires_at), known, key, edit @events)
 }
 
 // Sets a channel's weight, which is from 1 to 16, and is 1 at first. The channels that have

@@ -31,7 +31,18 @@ fn Sender.queue_full(edit self, count: Int) {
 fn default_sender() -> Sender { Sender.new(Settings {}, at(0)) }
 
 fn Sender.queue_many(edit self, channel: Int, count: Int, size: Int) {
-  for _ in 0..count { _ = @queue_on(channel, 0, size, none) }
+  for _ in 0..count { _ = @queue_on(channel, none, 0, size, none) }
+}
+
+// It sent message 0 at 0 ms and message 1 at 10 ms, each in its own packet, and both with key 7.
+fn two_states_in_flight(first_expires_at: Int? = none) -> Sender {
+  var sender = default_sender()
+  _ = sender.queue_on(0, 7, 0, 100, first_expires_at)
+  expect sender.flush(0) == ["0: 0"]
+  _ = sender.queue_on(0, 7, 0, 100, none)
+  expect sender.flush(10) == ["1: 1"]
+  expect sender.drain().is_empty() and sender.stats().pending_messages == 2
+  sender
 }
 
 // Sends all that may go, and returns the packets as in "7: 2 3", where packet 7 has messages 2
@@ -591,4 +602,100 @@ test "what a probe repeats is chosen and charged by debt" {
   sender.queue_many(0, 1, 100)
   sender.queue_many(1, 3, 100)
   expect sender.flush(1024) == ["2: 4 5 3 6"]
+}
+
+test "every object gets its turn, with its newest state" {
+  var sender = default_sender()
+  for round in 0..4 {
+    if round > 0 { sender.ack(80 * round, round - 1, round - 1) }
+    for key in 0..100 { _ = sender.queue_on(1, u64(key), u64(key), 40, none) }
+
+    // The last packet has keys 87 to 99 and 0 to 15, so its ids are 387 to 399 and 300 to 315.
+    keys = List.filled_by(29, i => (29 * round + i) % 100)
+    expect sender.next_packet(at(80 * round))?.messages
+      == keys.map(key => Message { id: 100 * round + key, tag: u64(key), size: 40 })
+
+    replaced = sender.drain().count(event => event.starts_with("replaced"))
+    expect replaced == if round == 0 { 0 } else { 71 }
+  }
+}
+
+test "an outdated message in flight can still be acknowledged" {
+  var sender = two_states_in_flight()
+  sender.ack(90, 0, 1)
+  expect sender.drain() == ["acknowledged 0", "acknowledged 1"]
+}
+
+test "an outdated message is replaced when its packet is lost, and isn't sent again" {
+  var sender = two_states_in_flight()
+  sender.ack(90, 1, 1)
+  expect sender.drain() == ["acknowledged 1", "lost 0", "replaced 0"]
+  expect sender.flush(90).is_empty() and sender.next_timer() is none
+  sender.ack(100, 0, 0)
+  expect sender.drain().is_empty()
+}
+
+test "an outdated message in flight can still expire" {
+  var sender = two_states_in_flight(50_000)
+  expect sender.next_timer() == at(50)
+  sender.on_timer(at(50))
+  expect sender.drain() == ["expired 0"]
+}
+
+test "an outdated message expires if one call finds both its expiry and its loss" {
+  var sender = two_states_in_flight(90_000)
+  sender.ack(90, 1, 1)
+  expect sender.drain() == ["acknowledged 1", "expired 0", "lost 0"]
+}
+
+test "a waiting message is replaced even if its expiry has passed unnoticed" {
+  var sender = default_sender()
+  _ = sender.queue_on(0, 7, 0, 100, -1)
+  _ = sender.queue_on(0, 7, 0, 100, none)
+  expect sender.flush(0) == ["0: 1"] and sender.drain() == ["replaced 0"]
+}
+
+test "an outdated message is unanswered until it's settled" {
+  var sender = two_states_in_flight()
+  expect sender.stats().unanswered_since == at(0)
+  sender.ack(90, 0, 0)
+  expect sender.stats().unanswered_since == at(10)
+}
+
+test "a probe doesn't repeat an outdated message" {
+  var sender = two_states_in_flight()
+  expect sender.next_timer() == at(1034)
+  sender.on_timer(at(1034))
+  expect sender.flush(1034) == ["2: 1"]
+}
+
+test "a message stays outdated when the newer one expires" {
+  var sender = default_sender()
+  _ = sender.queue_on(0, 7, 0, 100, none)
+  _ = sender.flush(0)
+  _ = sender.queue_on(0, 7, 0, 100, 5000)
+  sender.on_timer(at(10))
+  expect sender.flush(10).is_empty() and sender.drain() == ["expired 1"]
+
+  expect sender.next_timer() == at(1024)
+  sender.on_timer(at(1024))
+  expect sender.flush(1024) == ["1:"]
+  sender.ack(1104, 1, 1)
+  expect sender.drain() == ["lost 0", "replaced 0"]
+}
+
+test "a key belongs to its channel, and a refused call changes nothing" {
+  var sender = default_sender()
+  _ = sender.queue_on(0, 0, 0, 10, none)
+  _ = sender.queue_on(1, 0, 0, 10, none)
+  sender.queue_many(0, 2, 10)
+
+  expect sender.queue_on(0, 0, 0, 1185, none) fails :too_large
+  expect sender.queue_on(8, none, 0, 1185, none) fails :too_large
+  expect sender.queue_on(8, none, 0, -1, none) fails :negative_size
+  expect sender.queue_on(each(8, -1), none, 0, 10, none) fails :no_such_channel
+  expect sender.set_weight(0, each(0, 17)) fails :bad_weight
+  expect sender.set_weight(8, 0) fails :no_such_channel
+  expect sender.channel_stats(8) fails :no_such_channel
+  expect sender.drain().is_empty() and sender.flush(0) == ["0: 0 1 2 3"]
 }

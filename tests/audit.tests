@@ -2,7 +2,7 @@
 // and keeps its own record of all that has happened, in plain lists.
 
 import ../core/flight { Range }
-import ../core/outbox { Message }
+import ../core/outbox { Event, Message }
 import ../datagram { ChannelStats, Packet, Sender, Settings, Stats }
 import ./model { Debts, Estimate, Throttle }
 
@@ -14,6 +14,9 @@ pub data MessageRecord {
   size: Int,
   expires_at: Moment?,
   channel: Int,
+  key: u64?,
+  place: Int,
+  is_outdated: Bool = false,
   fate: Fate = :open,
   reported: Fate = :open,
   last_packet: Int? = none,
@@ -44,21 +47,35 @@ pub fn Audit.new(settings: Settings, now: Moment = Moment.epoch()) -> Audit {
   }
 }
 
-pub fn Audit.queue(edit self, size: Int, expires_at: Moment?, channel: Int = 0) {
+pub fn Audit.queue(edit self, size: Int, expires_at: Moment?, channel: Int = 0, key: u64? = none) {
   (id, tag) = (@messages.size, u64(@messages.size) + 1000)
   micros = expires_at.map(time => time.micros())
   if not 0 <= channel <= 7 {
-    expect @sender.queue_on(channel, tag, size, micros) fails :no_such_channel
+    expect @sender.queue_on(channel, key, tag, size, micros) fails :no_such_channel
     return
   }
 
-  if channel == 0 {
+  if channel == 0 and key is none {
     expect @sender.queue(tag, size, micros) == id
   } else {
-    expect @sender.queue_on(channel, tag, size, micros) == id
+    expect @sender.queue_on(channel, key, tag, size, micros) == id
   }
 
-  @messages.push(MessageRecord { size, expires_at, channel })
+  var place = id
+  for older in 0..id {
+    message = @messages[older]
+    if key is none or message.key != key or message.channel != channel { continue }
+    @messages[older].is_outdated = true
+    if @is_waiting(message) {
+      place = message.place
+      @messages[older].fate = :replaced
+      expect @sender.next_event() == :replaced(@message(older))
+      @report(@message(older), :replaced)
+    }
+  }
+
+  @messages.push(MessageRecord { size, expires_at, channel, key, place })
+  expect @sender.next_event() is none
 }
 
 pub fn Audit.set_weight(edit self, channel: Int, weight: Int) {
@@ -92,7 +109,7 @@ pub fn Audit.next_packet(edit self, now: Moment) -> Packet? {
     for message in packet.messages {
       record = @messages[message.id]
       expect record.fate == :open and record.size == message.size
-      expect message.tag == u64(message.id) + 1000
+      expect message.tag == u64(message.id) + 1000 and not record.is_outdated
       expect packet.is_probe or @is_waiting(record)
       @messages[message.id].last_packet = packet.number
     }
@@ -116,7 +133,7 @@ pub fn Audit.on_ack(edit self, now: Moment, ranges: [Range], delay_micros: u64) 
   }
 
   @sender.on_ack(now, ranges, delay_micros)
-  var arrived = List<Int>()
+  var arrived = List<Int>(), events = List<Event>()
   for range in ranges {
     for number in range.first..=range.last {
       edit packet = @packets[number]
@@ -126,8 +143,10 @@ pub fn Audit.on_ack(edit self, now: Moment, ranges: [Range], delay_micros: u64) 
         (@unanswered_probes, @is_probe_due) = (0, false)
       }
 
-      for id in packet.ids {
-        if @messages[id].fate == :open { @messages[id].fate = :acknowledged }
+      for id in packet.ids.sorted() {
+        if @messages[id].fate != :open { continue }
+        @messages[id].fate = :acknowledged
+        events.push(:acknowledged(@message(id)))
       }
     }
   }
@@ -141,7 +160,7 @@ pub fn Audit.on_ack(edit self, now: Moment, ranges: [Range], delay_micros: u64) 
 
   lost = @find_losses()
   for number in arrived { @throttle.grow(number, @packets[number].size) }
-  @check(before, lost)
+  @check(before, events + @loss_events(lost))
 }
 
 pub fn Audit.on_timer(edit self, now: Moment) {
@@ -150,19 +169,21 @@ pub fn Audit.on_timer(edit self, now: Moment) {
   @pass_time(now)
   if @probe_time() is some(time) and time <= @now { @is_probe_due = true }
   lost = @find_losses()
-  @check(before, lost)
+  @check(before, @loss_events(lost))
 }
 
 // A server that dropped the peer now would free just the payloads that it still holds.
 pub fn Audit.check_pending(self) {
   var held = List<Message>()
   for id, record in @messages {
-    if record.reported == :open {
-      held.push(Message { id, tag: u64(id) + 1000, size: record.size })
-    }
+    if record.reported == :open { held.push(@message(id)) }
   }
 
   expect @sender.pending_messages() == held
+}
+
+fn Audit.message(self, id: Int) -> Message {
+  Message { id, tag: u64(id) + 1000, size: @messages[id].size }
 }
 
 fn Audit.pass_time(edit self, now: Moment) {
@@ -182,7 +203,7 @@ fn Audit.is_waiting(self, message: MessageRecord) -> Bool {
 }
 
 // The messages that may go in the next packet: the waiting ones. With none waiting, it's a probe,
-// and repeats what's still pending of the earliest packet that has any.
+// and repeats what's pending and not outdated, of the earliest packet that has any.
 fn Audit.candidates(self) -> List<Int> {
   var ids = List<Int>()
   for id, message in @messages {
@@ -190,10 +211,11 @@ fn Audit.candidates(self) -> List<Int> {
   }
 
   for packet in @packets {
-    if ids.is_empty() { ids = packet.ids.filter(id => @messages[id].fate == :open) }
+    if not ids.is_empty() { break }
+    ids = packet.ids.filter(id => @messages[id].fate == :open and not @messages[id].is_outdated)
   }
 
-  ids.sorted()
+  ids.sorted_by(id => @messages[id].place)
 }
 
 // Returns the messages that belong in the next packet, and charges their channels.
@@ -278,6 +300,23 @@ fn Audit.find_losses(edit self) -> List<Int> {
   lost
 }
 
+// Replaces the outdated messages that these packets were the last to carry, and returns the events.
+fn Audit.loss_events(edit self, lost: [Int]) -> List<Event> {
+  var events = List<Event>()
+  for number in lost {
+    events.push(:packet_lost(number))
+    for id in @packets[number].ids.sorted() {
+      message = @messages[id]
+      if message.fate == :open and message.is_outdated and message.last_packet == number {
+        @messages[id].fate = :replaced
+        events.push(:replaced(@message(id)))
+      }
+    }
+  }
+
+  events
+}
+
 // Whether two of these were sent over three probe timeouts apart, with only these between them.
 fn Audit.is_outage(self, lost: [Int]) -> Bool {
   limit = @probe_timeout() * 3
@@ -292,18 +331,25 @@ fn Audit.is_outage(self, lost: [Int]) -> Bool {
   false
 }
 
-fn Audit.check(edit self, before: Stats, expected_losses: [Int]) {
-  var lost = List<Int>()
+// `expected` has the call's events in order, apart from those of expiries.
+fn Audit.check(edit self, before: Stats, expected: [Event]) {
+  var events = List<Event>()
   while @sender.next_event() is some(event) {
+    if event is :expired(_) {
+      expect not events.any(earlier => earlier is :packet_lost(_))
+    } else {
+      events.push(event)
+    }
+
     match event {
       :acknowledged(message) => @report(message, :acknowledged)
       :expired(message) => @report(message, :expired)
       :replaced(message) => @report(message, :replaced)
-      :packet_lost(number) => lost.push(number)
+      :packet_lost(_) => {}
     }
   }
 
-  expect lost == expected_losses
+  expect events == expected
   expect @messages.all(message => message.reported == message.fate)
 
   stats = @sender.stats()

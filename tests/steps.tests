@@ -15,9 +15,11 @@ type Millis = Int where -20 <= it <= 200
 type AnyChannel = Int where -1 <= it <= 8
 type AnyWeight = Int where 0 <= it <= 17
 
+type FewKeys = u64 where it <= 5
+
 type Step =
   | queue(MessageSize, Millis?)
-  | queue_on(AnyChannel, MessageSize, Millis?)
+  | queue_on(AnyChannel, FewKeys?, MessageSize, Millis?)
   | set_weight(AnyChannel, AnyWeight)
   | send
   | flush
@@ -54,8 +56,8 @@ fn run(steps: [Step], server: Server = Server {}) {
   for step in steps {
     match step {
       :queue(size, lifetime) => audit.queue(size, lifetime.map(ms => now + ms * 1ms))
-      :queue_on(channel, size, lifetime) =>
-        audit.queue(size, lifetime.map(ms => now + ms * 1ms), channel)
+      :queue_on(channel, key, size, lifetime) =>
+        audit.queue(size, lifetime.map(ms => now + ms * 1ms), channel, key)
       :set_weight(channel, weight) => audit.set_weight(channel, weight)
       :send => _ = audit.next_packet(now)
       :flush => while audit.next_packet(now) is not none {}
@@ -92,7 +94,9 @@ fn finish(edit audit: Audit) {
 
   expect audit.sender.next_timer() is none
   expect audit.messages.all(
-    message => message.fate == :acknowledged or message.expires_at is not none
+    message => message.fate == :acknowledged
+      or message.expires_at is not none
+      or message.is_outdated
   )
 }
 
@@ -139,14 +143,16 @@ test "long runs with few losses keep the rules" (seed: u64, server: Server) {
 }
 
 // The messages are small, so that a packet has several and debts often tie.
-test "long runs on several channels keep the rules" (seed: u64, server: Server) {
+test "long runs with channels and keys keep the rules" (seed: u64, server: Server) {
   var rng = random.new(seed), steps = List<Step>()
-  (channels, largest) = (2 + rng.below(7), if rng.below(2) == 0 { 6 } else { 90 })
+  keyed = rng.below(5)
+  (channels, largest) = (1 + rng.below(8), if rng.below(2) == 0 { 6 } else { 90 })
   for _ in 0..300 {
     (back, channel, size) = (rng.below(6), rng.below(channels), rng.below(largest + 1))
+    key: FewKeys? = if rng.below(4) < keyed { u64(rng.below(6)) } else { none }
     steps.push(match rng.below(20) {
-      0..=7 => :queue_on(channel, size, none)
-      8..=10 => :queue_on(channel, size, rng.below(200) - 10)
+      0..=7 => :queue_on(channel, key, size, none)
+      8..=10 => :queue_on(channel, key, size, rng.below(200) - 10)
       11 => :set_weight(channel, rng.below(18))
       12..=13 => :send
       14 => :flush
