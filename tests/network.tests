@@ -101,8 +101,8 @@ fn Network.finish(edit self) {
   @run_until(@now + 1000h)
   expect @audit.sender.next_timer() is none
   for id, message in @audit.messages {
-    expect message.expires_at is not none or message.fate == :acknowledged
-    expect message.fate == :expired or @delivered.has(id)
+    expect message.expires_at is not none or message.is_outdated or message.fate == :acknowledged
+    expect message.fate is (:expired | :replaced) or @delivered.has(id)
   }
 }
 
@@ -170,4 +170,31 @@ test "a large transfer fills the link without flooding it" {
   network.run_until(Moment.from_ms(1170))
   expect network.delivered.size == 1000
   expect network.audit.packets.size <= 1050
+}
+
+test "a download on another channel doesn't hold back a player's state" {
+  var network = Network.new(Conditions {})
+  for _ in 0..1000 { network.audit.queue(1184, none, 2) }
+  for _ in 0..40 {
+    id = network.audit.messages.size
+    network.audit.queue(60, none, 1)
+    network.run_until(network.now + 16ms)
+    expect id < 1004 or network.delivered.has(id - 4)
+  }
+
+  expect network.audit.sender.channel_stats(2).waiting_messages > 0
+}
+
+test "on a link that carries half the updates, each object is still updated, and ends up right" {
+  var network = Network.new(Conditions { loss_percent: each(0, 1) })
+  for _ in 0..20 {
+    for key in 0..50 { network.audit.queue(768, none, 1, u64(key)) }
+    network.run_until(network.now + 16ms)
+  }
+
+  late = network.delivered.keys().filter(id => id >= 10 * 50)
+  expect Set.of(late.map(id => id % 50)).size == 50
+  expect network.audit.messages.count(message => message.fate == :replaced) > 400
+  network.finish()
+  for key in 0..50 { expect network.delivered.has(19 * 50 + key) }
 }
