@@ -131,7 +131,67 @@ static void huge_backlog(void) {
   datagram_drop_Sender(&sender);
 }
 
+// The keys are spread over the channels, and differ only in their high bits.
+static void update(datagram_Sender *sender, int64_t object, int64_t size) {
+  datagram_U64OrNone key = {true, (uint64_t)object << 40};
+  datagram_IntOrBadMessage queued =
+      datagram_Sender_queue_on(sender, object % 8, key, 0, size, (datagram_IntOrNone){.is_some = false});
+  check(queued.kind == datagram_IntOrBadMessage_ok, "queuing an update");
+}
+
+// A million objects wait, and each is updated twice more, in a scattered order, before they're sent.
+static void huge_keyed_backlog(void) {
+  enum { OBJECTS = 1000000 };
+  datagram_Sender sender = new_sender();
+  clock_t start = clock();
+  for (int channel = 0; channel < 8; channel++) datagram_Sender_set_weight(&sender, channel, 9 + channel);
+  for (int64_t i = 0; i < OBJECTS; i++) update(&sender, i, 40);
+  for (int64_t i = 0; i < 2 * OBJECTS; i++) {
+    update(&sender, i * 7919 % OBJECTS, 40);
+    datagram_ChannelStats stats = datagram_Sender_channel_stats(&sender, i % 8).ok;
+    check(stats.waiting_messages == OBJECTS / 8 && stats.waiting_bytes == 40 * OBJECTS / 8, "a channel");
+  }
+
+  check(drain(&sender) == 2 * OBJECTS, "each older state is replaced");
+  for (datagram_Moment now = 0; datagram_Sender_next_timer(&sender).is_some; now += 50 * MS) {
+    datagram_Range sent = flush(&sender, now);
+    if (sent.last >= 0) ack(&sender, now + 50 * MS, &sent, 1);
+  }
+
+  check(drain(&sender) == OBJECTS, "each newest state is acknowledged");
+  report("A million objects, each updated three times", start, 3 * OBJECTS);
+  datagram_drop_Sender(&sender);
+}
+
+// A million empty messages go in one packet, and all are outdated by ones that expire. The probes
+// would take hours if each searched those for something to repeat.
+static void probes_past_outdated_messages(void) {
+  enum { OBJECTS = 1000000, PROBES = 100000 };
+  datagram_Sender sender = new_sender();
+  clock_t start = clock();
+  for (int64_t i = 0; i < OBJECTS; i++) update(&sender, i, 0);
+  datagram_Range sent = flush(&sender, 0);
+  for (int64_t i = 0; i < OBJECTS; i++) {
+    datagram_U64OrNone key = {true, (uint64_t)i << 40};
+    datagram_Sender_queue_on(&sender, i % 8, key, 0, 0, (datagram_IntOrNone){true, 0});
+  }
+
+  datagram_Moment now = 0;
+  while (sent.last < PROBES) {
+    datagram_Sender_on_timer(&sender, now += 2000 * MS);
+    sent = flush(&sender, now);
+  }
+
+  check(drain(&sender) == OBJECTS, "only the newer messages are settled");
+  ack(&sender, now + 50 * MS, &sent, 1);
+  check(drain(&sender) == OBJECTS, "the loss replaces each older one");
+  report("Probes past a million outdated messages", start, 2 * OBJECTS);
+  datagram_drop_Sender(&sender);
+}
+
 int main(void) {
   many_players();
   huge_backlog();
+  huge_keyed_backlog();
+  probes_past_outdated_messages();
 }

@@ -234,6 +234,61 @@ static void test_any_setting_is_refused_or_works(void) {
   }
 }
 
+static datagram_IntOrBadMessage update(datagram_Sender *sender, int64_t channel, uint64_t key,
+                                       uint64_t tag) {
+  return datagram_Sender_queue_on(sender, channel, (datagram_U64OrNone){true, key}, tag, 10,
+                                  (datagram_IntOrNone){.is_some = false});
+}
+
+static void test_any_channel_or_weight_is_refused_or_works(void) {
+  for (int i = 0; i < NUMBERS; i++) {
+    datagram_Sender sender = new_sender();
+    int64_t n = number(i);
+    datagram_IntOrBadMessage queued = update(&sender, n, 0, 7);
+    datagram_NothingOrBadChannel set = datagram_Sender_set_weight(&sender, n, 5);
+    datagram_ChannelStatsOrBadChannel read = datagram_Sender_channel_stats(&sender, n);
+    if (0 <= n && n <= 7) {
+      EXPECT(queued.kind == datagram_IntOrBadMessage_ok && set.kind == datagram_NothingOrBadChannel_ok);
+      EXPECT(read.kind == datagram_ChannelStatsOrBadChannel_ok && read.ok.weight == 5);
+      EXPECT(read.ok.waiting_messages == 1 && read.ok.waiting_bytes == 10);
+      expect_packet(&sender, 0, 0, 7);
+    } else {
+      EXPECT(queued.kind == datagram_IntOrBadMessage_failed);
+      EXPECT(queued.failed == datagram_BadMessage_no_such_channel);
+      EXPECT(set.kind == datagram_NothingOrBadChannel_failed);
+      EXPECT(set.failed == datagram_BadChannel_no_such_channel);
+      EXPECT(read.kind == datagram_ChannelStatsOrBadChannel_failed);
+      EXPECT(read.failed == datagram_BadChannel_no_such_channel);
+      EXPECT(!datagram_Sender_next_packet(&sender, 0).is_some);
+    }
+
+    datagram_drop_Sender(&sender);
+
+    sender = new_sender();
+    bool is_weight = 1 <= n && n <= 16;
+    set = datagram_Sender_set_weight(&sender, 3, n);
+    EXPECT((set.kind == datagram_NothingOrBadChannel_ok) == is_weight);
+    EXPECT(is_weight || set.failed == datagram_BadChannel_bad_weight);
+    EXPECT(datagram_Sender_channel_stats(&sender, 3).ok.weight == (is_weight ? n : 1));
+    datagram_drop_Sender(&sender);
+  }
+}
+
+static void test_every_bit_of_a_key_counts(void) {
+  for (int i = 0; i < NUMBERS; i++) {
+    datagram_Sender sender = new_sender();
+    uint64_t key = (uint64_t)number(i);
+    update(&sender, 7, key, 100);
+    for (int bit = 0; bit < 64; bit++) update(&sender, 7, key ^ UINT64_C(1) << bit, 0);
+    EXPECT(!datagram_Sender_next_event(&sender).is_some);
+
+    update(&sender, 7, key, 101);
+    EXPECT(next_event(&sender, datagram_Event_replaced).replaced.tag == 100);
+    EXPECT(!datagram_Sender_next_event(&sender).is_some);
+    datagram_drop_Sender(&sender);
+  }
+}
+
 int main(void) {
   test_a_message_is_sent_and_acknowledged();
   test_only_the_message_that_must_arrive_is_resent();
@@ -242,5 +297,7 @@ int main(void) {
   test_a_huge_duration_is_a_bad_setting();
   test_any_expiry_is_kept_to();
   test_any_setting_is_refused_or_works();
+  test_any_channel_or_weight_is_refused_or_works();
+  test_every_bit_of_a_key_counts();
   puts("The C tests passed.");
 }
