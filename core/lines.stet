@@ -46,3 +46,9 @@ pub fn Lines.leave(edit self, spot: Spot) {
   edit line = @lines[spot.channel]
   if line.waiters.remove(spot.place) is some(waiter) { line.bytes -= waiter.size }
 }
+
+// Takes the first message out of this channel's line, with no search.
+pub fn Lines.remove_first(edit self, channel: Channel) {
+  edit line = @lines[channel]
+  if line.waiters.pop_first() is some(entry) { line.bytes -= entry.value.size }
+}

@@ -32,10 +32,10 @@ pub spec fn releases(events: [Event], id: Int) -> Int {
 pub data Pending {
   message: Message,
   expires_at: Moment?,
-  channel: Channel,
   // Where it stands in its channel's line, whenever it's waiting. The lowest goes first.
   place: Int,
   key: u64?,
+  channel: Channel,
   // Whether a later message has had the same channel and key.
   is_outdated: Bool = false,
   // The packets that have carried it, oldest first.
@@ -329,7 +329,7 @@ pub fn Outbox.fill(
     if entry.packets.is_empty() { entry.first_sent = now }
     entry.packets.push(packet)
     _ = @trips.put((packet, id), ())
-    @waiting.leave(entry.spot())
+    @waiting.remove_first(channel)
   }
 
   chosen
@@ -466,8 +466,7 @@ pub fn Outbox.repeat_oldest(edit self) {
 
 // The first trip of any pending message, outdated or not, in this packet or a later one.
 fn Outbox.first_trip_from(self, packet: Int) -> Trip? {
-  current = @trips.iter().at_least((packet, 0)).first()?.key
-  outdated = @outdated_trips.iter().at_least((packet, 0)).first()?.key
+  (current, outdated) = (first_from(@trips, packet), first_from(@outdated_trips, packet))
   if current is some(a) and outdated is some(b) { min(a, b) } else { current else outdated }
 }
 
@@ -493,6 +492,12 @@ fn Outbox.settle(edit self, id: Int) -> Message {
   }
 
   entry.message
+}
+
+// It's usually the first of all, which takes no search.
+fn first_from(trips: Trips, packet: Int) -> Trip? {
+  first = try trips.first()?.key
+  if first.0 >= packet { first } else { trips.iter().at_least((packet, 0)).first()?.key }
 }
 
 // The ids of the messages that have a trip in this packet, in order.

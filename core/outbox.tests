@@ -84,14 +84,14 @@ test "a small message doesn't overtake a large one" {
 
 test "another channel's small message doesn't fill a gap either" {
   var outbox = Outbox.new()
-  for channel, size in [60, 50, 10] { _ = outbox.queue(0, size, none, channel) }
+  for channel, size in [60, 50, 10] { _ = outbox.queue(0, size, none, u8(channel)) }
   expect ids(outbox.send(0, 100)) == [0]
   expect ids(outbox.send(1, 100)) == [1, 2]
 }
 
 test "a lost message goes back to its own line, ahead of newer ones" {
   var outbox = Outbox.new()
-  for channel in [3, 3, 3, 1] { _ = outbox.queue(0, 50, none, channel) }
+  for channel in [3, 3, 3, 1] { _ = outbox.queue(0, 50, none, u8(channel)) }
   expect ids(outbox.send(0, 100)) == [3, 0]
   outbox.resend(0)
   expect outbox.waiting.counts() == [0, 1, 0, 3, 0, 0, 0, 0]

@@ -4,7 +4,8 @@ import ./flight { PacketSize }
 
 pub const channel_count = 8
 
-pub type Channel = Int where 0 <= it < channel_count
+// A byte keeps the record of each pending message small, which shows in the time that one takes.
+pub type Channel = u8 where it < channel_count
 pub type Weight = Int where 1 <= it <= 16
 
 // Debts are counted in these parts of a byte. Every weight divides it, so nothing is ever rounded.
@@ -28,7 +29,7 @@ pub fn Shares.choose(self, waiting: [Int; channel_count]) -> Channel? {
   for channel in 0..channel_count {
     if waiting[channel] == 0 { continue }
     if best is some(other) and @debts[other] <= @debts[channel] { continue }
-    best = channel
+    best = u8(channel)
   }
 
   best
