@@ -1,5 +1,5 @@
-// A small game server that sends positions and chat to one player over UDP, on the loopback address.
-// The player is in this process too, and drops every seventh packet.
+// A small game server that sends positions, chat and a map to one player over UDP, on the loopback
+// address. The player is in this process too, and drops every seventh packet.
 #define _POSIX_C_SOURCE 200809L
 #include <arpa/inet.h>
 #include <poll.h>
@@ -11,14 +11,18 @@
 #include <unistd.h>
 #include "datagram.h"
 
-enum { MS = 1000, TICK = 16 * MS, TICKS = 60, POSITION_LIFETIME = TICK, TICKS_PER_CHAT = 5 };
-enum { PATIENCE = 30000 * MS };
+enum { MS = 1000, TICK = 16 * MS, TICKS = 60, PATIENCE = 30000 * MS };
+enum { OBJECTS = 4, POSITION_LIFETIME = 4 * TICK, TICKS_PER_CHAT = 5, MAP_PIECES = 1000 };
+enum { CHATS = TICKS / TICKS_PER_CHAT, MESSAGES = TICKS * OBJECTS + CHATS + MAP_PIECES };
+
+// Each kind of message has its own channel, so that the map doesn't hold the others back.
+typedef enum { CHAT, POSITION, MAP } Channel;
 
 // The wire format is the server's own. A packet is its number followed by these, and an
 // acknowledgment is an array of datagram_Range. A real one would fix the byte order.
 typedef struct {
   int64_t id;
-  bool is_chat;
+  uint8_t channel;
   char text[55];
 } Frame;
 
@@ -46,19 +50,23 @@ static datagram_Moment now(void) {
 typedef struct {
   int socket;
   datagram_Sender sender;
-  int acknowledged, expired, lost;
+  int acknowledged, expired, replaced, lost;
 } Server;
 
 // The frame's address is its tag, so it has to live until the sender reports an event for it.
-static void queue_text(Server *server, bool is_chat, int tick) {
+// `number` is that of the chat line, the object or the piece of the map.
+static void queue_frame(Server *server, Channel channel, int number, int tick) {
+  static const char *names[] = {[CHAT] = "chat", [POSITION] = "position", [MAP] = "map piece"};
   Frame *frame = calloc(1, sizeof *frame);
   check(frame != NULL, "allocating a frame");
-  frame->is_chat = is_chat;
-  snprintf(frame->text, sizeof frame->text, "%s from tick %d", is_chat ? "chat" : "position", tick);
+  frame->channel = channel;
+  snprintf(frame->text, sizeof frame->text, "%s %d from tick %d", names[channel], number, tick);
 
-  datagram_IntOrNone expires_at = {.is_some = !is_chat, .value = now() + POSITION_LIFETIME};
-  datagram_IntOrBadMessage id =
-      datagram_Sender_queue(&server->sender, (uintptr_t)frame, sizeof *frame, expires_at);
+  // A position's key is its object, so that a newer one replaces it.
+  datagram_U64OrNone key = {.is_some = channel == POSITION, .value = (uint64_t)number};
+  datagram_IntOrNone expires_at = {.is_some = channel == POSITION, .value = now() + POSITION_LIFETIME};
+  datagram_IntOrBadMessage id = datagram_Sender_queue_on(&server->sender, channel, key, (uintptr_t)frame,
+                                                         sizeof *frame, expires_at);
   check(id.kind == datagram_IntOrBadMessage_ok, "queueing a message");
   frame->id = id.ok;
 }
@@ -100,6 +108,10 @@ static void handle_events(Server *server) {
         free((Frame *)(uintptr_t)next.value.expired.tag);
         server->expired++;
         break;
+      case datagram_Event_replaced:
+        free((Frame *)(uintptr_t)next.value.replaced.tag);
+        server->replaced++;
+        break;
       case datagram_Event_packet_lost:
         server->lost++;
         break;
@@ -125,8 +137,8 @@ static void drop_player(Server *server) {
 // ---- The player ----
 
 typedef struct {
-  int socket, packets, chats;
-  bool has_message[2 * TICKS];
+  int socket, packets, chats, map_pieces;
+  bool has_message[MESSAGES];
   // The latest runs of packets that arrived, newest first.
   datagram_Range ranges[MAX_RANGES];
   size_t range_count;
@@ -138,13 +150,15 @@ static void read_packet(Player *player) {
   check(size >= (ssize_t)sizeof wire.number, "receiving a packet");
   if (++player->packets % 7 == 0) return;
 
-  // A message can arrive twice, if its first packet was only late.
+  // A message can arrive twice, if its first packet was only late. An object's positions can arrive
+  // out of order too, so a real player would keep the one with the highest id.
   for (size_t i = 0; i < ((size_t)size - sizeof wire.number) / sizeof(Frame); i++) {
     Frame *frame = &wire.frames[i];
-    check(0 <= frame->id && frame->id < 2 * TICKS, "a message has a known id");
+    check(0 <= frame->id && frame->id < MESSAGES, "a message has a known id");
     if (player->has_message[frame->id]) continue;
     player->has_message[frame->id] = true;
-    if (!frame->is_chat) continue;
+    if (frame->channel == MAP) player->map_pieces++;
+    if (frame->channel != CHAT) continue;
     player->chats++;
     printf("Packet %2lld: %.*s\n", (long long)wire.number, (int)sizeof frame->text, frame->text);
   }
@@ -189,12 +203,16 @@ int main(void) {
   check(made.kind == datagram_SenderOrBadSetting_ok, "making a sender");
 
   Server server = {.socket = sockets[0], .sender = made.ok};
+  datagram_NothingOrBadChannel weighted = datagram_Sender_set_weight(&server.sender, POSITION, 4);
+  check(weighted.kind == datagram_NothingOrBadChannel_ok, "setting a weight");
+  for (int piece = 0; piece < MAP_PIECES; piece++) queue_frame(&server, MAP, piece, 0);
+
   Player player = {.socket = sockets[1]};
   datagram_Moment next_tick = now();
   for (int tick = 0;;) {
     if (tick < TICKS && now() >= next_tick) {
-      queue_text(&server, false, tick);
-      if (tick % TICKS_PER_CHAT == 0) queue_text(&server, true, tick);
+      for (int object = 0; object < OBJECTS; object++) queue_frame(&server, POSITION, object, tick);
+      if (tick % TICKS_PER_CHAT == 0) queue_frame(&server, CHAT, tick / TICKS_PER_CHAT, tick);
       tick++;
       next_tick += TICK;
     }
@@ -219,11 +237,12 @@ int main(void) {
   }
 
   drop_player(&server);
-  printf("%d packets were lost. %d messages were acknowledged, and %d expired.\n", server.lost,
-         server.acknowledged, server.expired);
-  check(player.chats == TICKS / TICKS_PER_CHAT, "every chat line arrives");
-  check(server.acknowledged + server.expired == TICKS + player.chats, "every frame is freed");
-  printf("All %d chat lines arrived.\n", player.chats);
+  printf("%d packets were lost. %d messages were acknowledged, %d expired, and %d were replaced.\n",
+         server.lost, server.acknowledged, server.expired, server.replaced);
+  check(player.chats == CHATS, "every chat line arrives");
+  check(player.map_pieces == MAP_PIECES, "the whole map arrives");
+  check(server.acknowledged + server.expired + server.replaced == MESSAGES, "every frame is freed");
+  printf("All %d chat lines arrived, and so did the map.\n", player.chats);
 
   close(sockets[0]);
   close(sockets[1]);
