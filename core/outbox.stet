@@ -329,7 +329,7 @@ pub fn Outbox.fill(
     if entry.packets.is_empty() { entry.first_sent = now }
     entry.packets.push(packet)
     _ = @trips.put((packet, id), ())
-    @waiting.remove_first(channel)
+    @waiting.leave_first(entry.spot())
   }
 
   chosen

@@ -19,14 +19,40 @@ pub type Shares {
   pub readonly debts: [Debt; channel_count] = [0; channel_count],
 }
 
+// Whether the first channel has less debt, or as much and no higher a number.
+pub spec fn Shares.is_no_later(self, channel: Channel, other: Channel) -> Bool {
+  @debts[channel] < @debts[other] or (@debts[channel] == @debts[other] and channel <= other)
+}
+
+// A message's bytes over its channel's weight, in parts of a byte.
+pub spec fn share(size: Int, weight: Weight) -> Int {
+  claim result * weight == max(size, 1) * 720_720
+  claim 0 < result <= max(size, 1) * 720_720
+
+  max(size, 1) * (720_720 / weight)
+}
+
 pub fn Shares.new() -> Shares { Shares {} }
 
 pub fn Shares.set_weight(edit self, channel: Channel, weight: Weight) { @weights[channel] = weight }
 
 // The channel whose turn it is, given how many messages are waiting on each.
 pub fn Shares.choose(self, waiting: [Int; channel_count]) -> Channel? {
+  claim every other: Channel {
+    waiting[other] == 0 or (result is some(chosen) and @is_no_later(chosen, other))
+  }
+
+  claim if result is some(chosen) { waiting[chosen] != 0 }
+
   var best: Channel? = none
   for channel in 0..channel_count {
+    invariant if best is some(chosen) { waiting[chosen] != 0 and chosen < channel }
+    invariant every other: Channel {
+      other >= channel
+        or waiting[other] == 0
+        or (best is some(chosen) and @is_no_later(chosen, other))
+    }
+
     if waiting[channel] == 0 { continue }
     if best is some(other) and @debts[other] <= @debts[channel] { continue }
     best = u8(channel)
@@ -38,10 +64,16 @@ pub fn Shares.choose(self, waiting: [Int; channel_count]) -> Channel? {
 // Records that the chosen channel has sent a message. No debt falls below 0, so a channel that's
 // idle saves nothing up.
 pub fn Shares.charge(edit self, channel: Channel, size: PacketSize) {
+  claim @weights == old @weights
+  claim @debts[channel] == share(size, @weights[channel])
+  claim every other: Channel {
+    other == channel or @debts[other] == max((old @debts)[other] - (old @debts)[channel], 0)
+  }
+
   least = @debts[channel]
   for other in 0..channel_count { @debts[other] = max(@debts[other] - least, 0) }
   @debts[channel] = cost(size, @weights[channel])
 }
 
 // An empty message counts as a byte, or else a stream of them would never give up the turn.
-fn cost(size: PacketSize, weight: Weight) -> Debt { max(size, 1) * parts_per_byte / weight }
+fn cost(size: PacketSize, weight: Weight) -> Debt { max(size, 1) * (parts_per_byte / weight) }
