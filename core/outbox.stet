@@ -3,7 +3,7 @@
 import sorted
 import ./flight { PacketSize, Range }
 import ./lines { Lines, Spot, Waiter }
-import ./shares { Channel, Shares }
+import ./shares { Channel, Shares, Weight, share }
 
 // A message, without its payload, which stays with the server.
 pub data Message {
@@ -49,6 +49,11 @@ fn Pending.waiter(self) -> Waiter { Waiter { id: @message.id, size: @message.siz
 
 pub spec fn Pending.has_expired(self, now: Moment) -> Bool {
   @expires_at is some(time) and time <= now
+}
+
+// Whether a message with this channel and key outdates this one.
+pub spec fn Pending.is_named(self, channel: Int, key: u64?) -> Bool {
+  key is not none and @key == key and @channel == channel
 }
 
 pub spec fn Pending.was_in(self, range: Range) -> Bool {
@@ -178,6 +183,62 @@ pub spec fn Outbox.has_settled(self, before: Outbox, message: Message) -> Bool {
   before.pending.get(message.id)?.message == message and not @pending.has(message.id)
 }
 
+// Whether just the messages with this channel and key were outdated, and just those of them that
+// were waiting were settled.
+pub spec fn Outbox.has_outdated(self, before: Outbox, channel: Int, key: u64?) -> Bool {
+  every id, entry in before.pending {
+    if not entry.is_named(channel, key) {
+      @pending.get(id) == entry
+    } else if before.waiting.has(entry.spot()) {
+      not @pending.has(id)
+    } else {
+      @pending.get(id) == Pending { ..entry, is_outdated: true }
+    }
+  }
+}
+
+// Whether this is the place of the waiting message with this channel and key, or none if there's
+// none.
+pub spec fn Outbox.hands_over(self, channel: Int, key: u64?, place: Int?) -> Bool {
+  match place {
+    some(_) => any _, entry in @pending {
+      entry.is_named(channel, key) and @waiting.has(entry.spot()) and entry.place == place
+    }
+    none => every _, entry in @pending {
+      not (entry.is_named(channel, key) and @waiting.has(entry.spot()))
+    }
+  }
+}
+
+// The bytes of these messages that are on this channel, over its weight.
+pub spec fn Outbox.share_of(self, messages: [Message], channel: Channel, weight: Weight) -> Int {
+  messages.sum(message => if @pending.get(message.id)?.channel == channel {
+    share(message.size, weight)
+  } else {
+    0
+  })
+}
+
+// Whether, of any two channels that are left waiting, one's lead over the other moved by just the
+// difference in what they sent, each over its weight.
+pub spec fn Outbox.charged_fairly(
+  self,
+  before: Outbox,
+  sent: [Message],
+  earlier: Shares,
+  shares: Shares,
+) -> Bool {
+  every a: Channel {
+    every b: Channel {
+      if @waiting.is_waiting_on(a) and @waiting.is_waiting_on(b) {
+        shares.lead(a, b) - earlier.lead(a, b)
+          == before.share_of(sent, a, earlier.weights[a])
+            - before.share_of(sent, b, earlier.weights[b])
+      }
+    }
+  }
+}
+
 type Outcome = acknowledged | expired | replaced
 
 // Whether the events gained one for each message that was settled, with this outcome, and no other.
@@ -201,7 +262,7 @@ spec fn Outbox.reports(
 
   has_right_events and every id: Int {
     releases(events, id) + Int(@pending.has(id))
-      == releases(earlier, id) + Int(before.pending.has(id))
+      == releases(earlier, id) + Int(before.pending.has(id)) + Int(before.next_id <= id < @next_id)
   }
 }
 
@@ -235,9 +296,14 @@ pub fn Outbox.add(
     and @waiting.has(entry.spot())
     and entry.packets.is_empty()
     and entry.first_sent is none
-  claim every other: Int {
-    other == result or key is not none or @pending.get(other) == (old @pending).get(other)
+  claim @has_outdated(old self, channel, key)
+  claim every id: Int {
+    id == result or (old @pending).has(id) or not @pending.has(id)
   }
+
+  claim @reports(old self, old events.items(), events.items(), :replaced)
+  claim @pending.get(result) is some(entry)
+    and (old self).hands_over(channel, key, if entry.place == result { none } else { entry.place })
 
   id = @next_id
   place = @outdate(channel, key, edit events) else id
@@ -253,6 +319,17 @@ pub fn Outbox.add(
 // Outdates the message with this channel and key, if there is one. If it was waiting, it's settled,
 // and its place is returned.
 fn Outbox.outdate(edit self, channel: Channel, key: u64?, edit events: Deque<Event>) -> Int? {
+  claim @has_outdated(old self, channel, key)
+  claim every id: Int { (old @pending).has(id) or not @pending.has(id) }
+  claim @keeps_waiting(old self) and @next_id == old @next_id
+  claim @reports(old self, old events.items(), events.items(), :replaced)
+  claim (old self).hands_over(channel, key, result)
+  claim if result is some(place) {
+    place < @next_id and every _, entry in @pending { entry.place != place }
+  }
+
+  claim every _, entry in @pending { entry.is_outdated or not entry.is_named(channel, key) }
+
   name: (Int, u64) = (channel, try key)
   id = try @newest.get(name)
   edit entry = @pending.get(id) else never
@@ -265,7 +342,7 @@ fn Outbox.outdate(edit self, channel: Channel, key: u64?, edit events: Deque<Eve
   entry.is_outdated = true
   _ = @newest.swap_remove(name)
   remove_trips(edit @trips, entry.packets, id)
-  for packet in entry.packets { _ = @outdated_trips.put((packet, id), ()) }
+  add_trips(edit @outdated_trips, entry.packets, id)
   none
 }
 
@@ -288,6 +365,11 @@ pub fn Outbox.fill(
   }
 
   claim @next_id == old @next_id
+  claim every message in result { @pending.get(message.id)?.is_outdated == false }
+
+  claim shares.weights == old shares.weights
+  claim if (old shares).owe_at_most(max(room, 1)) { shares.owe_at_most(max(room, 1)) }
+  claim @charged_fairly(old self, result, old shares, shares)
 
   // It takes the first waiting messages of each line, and stops only at one that doesn't fit.
   claim every message in result { @is_ahead_of_its_line(@pending[message.id]) }
@@ -314,10 +396,14 @@ pub fn Outbox.fill(
     invariant every message in chosen {
       @pending.get(message.id) is some(each)
         and each.message == message
+        and not each.is_outdated
         and @is_ahead_of_its_line(each)
     }
 
     invariant chosen.size > 0 or identical(self, old self)
+    invariant shares.weights == old shares.weights
+    invariant if (old shares).owe_at_most(max(room, 1)) { shares.owe_at_most(max(room, 1)) }
+    invariant @charged_fairly(old self, chosen, old shares, shares)
 
     id = @waiting.first(channel) else never
     edit entry = @pending.get(id) else never
@@ -446,7 +532,25 @@ pub fn Outbox.resend(edit self, packet: Int) {
 
 // Settles the outdated messages of a lost packet, apart from any that a later packet has carried.
 pub fn Outbox.replace_lost(edit self, packet: Int, edit events: Deque<Event>) {
-  for id in carried_by(@outdated_trips, packet) {
+  claim every id, entry in @pending { (old @pending).get(id) == entry }
+  claim every id, entry in old @pending {
+    @pending.has(id) == not (entry.is_outdated and entry.packets.last() == packet)
+  }
+
+  claim @keeps_waiting(old self)
+  claim @next_id == old @next_id
+  claim @reports(old self, old events.items(), events.items(), :replaced)
+
+  ids = carried_by(@outdated_trips, packet)
+  for at, id in ids {
+    invariant every key, entry in @pending { (old @pending).get(key) == entry }
+    invariant every key, entry in old @pending {
+      @pending.has(key) == not (ids[..at].has(key) and entry.packets.last() == packet)
+    }
+
+    invariant @keeps_waiting(old self) and @next_id == old @next_id
+    invariant @reports(old self, old events.items(), events.items(), :replaced)
+
     entry = @pending.get(id) else never
     if entry.packets.last() == packet { events.push_back(:replaced(@settle(id))) }
   }
@@ -466,6 +570,16 @@ pub fn Outbox.repeat_oldest(edit self) {
 
 // The first trip of any pending message, outdated or not, in this packet or a later one.
 fn Outbox.first_trip_from(self, packet: Int) -> Trip? {
+  claim if result is some((number, id)) {
+    number >= packet and @pending.get(id) is some(entry) and entry.packets.has(number)
+  }
+
+  claim every _, entry in @pending {
+    every number in entry.packets {
+      number < packet or (result is some(trip) and trip.0 <= number)
+    }
+  }
+
   (current, outdated) = (first_from(@trips, packet), first_from(@outdated_trips, packet))
   if current is some(a) and outdated is some(b) { min(a, b) } else { current else outdated }
 }
@@ -496,15 +610,65 @@ fn Outbox.settle(edit self, id: Int) -> Message {
 
 // It's usually the first of all, which takes no search.
 fn first_from(trips: Trips, packet: Int) -> Trip? {
+  proved require trips.is_valid()
+
+  claim if result is some(trip) { trips.has(trip) and trip.0 >= packet }
+  claim every trip: Trip {
+    if trips.has(trip) and trip.0 >= packet and trip.1 >= 0 {
+      result is some(found) and found.0 <= trip.0
+    }
+  }
+
   first = try trips.first()?.key
   if first.0 >= packet { first } else { trips.iter().at_least((packet, 0)).first()?.key }
 }
 
 // The ids of the messages that have a trip in this packet, in order.
 fn carried_by(trips: Trips, packet: Int) -> List<Int> {
+  proved require trips.is_valid()
+
+  claim every id: Int { id < 0 or not trips.has((packet, id)) or result.has(id) }
+  claim every id in result { trips.has((packet, id)) }
+  claim every i in 0..result.size {
+    every j in 0..i { result[j] < result[i] }
+  }
+
   trips.iter().at_least((packet, 0)).at_most((packet, Int.max_value())).map((trip, _) => trip.1)
 }
 
+fn add_trips(edit trips: Trips, packets: [Int], id: Int) {
+  proved require trips.is_valid()
+
+  claim trips.is_valid()
+  claim every trip: Trip {
+    trips.has(trip) == ((old trips).has(trip) or (trip.1 == id and packets.has(trip.0)))
+  }
+
+  for at, packet in packets {
+    invariant trips.is_valid()
+    invariant every trip: Trip {
+      trips.has(trip) == ((old trips).has(trip) or (trip.1 == id and packets[..at].has(trip.0)))
+    }
+
+    _ = trips.put((packet, id), ())
+  }
+}
+
 fn remove_trips(edit trips: Trips, packets: [Int], id: Int) {
-  for packet in packets { _ = trips.remove((packet, id)) }
+  proved require trips.is_valid()
+
+  claim trips.is_valid()
+  claim every trip: Trip {
+    trips.has(trip) == ((old trips).has(trip) and not (trip.1 == id and packets.has(trip.0)))
+  }
+
+  for at, packet in packets {
+    invariant trips.is_valid()
+    invariant every trip: Trip {
+      trips.has(trip)
+        == ((old trips).has(trip) and not (trip.1 == id and packets[..at].has(trip.0)))
+    }
+
+    _ = trips.remove((packet, id))
+  }
 }

@@ -24,6 +24,16 @@ pub spec fn Shares.is_no_later(self, channel: Channel, other: Channel) -> Bool {
   @debts[channel] < @debts[other] or (@debts[channel] == @debts[other] and channel <= other)
 }
 
+// How far the first channel is ahead of the other.
+pub spec fn Shares.lead(self, channel: Channel, other: Channel) -> Int {
+  @debts[channel] - @debts[other]
+}
+
+// Whether no channel's debt is more than this many bytes.
+pub spec fn Shares.owe_at_most(self, bytes: Int) -> Bool {
+  every channel: Channel { @debts[channel] <= bytes * 720_720 }
+}
+
 // A message's bytes over its channel's weight, in parts of a byte.
 pub spec fn share(size: Int, weight: Weight) -> Int {
   claim result * weight == max(size, 1) * 720_720
