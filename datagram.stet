@@ -5,7 +5,7 @@
 must only panic explicitly
 
 import ./core/flight { BadAck, Flight, PacketSize, Range, covers }
-import ./core/outbox { Event, Message, Outbox, releases }
+import ./core/outbox { Event, Message, Outbox, Pending, releases }
 import ./core/pacer { Pacer, Rate }
 import ./core/probes { Probes }
 import ./core/round_trip { RoundTrip }
@@ -125,8 +125,7 @@ pub type Sender {
 
   // **Nothing forgotten.** Each pending message is waiting to be sent, or else is in flight.
   claim every _, entry in @outbox.pending {
-    @outbox.waiting.has(entry.spot())
-      or (entry.packets.last() is some(number) and @flight.packets.has(number))
+    @outbox.waiting.has(entry.spot()) or @is_in_flight(entry)
   }
 
   // **Nothing forgotten.** Each fits in a packet, so none can block the queue.
@@ -152,10 +151,29 @@ pub type Sender {
       and every id, entry in @outbox.pending { (old @outbox.pending).get(id) == entry }
   }
 
-  // **Nothing forgotten.** Without an acknowledgment, a message is only given up when it expires.
-  claim every method except [on_ack] {
-    every id, entry in old @outbox.pending { @outbox.pending.has(id) or entry.has_expired(@now) }
+  // **Nothing forgotten.** Without an acknowledgment or a newer message, one is only given up when
+  // it expires, or when it's outdated and lost.
+  claim every method except [on_ack, queue_on] {
+    every id, entry in old @outbox.pending {
+      @outbox.pending.has(id) or entry.has_expired(@now) or @is_outdated_and_lost(entry)
+    }
   }
+
+  // **No stale state.** Of two messages for one object, the older is outdated. One with no key
+  // never is.
+  claim every id, entry in @outbox.pending {
+    every later_id, later in @outbox.pending {
+      entry.is_outdated or later_id <= id or not later.is_named(entry.channel, entry.key)
+    }
+  }
+
+  claim every _, entry in @outbox.pending { entry.key is not none or not entry.is_outdated }
+
+  // **No starving.** No channel's debt is over one packet, so its lead over another can't move by
+  // more than two. Only sending moves it, and next_packet says by how much.
+  claim @shares.owe_at_most(@settings.max_packet_size - @settings.header_size)
+  claim every method except [next_packet] { @shares.debts == old @shares.debts }
+  claim every method except [set_weight] { @shares.weights == old @shares.weights }
 
   // **No flooding.** A probe is due only once its wait is over, and never before a probe timeout.
   claim if @probes.is_due { @now >= @probe_deadline() }
@@ -176,7 +194,7 @@ pub type Sender {
   }
 
   // **Told which.** The events say what happened, and each stays until the server reads it.
-  claim every method except [on_ack, next_event] { @tells_what_happened(old self, []) }
+  claim every method except [on_ack, queue_on, next_event] { @tells_what_happened(old self, []) }
   claim every method except [next_event] { @told == old @told }
 
   // **One slowdown.**
@@ -186,6 +204,15 @@ pub type Sender {
   claim every method except [on_ack] {
     @window.bytes <= old @window.bytes and @window.credit <= old @window.credit
   }
+
+// Whether the last packet that carried this message is in flight.
+spec fn Sender.is_in_flight(self, entry: Pending) -> Bool {
+  entry.packets.last() is some(number) and @flight.packets.has(number)
+}
+
+spec fn Sender.is_outdated_and_lost(self, entry: Pending) -> Bool {
+  entry.is_outdated and not @is_in_flight(entry)
+}
 
 // Whether the packets that have left the flight are just the acknowledged ones and the lost ones.
 spec fn Sender.drops_just_the_lost(self, before: Sender, acknowledged: [Range]) -> Bool {
@@ -224,7 +251,10 @@ spec fn Sender.tells_what_happened(self, before: Sender, acknowledged: [Range]) 
         and before.outbox.pending[message.id].was_in_any(acknowledged)
       :expired(message) => @outbox.has_settled(before.outbox, message)
         and not before.outbox.pending[message.id].was_in_any(acknowledged)
+        and before.outbox.pending[message.id].has_expired(@now)
       :replaced(message) => @outbox.has_settled(before.outbox, message)
+        and not before.outbox.pending[message.id].was_in_any(acknowledged)
+        and not before.outbox.pending[message.id].has_expired(@now)
         and before.outbox.pending[message.id].is_outdated
       :packet_lost(number) => @has_lost(before, acknowledged, number)
     }
@@ -292,6 +322,10 @@ export fn Sender.new(settings: Settings, now: Moment) -> Sender fails BadSetting
       and result.window.slowdowns == 0
       and result.window.burst_end == 0
       and result.window.credit == 0
+  }
+
+  claim if succeeds {
+    result.shares.weights == [1; 8] and result.shares.debts == [0; 8]
   }
 
   if not 1 <= settings.max_packet_size <= 65_535 { fail :max_packet_size }
@@ -372,10 +406,26 @@ export fn Sender.queue_on(
       and is_expiry_for(entry.expires_at, expires_at)
   }
 
+  // **No stale state.** It outdates just the messages with its channel and key. One that was
+  // waiting is replaced, and hands over its place. Otherwise the new message goes last.
+  claim if succeeds { @outbox.has_outdated(old @outbox, channel, key) }
   claim every id: Int {
-    id == old @outbox.next_id
-      or key is not none
-      or @outbox.pending.get(id) == (old @outbox.pending).get(id)
+    id == old @outbox.next_id or (old @outbox.pending).has(id) or not @outbox.pending.has(id)
+  }
+
+  claim if succeeds {
+    @outbox.pending.get(result) is some(entry)
+      and (old @outbox).hands_over(
+        channel,
+        key,
+        if entry.place == result { none } else { entry.place },
+      )
+  }
+
+  // **Told which.**
+  claim every event: Event {
+    is_new = event is :replaced(message) and @outbox.has_settled(old @outbox, message)
+    @events.items().count_of(event) == (old @events).items().count_of(event) + Int(is_new)
   }
 
   if size < 0 { fail :negative_size }
@@ -387,8 +437,15 @@ export fn Sender.queue_on(
 // Sets a channel's weight, which is from 1 to 16, and is 1 at first. The channels that have
 // messages waiting share the link in proportion to their weights.
 export fn Sender.set_weight(edit self, channel: Int, weight: Int) fails BadChannel {
+  claim terminates
   claim succeeds == (0 <= channel <= 7 and 1 <= weight <= 16)
   claim if fails { identical(self, old self) }
+  claim identical(@outbox, old @outbox)
+  claim if succeeds {
+    every other: Channel {
+      @shares.weights[other] == if other == channel { weight } else { (old @shares).weights[other] }
+    }
+  }
 
   known = Channel.of(channel) else fail :no_such_channel
   @shares.set_weight(known, Weight.of(weight) else fail :bad_weight)
@@ -396,7 +453,9 @@ export fn Sender.set_weight(edit self, channel: Int, weight: Int) fails BadChann
 
 // Reads a channel's weight, and how much is waiting on it.
 export fn Sender.channel_stats(self, channel: Int) -> ChannelStats fails BadChannel {
+  claim terminates
   claim succeeds == (0 <= channel <= 7)
+  claim if succeeds { result.weight == @shares.weights[channel] }
 
   known = Channel.of(channel) else fail :no_such_channel
   ChannelStats {
@@ -424,14 +483,15 @@ export fn Sender.next_packet(edit self, now: Moment) -> Packet? {
     result?.number == number or @flight.packets.get(number) == (old @flight.packets).get(number)
   }
 
-  // **No stale resend.** It has only pending messages that haven't expired. Just those record that
-  // it carried them, and no message is added.
+  // **No stale resend.** It has only pending messages that aren't expired or outdated. Just those
+  // record that it carried them, and no message is added.
   claim @now == max(old @now, now) and @outbox.next_id == old @outbox.next_id
   claim if result is some(packet) {
     every message in packet.messages {
       @outbox.pending.get(message.id) is some(entry)
         and entry.message == message
         and not entry.has_expired(@now)
+        and not entry.is_outdated
     }
   }
 
@@ -440,6 +500,12 @@ export fn Sender.next_packet(edit self, now: Moment) -> Packet? {
       some(packet) => entry.follows(before, packet.number, @now, packet.messages)
       none => entry == before
     }
+  }
+
+  // **No starving.**
+  claim match result {
+    some(packet) => @outbox.charged_fairly(packet.messages, old @shares, @shares)
+    none => @shares.debts == old @shares.debts
   }
 
   // **No flooding.** A packet is never too large, and only a probe goes past the window.
@@ -484,7 +550,7 @@ export fn Sender.next_packet(edit self, now: Moment) -> Packet? {
   if @outbox.waiting.is_empty() { @outbox.repeat_oldest() }
 
   messages = @outbox.fill(@flight.next_number, @now, @room(), edit @shares)
-  size = @settings.header_size + messages.sum(message => message.size)
+  size = @settings.header_size + total_size(messages)
   number = @flight.send(size, @now)
   @probes.on_sent(@now)
   @window.on_sent(number, @flight.bytes)
@@ -523,11 +589,12 @@ export fn Sender.on_ack(edit self, now: Moment, ranges: [Range], delay_micros: u
     or any range in ranges { range.last == @flight.largest_acknowledged }
 
   // **No stale resend, and nothing forgotten.** It settles just the messages that were ever in a
-  // packet that it names, and those that have expired.
+  // packet that it names, those that have expired, and those that are outdated and lost.
   claim if succeeds { @now == max(old @now, now) }
   claim if succeeds {
     every id, entry in old @outbox.pending {
-      @outbox.pending.has(id) == not (entry.was_in_any(ranges) or entry.has_expired(@now))
+      @outbox.pending.has(id)
+        == not (entry.was_in_any(ranges) or entry.has_expired(@now) or @is_outdated_and_lost(entry))
     }
   }
 
@@ -711,7 +778,12 @@ fn Sender.advance(edit self, now: Moment) {
 }
 
 fn Sender.declare_losses(edit self) {
-  claim identical(@outbox.pending, old @outbox.pending)
+  proved require every _, entry in @outbox.pending { not entry.has_expired(@now) }
+
+  claim every id, entry in old @outbox.pending {
+    @outbox.pending.has(id) == not @is_outdated_and_lost(entry)
+  }
+
   claim @flight.largest_acknowledged == old @flight.largest_acknowledged
   claim every number: Int {
     number < @flight.largest_acknowledged
@@ -725,18 +797,32 @@ fn Sender.declare_losses(edit self) {
   lost = @flight.declare_losses(@now, @round_trip.loss_delay())
   @window.on_lost(lost, @flight.next_number, outage)
   for at, packet in lost {
-    invariant @outbox.keeps_waiting(old @outbox)
-    invariant every _, entry in @outbox.pending {
-      @outbox.waiting.has(entry.spot())
-        or every done in lost[..at] { entry.packets.last() != done.number }
+    invariant @outbox.keeps_waiting(old @outbox) and @outbox.next_id == old @outbox.next_id
+    invariant every id, entry in @outbox.pending { (old @outbox.pending).get(id) == entry }
+    invariant every id, entry in old @outbox.pending {
+      if any done in lost[..at] { entry.packets.last() == done.number } {
+        if entry.is_outdated {
+          not @outbox.pending.has(id)
+        } else {
+          @outbox.pending.has(id) and @outbox.waiting.has(entry.spot())
+        }
+      } else {
+        @outbox.pending.has(id)
+      }
     }
 
     invariant every id: Int {
-      releases(@events.items(), id) == releases(old @events.items(), id)
+      releases(@events.items(), id) + Int(@outbox.pending.has(id))
+        == releases(old @events.items(), id) + Int((old @outbox.pending).has(id))
     }
 
     invariant every event: Event {
-      is_new = event is :packet_lost(number) and any done in lost[..at] { done.number == number }
+      is_new = match event {
+        :packet_lost(number) => any done in lost[..at] { done.number == number }
+        :replaced(message) => @outbox.has_settled(old @outbox, message)
+        :acknowledged(_) | :expired(_) => false
+      }
+
       @events.items().count_of(event) == (old @events).items().count_of(event) + Int(is_new)
     }
 
@@ -776,6 +862,15 @@ fn Sender.max_probe_wait(self) -> Duration { @settings.max_probe_wait * 1us }
 
 // The bytes that a packet has for messages.
 fn Sender.room(self) -> PacketSize { @settings.max_packet_size - @settings.header_size }
+
+// This is a function of its own to keep the proof that it can't overflow quick.
+fn total_size(messages: [Message]) -> PacketSize {
+  proved require messages.sum(message => message.size) <= 65_535
+
+  claim result == messages.sum(message => message.size)
+
+  messages.sum(message => message.size)
+}
 
 // An expiry that the clock never reaches is none.
 fn on_clock(micros: Int?) -> Moment? { Moment.checked_from_micros(max(try micros, clock_start)) }

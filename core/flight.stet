@@ -200,6 +200,7 @@ pub fn Flight.declare_losses(edit self, now: Moment, loss_delay: Duration) -> Li
   }
 
   claim @next_number == old @next_number and @largest_acknowledged == old @largest_acknowledged
+  claim @bytes <= old @bytes
 
   var lost = List<Sent>()
   while @oldest_overtaken() is some(packet) {

@@ -221,20 +221,28 @@ pub spec fn Outbox.share_of(self, messages: [Message], channel: Channel, weight:
 
 // Whether, of any two channels that are left waiting, one's lead over the other moved by just the
 // difference in what they sent, each over its weight.
-pub spec fn Outbox.charged_fairly(
-  self,
-  before: Outbox,
-  sent: [Message],
-  earlier: Shares,
-  shares: Shares,
-) -> Bool {
+pub spec fn Outbox.charged_fairly(self, sent: [Message], earlier: Shares, shares: Shares) -> Bool {
+  opaque
+
   every a: Channel {
     every b: Channel {
       if @waiting.is_waiting_on(a) and @waiting.is_waiting_on(b) {
         shares.lead(a, b) - earlier.lead(a, b)
-          == before.share_of(sent, a, earlier.weights[a])
-            - before.share_of(sent, b, earlier.weights[b])
+          == @share_of(sent, a, earlier.weights[a]) - @share_of(sent, b, earlier.weights[b])
       }
+    }
+  }
+}
+
+// What some messages count for depends only on their channels.
+proof fn shares_agree(a: Outbox, b: Outbox, messages: [Message]) {
+  require every message in messages {
+    a.pending.get(message.id)?.channel == b.pending.get(message.id)?.channel
+  }
+
+  claim every channel: Channel {
+    every weight: Weight {
+      a.share_of(messages, channel, weight) == b.share_of(messages, channel, weight)
     }
   }
 }
@@ -369,7 +377,7 @@ pub fn Outbox.fill(
 
   claim shares.weights == old shares.weights
   claim if (old shares).owe_at_most(max(room, 1)) { shares.owe_at_most(max(room, 1)) }
-  claim @charged_fairly(old self, result, old shares, shares)
+  claim @charged_fairly(result, old shares, shares)
 
   // It takes the first waiting messages of each line, and stops only at one that doesn't fit.
   claim every message in result { @is_ahead_of_its_line(@pending[message.id]) }
@@ -403,8 +411,9 @@ pub fn Outbox.fill(
     invariant chosen.size > 0 or identical(self, old self)
     invariant shares.weights == old shares.weights
     invariant if (old shares).owe_at_most(max(room, 1)) { shares.owe_at_most(max(room, 1)) }
-    invariant @charged_fairly(old self, chosen, old shares, shares)
+    invariant @charged_fairly(chosen, old shares, shares)
 
+    spec before = self
     id = @waiting.first(channel) else never
     edit entry = @pending.get(id) else never
     if entry.message.size > left { break }
@@ -416,6 +425,7 @@ pub fn Outbox.fill(
     entry.packets.push(packet)
     _ = @trips.put((packet, id), ())
     @waiting.leave_first(entry.spot())
+    proof shares_agree(before, self, chosen)
   }
 
   chosen

@@ -30,6 +30,8 @@ pub fn Probes.on_timer(edit self, now: Moment, timeout: Duration, limit: Duratio
 
 // Records that a packet was sent. If a probe was due, this was it.
 pub fn Probes.on_sent(edit self, now: Moment) {
+  claim not @is_due and @last_sent == now and @unanswered == old @unanswered + Int(old @is_due)
+
   if @is_due { @unanswered += 1 }
   (@last_sent, @is_due) = (now, false)
 }
