@@ -654,14 +654,7 @@ fn add_trips(edit trips: Trips, packets: [Int], id: Int) {
     trips.has(trip) == ((old trips).has(trip) or (trip.1 == id and packets.has(trip.0)))
   }
 
-  for at, packet in packets {
-    invariant trips.is_valid()
-    invariant every trip: Trip {
-      trips.has(trip) == ((old trips).has(trip) or (trip.1 == id and packets[..at].has(trip.0)))
-    }
-
-    _ = trips.put((packet, id), ())
-  }
+  for packet in packets { _ = trips.put((packet, id), ()) }
 }
 
 fn remove_trips(edit trips: Trips, packets: [Int], id: Int) {
@@ -672,13 +665,5 @@ fn remove_trips(edit trips: Trips, packets: [Int], id: Int) {
     trips.has(trip) == ((old trips).has(trip) and not (trip.1 == id and packets.has(trip.0)))
   }
 
-  for at, packet in packets {
-    invariant trips.is_valid()
-    invariant every trip: Trip {
-      trips.has(trip)
-        == ((old trips).has(trip) and not (trip.1 == id and packets[..at].has(trip.0)))
-    }
-
-    _ = trips.remove((packet, id))
-  }
+  for packet in packets { _ = trips.remove((packet, id)) }
 }

@@ -57,11 +57,6 @@ pub fn Shares.choose(self, waiting: [Int; channel_count]) -> Channel? {
   var best: Channel? = none
   for channel in 0..channel_count {
     invariant if best is some(chosen) { waiting[chosen] != 0 and chosen < channel }
-    invariant every other: Channel {
-      other >= channel
-        or waiting[other] == 0
-        or (best is some(chosen) and @is_no_later(chosen, other))
-    }
 
     if waiting[channel] == 0 { continue }
     if best is some(other) and @debts[other] <= @debts[channel] { continue }
