@@ -11,8 +11,9 @@ in each packet. The socket, the payloads, the wire format and the clock stay wit
     cc -O2 -iquote out hosts/c/demo.c out/libdatagram.a -pthread -o out/demo
     out/demo
 
-[The demo](hosts/c/demo.c) is a whole caller to start from. It sends positions and chat over UDP to a
-player who drops every seventh packet. `out/datagram.h` describes each function, setting and failure.
+[The demo](hosts/c/demo.c) is a whole caller to start from. It sends positions, chat and a map over UDP,
+each on its own channel, to a player who drops every seventh packet. `out/datagram.h` describes each
+function, setting and failure.
 
 ## Use it
 
@@ -51,10 +52,10 @@ int main(void) {
 }
 ```
 
-After each `queue`, `on_ack` or `on_timer`, or a batch of them:
+After each `queue`, `queue_on`, `on_ack` or `on_timer`, or a batch of them:
 1. Call `next_packet` until it returns none, and send each packet at once.
-2. Call `next_event` until it returns none. Free a payload when its message is `acknowledged` or
-   `expired`.
+2. Call `next_event` until it returns none. Free a payload when its message is `acknowledged`,
+   `expired` or `replaced`.
 3. Set your timer for `next_timer`, and call `on_timer` when it goes off.
 
 Also:
@@ -81,7 +82,33 @@ Also:
 - Use each sender from one thread at a time.
 
 A message costs about a microsecond in all, with a thousand players or with a backlog of a million
-([load.c](hosts/c/load.c)). `stats` searches nothing, so it's cheap to read on each tick.
+([load.c](hosts/c/load.c)). Replacing one at random in such a backlog takes a few. `stats` and
+`channel_stats` search nothing, so they're cheap to read on each tick.
+
+## Channels and keys
+
+`queue` puts a message on channel 0, with no key. `queue_on` takes both:
+
+```c
+datagram_Sender_set_weight(sender, 1, 4);
+datagram_U64OrNone key = {.is_some = true, .value = object_id};
+datagram_Sender_queue_on(sender, 1, key, tag, size, (datagram_IntOrNone){.is_some = false});
+```
+
+There are eight channels, from 0 to 7, and each has its own line. Those with messages waiting share the
+link by their weights, so a download on one doesn't freeze the others. A weight is from 1 to 16, and is
+1 until you call `set_weight`. An idle channel saves nothing up. `channel_stats` gives a channel's
+weight, and the messages and bytes that are waiting on it. [NOTES.md](NOTES.md) has the exact order.
+
+A key is any 64-bit number, such as an object's. Queuing a message outdates any earlier pending one with
+the same channel and key, which is never sent again, even if the newer one expires.
+- If the older one is waiting, it's `replaced` at once. The newer one takes its place in line, so every
+  object gets its turn.
+- If it's in flight, it's acknowledged or expires as usual, or is `replaced` when its last packet is lost.
+- A replaced message may still have arrived, even after the newer one. So have the player keep the state
+  with the highest `id`.
+- A replaced message no longer counts for `unanswered_since`. So a player who refuses just the packets
+  with one object's updates may not show there, as long as you keep replacing them.
 
 ## What's proved
 
@@ -94,14 +121,22 @@ For every sequence of calls:
   was sent.
 - A message is never sent at or after its expiry, or after any packet that carried it was
   acknowledged, even one that had been declared lost.
+- A message is outdated just when a later one is queued with its channel and key, and it's never sent
+  after that. If it's waiting, it's settled at once, and the newer one takes its place in line. Otherwise
+  it stays pending until it's acknowledged, it expires or its last packet is lost.
 - A message is given up for no other reason. Until then it's waiting or in flight, and `next_timer`
   gives a time, which is no later than its expiry unless that has passed. `next_packet` holds a waiting
   message back only for the pacing, or while the window has no room for a full packet.
 - Each settled message gets exactly one event, with its own tag, and a pending one gets none. The event
-  is `acknowledged` if a packet that carried it was acknowledged while it was pending, and otherwise
-  `expired`. Each lost packet gets one `packet_lost`. No event is dropped before you read it, and
+  is `acknowledged` if a packet that carried it was acknowledged while it was pending. Otherwise it's
+  `expired` or `replaced`. Only a message whose expiry has come is `expired`, and only an outdated one is
+  `replaced`. Each lost packet gets one `packet_lost`. No event is dropped before you read it, and
   `pending_messages` lists each of the other messages once. So freeing payloads by these never leaks
   one, frees one twice, or frees one that will still be sent.
+- No channel starves. A debt is never more than one packet, and only sending changes it. When a packet
+  leaves two channels both waiting, the gap between their debts has moved by just the difference in the
+  bytes that they sent in it, each over its weight. So over any run of such packets, those bytes differ
+  by at most two full packets.
 - The window is cut just when a packet that was sent after the last slowdown is lost, and then to half
   or less, unless that's under two packets. So one burst of losses slows the sender once.
 - The window grows only on an acknowledgment, and in all by no more than the bytes that were
@@ -118,8 +153,9 @@ For every sequence of calls:
   that's still pending was first sent. It's none just if there's neither. No loss or resend moves a
   message's time.
 - An acknowledgment is refused just if it has a backward range or names a packet that was never sent,
-  and it then changes nothing. Settings and messages are refused just if they're out of range, and no
-  expiry is. `Sender_new` never panics, whatever the settings.
+  and it then changes nothing. Settings, messages, channels and weights are refused just if they're out
+  of range, and no expiry or key is. A refused call changes nothing. `Sender_new` never panics, whatever
+  the settings.
 - No call on a sender loops forever. Lookups, indexes and arithmetic are safe, apart from counters that
   would have to pass 2^63, which are checked at run time. So is the range of the current time that C
   passes.
@@ -129,6 +165,8 @@ Where the proofs stop:
   tested.
 - They don't say that `next_timer` wakes you in time for a loss, or for a probe that's due before the
   limit. So that a lost message is resent promptly is only tested.
+- The bound on two channels' shares leaves out the packet in which one's line runs out, and the points
+  partway through a packet. Those are only tested.
 - They're about the Stet source. The compiler and the C interface are trusted, and memory can run out.
 
 **The header disagrees, and it's wrong.** `datagram.h` lists the claims that begin with `every method`
@@ -148,9 +186,12 @@ a simulated path with loss, copies, reordering and outages. Along with examples,
 - That a message is resent only when its last packet is lost, or in a probe.
 - That `next_timer` gives the exact time of a loss or a probe, and is never early.
 - The order of messages and of events, and what a probe carries.
-- The round trip and the counts of messages in `stats`.
+- The round trip and the counts of messages in `stats`, and the counts in `channel_stats`.
+- Which failure a refused call names.
 - That messages do get through, soon after an outage too, and that a large transfer fills a link.
+- That state gets through beside a download, and that every object is updated on a link that's too slow.
 
 [Another test](tests/pacing.tests) measures the pacing from outside, on round trips from 0 to 255 ms.
-The programs in hosts/c test the C interface, with expiries and settings of every size, and time the
-library and its statistics under load.
+[A third](tests/fairness.tests) measures each channel's share from outside, after every message. The
+programs in hosts/c test the C interface, with expiries, settings, channels, weights and keys of every
+size, and time the library and its statistics under load.
