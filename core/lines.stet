@@ -1,6 +1,5 @@
 // Keeps the messages that are waiting to be sent, in a line for each channel.
 
-import arrays
 import sorted
 import ./flight { PacketSize, add_bytes }
 import ./shares { Channel, channel_count }
@@ -30,13 +29,15 @@ pub spec fn Lines.is_waiting_on(self, channel: Channel) -> Bool { @lines[channel
 pub fn Lines.new() -> Lines {
   claim every spot: Spot { not result.has(spot) }
 
-  Lines { lines: arrays.map([0; channel_count], _ => Line { waiters: sorted.SortedMap.new() }) }
+  Lines { lines: [Line { waiters: sorted.SortedMap.new() }; channel_count] }
 }
 
 pub fn Lines.counts(self) -> [Int; channel_count] {
   claim every channel: Channel { result[channel] == @lines[channel].waiters.size }
 
-  arrays.map(@lines, line => line.waiters.size)
+  var counts = [0; channel_count]
+  for channel, line in @lines { counts[channel] = line.waiters.size }
+  counts
 }
 
 pub fn Lines.bytes(self, channel: Channel) -> Int { @lines[channel].bytes }
