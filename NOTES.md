@@ -1,7 +1,10 @@
 # Notes
 
 ## Open questions
-None.
+- What should become of a pending message that a smaller packet size has no room for? It can't be sent
+  (rule 6) or given up (rule 5), so for now that size is refused. But if the path has really shrunk, such
+  a message never arrives, and unless it expires or is outdated, the size stays refused. Giving it back
+  to the server in a new kind of event would mend that, but would change rule 5.
 
 ## Rules that must always hold
 1. No packet number is used twice. They only rise, even when a message is sent again.
@@ -11,9 +14,11 @@ None.
 4. One burst of losses slows the sender only once.
 5. No message is forgotten. The sender keeps trying until it's acknowledged, it expires or it's
    outdated. Each settled message gets exactly one event: acknowledged, expired or replaced.
-6. The sender doesn't flood the path. No packet is too large, and only a probe goes past the window.
+6. The sender doesn't flood the path. No packet is larger than the size that the statistics show when
+   it's sent, and only a probe goes past the window.
 7. A peer that acknowledges a packet that was never sent changes nothing, and can't crash the server.
-8. No expiry, setting, channel, weight or key can abort the server. A refused call changes nothing.
+8. No expiry, setting, packet size, channel, weight or key can abort the server. A refused call changes
+   nothing.
 9. Once a probe is being timed, it's due no later than the longer of `max_probe_wait` and one probe
    timeout after the last packet. It's due no sooner than one probe timeout after it, unless the clock
    ends first.
@@ -21,7 +26,7 @@ None.
     later than when it was first sent.
 11. No channel starves. While two channels both have messages waiting and keep their weights, the bytes
     that each sends, divided by its weight, differ by at most two full packets. An empty message counts
-    as one byte.
+    as one byte. When the packet size changes, the count starts again, by the new size.
 12. An outdated message is never sent, and only an outdated message is ever `replaced`.
 
 ## Other rules that a server would notice
@@ -33,7 +38,9 @@ None.
   fit, the packet is complete, and no other fills the gap.
 - When a message goes in a packet, every debt falls by its channel's, but not below 0. Then its
   channel's rises by its size, counted as at least 1, over the weight. Resends and probes are chosen
-  and charged likewise. Nothing else changes a debt, not even a new weight.
+  and charged likewise. A new weight changes no debt.
+- A smaller packet size cuts any debt that's over the new size, less the header, down to that. Otherwise
+  a channel could wait for many of the new packets, against rule 11. Nothing else changes a debt.
 - A message with a key outdates any earlier pending one with the same channel and key, whatever
   either's expiry. That one stays outdated even if the newer one expires.
 - An outdated message that was waiting, for a first send or a resend, is `replaced` at once, and the
@@ -46,6 +53,13 @@ None.
 - A message that may expire is resent until it does, and resends have no limit.
 - A packet waits until the window has room for a full one, however small it is.
 - A message has to fit in one packet. Splitting a larger one is up to the server.
+- The server can set `max_packet_size` on a running sender, to more than the header's size and at most
+  65,535. From then on that's a full packet, for every packet, for new messages, and for the window and
+  the pacing. Setting the size that it already has changes nothing.
+- A size in that range is refused just if a message that may still be sent wouldn't fit, whether it's
+  waiting or in flight. One that's outdated, or has expired by the latest time given, doesn't count.
+- A new size sends nothing, gives no event and isn't a slowdown. The window keeps its bytes, but rises
+  to two full packets. Its growth so far, and how far it doubles, stay. So does a wait for the pacing.
 - A message expires at its time exactly, even in flight, and its packet still counts as in flight. If
   its acknowledgment is reported before its expiry has been noticed, it counts as acknowledged.
 - A time that's earlier than one already given counts as that one, so a receive timestamp may lag.
@@ -64,6 +78,8 @@ None.
   overtaken is still in flight.
 - A probe carries waiting messages. With none, it repeats the pending messages of the oldest packet
   that carried any, ignoring outdated ones throughout. With none of those, it's empty.
+- A probe that repeats messages takes them in the usual order, until one doesn't fit. The rest stay in
+  flight, and don't become waiting.
 - A peer's reported delay is believed only up to `max_ack_delay`.
 - The window starts at ten full packets. It doubles each round trip until the first loss, and then
   grows by a packet each round trip. It grows only while at least half of it is in use.
@@ -81,4 +97,4 @@ None.
   message was first sent, or none. A message that has never been sent doesn't count. One that waits for
   a resend does, and neither a loss nor a resend moves its time.
 - Queuing, replacing, sending, and reading the statistics or a channel stay cheap with a backlog of a
-  million.
+  million. So does setting the packet size, unless it's smaller, which looks at each pending message.
