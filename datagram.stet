@@ -547,9 +547,12 @@ export fn Sender.next_packet(edit self, now: Moment) -> Packet? {
   is_probe = @probes.is_due
   may_send = @send_time() is some(time) and time <= @now
   if not is_probe and not may_send { return none }
-  if @outbox.waiting.is_empty() { @outbox.repeat_oldest() }
 
+  is_repeat = @outbox.waiting.is_empty()
+  if is_repeat { @outbox.repeat_oldest() }
   messages = @outbox.fill(@flight.next_number, @now, @room(), edit @shares)
+  if is_repeat { @outbox.end_repeat() }
+
   size = @settings.header_size + total_size(messages)
   number = @flight.send(size, @now)
   @probes.on_sent(@now)

@@ -578,6 +578,13 @@ pub fn Outbox.repeat_oldest(edit self) {
   }
 }
 
+// Takes the messages that a probe had no room to repeat back out of line. They're still in flight.
+pub fn Outbox.end_repeat(edit self) {
+  claim @waiting.is_empty()
+
+  @waiting.clear()
+}
+
 // The first trip of any pending message, outdated or not, in this packet or a later one.
 fn Outbox.first_trip_from(self, packet: Int) -> Trip? {
   claim if result is some((number, id)) {

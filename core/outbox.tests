@@ -216,3 +216,14 @@ test "a probe repeats the oldest packet that has a message that isn't outdated" 
   outbox.repeat_oldest()
   expect ids(outbox.send(4, 100)) == [2]
 }
+
+test "what a probe has no room to repeat stays in flight, and is resent if its packet is lost" {
+  var outbox = outbox_of([40, 40, 10])
+  _ = outbox.send(0, 100)
+  outbox.repeat_oldest()
+  expect ids(outbox.send(1, 50)) == [0]
+  outbox.end_repeat()
+  expect outbox.waiting.is_empty() and outbox.waiting.bytes(0) == 0 and outbox.pending.size == 3
+
+  expect outbox.lose(0).is_empty() and ids(outbox.send(2, 50)) == [1, 2]
+}
