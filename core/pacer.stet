@@ -25,6 +25,9 @@ pub type Pacer {
 
 pub fn Pacer.new(packet_size: FullSize, burst: Burst) -> Pacer { Pacer { packet_size, burst } }
 
+// A wait that earlier packets have run up stays.
+pub fn Pacer.set_packet_size(edit self, size: FullSize) { @packet_size = size }
+
 // The next packet may go at this time.
 pub fn Pacer.ready_at(self) -> Moment {
   Moment.epoch() + Int(divide_up(@paid_until, nanos_per_micro)) * 1us

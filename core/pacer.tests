@@ -42,3 +42,18 @@ test "the slowest rate, with any burst, stops at the end of the clock" {
   pacer.on_sent(end, 65_535, Rate { bytes: 1, per: Duration.from_seconds(Int.max_value()) })
   expect pacer.ready_at() == end
 }
+
+test "a new packet size leaves the wait as it is, and the next burst counts by it" {
+  size = each(100, 5000)
+  var pacer = Pacer.new(1000, 4)
+  _ = pacer.flush(0)
+  pacer.set_packet_size(size)
+  expect pacer.ready_at() == Moment.from_ms(1) and pacer.flush(60_000, size) == 4
+}
+
+test "what's left of a burst of large packets is at most one burst of small ones" {
+  var pacer = Pacer.new(1000, 4)
+  pacer.on_sent(Moment.epoch(), 1000, Rate { bytes: 1_000_000, per: 1s })
+  pacer.set_packet_size(100)
+  expect pacer.flush(0, 100) == 4
+}

@@ -29,6 +29,12 @@ pub fn Window.new(packet_size: PacketSize) -> Window {
   Window { packet_size, bytes: initial_packets * packet_size }
 }
 
+// Keeps its bytes, unless they're less than two of the new packets.
+pub fn Window.set_packet_size(edit self, size: PacketSize) {
+  @packet_size = size
+  @bytes = max(@bytes, min_packets * size)
+}
+
 pub fn Window.has_room(self, in_flight: Int) -> Bool { in_flight <= @bytes - @packet_size }
 
 pub fn Window.is_doubling(self) -> Bool { @bytes < @threshold }

@@ -76,3 +76,28 @@ test "it's no outage if it's short, or if a packet got through in the middle" {
   window.on_lost([sent(0, 0), each(sent(1, 1000), sent(2, 5000))], 4, 1s)
   expect window.bytes == 5000
 }
+
+test "a new packet size leaves the window's bytes, unless they're less than two packets" {
+  (size, bytes) = each((1, 10_000), (5000, 10_000), (5001, 10_002))
+  var window = Window.new(1000)
+  window.set_packet_size(size)
+  expect window.bytes == bytes and window.slowdowns == 0
+  expect window.has_room(bytes - size) and not window.has_room(bytes - size + 1)
+}
+
+test "the window grows by the new packet size, and keeps what it had earned toward that" {
+  var window = Window.new(1000)
+  window.on_lost([sent(0)], 1, 1s)
+  window.round(1, 4)
+  window.set_packet_size(1400)
+  window.round(5, 3)
+  expect window.bytes == 6400
+}
+
+test "an outage takes the window to two packets of the new size" {
+  size = each(300, 1400)
+  var window = Window.new(1000)
+  window.set_packet_size(size)
+  window.on_lost([sent(0, 0), sent(1, 1001)], 3, 1s)
+  expect window.bytes == 2 * size
+}
