@@ -22,7 +22,8 @@ const longest = 1 << 60
 // Its durations are in microseconds. They're plain numbers so that any value can be refused, since
 // a Duration that's out of range would abort the server on its way in.
 pub data Settings {
-  // The largest packet, with its header. It's at most 65,535 bytes.
+  // The largest packet, with its header. It's at most 65,535 bytes. `set_max_packet_size` changes
+  // it on a running sender.
   max_packet_size: Int = 1200,
   // The bytes of a packet that aren't messages. It's at least 1, and less than max_packet_size.
   header_size: Int = 16,
@@ -53,6 +54,10 @@ pub type BadMessage = negative_size | too_large | no_such_channel
 // A channel is from 0 to 7, and a weight is from 1 to 16. The channel is checked first.
 pub type BadChannel = no_such_channel | bad_weight
 
+// Why a packet size was refused. It has to be more than the header's size, and at most 65,535.
+// `message_would_not_fit` means that it's in that range, but has no room for a pending message.
+pub type BadPacketSize = too_small | too_large | message_would_not_fit
+
 // A packet that the server has to send now. It already counts as sent.
 pub data Packet {
   number: Int,
@@ -81,6 +86,8 @@ pub data Stats {
   // The earliest time at which a packet in flight was sent, or a pending message was first sent, or
   // none if there's neither. Drop the peer when this is too long ago, such as 30 s.
   unanswered_since: Moment?,
+  // The largest packet that may be sent now, with its header.
+  max_packet_size: Int,
 }
 
 pub data ChannelStats {
@@ -118,7 +125,7 @@ pub type Sender {
   claim @window.packet_size == @settings.max_packet_size
   claim 0 <= @settings.max_ack_delay <= longest and 0 < @settings.max_probe_wait <= longest
   claim @probes.last_sent == @flight.last_sent <= @now
-  claim every method { @settings == old @settings }
+  claim every method except [set_max_packet_size] { @settings == old @settings }
   claim every pub method except [next_packet, on_ack, on_timer] {
     @now == old @now and identical(@flight, old @flight)
   }
@@ -128,9 +135,10 @@ pub type Sender {
     @outbox.waiting.has(entry.spot()) or @is_in_flight(entry)
   }
 
-  // **Nothing forgotten.** Each fits in a packet, so none can block the queue.
+  // **Nothing forgotten.** Each that may be sent fits in a packet, so none can block the queue.
   claim every _, entry in @outbox.pending {
     entry.message.size <= @settings.max_packet_size - @settings.header_size
+      or not entry.may_be_sent(@now)
   }
 
   // **Rising numbers.** Only sending a packet moves the count, or puts anything in flight.
@@ -200,8 +208,9 @@ pub type Sender {
   // **One slowdown.**
   claim every method except [on_ack] { @slows_once_a_burst(old self, []) }
 
-  // **No flooding.** Only an acknowledgment grows the window, or earns credit toward that.
-  claim every method except [on_ack] {
+  // **No flooding.** Only an acknowledgment grows the window, or earns credit toward that. A new
+  // packet size only raises it to two packets.
+  claim every method except [on_ack, set_max_packet_size] {
     @window.bytes <= old @window.bytes and @window.credit <= old @window.credit
   }
 
@@ -463,6 +472,39 @@ export fn Sender.channel_stats(self, channel: Int) -> ChannelStats fails BadChan
     waiting_messages: @outbox.waiting.counts()[known],
     waiting_bytes: @outbox.waiting.bytes(known),
   }
+}
+
+// Sets the size of a full packet, which is more than the header's size, and at most 65,535. From
+// now on it limits every packet and new message, and the window and the pacing count by it. The
+// window keeps its bytes, but rises to two full packets. The call sends nothing and gives no event.
+//
+// A message is never split or given up, so a size is refused if it has no room for one that may
+// still be sent, whether that's waiting or in flight. Try again once that message is settled. To
+// check this, a smaller size looks at each pending message.
+export fn Sender.set_max_packet_size(edit self, size: Int) fails BadPacketSize {
+  claim terminates
+  claim succeeds
+    == (@settings.header_size < size <= 65_535 and every _, entry in @outbox.pending {
+      @settings.header_size + entry.message.size <= size or not entry.may_be_sent(@now)
+    })
+
+  claim if fails or size == old @settings.max_packet_size { identical(self, old self) }
+  claim identical(@outbox, old @outbox) and identical(@events, old @events)
+  claim @window.credit == old @window.credit and @pacer.ready_at() == old @pacer.ready_at()
+  claim if succeeds {
+    @settings == Settings { ..old @settings, max_packet_size: size }
+      and @window.bytes == max(old @window.bytes, 2 * size)
+  }
+
+  if size <= @settings.header_size { fail :too_small }
+  if size > 65_535 { fail :too_large }
+
+  room = size - @settings.header_size
+  if room < @room() and not @outbox.each_fits(room, @now) { fail :message_would_not_fit }
+
+  @settings = Settings { ..@settings, max_packet_size: size }
+  @window.set_packet_size(size)
+  @pacer.set_packet_size(size)
 }
 
 // Returns the next packet to send, if there's one that may go now. Call it until it returns none.
@@ -737,6 +779,7 @@ export fn Sender.stats(self) -> Stats {
   claim result.bytes_in_flight == @flight.packets.entries().sum(entry => entry.value.size)
   claim result.window == @window.bytes and result.slowdowns == @window.slowdowns
   claim result.unanswered_probes == @probes.unanswered
+  claim result.max_packet_size == @settings.max_packet_size
 
   // **Stuck peers.** Nothing that's unanswered was first sent before `unanswered_since`.
   claim every entry in @flight.packets.entries() {
@@ -765,6 +808,7 @@ export fn Sender.stats(self) -> Stats {
     waiting_messages: @outbox.waiting.size(),
     unanswered_probes: @probes.unanswered,
     unanswered_since: earlier(@flight.oldest_time(), @outbox.oldest_time()),
+    max_packet_size: @settings.max_packet_size,
   }
 }
 

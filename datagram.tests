@@ -56,6 +56,16 @@ fn Sender.flush(edit self, ms: Int) -> List<Text> {
   sent
 }
 
+// Does as `flush` does, but returns each packet's size and ids.
+fn Sender.flush_sized(edit self, ms: Int) -> List<(Int, List<Int>)> {
+  var sent = List<(Int, List<Int>)>()
+  while @next_packet(at(ms)) is some(packet) {
+    sent.push((packet.size, packet.messages.map(message => message.id)))
+  }
+
+  sent
+}
+
 fn Sender.ack(edit self, ms: Int, first: Int, last: Int, delay_micros: u64 = 0) {
   @on_ack(at(ms), [Range { first, last }], delay_micros)
 }
@@ -698,4 +708,143 @@ test "a key belongs to its channel, and a refused call changes nothing" {
   expect sender.set_weight(8, 0) fails :no_such_channel
   expect sender.channel_stats(8) fails :no_such_channel
   expect sender.drain().is_empty() and sender.flush(0) == ["0: 0 1 2 3"]
+}
+
+test "a larger packet size takes larger messages, and the window has to have room for it" {
+  var sender = default_sender()
+  expect sender.stats().max_packet_size == 1200
+  expect sender.queue(0, 1384, none) fails :too_large
+
+  sender.set_max_packet_size(1400)
+  expect sender.stats().max_packet_size == 1400 and sender.stats().window == 12_000
+  expect sender.queue(0, 1385, none) fails :too_large
+  sender.queue_many(0, 10, 1384)
+  expect sender.flush(0).size == 8 and sender.stats().bytes_in_flight == 11_200
+}
+
+test "a smaller packet size applies to the messages that are already waiting" {
+  var sender = default_sender()
+  sender.queue_many(0, 5, 200)
+  sender.set_max_packet_size(600)
+  expect sender.queue(0, 585, none) fails :too_large
+  expect sender.flush_sized(0) == [(416, [0, 1]), (416, [2, 3]), (216, [4])]
+  expect sender.drain().is_empty()
+}
+
+test "a probe repeats what fits in a smaller packet, and the rest stay in flight" {
+  var sender = default_sender()
+  sender.queue_many(0, 5, 200)
+  expect sender.flush(0) == ["0: 0 1 2 3 4"]
+  sender.set_max_packet_size(500)
+  expect sender.stats().bytes_in_flight == 1016 and sender.next_timer() == at(1024)
+
+  sender.on_timer(at(1024))
+  expect sender.flush_sized(1024) == [(416, [0, 1])]
+  expect sender.stats().unanswered_probes == 1 and sender.stats().waiting_messages == 0
+
+  sender.ack(1104, 1, 1)
+  expect sender.drain() == ["acknowledged 0", "acknowledged 1", "lost 0"]
+  expect sender.stats().window == 6000 and sender.flush(1104) == ["2: 2 3", "3: 4"]
+}
+
+test "a message that a probe had no room for is outdated as one in flight is" {
+  var sender = default_sender()
+  for key in 0..2 { _ = sender.queue_on(0, u64(key), 0, 200, none) }
+  _ = sender.flush(0)
+  sender.set_max_packet_size(300)
+  sender.on_timer(at(1024))
+  expect sender.flush(1024) == ["1: 0"]
+
+  _ = sender.queue_on(0, 1, 0, 200, none)
+  expect sender.drain().is_empty() and sender.stats().pending_messages == 3
+}
+
+test "the pacing and its burst count by the new packet size" {
+  var sender = default_sender()
+  sender.set_max_packet_size(600)
+  sender.queue_many(0, 20, 584)
+  expect sender.flush(0).size == 10
+  expect sender.stats().window == 12_000 and sender.stats().bytes_in_flight == 6000
+  expect sender.next_timer() == at(0) + 8325us
+}
+
+test "the window rises to two of the new packets" {
+  var sender = default_sender()
+  sender.set_max_packet_size(9000)
+  expect sender.stats().window == 18_000 and sender.stats().slowdowns == 0
+}
+
+test "a loss doesn't cut the window below two of the new packets" {
+  var sender = default_sender()
+  sender.set_max_packet_size(5000)
+  for number in 0..4 {
+    sender.queue_many(0, 1, 100)
+    expect sender.flush(0) == ["{number}: {number}"]
+  }
+
+  expect sender.stats().window == 12_000
+  sender.ack(80, 1, 3)
+  expect sender.drain().last() == "lost 0"
+  expect sender.stats().window == 10_000 and sender.stats().slowdowns == 1
+}
+
+test "a packet size is more than the header's, and at most 65,535" {
+  var sender = default_sender()
+  before = sender.stats()
+  for size in [16, 0, -1, Int.min_value()] {
+    expect sender.set_max_packet_size(size) fails :too_small
+  }
+
+  for size in [65_536, Int.max_value()] { expect sender.set_max_packet_size(size) fails :too_large }
+  expect sender.stats() == before
+
+  sender.set_max_packet_size(17)
+  expect sender.queue(0, 2, none) fails :too_large
+  _ = sender.queue(0, 1, none)
+  expect sender.flush_sized(0) == [(17, [0])]
+  sender.set_max_packet_size(65_535)
+  expect sender.stats().window == 131_070
+}
+
+test "a size with no room for a message is refused, until that message is settled" {
+  var sender = default_sender()
+  sender.queue_many(0, 1, 1000)
+  before = sender.stats()
+  expect sender.set_max_packet_size(1015) fails :message_would_not_fit
+  expect sender.set_max_packet_size(16) fails :too_small
+  expect sender.stats() == before
+
+  // It's in flight, and may have to be sent again.
+  sender.set_max_packet_size(1016)
+  expect sender.flush(0) == ["0: 0"]
+  expect sender.set_max_packet_size(1015) fails :message_would_not_fit
+
+  sender.ack(80, 0, 0)
+  expect sender.set_max_packet_size(17) succeeds
+}
+
+test "an outdated message doesn't hold the packet size up" {
+  var sender = default_sender()
+  _ = sender.queue_on(0, 7, 0, 1000, none)
+  _ = sender.flush(0)
+  _ = sender.queue_on(0, 7, 0, 100, none)
+  sender.set_max_packet_size(116)
+  expect sender.drain().is_empty() and sender.flush(10) == ["1: 1"]
+
+  sender.ack(90, 1, 1)
+  expect sender.drain() == ["acknowledged 1", "lost 0", "replaced 0"]
+}
+
+test "a message holds the packet size up only until its expiry, even if that's unnoticed" {
+  var sender = default_sender()
+  _ = sender.queue(0, 1000, 1)
+  expect sender.set_max_packet_size(600) fails :message_would_not_fit
+  sender.on_timer(at(1))
+  expect sender.drain() == ["expired 0"]
+
+  _ = sender.queue(0, 1000, 1000)
+  _ = sender.queue(0, 100, none)
+  sender.set_max_packet_size(600)
+  expect sender.drain().is_empty()
+  expect sender.flush(0) == ["0: 2"] and sender.drain() == ["expired 1"]
 }

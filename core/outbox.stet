@@ -51,6 +51,10 @@ pub spec fn Pending.has_expired(self, now: Moment) -> Bool {
   @expires_at is some(time) and time <= now
 }
 
+pub spec fn Pending.may_be_sent(self, now: Moment) -> Bool {
+  not @is_outdated and not @has_expired(now)
+}
+
 // Whether a message with this channel and key outdates this one.
 pub spec fn Pending.is_named(self, channel: Int, key: u64?) -> Bool {
   key is not none and @key == key and @channel == channel
@@ -352,6 +356,19 @@ fn Outbox.outdate(edit self, channel: Channel, key: u64?, edit events: Deque<Eve
   remove_trips(edit @trips, entry.packets, id)
   add_trips(edit @outdated_trips, entry.packets, id)
   none
+}
+
+// Whether each message that may still be sent would fit in `room` bytes. It looks at them all,
+// since an index by size would slow every message down.
+pub fn Outbox.each_fits(self, room: PacketSize, now: Moment) -> Bool {
+  claim result
+    == every _, entry in @pending { entry.message.size <= room or not entry.may_be_sent(now) }
+
+  @pending.all(
+    (_, entry) => entry.message.size <= room
+      or entry.is_outdated
+      or (entry.expires_at is some(time) and time <= now)
+  )
 }
 
 // Chooses the messages for a packet that has `room` bytes for them. None jumps its turn to fill a
