@@ -50,6 +50,11 @@ pub fn Audit.new(settings: Settings, now: Moment = Moment.epoch()) -> Audit {
 pub fn Audit.queue(edit self, size: Int, expires_at: Moment?, channel: Int = 0, key: u64? = none) {
   (id, tag) = (@messages.size, u64(@messages.size) + 1000)
   micros = expires_at.map(time => time.micros())
+  if @settings.header_size + size > @settings.max_packet_size {
+    expect @sender.queue_on(channel, key, tag, size, micros) fails :too_large
+    return
+  }
+
   if not 0 <= channel <= 7 {
     expect @sender.queue_on(channel, key, tag, size, micros) fails :no_such_channel
     return
@@ -89,6 +94,23 @@ pub fn Audit.set_weight(edit self, channel: Int, weight: Int) {
   }
 }
 
+pub fn Audit.set_max_packet_size(edit self, size: Int) {
+  before = @sender.stats()
+  if size <= @settings.header_size {
+    expect @sender.set_max_packet_size(size) fails :too_small
+  } else if size > 65_535 {
+    expect @sender.set_max_packet_size(size) fails :too_large
+  } else if @messages.any(each => @may_be_sent(each) and @settings.header_size + each.size > size) {
+    expect @sender.set_max_packet_size(size) fails :message_would_not_fit
+  } else {
+    @sender.set_max_packet_size(size)
+    @settings.max_packet_size = size
+    @throttle.resize(size)
+  }
+
+  @check(before, [])
+}
+
 pub fn Audit.next_packet(edit self, now: Moment) -> Packet? {
   before = @sender.stats()
   next = @sender.next_packet(now)
@@ -100,7 +122,7 @@ pub fn Audit.next_packet(edit self, now: Moment) -> Packet? {
   if next is some(packet) {
     expect packet.number == @packets.size
     expect packet.size == @settings.header_size + packet.messages.sum(message => message.size)
-    expect packet.size <= @settings.max_packet_size
+    expect packet.size <= @settings.max_packet_size and packet.size <= before.max_packet_size
     expect packet.is_probe or before.bytes_in_flight + packet.size <= before.window
     expect packet.is_probe or not packet.messages.is_empty()
 
@@ -193,6 +215,11 @@ fn Audit.pass_time(edit self, now: Moment) {
       message.fate = :expired
     }
   }
+}
+
+fn Audit.may_be_sent(self, message: MessageRecord) -> Bool {
+  if message.expires_at is some(time) and time <= @now { return false }
+  message.fate == :open and not message.is_outdated
 }
 
 // Whether it's pending, and has never been sent or the last packet that had it was lost.
@@ -359,6 +386,7 @@ fn Audit.check(edit self, before: Stats, expected: [Event]) {
   expect stats.round_trip == @estimate.smoothed and stats.unanswered_probes == @unanswered_probes
   expect stats.window == @throttle.window and stats.slowdowns == @throttle.slowdowns
   expect stats.unanswered_since == @unanswered_since()
+  expect stats.max_packet_size == @settings.max_packet_size
   @check_channels()
 
   // These hold whatever the model says.

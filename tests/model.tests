@@ -50,6 +50,11 @@ pub fn Throttle.new(full_packet: Int, max_burst: Int) -> Throttle {
   Throttle { full_packet, max_burst, window: 10 * full_packet }
 }
 
+pub fn Throttle.resize(edit self, full_packet: Int) {
+  @full_packet = full_packet
+  if @window < 2 * full_packet { @window = 2 * full_packet }
+}
+
 fn Throttle.is_doubling(self) -> Bool {
   limit = @doubles_to else return true
   @window < limit

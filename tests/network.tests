@@ -17,6 +17,8 @@ data Conditions {
   jitter_ms: Int = 0,
   // Every packet that's sent between these two times is dropped.
   outage_ms: (Int, Int) = (0, 0),
+  // So is every packet that's larger than this.
+  largest_packet: Int = 65_535,
 }
 
 type Datagram = packet(Packet) | ack(List<Range>)
@@ -63,6 +65,7 @@ fn Network.send(edit self, packet: Packet) {
   (from, to) = @conditions.outage_ms
   start = max(@link_free_at, @now)
   if from <= @now.ms() < to or start - @now > longest_queue { return }
+  if packet.size > @conditions.largest_packet { return }
 
   @link_free_at = start + 1ms * packet.size / bytes_per_ms
   @carry(@link_free_at, :packet(packet))
@@ -197,4 +200,19 @@ test "on a link that carries half the updates, each object is still updated, and
   expect network.audit.messages.count(message => message.fate == :replaced) > 400
   network.finish()
   for key in 0..50 { expect network.delivered.has(19 * 50 + key) }
+}
+
+test "when the path shrinks, a smaller packet size gets all that was pending through" (seed: u64) {
+  var network = Network.new(Conditions { loss_percent: 5, jitter_ms: 5 }, seed)
+  network.audit.set_max_packet_size(1400)
+  for _ in 0..150 { network.audit.queue(200, none) }
+  network.run_until(Moment.from_ms(10))
+
+  network.conditions.largest_packet = 600
+  network.run_until(Moment.from_ms(200))
+  expect network.delivered.size < 150
+
+  network.audit.set_max_packet_size(600)
+  network.finish()
+  expect network.delivered.size == 150
 }

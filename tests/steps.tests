@@ -15,12 +15,16 @@ type Millis = Int where -20 <= it <= 200
 type AnyChannel = Int where -1 <= it <= 8
 type AnyWeight = Int where 0 <= it <= 17
 
+// It starts at the header's size, which is refused, and goes past half of the first window.
+type AnyPacketSize = Int where 10 <= it <= 600
+
 type FewKeys = u64 where it <= 5
 
 type Step =
   | queue(MessageSize, Millis?)
   | queue_on(AnyChannel, FewKeys?, MessageSize, Millis?)
   | set_weight(AnyChannel, AnyWeight)
+  | set_max_packet_size(AnyPacketSize)
   | send
   | flush
   | ack(List<(Back, Back)>, u64)
@@ -59,6 +63,7 @@ fn run(steps: [Step], server: Server = Server {}) {
       :queue_on(channel, key, size, lifetime) =>
         audit.queue(size, lifetime.map(ms => now + ms * 1ms), channel, key)
       :set_weight(channel, weight) => audit.set_weight(channel, weight)
+      :set_max_packet_size(size) => audit.set_max_packet_size(size)
       :send => _ = audit.next_packet(now)
       :flush => while audit.next_packet(now) is not none {}
       :ack(pairs, delay) => {
@@ -157,6 +162,29 @@ test "long runs with channels and keys keep the rules" (seed: u64, server: Serve
       12..=13 => :send
       14 => :flush
       15..=16 => :ack([(back + rng.below(3), back)], 0)
+      17 => :wait(rng.below(50) - 5)
+      else => :wait_for_timer
+    })
+  }
+
+  run(steps, server)
+}
+
+// Most messages are small, so that a smaller size is often accepted, and a probe is often cut
+// short.
+test "long runs with changes of packet size keep the rules" (seed: u64, server: Server) {
+  var rng = random.new(seed), steps = List<Step>()
+  for _ in 0..300 {
+    (back, channel) = (rng.below(4), rng.below(3))
+    size = rng.below(if rng.below(10) == 0 { 91 } else { 16 })
+    key: FewKeys? = if rng.below(2) == 0 { u64(rng.below(3)) } else { none }
+    steps.push(match rng.below(20) {
+      0..=5 => :queue_on(channel, key, size, none)
+      6..=8 => :queue_on(channel, key, size, rng.below(200) - 20)
+      9..=11 => :set_max_packet_size(10 + rng.below([30, 30, 100, 591][rng.below(4)]))
+      12 => :send
+      13..=14 => :flush
+      15..=16 => :ack([(back + rng.below(6), back)], 0)
       17 => :wait(rng.below(50) - 5)
       else => :wait_for_timer
     })
