@@ -178,9 +178,12 @@ pub type Sender {
   claim every _, entry in @outbox.pending { entry.key is not none or not entry.is_outdated }
 
   // **No starving.** No channel's debt is over one packet, so its lead over another can't move by
-  // more than two. Only sending moves it, and next_packet says by how much.
+  // more than two. Only sending or a smaller packet size moves it, and their claims say by how
+  // much.
   claim @shares.owe_at_most(@settings.max_packet_size - @settings.header_size)
-  claim every method except [next_packet] { @shares.debts == old @shares.debts }
+  claim every method except [next_packet, set_max_packet_size] {
+    @shares.debts == old @shares.debts
+  }
   claim every method except [set_weight] { @shares.weights == old @shares.weights }
 
   // **No flooding.** A probe is due only once its wait is over, and never before a probe timeout.
@@ -496,6 +499,11 @@ export fn Sender.set_max_packet_size(edit self, size: Int) fails BadPacketSize {
       and @window.bytes == max(old @window.bytes, 2 * size)
   }
 
+  // **No starving.** It cuts just the debts that are over one of the new packets.
+  claim every channel: Channel {
+    @shares.debts[channel] == min((old @shares).debts[channel], @room() * 720_720)
+  }
+
   if size <= @settings.header_size { fail :too_small }
   if size > 65_535 { fail :too_large }
 
@@ -505,6 +513,9 @@ export fn Sender.set_max_packet_size(edit self, size: Int) fails BadPacketSize {
   @settings = Settings { ..@settings, max_packet_size: size }
   @window.set_packet_size(size)
   @pacer.set_packet_size(size)
+
+  // A channel that still owed for a large message would wait for many of the new packets.
+  @shares.limit_debts(room)
 }
 
 // Returns the next packet to send, if there's one that may go now. Call it until it returns none.

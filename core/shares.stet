@@ -46,6 +46,18 @@ pub fn Shares.new() -> Shares { Shares {} }
 
 pub fn Shares.set_weight(edit self, channel: Channel, weight: Weight) { @weights[channel] = weight }
 
+// Cuts any debt that's over this many bytes down to that.
+pub fn Shares.limit_debts(edit self, bytes: PacketSize) {
+  claim @weights == old @weights
+  claim every channel: Channel {
+    @debts[channel] == min((old @debts)[channel], bytes * 720_720)
+  }
+
+  for channel in 0..channel_count {
+    @debts[channel] = min(@debts[channel], bytes * parts_per_byte)
+  }
+}
+
 // The channel whose turn it is, given how many messages are waiting on each.
 pub fn Shares.choose(self, waiting: [Int; channel_count]) -> Channel? {
   claim every other: Channel {

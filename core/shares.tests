@@ -41,3 +41,11 @@ test "a new weight leaves a debt as it is" {
   shares.set_weight(0, 16)
   expect shares.turns([0, 1], 100, 5) == [1, 1, 1, 0, 1]
 }
+
+test "a limit cuts only a debt that's over it" {
+  (limit, wait) = each((100, 1), (300, 3), (1000, 3))
+  var shares = Shares.new()
+  _ = shares.turns([0], 300, 1)
+  shares.limit_debts(limit)
+  expect shares.turns([0, 1], 100, 5).find(0) == wait
+}

@@ -106,6 +106,7 @@ pub fn Audit.set_max_packet_size(edit self, size: Int) {
     @sender.set_max_packet_size(size)
     @settings.max_packet_size = size
     @throttle.resize(size)
+    @debts.cut_to(size - @settings.header_size)
   }
 
   @check(before, [])

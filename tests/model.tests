@@ -132,3 +132,10 @@ pub fn Debts.charge(edit self, channel: Int, size: Int) {
 
   @debts[channel] = @debts[channel].plus(max(size, 1), @weights[channel])
 }
+
+pub fn Debts.cut_to(edit self, bytes: Int) {
+  most = Fraction { top: bytes }
+  for edit debt in @debts {
+    if most.is_below(debt) { debt = most }
+  }
+}
