@@ -189,9 +189,47 @@ static void probes_past_outdated_messages(void) {
   datagram_drop_Sender(&sender);
 }
 
+static bool resize(datagram_Sender *sender, int64_t size) {
+  return datagram_Sender_set_max_packet_size(sender, size).kind == datagram_NothingOrBadPacketSize_ok;
+}
+
+// A million messages wait while the packet size rises a byte at a time, and then falls in large steps.
+// The first packets are of the largest size. They're lost, and resent in hundreds of small ones each.
+static void resized_backlog(void) {
+  enum { MESSAGES = 1000000, SMALLEST = 16 + 100 };
+  datagram_Sender sender = new_sender();
+  clock_t start = clock();
+  for (int i = 1; i <= MESSAGES; i++) {
+    datagram_Sender_queue(&sender, 0, i < MESSAGES ? 20 : 100, (datagram_IntOrNone){.is_some = false});
+  }
+
+  // These would take many minutes if each searched the messages.
+  for (int64_t size = 1200; size <= 65535; size++) {
+    check(resize(&sender, size) && resize(&sender, size), "a size that's no smaller");
+  }
+
+  flush(&sender, 0);
+  for (int64_t size = SMALLEST + 65000; size >= SMALLEST; size -= 6500) {
+    check(resize(&sender, size), "a smaller size");
+  }
+
+  check(!resize(&sender, SMALLEST - 1), "the last message holds the size up");
+  for (datagram_Moment now = 0; datagram_Sender_next_timer(&sender).is_some; now += 50 * MS) {
+    datagram_Sender_on_timer(&sender, now);
+    datagram_Range sent = flush(&sender, now);
+    if (sent.last >= 0) ack(&sender, now + 50 * MS, &sent, 1);
+  }
+
+  check(drain(&sender) == MESSAGES, "every message is settled");
+  check(datagram_Sender_stats(&sender).slowdowns == 1, "only the large packets' loss slows the sender");
+  report("A million messages, through changes of packet size", start, MESSAGES);
+  datagram_drop_Sender(&sender);
+}
+
 int main(void) {
   many_players();
   huge_backlog();
   huge_keyed_backlog();
   probes_past_outdated_messages();
+  resized_backlog();
 }

@@ -289,6 +289,35 @@ static void test_every_bit_of_a_key_counts(void) {
   }
 }
 
+static void test_any_packet_size_is_refused_or_works(void) {
+  for (int i = 0; i < NUMBERS; i++) {
+    datagram_Sender sender = new_sender();
+    int64_t n = number(i);
+    bool is_size = 17 <= n && n <= 65535;
+    datagram_NothingOrBadPacketSize set = datagram_Sender_set_max_packet_size(&sender, n);
+    EXPECT((set.kind == datagram_NothingOrBadPacketSize_ok) == is_size);
+    EXPECT(n >= 17 || set.failed == datagram_BadPacketSize_too_small);
+    EXPECT(n <= 65535 || set.failed == datagram_BadPacketSize_too_large);
+    EXPECT(datagram_Sender_stats(&sender).max_packet_size == (is_size ? n : 1200));
+    expect_to_work(&sender);
+    datagram_drop_Sender(&sender);
+  }
+}
+
+static void test_a_packet_size_needs_room_for_each_message(void) {
+  datagram_Sender sender = new_sender();
+  queue(&sender, 7, 1000);
+  datagram_NothingOrBadPacketSize set = datagram_Sender_set_max_packet_size(&sender, 600);
+  EXPECT(set.kind == datagram_NothingOrBadPacketSize_failed);
+  EXPECT(set.failed == datagram_BadPacketSize_message_would_not_fit);
+  EXPECT(datagram_Sender_stats(&sender).max_packet_size == 1200);
+
+  expect_packet(&sender, 0, 0, 7);
+  ack(&sender, 40 * MS, 0, 0);
+  EXPECT(datagram_Sender_set_max_packet_size(&sender, 600).kind == datagram_NothingOrBadPacketSize_ok);
+  datagram_drop_Sender(&sender);
+}
+
 int main(void) {
   test_a_message_is_sent_and_acknowledged();
   test_only_the_message_that_must_arrive_is_resent();
@@ -299,5 +328,7 @@ int main(void) {
   test_any_setting_is_refused_or_works();
   test_any_channel_or_weight_is_refused_or_works();
   test_every_bit_of_a_key_counts();
+  test_any_packet_size_is_refused_or_works();
+  test_a_packet_size_needs_room_for_each_message();
   puts("The C tests passed.");
 }
