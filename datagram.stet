@@ -123,6 +123,7 @@ pub type Sender {
   told: ProofOnly<List<Event>> = proof_only([]),
 }
   claim @window.packet_size == @settings.max_packet_size
+  claim @pacer.packet_size == @settings.max_packet_size
   claim 0 <= @settings.max_ack_delay <= longest and 0 < @settings.max_probe_wait <= longest
   claim @probes.last_sent == @flight.last_sent <= @now
   claim every method except [set_max_packet_size] { @settings == old @settings }

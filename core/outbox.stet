@@ -404,7 +404,7 @@ pub fn Outbox.fill(
   }
 
   claim if not (old @waiting).is_empty()
-      and every _, entry in old @pending { entry.message.size <= room } {
+      and every _, entry in old @pending { entry.is_outdated or entry.message.size <= room } {
     result.size > 0
   }
 

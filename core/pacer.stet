@@ -17,7 +17,7 @@ type Nanos = i128 where -clock_end <= it <= clock_end
 
 pub type Pacer {
   // The size of a full packet, and how many of those may go at once after a rest.
-  packet_size: FullSize,
+  pub readonly packet_size: FullSize,
   burst: Burst,
   // When the packets so far will have had their time. It falls behind the present during a rest.
   paid_until: Nanos = -clock_end,
