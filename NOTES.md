@@ -5,6 +5,10 @@
   (rule 6) or given up (rule 5), so for now that size is refused. But if the path has really shrunk, such
   a message never arrives, and unless it expires or is outdated, the size stays refused. Giving it back
   to the server in a new kind of event would mend that, but would change rule 5.
+- Which size is rule 11's "full packet" when the size changes? For now it's the new one, counted from the
+  change, so a smaller size cuts large debts. Each cut forgives a channel less than one old packet, and
+  that can add up if a server keeps shrinking and growing the size. Leaving the debts alone would bound
+  the whole run, but only by the largest size that the sender has had.
 
 ## Rules that must always hold
 1. No packet number is used twice. They only rise, even when a message is sent again.

@@ -52,7 +52,7 @@ int main(void) {
 }
 ```
 
-After each `queue`, `queue_on`, `on_ack` or `on_timer`, or a batch of them:
+After each `queue`, `queue_on`, `set_max_packet_size`, `on_ack` or `on_timer`, or a batch of them:
 1. Call `next_packet` until it returns none, and send each packet at once.
 2. Call `next_event` until it returns none. Free a payload when its message is `acknowledged`,
    `expired` or `replaced`.
@@ -110,6 +110,30 @@ the same channel and key, which is never sent again, even if the newer one expir
 - A replaced message no longer counts for `unanswered_since`. So a player who refuses just the packets
   with one object's updates may not show there, as long as you keep replacing them.
 
+## Changing the packet size
+
+When you learn what the path carries, set it on the running sender. Nothing that's pending is lost.
+
+```c
+datagram_NothingOrBadPacketSize set = datagram_Sender_set_max_packet_size(sender, 1400);
+```
+
+From then on that's a full packet, and `max_packet_size` in `stats` shows it. It limits every packet,
+even a resend or a probe, and every new message. The window and the pacing count by it. The window keeps
+its bytes, but rises to two full packets. A refusal changes nothing, and says why:
+- `too_small`: it's no more than the header's size.
+- `too_large`: it's over 65,535.
+- `message_would_not_fit`: it has no room for a message that may still be sent, whether that's waiting
+  or in flight. The sender can't split that message, and won't give it up. Try again once it's
+  acknowledged, has expired or is outdated. `pending_messages` lists the sizes.
+
+If the path has really shrunk, such a message may never arrive, and the old size then stays. So keep a
+message that must arrive within the smallest size that you'd fall back to, or give it a key, so that a
+smaller one can outdate it.
+
+A smaller size looks at each pending message, which takes milliseconds with a backlog of a million. A
+size that's no smaller searches nothing.
+
 ## What's proved
 
 For every sequence of calls:
@@ -133,15 +157,22 @@ For every sequence of calls:
   `replaced`. Each lost packet gets one `packet_lost`. No event is dropped before you read it, and
   `pending_messages` lists each of the other messages once. So freeing payloads by these never leaks
   one, frees one twice, or frees one that will still be sent.
-- No channel starves. A debt is never more than one packet, and only sending changes it. When a packet
-  leaves two channels both waiting, the gap between their debts has moved by just the difference in the
-  bytes that they sent in it, each over its weight. So over any run of such packets, those bytes differ
-  by at most two full packets.
+- No channel starves. A debt is never more than one packet, and only sending changes it, or a smaller
+  packet size that cuts it to that. When a packet leaves two channels both waiting, the gap between their
+  debts has moved by just the difference in the bytes that they sent in it, each over its weight. So over
+  any run of such packets with no change of size, those bytes differ by at most two full packets.
 - The window is cut just when a packet that was sent after the last slowdown is lost, and then to half
   or less, unless that's under two packets. So one burst of losses slows the sender once.
-- The window grows only on an acknowledgment, and in all by no more than the bytes that were
-  acknowledged or lost.
-- No packet is larger than `max_packet_size`, and only a probe goes past the window or is empty.
+- Apart from rising to two packets of a new size, the window grows only on an acknowledgment, and in all
+  by no more than the bytes that were acknowledged or lost.
+- No packet is larger than the `max_packet_size` that `stats` shows when it's sent, and only a probe goes
+  past the window or is empty.
+- A packet size is refused just if it's out of range, or has no room for a pending message that's neither
+  outdated nor expired. So no size leaves a message that can't be sent. A refused size changes nothing,
+  and nor does the one that the sender already has.
+- A new packet size leaves the window's bytes, or raises them to just two packets. It gives no event,
+  isn't a slowdown, and changes no message, place in line, packet in flight, weight or round trip, nor
+  the wait for the pacing or for a probe.
 - A probe goes only once the sender has sent nothing for a probe timeout (at least 1 ms), doubled for
   each probe that's unanswered, however often you call `on_timer`. The doubling stops at
   `max_probe_wait`, but the wait is never less than one probe timeout, unless the clock ends first.
@@ -185,13 +216,15 @@ a simulated path with loss, copies, reordering and outages. Along with examples,
 - That a loss only halves the window unless there was an outage, and what counts as one.
 - That a message is resent only when its last packet is lost, or in a probe.
 - That `next_timer` gives the exact time of a loss or a probe, and is never early.
-- The order of messages and of events, and what a probe carries.
+- The order of messages and of events, what a probe carries, and that what it has no room to repeat
+  doesn't become waiting.
 - The round trip and the counts of messages in `stats`, and the counts in `channel_stats`.
 - Which failure a refused call names.
-- That messages do get through, soon after an outage too, and that a large transfer fills a link.
+- That messages do get through, soon after an outage too, or once the packet size follows a path that has
+  shrunk, and that a large transfer fills a link.
 - That state gets through beside a download, and that every object is updated on a link that's too slow.
 
 [Another test](tests/pacing.tests) measures the pacing from outside, on round trips from 0 to 255 ms.
 [A third](tests/fairness.tests) measures each channel's share from outside, after every message. The
-programs in hosts/c test the C interface, with expiries, settings, channels, weights and keys of every
-size, and time the library and its statistics under load.
+programs in hosts/c test the C interface, with expiries, settings, packet sizes, channels, weights and keys
+of every size, and time the library and its statistics under load.
