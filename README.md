@@ -136,68 +136,84 @@ size that's no smaller searches nothing.
 
 ## What's proved
 
-For every sequence of calls:
+These hold for every sequence of calls. A message is *pending* from when it's queued until it's *settled*:
+acknowledged, expired or replaced. The *window* is how many bytes may be in flight. A *probe timeout* is
+the estimated round trip, four times its variation (at least 1 ms) and `max_ack_delay`.
+
+Packets:
 - Each packet's number is one more than the last, whatever it carries.
-- The bytes in flight are the total size of the packets in flight. A packet joins them when it's sent,
-  and leaves just when it's acknowledged or declared lost.
+- The bytes in flight are the total size of the packets that were sent, and are neither acknowledged nor
+  declared lost.
 - `on_ack` and `on_timer` declare a packet lost just if one that's three or more numbers later has
   been acknowledged, or any later one has and 9/8 of a round trip (at least 1 ms) has passed since it
   was sent.
+- No packet is larger than the `max_packet_size` that `stats` shows when it's sent, and only a probe goes
+  past the window or is empty.
+
+Messages:
 - A message is never sent at or after its expiry, or after any packet that carried it was
   acknowledged, even one that had been declared lost.
 - A message is outdated just when a later one is queued with its channel and key, and it's never sent
   after that. If it's waiting, it's settled at once, and the newer one takes its place in line. Otherwise
   it stays pending until it's acknowledged, it expires or its last packet is lost.
-- A message is given up for no other reason. Until then it's waiting or in flight, and `next_timer`
-  gives a time, which is no later than its expiry unless that has passed. `next_packet` holds a waiting
-  message back only for the pacing, or while the window has no room for a full packet.
+- No message is forgotten. Until it's acknowledged, it expires or it's outdated, it's waiting or in flight.
+  `next_timer` always gives a time while one is pending, and doesn't let you sleep past its expiry.
+- While a message is waiting, `next_packet` gives a packet, unless the pacing holds it back or the window
+  has no room for a full one.
+- Two channels that both stay waiting share the link by weight: the bytes that each sends, divided by its
+  weight, differ by at most two full packets. The count starts again at a new weight or packet size.
+
+Events:
 - Each settled message gets exactly one event, with its own tag, and a pending one gets none. The event
   is `acknowledged` if a packet that carried it was acknowledged while it was pending. Otherwise it's
   `expired` or `replaced`. Only a message whose expiry has come is `expired`, and only an outdated one is
-  `replaced`. Each lost packet gets one `packet_lost`. No event is dropped before you read it, and
-  `pending_messages` lists each of the other messages once. So freeing payloads by these never leaks
-  one, frees one twice, or frees one that will still be sent.
-- No channel starves. A debt is never more than one packet, and only sending changes it, or a smaller
-  packet size that cuts it to that. When a packet leaves two channels both waiting, the gap between their
-  debts has moved by just the difference in the bytes that they sent in it, each over its weight. So over
-  any run of such packets with no change of size, those bytes differ by at most two full packets.
-- The window is cut just when a packet that was sent after the last slowdown is lost, and then to half
-  or less, unless that's under two packets. So one burst of losses slows the sender once.
-- Apart from rising to two packets of a new size, the window grows only on an acknowledgment, and in all
-  by no more than the bytes that were acknowledged or lost.
-- No packet is larger than the `max_packet_size` that `stats` shows when it's sent, and only a probe goes
-  past the window or is empty.
-- A packet size is refused just if it's out of range, or has no room for a pending message that's neither
-  outdated nor expired. So no size leaves a message that can't be sent. A refused size changes nothing,
-  and nor does the one that the sender already has.
-- A new packet size leaves the window's bytes, or raises them to just two packets. It gives no event,
-  isn't a slowdown, and changes no message, place in line, packet in flight, weight or round trip, nor
-  the wait for the pacing or for a probe.
-- A probe goes only once the sender has sent nothing for a probe timeout (at least 1 ms), doubled for
-  each probe that's unanswered, however often you call `on_timer`. The doubling stops at
-  `max_probe_wait`, but the wait is never less than one probe timeout, unless the clock ends first.
-  Only an acknowledgment of a packet in flight resets `unanswered_probes` or moves the round trip.
-- While packets are in flight and none has been overtaken, a probe is due no later than
-  `max_probe_wait` after the last packet, or one probe timeout if that's longer. `next_timer` doesn't
-  let you sleep past that.
+  `replaced`. Each lost packet gets one `packet_lost`.
+- No event is dropped before you read it, and `pending_messages` lists each pending message once. So
+  freeing payloads by these never leaks one, frees one twice, or frees one that will still be sent.
+
+The window:
+- It's cut just when a packet that was sent after the last slowdown is lost, and then to half or less,
+  unless that's under two packets. So one burst of losses slows the sender once.
+- Apart from rising to two packets of a new size, it grows only on an acknowledgment, and in all by no
+  more than the bytes that were acknowledged or lost.
+
+A new packet size:
+- It's refused just if it's out of range, or has no room for a pending message that isn't outdated, and
+  hadn't expired by the latest time that you gave. So every message that may still be sent fits in a
+  packet. Setting the size that the sender already has changes nothing.
+- It leaves the window's bytes, or raises them to just two packets. It gives no event, isn't a slowdown,
+  and changes no message, place in line, packet in flight, weight or round trip, nor the wait for the
+  pacing or for a probe.
+
+A silent peer:
+- A probe goes only once the sender has sent nothing for a probe timeout, doubled for each probe that's
+  unanswered, however often you call `on_timer`. The doubling stops at `max_probe_wait`, but the wait is
+  never less than one probe timeout, unless the clock ends first.
+- While packets are in flight, and nothing sent after any of them has been acknowledged, a probe is due no
+  later than `max_probe_wait` after the last packet, or one probe timeout if that's longer. `next_timer`
+  doesn't let you sleep past that.
+- Only an acknowledgment of a packet in flight resets `unanswered_probes` or moves the round trip.
 - `unanswered_since` is the earliest time at which a packet that's in flight was sent, or a message
   that's still pending was first sent. It's none just if there's neither. No loss or resend moves a
   message's time.
-- An acknowledgment is refused just if it has a backward range or names a packet that was never sent,
-  and it then changes nothing. Settings, messages, channels and weights are refused just if they're out
-  of range, and no expiry or key is. A refused call changes nothing. `Sender_new` never panics, whatever
-  the settings.
-- No call on a sender loops forever. Lookups, indexes and arithmetic are safe, apart from counters that
-  would have to pass 2^63, which are checked at run time. So is the range of the current time that C
-  passes.
+
+Bad input:
+- An acknowledgment is refused just if it has a backward range or names a packet that was never sent.
+  Settings, messages, channels and weights are refused just if they're out of range, and no expiry or key
+  is. A refused call changes nothing. `Sender_new` never panics, whatever the settings.
+- No call that changes a sender loops forever. Lookups, indexes and arithmetic are safe, apart from
+  counters that would have to pass 2^63, which are checked at run time. So is the range of the current
+  time that C passes.
 
 Where the proofs stop:
-- They take the estimate of the round trip and the pacer's times as given. Working those out is only
-  tested.
+- They take the estimate of the round trip and the pacing's times as given. Working those out is only
+  tested. So nothing proves that a probe timeout is short, or that a player hears from you soon after an
+  outage. One very late acknowledgment can stretch it to many seconds ([REVIEWS.md](REVIEWS.md)).
 - They don't say that `next_timer` wakes you in time for a loss, or for a probe that's due before the
   limit. So that a lost message is resent promptly is only tested.
-- The bound on two channels' shares leaves out the packet in which one's line runs out, and the points
-  partway through a packet. Those are only tested.
+- No channel may starve, but that's proved only between channels that both still have messages waiting
+  after each packet, and is counted in whole packets. That a channel which keeps emptying and refilling,
+  as one for positions does, can't crowd out another is only tested.
 - They're about the Stet source. The compiler and the C interface are trusted, and memory can run out.
 
 **The header disagrees, and it's wrong.** `datagram.h` lists the claims that begin with `every method`
