@@ -83,6 +83,17 @@ fn Sender.probe_times(edit self, count: Int) -> List<Moment> {
   times
 }
 
+// Follows the timer up to this time, and returns each packet with when it went.
+fn Sender.follow(edit self, until_ms: Int) -> List<(Moment, Packet)> {
+  var sent = List<(Moment, Packet)>()
+  while @next_timer() is some(time) and time <= at(until_ms) {
+    @on_timer(time)
+    while @next_packet(time) is some(packet) { sent.push((time, packet)) }
+  }
+
+  sent
+}
+
 fn Sender.drain(edit self) -> List<Text> {
   var seen = List<Text>()
   while @next_event() is some(event) {
@@ -370,6 +381,57 @@ test "a first probe timeout that's over the default limit is kept to" {
   _ = sender.queue(0, 100, none)
   _ = sender.flush(0)
   expect sender.probe_times(3) == [1024, 2048, 3072].map(at)
+}
+
+// It queued this many full messages at 100 ms, and has heard nothing since.
+fn in_outage(messages: Int, until_ms: Int) -> Sender {
+  var sender = after_round_trip()
+  sender.queue_many(0, messages, 1184)
+  expect sender.flush(100).size == 10
+  expect sender.follow(until_ms).last()?.0 == at(until_ms - 205)
+  _ = sender.drain()
+  sender
+}
+
+test "an acknowledgment that's repeated after an outage doesn't put off the next probe" {
+  var sender = in_outage(30, 15_100)
+  sender.ack(15_100, 0, 1, 14_920_000)
+  expect sender.stats().round_trip == 1_941_875us
+  expect sender.probe_times(3) == [15_895, 16_895, 17_895].map(at)
+}
+
+test "nor does one that overtakes a packet, which is still lost at its own time" {
+  var sender = in_outage(30, 15_100)
+  sender.on_ack(at(15_100), [Range { first: 0, last: 0 }, Range { first: 2, last: 2 }], 14_920_000)
+  expect sender.probe_times(2) == [15_895, 16_895].map(at)
+  expect sender.drain() == ["acknowledged 2"] and sender.next_timer() == at(16_975)
+
+  expect sender.follow(16_975).is_empty() and sender.drain() == ["lost 1"]
+  [(time, probe)] = sender.follow(17_895) else panic("just a probe goes")
+  expect time == at(17_895) and probe.is_probe and probe.messages.map(each => each.id) == [1]
+}
+
+test "packets that a stalled link delivers late don't put off the next probe" {
+  var sender = in_outage(100, 10_100)
+  for last in 1..=4 {
+    sender.ack(10_100, 0, last)
+    expect sender.flush(10_100).is_empty()
+  }
+
+  expect sender.probe_times(1) == [at(10_895)]
+}
+
+test "a pause of the server doesn't put off a later message's resend" {
+  var sender = after_round_trip()
+  sender.queue_many(0, 4, 1184)
+  expect sender.flush(100).size == 4
+  for last in 1..=4 { sender.ack(10_100, 0, last) }
+  sender.queue_many(0, 1, 100)
+  expect sender.flush(10_100) == ["5: 5"]
+
+  probes = sender.follow(12_100)
+  expect probes.map(((time, _)) => time) == [11_100, 12_100].map(at)
+  expect probes.all(((_, probe)) => probe.is_probe and probe.messages.map(each => each.id) == [5])
 }
 
 test "an acknowledgment that's empty, repeated or of a lost packet doesn't answer a probe" {
