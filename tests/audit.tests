@@ -31,6 +31,8 @@ pub data Audit {
   messages: List<MessageRecord> = [],
   highest_acknowledged: Int = -1,
   estimate: Estimate,
+  // Every probe timeout that the sender has had.
+  timeouts: List<Duration>,
   is_probe_due: Bool = false,
   unanswered_probes: Int = 0,
   throttle: Throttle,
@@ -38,11 +40,13 @@ pub data Audit {
 }
 
 pub fn Audit.new(settings: Settings, now: Moment = Moment.epoch()) -> Audit {
+  estimate = Estimate.new(settings.initial_round_trip * 1us)
   Audit {
     sender: Sender.new(settings, now),
     settings,
     now,
-    estimate: Estimate.new(settings.initial_round_trip * 1us),
+    estimate,
+    timeouts: [estimate.probe_timeout(settings.max_ack_delay * 1us)],
     throttle: Throttle.new(settings.max_packet_size, settings.max_burst),
   }
 }
@@ -179,6 +183,7 @@ pub fn Audit.on_ack(edit self, now: Moment, ranges: [Range], delay_micros: u64) 
     @highest_acknowledged = highest
     delay = min(delay_micros, u64(@settings.max_ack_delay))
     @estimate.measure(@now - @packets[highest].time, Int(delay) * 1us)
+    @timeouts.push(@probe_timeout())
   }
 
   lost = @find_losses()
@@ -203,6 +208,25 @@ pub fn Audit.check_pending(self) {
   }
 
   expect @sender.pending_messages() == held
+}
+
+// If the peer went silent now, a server that follows the timer would send within the longest wait
+// of its last packet. This tries that on a copy, so it doesn't matter what the sender is waiting
+// for.
+pub fn Audit.check_no_freeze(self) {
+  last = @packets.last() else return
+  limit = max(last.time + @longest_wait(), @now)
+  var sender = copy @sender
+  while sender.stats().bytes_in_flight > 0 {
+    time = sender.next_timer() else panic("there's work to do")
+    expect time <= limit
+    sender.on_timer(time)
+    if sender.next_packet(time) is not none { return }
+  }
+}
+
+fn Audit.longest_wait(self) -> Duration {
+  max(@settings.max_probe_wait * 1us, @timeouts.min() else never)
 }
 
 fn Audit.message(self, id: Int) -> Message {

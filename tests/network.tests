@@ -19,6 +19,8 @@ data Conditions {
   outage_ms: (Int, Int) = (0, 0),
   // So is every packet that's larger than this.
   largest_packet: Int = 65_535,
+  // The link holds this many of an outage's first packets, and delivers them when it ends.
+  held_packets: Int = 0,
 }
 
 type Datagram = packet(Packet) | ack(List<Range>)
@@ -63,6 +65,12 @@ fn Network.run_until(edit self, end: Moment) {
 
 fn Network.send(edit self, packet: Packet) {
   (from, to) = @conditions.outage_ms
+  if from <= @now.ms() < to and @conditions.held_packets > 0 {
+    @conditions.held_packets -= 1
+    @carry(Moment.from_ms(to), :packet(packet))
+    return
+  }
+
   start = max(@link_free_at, @now)
   if from <= @now.ms() < to or start - @now > longest_queue { return }
   if packet.size > @conditions.largest_packet { return }
@@ -162,6 +170,29 @@ test "however long an outage lasts, the player hears from the server within a se
   first = network.audit.packets.size
   network.run_until(Moment.from_ms(end_ms) + 1s + 1ms + one_way)
   expect network.received.any(number => number >= first)
+  network.finish()
+}
+
+type HeldPackets = Int where 1 <= it <= 8
+
+test "after a stall that delivers some packets late, the player never goes a second without one" (
+  one_way_ms: OneWay,
+  length_ms: OutageLength,
+  held_packets: HeldPackets,
+) {
+  (one_way, end_ms) = (one_way_ms * 1ms, 1000 + length_ms)
+  var network = Network.new(Conditions { one_way, outage_ms: (1000, end_ms), held_packets })
+  network.play(1)
+  network.run_until(Moment.from_ms(1000))
+  for _ in 0..30 { network.audit.queue(1184, none) }
+
+  network.run_until(Moment.from_ms(end_ms) + one_way)
+  while network.audit.sender.stats().waiting_messages > 0 {
+    heard = network.received.size
+    network.run_until(network.now + 1s + 1ms)
+    expect network.received.size > heard
+  }
+
   network.finish()
 }
 

@@ -10,6 +10,7 @@ type MessageSize = Int where 0 <= it <= 90
 // A packet, counted back from the newest. One that's too far either way was never sent.
 type Back = Int where -1 <= it <= 12
 type Millis = Int where -20 <= it <= 200
+type Seconds = Int where 1 <= it <= 30
 
 // Each goes one past what's allowed, at either end.
 type AnyChannel = Int where -1 <= it <= 8
@@ -29,6 +30,7 @@ type Step =
   | flush
   | ack(List<(Back, Back)>, u64)
   | wait(Millis)
+  | stall(Seconds)
   | tick
   | wait_for_timer
 
@@ -75,12 +77,15 @@ fn run(steps: [Step], server: Server = Server {}) {
         )
       }
       :wait(ms) => now += ms * 1ms
+      :stall(seconds) => now += seconds * 1s
       :tick => audit.on_timer(now)
       :wait_for_timer => {
         now = audit.sender.next_timer() else now
         audit.on_timer(now)
       }
     }
+
+    audit.check_no_freeze()
   }
 
   audit.check_pending()
@@ -186,6 +191,25 @@ test "long runs with changes of packet size keep the rules" (seed: u64, server: 
       13..=14 => :flush
       15..=16 => :ack([(back + rng.below(6), back)], 0)
       17 => :wait(rng.below(50) - 5)
+      else => :wait_for_timer
+    })
+  }
+
+  run(steps, server)
+}
+
+// A late answer stretches the probe timeout and the pacing, and often leaves a packet overtaken.
+test "long runs with stalls keep the rules" (seed: u64, server: Server) {
+  var rng = random.new(seed), steps = List<Step>()
+  for _ in 0..200 {
+    back = rng.below(6)
+    steps.push(match rng.below(16) {
+      0..=3 => :queue(rng.below(91), none)
+      4 => :queue(rng.below(91), rng.below(200))
+      5..=8 => :flush
+      9..=10 => :ack([(back + rng.below(3), back)], u64(rng.below(30_000_000)))
+      11 => :wait(rng.below(50))
+      12 => :stall(1 + rng.below(30))
       else => :wait_for_timer
     })
   }
