@@ -23,9 +23,10 @@
 7. A peer that acknowledges a packet that was never sent changes nothing, and can't crash the server.
 8. No expiry, setting, packet size, channel, weight or key can abort the server. A refused call changes
    nothing.
-9. Once a probe is being timed, it's due no later than the longer of `max_probe_wait` and one probe
-   timeout after the last packet. It's due no sooner than one probe timeout after it, unless the clock
-   ends first.
+9. While any packet is in flight, a probe is due no later than the *longest wait* after the last packet.
+   That's `max_probe_wait`, or the shortest probe timeout that the sender has had, counting its first,
+   if that's longer. A probe is due no sooner than the shorter of one probe timeout and the longest wait,
+   unless the clock ends first.
 10. While a packet is in flight, or a message that was sent is still pending, `unanswered_since` is no
     later than when it was first sent.
 11. No channel starves. While two channels both have messages waiting and keep their weights, the bytes
@@ -73,13 +74,14 @@
   9/8 of a round trip has passed since it was sent. A late acknowledgment doesn't undo the slowdown.
 - A probe timeout is a round trip, four times its variation and `max_ack_delay`. After that long a
   silence, one probe is sent. It skips the window and the pacing. Each unanswered probe doubles the
-  wait, up to `max_probe_wait`.
+  wait, up to the longest wait.
 - Settings are checked in the order of their fields, so `max_probe_wait` is last, and the first bad one
   is named.
 - Only an acknowledgment of a packet in flight answers the probes. One that's empty, repeated or of a
   lost packet doesn't.
-- The silence counts from the last packet of any kind. No probe is timed while a packet that has been
-  overtaken is still in flight.
+- The silence counts from the last packet of any kind. While a packet that has been overtaken is still
+  in flight, a probe is due only after the longest wait.
+- `on_timer` finds losses first. If they leave nothing in flight, it brings no probe, however late it is.
 - A probe carries waiting messages. With none, it repeats the pending messages of the oldest packet
   that carried any, ignoring outdated ones throughout. With none of those, it's empty.
 - A probe that repeats messages takes them in the usual order, until one doesn't fit. The rest stay in

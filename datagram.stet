@@ -34,8 +34,8 @@ pub data Settings {
   // How many full packets may go at once, before the rest are spaced out. It's at least 1. A server
   // that only sends once a tick should allow all that a tick may need.
   max_burst: Int = 10,
-  // The wait before a probe doubles with each unanswered one, and stops at this. It's never less
-  // than one probe timeout, even where this is. It's from 1 to 2^60.
+  // The longest wait is this, or the shortest probe timeout that the sender has had, if that's
+  // longer. A probe is due no later than that after the last packet. It's from 1 to 2^60.
   max_probe_wait: Int = 1_000_000,
 }
 
@@ -187,9 +187,18 @@ pub type Sender {
   }
   claim every method except [set_weight] { @shares.weights == old @shares.weights }
 
-  // **No flooding.** A probe is due only once its wait is over, and never before a probe timeout.
+  // **No long freeze.** The longest wait goes by the shortest probe timeout that there has been.
+  claim 1ms <= @probes.shortest_timeout <= @probe_timeout()
+  claim every pub method {
+    @probes.shortest_timeout == min(old @probes.shortest_timeout, @probe_timeout())
+  }
+
+  // **No flooding.** A probe is due only once its wait is over, and never before a probe timeout or
+  // the longest wait, whichever is shorter.
   claim if @probes.is_due { @now >= @probe_deadline() }
-  claim if @probes.is_due { @now >= @probes.last_sent + @probe_timeout() }
+  claim if @probes.is_due {
+    @now >= @probes.last_sent + min(@probe_timeout(), @longest_wait())
+  }
   claim every method except [next_packet, on_ack, on_timer] { @probes == old @probes }
 
   // **Stuck peers.** The messages' first times are in the same order as their first packets.
@@ -245,16 +254,18 @@ spec fn Sender.probe_deadline(self) -> Moment {
   @probes.deadline(timeout, @settings.max_probe_wait * 1us)
 }
 
-// Whether a probe is being timed: there are packets in flight, and none has been overtaken.
+// Whether there are packets in flight, and none has been overtaken.
 spec fn Sender.is_silent(self) -> Bool {
   @flight.packets.size > 0
     and every entry in @flight.packets.entries() { entry.key >= @flight.largest_acknowledged }
 }
 
-// The latest that a probe may fall due, however many have gone unanswered.
-spec fn Sender.latest_probe(self) -> Moment {
-  @probes.last_sent + max(@settings.max_probe_wait * 1us, @probe_timeout())
+spec fn Sender.longest_wait(self) -> Duration {
+  max(@settings.max_probe_wait * 1us, @probes.shortest_timeout)
 }
+
+// The latest that the next packet may fall due, whatever the sender is waiting for.
+spec fn Sender.latest_send(self) -> Moment { @probes.last_sent + @longest_wait() }
 
 // Whether the unread events were all kept, and gained just one for each thing that has happened.
 spec fn Sender.tells_what_happened(self, before: Sender, acknowledged: [Range]) -> Bool {
@@ -323,6 +334,7 @@ export fn Sender.new(settings: Settings, now: Moment) -> Sender fails BadSetting
       and 0 < settings.max_probe_wait <= 1 << 60)
 
   claim if succeeds { result.settings == settings and result.now == now }
+  claim if succeeds { result.probes.shortest_timeout == result.probe_timeout() }
   claim if succeeds {
     result.flight.packets.size == 0 and result.outbox.pending.is_empty()
   }
@@ -348,14 +360,15 @@ export fn Sender.new(settings: Settings, now: Moment) -> Sender fails BadSetting
   if settings.max_burst < 1 { fail :max_burst }
   if not 1 <= settings.max_probe_wait <= longest { fail :max_probe_wait }
 
+  round_trip = RoundTrip.new(settings.initial_round_trip * 1us)
   Sender {
     settings,
     now,
-    round_trip: RoundTrip.new(settings.initial_round_trip * 1us),
+    round_trip,
     flight: Flight.new(now),
     outbox: Outbox.new(),
     shares: Shares.new(),
-    probes: Probes.new(now),
+    probes: Probes.new(now, round_trip.probe_timeout(settings.max_ack_delay * 1us)),
     window: Window.new(settings.max_packet_size),
     pacer: Pacer.new(settings.max_packet_size, settings.max_burst),
   }
@@ -686,7 +699,9 @@ export fn Sender.on_ack(edit self, now: Moment, ranges: [Range], delay_micros: u
   // The peer's delay is that of its highest packet, so only that one measures the round trip.
   newest = acknowledged.max_by(packet => packet.number)
   if newest is some(packet) and packet.number > largest_before {
-    @round_trip.add_sample(@now - packet.time, believed(delay_micros, @max_ack_delay()))
+    promised = @max_ack_delay()
+    @round_trip.add_sample(@now - packet.time, believed(delay_micros, promised))
+    @probes.on_new_timeout(@round_trip.probe_timeout(promised))
   }
 
   // Losses come first, so that packets from a burst that has just been found don't grow the window.
@@ -715,21 +730,19 @@ export fn Sender.on_timer(edit self, now: Moment) {
 
   claim @drops_just_the_lost(old self, [])
 
-  // **No flooding.** A probe becomes due just when its wait is over, if there are packets in flight
-  // and none has been overtaken.
+  // **No flooding.** A probe becomes due just when its wait is over, if a packet is still in
+  // flight. That's the longest wait if one had been overtaken.
   claim @probes.last_sent == old @probes.last_sent and @probes.unanswered == old @probes.unanswered
-  claim @probes.is_due
-    == (old @probes.is_due or ((old self).is_silent() and @now >= @probe_deadline()))
+  spec due_at = old (if @is_silent() { @probe_deadline() } else { @latest_send() })
+  claim @probes.is_due == (old @probes.is_due or (@flight.packets.size > 0 and @now >= due_at))
 
   // **No long freeze.**
-  claim if (old self).is_silent() and @now >= @latest_probe() { @probes.is_due }
+  claim if @flight.packets.size > 0 and @now >= @latest_send() { @probes.is_due }
 
   @advance(now)
-  if @loss_time() is not none {
-    @declare_losses()
-  } else if not @flight.packets.is_empty() {
-    @probes.on_timer(@now, @probe_timeout(), @max_probe_wait())
-  }
+  deadline = @probe_time() else return
+  if @loss_time() is not none { @declare_losses() }
+  if not @flight.packets.is_empty() { @probes.on_timer(@now, deadline) }
 }
 
 // When to call on_timer and then next_packet, or none if there's nothing to wait for. Any call
@@ -751,10 +764,10 @@ export fn Sender.next_timer(self) -> Moment? {
     result is some(time) and time <= max(@pacer.ready_at(), @now)
   }
 
-  // **No long freeze.** Nor past the latest time for a probe.
-  claim if @is_silent() { result is some(time) and time <= max(@latest_probe(), @now) }
+  // **No long freeze.** Nor past the longest wait.
+  claim if @flight.packets.size > 0 { result is some(time) and time <= max(@latest_send(), @now) }
 
-  recovery_time = @loss_time() else @probe_time()
+  recovery_time = earlier(@loss_time(), @probe_time())
   time = try earlier(recovery_time, earlier(@send_time(), @outbox.next_expiry()))
   max(time, @now)
 }
@@ -906,9 +919,13 @@ fn Sender.rate(self) -> Rate {
 
 fn Sender.loss_time(self) -> Moment? { @flight.next_loss_time(@round_trip.loss_delay()) }
 
+// A packet that has been overtaken will be lost without a probe's help, so then one waits as long
+// as it may.
 fn Sender.probe_time(self) -> Moment? {
   if @flight.packets.is_empty() {
     none
+  } else if @loss_time() is not none {
+    @probes.end_of_wait(@max_probe_wait())
   } else {
     @probes.deadline(@probe_timeout(), @max_probe_wait())
   }

@@ -254,7 +254,7 @@ test "a packet that's only a little behind is lost when the timer goes off" {
   expect sender.flush(90) == ["2: 0"]
 }
 
-test "no probe is timed while a packet is about to be lost, even if it would come first" {
+test "a probe timeout brings no probe while a packet is about to be lost" {
   var sender = Sender.new(Settings { ..small_packets, max_ack_delay: 400_000 }, at(0))
   sender.queue_full(1)
   _ = sender.flush(0)
@@ -432,6 +432,30 @@ test "a pause of the server doesn't put off a later message's resend" {
   probes = sender.follow(12_100)
   expect probes.map(((time, _)) => time) == [11_100, 12_100].map(at)
   expect probes.all(((_, probe)) => probe.is_probe and probe.messages.map(each => each.id) == [5])
+}
+
+test "the longest wait goes by the shortest probe timeout so far, and the first one counts" {
+  // The first probe timeout is 1,024 ms, and these round trips make it 265 ms or 6,025 ms.
+  (round_trip, wait) = each((80, 265), (2000, 1024))
+  var sender = Sender.new(Settings { max_probe_wait: 1 }, at(0))
+  for number, (sent, answered) in [(0, round_trip), (5000, 15_000)] {
+    sender.queue_many(0, 1, 100)
+    _ = sender.flush(sent)
+    sender.ack(answered, number, number)
+  }
+
+  sender.queue_many(0, 1, 100)
+  _ = sender.flush(15_000)
+  expect sender.probe_times(2) == [15_000 + wait, 15_000 + 2 * wait].map(at)
+}
+
+test "a late timer that finds the last packet in flight lost brings a resend, and no probe" {
+  var sender = new_sender()
+  sender.queue_full(2)
+  _ = sender.flush(0)
+  sender.ack(80, 1, 1)
+  sender.on_timer(at(5000))
+  expect sender.flush(5000) == ["2: 0"] and sender.stats().unanswered_probes == 0
 }
 
 test "an acknowledgment that's empty, repeated or of a lost packet doesn't answer a probe" {

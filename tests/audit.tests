@@ -195,8 +195,9 @@ pub fn Audit.on_timer(edit self, now: Moment) {
   before = @sender.stats()
   @sender.on_timer(now)
   @pass_time(now)
-  if @probe_time() is some(time) and time <= @now { @is_probe_due = true }
+  probe_time = @probe_time()
   lost = @find_losses()
+  if probe_time is some(time) and time <= @now and @bytes_in_flight() > 0 { @is_probe_due = true }
   @check(before, @loss_events(lost))
 }
 
@@ -285,11 +286,12 @@ fn Audit.take_turns(edit self) -> List<Int> {
   ids
 }
 
-// When a probe is due. None is while a packet has been overtaken, since that one's loss comes
-// first.
+// When a probe is due. While a packet has been overtaken, that's only after the longest wait.
 fn Audit.probe_time(self) -> Moment? {
   oldest = try @packets.find_where(packet => packet.fate == :open)
-  if oldest < @highest_acknowledged { return none }
+  last_sent = @packets[@packets.size - 1].time
+  latest = last_sent + @longest_wait()
+  if oldest < @highest_acknowledged { return latest }
 
   var wait = @probe_timeout()
   limit = @settings.max_probe_wait * 1us
@@ -297,7 +299,7 @@ fn Audit.probe_time(self) -> Moment? {
     if wait < limit { wait = min(wait + wait, limit) }
   }
 
-  @packets[@packets.size - 1].time + wait
+  min(last_sent + wait, latest)
 }
 
 fn Audit.probe_timeout(self) -> Duration { @estimate.probe_timeout(@settings.max_ack_delay * 1us) }
