@@ -591,6 +591,18 @@ test "a small packet is paced by its own size" {
   expect sender.flush(0) == ["0: 0"] and sender.next_timer() == at(1)
 }
 
+test "a wait for the pacing that came from a bad guess ends at the longest wait, and is forgotten" {
+  var sender = Sender.new(Settings { initial_round_trip: 1 << 60 }, at(0))
+  sender.queue_many(0, 30, 1184)
+  expect sender.flush(0).size == 10
+  sender.ack(50, 0, 9)
+  expect sender.next_timer() == at(1000) and sender.flush(999).is_empty()
+
+  sent = sender.follow(1100)
+  expect sent.map(((time, _)) => time) == List.filled_by(20, i => at(1000) + i * 1250us)
+  expect not sent.any(((_, packet)) => packet.is_probe)
+}
+
 test "a player who has gone is unanswered from the first packet, though the game keeps sending" {
   var sender = after_round_trip()
   expect sender.stats().unanswered_since is none
