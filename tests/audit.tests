@@ -218,7 +218,7 @@ pub fn Audit.check_no_freeze(self) {
   last = @packets.last() else return
   limit = max(last.time + @longest_wait(), @now)
   var sender = copy @sender
-  while sender.stats().bytes_in_flight > 0 {
+  while sender.stats().bytes_in_flight > 0 or sender.stats().waiting_messages > 0 {
     time = sender.next_timer() else panic("there's work to do")
     expect time <= limit
     sender.on_timer(time)

@@ -37,6 +37,7 @@ type Step =
 type Burst = Int where 1 <= it <= 10
 type AckDelay = Int where 0 <= it <= 40
 type ProbeWait = Int where 1 <= it <= 2000
+type Exponent = Int where 0 <= it <= 60
 
 // What differs from one server to the next.
 data Server {
@@ -45,13 +46,15 @@ data Server {
   // With none, the limit is as long as a setting can be.
   max_probe_wait_ms: ProbeWait? = none,
   start_ms: i32 = 0,
+  // The first guess at the round trip is two to this power, in microseconds, or else 50 ms.
+  guess_exponent: Exponent? = none,
 }
 
 fn run(steps: [Step], server: Server = Server {}) {
   settings = Settings {
     max_packet_size: 100,
     header_size: 10,
-    initial_round_trip: 50_000,
+    initial_round_trip: server.guess_exponent.map(power => 1 << power) else 50_000,
     max_ack_delay: server.max_ack_delay_ms * 1000,
     max_burst: server.max_burst,
     max_probe_wait: server.max_probe_wait_ms.map(ms => ms * 1000) else (1 << 60),
