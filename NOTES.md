@@ -33,6 +33,8 @@
     that each sends, divided by its weight, differ by at most two full packets. An empty message counts
     as one byte. When the packet size changes, the count starts again, by the new size.
 12. An outdated message is never sent, and only an outdated message is ever `replaced`.
+13. While a packet is in flight or a message is waiting, a server that follows the timer never goes longer
+    than the longest wait without sending.
 
 ## Other rules that a server would notice
 - The algorithms follow RFC 9002, apart from the differences in this list.
@@ -96,6 +98,8 @@
   the first packet and its probe can be such an outage, though no round trip had been measured.
 - Beyond `max_burst` packets, a window is spread over half a round trip while it's doubling, and over
   four fifths of one otherwise. Each packet counts by its own size, and so does a probe.
+- The pacing holds a message only until the longest wait after the last packet, which may be a probe. Once
+  that time comes, the rest of its wait is forgotten, and a burst is saved up only from then on.
 - The pacing counts in nanoseconds, and rounds up. However short the round trip, even 0, at most
   `max_burst` full packets go in one microsecond, so a server whose clock is coarse needs a larger one.
 - A pending message remembers every packet that carried it, so its memory grows with each resend.

@@ -35,7 +35,7 @@ pub data Settings {
   // that only sends once a tick should allow all that a tick may need.
   max_burst: Int = 10,
   // The longest wait is this, or the shortest probe timeout that the sender has had, if that's
-  // longer. A probe is due no later than that after the last packet. It's from 1 to 2^60.
+  // longer. Neither a probe nor the pacing waits longer after a packet. It's from 1 to 2^60.
   max_probe_wait: Int = 1_000_000,
 }
 
@@ -584,11 +584,13 @@ export fn Sender.next_packet(edit self, now: Moment) -> Packet? {
   }
 
   // **Nothing forgotten.** Only the window or the pacing holds a waiting message back, and nothing
-  // holds back a probe. Any other packet has a message, and keeps to the pacing.
+  // holds back a probe. Any other packet has a message, and keeps to the pacing, for up to the
+  // longest wait.
+  spec paced_until = old min(@pacer.ready_at(), @latest_send())
   claim match result {
-    some(packet) => packet.is_probe or (packet.messages.size > 0 and @now >= old @pacer.ready_at())
-    none => not @probes.is_due
-      and (@outbox.waiting.is_empty() or not @has_room() or @now < @pacer.ready_at())
+    some(packet) => packet.is_probe or (packet.messages.size > 0 and @now >= paced_until)
+    none =>
+      not @probes.is_due and (@outbox.waiting.is_empty() or not @has_room() or @now < paced_until)
   }
 
   // **No flooding.** Each packet starts the wait for a probe again, and each probe is counted.
@@ -614,6 +616,9 @@ export fn Sender.next_packet(edit self, now: Moment) -> Packet? {
   is_probe = @probes.is_due
   may_send = @send_time() is some(time) and time <= @now
   if not is_probe and not may_send { return none }
+
+  // A wait that the pacing was made to cut short mustn't hold up the next packets instead.
+  if @end_of_wait() <= @now { @pacer.end_wait_by(@end_of_wait()) }
 
   is_repeat = @outbox.waiting.is_empty()
   if is_repeat { @outbox.repeat_oldest() }
@@ -765,7 +770,9 @@ export fn Sender.next_timer(self) -> Moment? {
   }
 
   // **No long freeze.** Nor past the longest wait.
-  claim if @flight.packets.size > 0 { result is some(time) and time <= max(@latest_send(), @now) }
+  claim if @flight.packets.size > 0 or not @outbox.waiting.is_empty() {
+    result is some(time) and time <= max(@latest_send(), @now)
+  }
 
   recovery_time = earlier(@loss_time(), @probe_time())
   time = try earlier(recovery_time, earlier(@send_time(), @outbox.next_expiry()))
@@ -907,8 +914,10 @@ fn Sender.declare_losses(edit self) {
 // When the next packet may go, if there's a message for it and the window has room.
 fn Sender.send_time(self) -> Moment? {
   if @outbox.waiting.is_empty() or not @window.has_room(@flight.bytes) { return none }
-  @pacer.ready_at()
+  min(@pacer.ready_at(), @end_of_wait())
 }
+
+fn Sender.end_of_wait(self) -> Moment { @probes.end_of_wait(@max_probe_wait()) }
 
 // A window is sent in less than a round trip, so that pacing doesn't keep it from growing.
 fn Sender.rate(self) -> Rate {
@@ -925,7 +934,7 @@ fn Sender.probe_time(self) -> Moment? {
   if @flight.packets.is_empty() {
     none
   } else if @loss_time() is not none {
-    @probes.end_of_wait(@max_probe_wait())
+    @end_of_wait()
   } else {
     @probes.deadline(@probe_timeout(), @max_probe_wait())
   }

@@ -603,6 +603,19 @@ test "a wait for the pacing that came from a bad guess ends at the longest wait,
   expect not sent.any(((_, packet)) => packet.is_probe)
 }
 
+test "the pacing's limit counts from the last packet, even if that's a probe" {
+  var sender = Sender.new(Settings { initial_round_trip: 1 << 60 }, at(0))
+  sender.queue_many(0, 30, 1184)
+  _ = sender.flush(0)
+  sender.ack(50, 0, 8)
+  expect sender.probe_times(1) == [at(175)]
+  sender.ack(225, 0, 10)
+  expect sender.next_timer() == at(1175)
+
+  // The time after that is a rest, which saves up a burst as usual.
+  expect sender.flush(2000).size == 10
+}
+
 test "a player who has gone is unanswered from the first packet, though the game keeps sending" {
   var sender = after_round_trip()
   expect sender.stats().unanswered_since is none

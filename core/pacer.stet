@@ -33,6 +33,11 @@ pub fn Pacer.ready_at(self) -> Moment {
   Moment.epoch() + Int(divide_up(@paid_until, nanos_per_micro)) * 1us
 }
 
+// Forgets any part of the wait that lies after this time. It earns no burst.
+pub fn Pacer.end_wait_by(edit self, time: Moment) {
+  @paid_until = min(@paid_until, i128(time.micros()) * nanos_per_micro)
+}
+
 pub fn Pacer.on_sent(edit self, now: Moment, size: PacketSize, rate: Rate) {
   full_gap = max(divide_up(i128(rate.per.micros()) * nanos_per_micro * @packet_size, rate.bytes), 1)
   gap = divide_up(full_gap * size, @packet_size)

@@ -141,6 +141,7 @@ pub fn Audit.next_packet(edit self, now: Moment) -> Packet? {
       @messages[message.id].last_packet = packet.number
     }
 
+    if @latest_send() is some(time) and time <= @now { @throttle.forget_after(time) }
     @packets.push(PacketRecord { size: packet.size, time: @now, ids })
     if packet.is_probe { @unanswered_probes += 1 }
     @is_probe_due = false
@@ -215,8 +216,7 @@ pub fn Audit.check_pending(self) {
 // of its last packet. This tries that on a copy, so it doesn't matter what the sender is waiting
 // for.
 pub fn Audit.check_no_freeze(self) {
-  last = @packets.last() else return
-  limit = max(last.time + @longest_wait(), @now)
+  limit = max(@latest_send() else @now, @now)
   var sender = copy @sender
   while sender.stats().bytes_in_flight > 0 or sender.stats().waiting_messages > 0 {
     time = sender.next_timer() else panic("there's work to do")
@@ -226,8 +226,10 @@ pub fn Audit.check_no_freeze(self) {
   }
 }
 
-fn Audit.longest_wait(self) -> Duration {
-  max(@settings.max_probe_wait * 1us, @timeouts.min() else never)
+// The longest wait after the last packet, if there has been one.
+fn Audit.latest_send(self) -> Moment? {
+  longest_wait = max(@settings.max_probe_wait * 1us, @timeouts.min() else never)
+  @packets.last().map(packet => packet.time + longest_wait)
 }
 
 fn Audit.message(self, id: Int) -> Message {
@@ -289,8 +291,7 @@ fn Audit.take_turns(edit self) -> List<Int> {
 // When a probe is due. While a packet has been overtaken, that's only after the longest wait.
 fn Audit.probe_time(self) -> Moment? {
   oldest = try @packets.find_where(packet => packet.fate == :open)
-  last_sent = @packets[@packets.size - 1].time
-  latest = last_sent + @longest_wait()
+  latest = try @latest_send()
   if oldest < @highest_acknowledged { return latest }
 
   var wait = @probe_timeout()
@@ -299,7 +300,7 @@ fn Audit.probe_time(self) -> Moment? {
     if wait < limit { wait = min(wait + wait, limit) }
   }
 
-  min(last_sent + wait, latest)
+  min(@packets[@packets.size - 1].time + wait, latest)
 }
 
 fn Audit.probe_timeout(self) -> Duration { @estimate.probe_timeout(@settings.max_ack_delay * 1us) }
@@ -310,7 +311,8 @@ fn Audit.bytes_in_flight(self) -> Int {
 
 fn Audit.send_time(self) -> Moment? {
   if not @messages.any(message => @is_waiting(message)) { return none }
-  @throttle.send_time(@now, @bytes_in_flight())
+  paced = try @throttle.send_time(@now, @bytes_in_flight())
+  min(paced, @latest_send() else paced)
 }
 
 // When the first packet was sent that's still in flight, or has a message that's still pending.

@@ -67,6 +67,10 @@ pub fn Throttle.send_time(self, now: Moment, in_flight: Int) -> Moment? {
   Moment.epoch() + Int(scale_up(nanos, 1, 1000)) * 1us
 }
 
+pub fn Throttle.forget_after(edit self, time: Moment) {
+  @paced_until = @paced_until.map(nanos => min(nanos, i128(time.micros()) * 1000))
+}
+
 // `in_flight` includes this packet.
 pub fn Throttle.send(
   edit self,

@@ -121,6 +121,12 @@ test "a silence that runs the clock to its end leaves nothing stuck" {
   run(steps)
 }
 
+test "a stall doesn't leave the sender waiting long, for a loss or for the pacing" {
+  var steps: List<Step> = [:queue(90, none), :flush, :stall(30), :tick, :flush, :ack([(1, 1)], 0)]
+  steps.extend([:queue(90, none), :queue(90, none), :flush, :ack([(2, 0)], 0)])
+  run(steps, Server { max_burst: 1, max_probe_wait_ms: 1 })
+}
+
 // Generated lists are mostly too short to fill the window, or to lose a message twice.
 test "long runs of calls keep the rules" (seed: u64, server: Server) {
   var rng = random.new(seed), steps = List<Step>()
