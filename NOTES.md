@@ -1,10 +1,6 @@
 # Notes
 
 ## Open questions
-- What should become of a pending message that a smaller packet size has no room for? It can't be sent
-  (rule 6) or given up (rule 5), so for now that size is refused. But if the path has really shrunk, such
-  a message never arrives, and unless it expires or is outdated, the size stays refused. Giving it back
-  to the server in a new kind of event would mend that, but would change rule 5.
 - Which size is rule 11's "full packet" when the size changes? For now it's the new one, counted from the
   change, so a smaller size cuts large debts. Each cut forgives a channel less than one old packet, and
   that can add up if a server keeps shrinking and growing the size. Leaving the debts alone would bound
@@ -35,6 +31,7 @@
 12. An outdated message is never sent, and only an outdated message is ever `replaced`.
 13. While a packet is in flight or a message is waiting, a server that follows the timer never goes longer
     than the longest wait without sending.
+14. A withdrawn message is never sent again, and gets exactly one event.
 
 ## Other rules that a server would notice
 - The algorithms follow RFC 9002, apart from the differences in this list.
@@ -55,6 +52,10 @@
 - One that was in flight passes on no place, and stays pending. It's acknowledged or expires as usual,
   or else is `replaced` right after the `packet_lost` of the last packet that carried it. If one call
   finds both its expiry and that loss, it expires.
+- The server can withdraw a pending message by its id. That outdates it, whether or not it has a key, and
+  nothing takes its place in line. The call sends nothing.
+- Withdrawing a message that's already outdated succeeds, and an id that isn't pending is refused. Neither
+  changes anything. A message is still pending if its expiry has passed but hasn't been noticed.
 - When one packet's acknowledgment or loss settles several messages, their events come in order of id.
 - A message's size is checked before its channel, and a channel before a weight.
 - A message that may expire is resent until it does, and resends have no limit.
@@ -106,5 +107,6 @@
 - `unanswered_since` is the earliest of when each packet in flight was sent and when each pending
   message was first sent, or none. A message that has never been sent doesn't count. One that waits for
   a resend does, and neither a loss nor a resend moves its time.
-- Queuing, replacing, sending, and reading the statistics or a channel stay cheap with a backlog of a
-  million. So does setting the packet size, unless it's smaller, which looks at each pending message.
+- Queuing, replacing, withdrawing, sending, and reading the statistics or a channel stay cheap with a
+  backlog of a million. So does setting the packet size, unless it's smaller, which looks at each pending
+  message.
