@@ -51,6 +51,9 @@ pub type BadSetting =
 // Why a message was refused. Its size is checked before its channel, which is from 0 to 7.
 pub type BadMessage = negative_size | too_large | no_such_channel
 
+// No message has had this id, or the one that had it is settled.
+pub type BadId = not_pending
+
 // A channel is from 0 to 7, and a weight is from 1 to 16. The channel is checked first.
 pub type BadChannel = no_such_channel | bad_weight
 
@@ -155,28 +158,25 @@ pub type Sender {
 
   // **No stale resend.** A settled message never comes back, and a pending one stays as it is. The
   // methods that are left out have claims of their own.
-  claim every method except [queue, queue_on, next_packet] {
+  claim every method except [queue, queue_on, withdraw, next_packet] {
     @outbox.next_id == old @outbox.next_id
       and every id, entry in @outbox.pending { (old @outbox.pending).get(id) == entry }
   }
 
-  // **Nothing forgotten.** Without an acknowledgment or a newer message, one is only given up when
-  // it expires, or when it's outdated and lost.
-  claim every method except [on_ack, queue_on] {
+  // **Nothing forgotten.** Without an acknowledgment, a newer message or a withdrawal, one is only
+  // given up when it expires, or when it's outdated and lost.
+  claim every method except [on_ack, queue_on, withdraw] {
     every id, entry in old @outbox.pending {
       @outbox.pending.has(id) or entry.has_expired(@now) or @is_outdated_and_lost(entry)
     }
   }
 
-  // **No stale state.** Of two messages for one object, the older is outdated. One with no key
-  // never is.
+  // **No stale state.** Of two messages for one object, the older is outdated.
   claim every id, entry in @outbox.pending {
     every later_id, later in @outbox.pending {
       entry.is_outdated or later_id <= id or not later.is_named(entry.channel, entry.key)
     }
   }
-
-  claim every _, entry in @outbox.pending { entry.key is not none or not entry.is_outdated }
 
   // **No starving.** No channel's debt is over one packet, so its lead over another can't move by
   // more than two. Only sending or a smaller packet size moves it, and their claims say by how
@@ -215,7 +215,9 @@ pub type Sender {
   }
 
   // **Told which.** The events say what happened, and each stays until the server reads it.
-  claim every method except [on_ack, queue_on, next_event] { @tells_what_happened(old self, []) }
+  claim every method except [on_ack, queue_on, withdraw, next_event] {
+    @tells_what_happened(old self, [])
+  }
   claim every method except [next_event] { @told == old @told }
 
   // **One slowdown.**
@@ -393,6 +395,7 @@ export fn Sender.queue(edit self, tag: u64, size: Int, expires_at: Int?) -> Int 
       and entry.packets.is_empty()
       and entry.channel == 0
       and entry.key is none
+      and not entry.is_outdated
       and is_expiry_for(entry.expires_at, expires_at)
   }
 
@@ -460,6 +463,38 @@ export fn Sender.queue_on(
   @outbox.add(tag, size, on_clock(expires_at), known, key, edit @events)
 }
 
+// Gives up a pending message, by the id that queuing it returned. It's outdated, as if by a newer
+// one with its key, so it's never sent again, and no longer holds up a smaller packet size.
+//
+// If it's waiting, it's `replaced` at once. If it's in flight, it's acknowledged or expires as
+// usual, or is `replaced` when it's lost. Either way it may have arrived, and its payload is freed
+// by its event. Withdrawing one that's already outdated changes nothing.
+export fn Sender.withdraw(edit self, id: Int) fails BadId {
+  claim terminates
+  claim succeeds == (old @outbox.pending).has(id)
+  claim if fails or (old @outbox.pending).get(id)?.is_outdated == true { identical(self, old self) }
+
+  // **No stale state.** It outdates just this message, and any other that was waiting still is.
+  claim if (old @outbox.pending).get(id) is some(entry) {
+    @outbox.has_withdrawn(old @outbox, entry)
+  }
+
+  claim every other: Int {
+    other == id or @outbox.pending.get(other) == (old @outbox.pending).get(other)
+  }
+
+  claim @outbox.next_id == old @outbox.next_id and @outbox.keeps_waiting(old @outbox)
+
+  // **Told which.**
+  claim every event: Event {
+    is_new = event is :replaced(message) and @outbox.has_settled(old @outbox, message)
+    @events.items().count_of(event) == (old @events).items().count_of(event) + Int(is_new)
+  }
+
+  if not @outbox.pending.has(id) { fail :not_pending }
+  _ = @outbox.withdraw(id, edit @events)
+}
+
 // Sets a channel's weight, which is from 1 to 16, and is 1 at first. The channels that have
 // messages waiting share the link in proportion to their weights.
 export fn Sender.set_weight(edit self, channel: Int, weight: Int) fails BadChannel {
@@ -496,8 +531,8 @@ export fn Sender.channel_stats(self, channel: Int) -> ChannelStats fails BadChan
 // window keeps its bytes, but rises to two full packets. The call sends nothing and gives no event.
 //
 // A message is never split or given up, so a size is refused if it has no room for one that may
-// still be sent, whether that's waiting or in flight. Try again once that message is settled. To
-// check this, a smaller size looks at each pending message.
+// still be sent, whether that's waiting or in flight. Withdraw that message, or try again once it's
+// settled. To check this, a smaller size looks at each pending message.
 export fn Sender.set_max_packet_size(edit self, size: Int) fails BadPacketSize {
   claim terminates
   claim succeeds

@@ -959,3 +959,60 @@ test "a message holds the packet size up only until its expiry, even if that's u
   expect sender.drain().is_empty()
   expect sender.flush(0) == ["0: 2"] and sender.drain() == ["expired 1"]
 }
+
+test "withdrawing the messages that don't fit lets the packet size shrink" {
+  var sender = Sender.new(Settings { max_packet_size: 1400 }, at(0))
+  sender.queue_many(0, 1, 1384)
+  expect sender.flush(0) == ["0: 0"]
+  sender.queue_many(0, 1, 1384)
+  sender.queue_many(0, 1, 100)
+  expect sender.set_max_packet_size(1200) fails :message_would_not_fit
+
+  sender.withdraw(1)
+  expect sender.drain() == ["replaced 1"]
+  expect sender.set_max_packet_size(1200) fails :message_would_not_fit
+  sender.withdraw(0)
+  expect sender.drain().is_empty() and sender.stats().bytes_in_flight == 1400
+  sender.set_max_packet_size(1200)
+
+  before = sender.stats()
+  sender.withdraw(0)
+  for id in [1, 3, -1, Int.max_value()] { expect sender.withdraw(id) fails :not_pending }
+  expect sender.stats() == before and sender.drain().is_empty()
+
+  expect sender.flush(10) == ["1: 2"]
+  if each(true, false) {
+    sender.ack(90, 1, 1)
+    expect sender.drain() == ["acknowledged 2", "lost 0", "replaced 0"]
+  } else {
+    sender.ack(90, 0, 1)
+    expect sender.drain() == ["acknowledged 0", "acknowledged 2"]
+  }
+
+  expect sender.flush(90).is_empty() and sender.next_timer() is none
+}
+
+test "a withdrawn message leaves no place in line to a later one with its key" {
+  var sender = default_sender()
+  for key in 0..2 { _ = sender.queue_on(0, u64(key), 0, 100, none) }
+  sender.withdraw(0)
+  _ = sender.queue_on(0, 0, 0, 100, none)
+  expect sender.flush(0) == ["0: 1 2"] and sender.drain() == ["replaced 0"]
+}
+
+test "withdrawing an outdated message leaves its key with the newer one" {
+  var sender = two_states_in_flight()
+  sender.withdraw(0)
+  _ = sender.queue_on(0, 7, 0, 100, none)
+  expect sender.flush(20) == ["2: 2"]
+  sender.ack(100, 2, 2)
+  expect sender.drain() == ["acknowledged 2", "lost 0", "replaced 0", "lost 1", "replaced 1"]
+}
+
+test "a waiting message can be withdrawn until its expiry is noticed" {
+  var sender = default_sender()
+  for _ in 0..2 { _ = sender.queue(0, 100, -1) }
+  sender.withdraw(0)
+  expect sender.flush(0).is_empty() and sender.drain() == ["replaced 0", "expired 1"]
+  expect sender.withdraw(1) fails :not_pending
+}

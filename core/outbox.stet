@@ -18,7 +18,8 @@ pub data Message {
 
 // Something that the server should know. A message is acknowledged, expired or replaced, once, and
 // its payload can then be freed. One that expired or was replaced may still have arrived. Only one
-// with a key is ever replaced. `packet_lost` has a packet's number, and needs no action.
+// that has a key or was withdrawn is ever replaced. `packet_lost` has a packet's number, and needs
+// no action.
 pub type Event = acknowledged(Message) | expired(Message) | packet_lost(Int) | replaced(Message)
 
 // How many of these events tell the server that it can free this message's payload.
@@ -36,7 +37,7 @@ pub data Pending {
   place: Int,
   key: u64?,
   channel: Channel,
-  // Whether a later message has had the same channel and key.
+  // Whether it was withdrawn, or a later message has had the same channel and key.
   is_outdated: Bool = false,
   // The packets that have carried it, oldest first.
   packets: List<Int> = [],
@@ -191,13 +192,20 @@ pub spec fn Outbox.has_settled(self, before: Outbox, message: Message) -> Bool {
 // were waiting were settled.
 pub spec fn Outbox.has_outdated(self, before: Outbox, channel: Int, key: u64?) -> Bool {
   every id, entry in before.pending {
-    if not entry.is_named(channel, key) {
-      @pending.get(id) == entry
-    } else if before.waiting.has(entry.spot()) {
-      not @pending.has(id)
+    if entry.is_named(channel, key) {
+      @has_withdrawn(before, entry)
     } else {
-      @pending.get(id) == Pending { ..entry, is_outdated: true }
+      @pending.get(id) == entry
     }
+  }
+}
+
+// Whether this message was settled if it was waiting, and otherwise was only marked as outdated.
+pub spec fn Outbox.has_withdrawn(self, before: Outbox, entry: Pending) -> Bool {
+  if before.waiting.has(entry.spot()) {
+    not @pending.has(entry.message.id)
+  } else {
+    @pending.get(entry.message.id) == Pending { ..entry, is_outdated: true }
   }
 }
 
@@ -343,8 +351,26 @@ fn Outbox.outdate(edit self, channel: Channel, key: u64?, edit events: Deque<Eve
   claim every _, entry in @pending { entry.is_outdated or not entry.is_named(channel, key) }
 
   name: (Int, u64) = (channel, try key)
-  id = try @newest.get(name)
+  @withdraw(try @newest.get(name), edit events)
+}
+
+// Outdates a message. If it was waiting, it's settled, and its place is returned.
+pub fn Outbox.withdraw(edit self, id: Int, edit events: Deque<Event>) -> Int? {
+  proved require @pending.has(id)
+
+  spec before = old @pending[id]
+  claim @has_withdrawn(old self, before)
+  claim every other: Int {
+    other == id or @pending.get(other) == (old @pending).get(other)
+  }
+
+  claim @keeps_waiting(old self) and @next_id == old @next_id
+  claim @reports(old self, old events.items(), events.items(), :replaced)
+  claim result == if (old @waiting).has(before.spot()) { before.place } else { none }
+  claim if before.is_outdated { identical(self, old self) and identical(events, old events) }
+
   edit entry = @pending.get(id) else never
+  if entry.is_outdated { return none }
   if @waiting.has(entry.spot()) {
     place = entry.place
     events.push_back(:replaced(@settle(id)))
@@ -352,7 +378,7 @@ fn Outbox.outdate(edit self, channel: Channel, key: u64?, edit events: Deque<Eve
   }
 
   entry.is_outdated = true
-  _ = @newest.swap_remove(name)
+  if entry.key is some(key) { _ = @newest.swap_remove((entry.channel, key)) }
   remove_trips(edit @trips, entry.packets, id)
   add_trips(edit @outdated_trips, entry.packets, id)
   none
