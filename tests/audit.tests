@@ -74,17 +74,32 @@ pub fn Audit.queue(edit self, size: Int, expires_at: Moment?, channel: Int = 0, 
   for older in 0..id {
     message = @messages[older]
     if key is none or message.key != key or message.channel != channel { continue }
-    @messages[older].is_outdated = true
-    if @is_waiting(message) {
-      place = message.place
-      @messages[older].fate = :replaced
-      expect @sender.next_event() == :replaced(@message(older))
-      @report(@message(older), :replaced)
-    }
+    if @is_waiting(message) { place = message.place }
+    @outdate(older)
   }
 
   @messages.push(MessageRecord { size, expires_at, channel, key, place })
   expect @sender.next_event() is none
+}
+
+pub fn Audit.withdraw(edit self, id: Int) {
+  before = @sender.stats()
+  if @messages.get(id)?.fate == :open {
+    @sender.withdraw(id)
+    @outdate(id)
+  } else {
+    expect @sender.withdraw(id) fails :not_pending
+  }
+
+  @check(before, [])
+}
+
+fn Audit.outdate(edit self, id: Int) {
+  @messages[id].is_outdated = true
+  if not @is_waiting(@messages[id]) { return }
+  @messages[id].fate = :replaced
+  expect @sender.next_event() == :replaced(@message(id))
+  @report(@message(id), :replaced)
 }
 
 pub fn Audit.set_weight(edit self, channel: Int, weight: Int) {

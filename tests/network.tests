@@ -247,3 +247,24 @@ test "when the path shrinks, a smaller packet size gets all that was pending thr
   network.finish()
   expect network.delivered.size == 150
 }
+
+test "a download that's too large for a path that has shrunk gets through once it's split" {
+  var network = Network.new(Conditions {})
+  network.audit.set_max_packet_size(1400)
+  for _ in 0..200 { network.audit.queue(1384, none) }
+  network.run_until(Moment.from_ms(30))
+  network.conditions.largest_packet = 1200
+  network.run_until(Moment.from_ms(5000))
+
+  stranded = network.audit.sender.pending_messages()
+  expect stranded.size > 100 and network.delivered.size + stranded.size == 200
+  for message in stranded {
+    network.audit.withdraw(message.id)
+    for _ in 0..2 { network.audit.queue(692, none) }
+  }
+
+  network.audit.set_max_packet_size(1200)
+  network.run_until(Moment.from_ms(7000))
+  expect network.delivered.size == 200 + stranded.size
+  network.finish()
+}

@@ -7,7 +7,7 @@ import ./audit { Audit }
 
 type MessageSize = Int where 0 <= it <= 90
 
-// A packet, counted back from the newest. One that's too far either way was never sent.
+// A packet or a message, counted back from the newest. One that's too far either way doesn't exist.
 type Back = Int where -1 <= it <= 12
 type Millis = Int where -20 <= it <= 200
 type Seconds = Int where 1 <= it <= 30
@@ -24,6 +24,7 @@ type FewKeys = u64 where it <= 5
 type Step =
   | queue(MessageSize, Millis?)
   | queue_on(AnyChannel, FewKeys?, MessageSize, Millis?)
+  | withdraw(Back)
   | set_weight(AnyChannel, AnyWeight)
   | set_max_packet_size(AnyPacketSize)
   | send
@@ -67,6 +68,7 @@ fn run(steps: [Step], server: Server = Server {}) {
       :queue(size, lifetime) => audit.queue(size, lifetime.map(ms => now + ms * 1ms))
       :queue_on(channel, key, size, lifetime) =>
         audit.queue(size, lifetime.map(ms => now + ms * 1ms), channel, key)
+      :withdraw(back) => audit.withdraw(audit.messages.size - 1 - back)
       :set_weight(channel, weight) => audit.set_weight(channel, weight)
       :set_max_packet_size(size) => audit.set_max_packet_size(size)
       :send => _ = audit.next_packet(now)
@@ -219,6 +221,27 @@ test "long runs with stalls keep the rules" (seed: u64, server: Server) {
       9..=10 => :ack([(back + rng.below(3), back)], u64(rng.below(30_000_000)))
       11 => :wait(rng.below(50))
       12 => :stall(1 + rng.below(30))
+      else => :wait_for_timer
+    })
+  }
+
+  run(steps, server)
+}
+
+test "long runs with withdrawals keep the rules" (seed: u64, server: Server) {
+  var rng = random.new(seed), steps = List<Step>()
+  for _ in 0..200 {
+    (back, channel, size) = (rng.below(4), rng.below(2), rng.below(50))
+    key: FewKeys? = if rng.below(2) == 0 { u64(rng.below(3)) } else { none }
+    steps.push(match rng.below(20) {
+      0..=4 => :queue_on(channel, key, size, none)
+      5..=6 => :queue_on(channel, key, size, rng.below(200) - 20)
+      7..=10 => :withdraw(rng.below(8) - 1)
+      11 => :set_max_packet_size(30 + rng.below(70))
+      12 => :send
+      13..=14 => :flush
+      15..=16 => :ack([(back + rng.below(2), back)], 0)
+      17 => :wait(rng.below(50) - 5)
       else => :wait_for_timer
     })
   }

@@ -226,10 +226,37 @@ static void resized_backlog(void) {
   datagram_drop_Sender(&sender);
 }
 
+// The window doubles until 163,840 packets are in flight, and then every message that's left is
+// withdrawn, in a scattered order. That would take hours if each call searched them.
+static void withdrawn_backlog(void) {
+  enum { MESSAGES = 1000000, WIDEST = 163840 };
+  datagram_Sender sender = new_sender();
+  clock_t start = clock();
+  for (int64_t i = 0; i < MESSAGES; i++) update(&sender, i, 1184);
+
+  datagram_Moment now = 0;
+  datagram_Range sent;
+  while (sent = flush(&sender, now), sent.last - sent.first + 1 < WIDEST) {
+    ack(&sender, now += 50 * MS, &sent, 1);
+  }
+
+  for (int64_t i = 0; i < MESSAGES; i++) datagram_Sender_withdraw(&sender, i * 7919 % MESSAGES);
+  check(drain(&sender) == MESSAGES - WIDEST, "only the messages in flight are left");
+  check(resize(&sender, 17), "none holds the size up");
+
+  sent.first = sent.last;
+  ack(&sender, now + 50 * MS, &sent, 1);
+  datagram_Sender_on_timer(&sender, now + 100 * MS);
+  check(drain(&sender) == WIDEST && !datagram_Sender_next_timer(&sender).is_some, "none is resent");
+  report("A million messages, withdrawn", start, MESSAGES);
+  datagram_drop_Sender(&sender);
+}
+
 int main(void) {
   many_players();
   huge_backlog();
   huge_keyed_backlog();
   probes_past_outdated_messages();
   resized_backlog();
+  withdrawn_backlog();
 }

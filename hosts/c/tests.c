@@ -318,6 +318,30 @@ static void test_a_packet_size_needs_room_for_each_message(void) {
   datagram_drop_Sender(&sender);
 }
 
+// Message 0 is in flight, and message 1 is waiting.
+static void test_any_id_is_refused_or_withdrawn(void) {
+  for (int i = 0; i < NUMBERS; i++) {
+    datagram_Sender sender = new_sender();
+    int64_t id = number(i);
+    queue(&sender, 7, 10);
+    expect_packet(&sender, 0, 0, 7);
+    queue(&sender, 8, 10);
+
+    datagram_NothingOrBadId withdrawn = datagram_Sender_withdraw(&sender, id);
+    EXPECT((withdrawn.kind == datagram_NothingOrBadId_ok) == (id == 0 || id == 1));
+    EXPECT(id == 0 || id == 1 || withdrawn.failed == datagram_BadId_not_pending);
+    if (id == 1) {
+      EXPECT(next_event(&sender, datagram_Event_replaced).replaced.tag == 8);
+    } else {
+      expect_packet(&sender, 0, 1, 8);
+    }
+
+    EXPECT(!datagram_Sender_next_packet(&sender, 0).is_some);
+    EXPECT(!datagram_Sender_next_event(&sender).is_some);
+    datagram_drop_Sender(&sender);
+  }
+}
+
 int main(void) {
   test_a_message_is_sent_and_acknowledged();
   test_only_the_message_that_must_arrive_is_resent();
@@ -330,5 +354,6 @@ int main(void) {
   test_every_bit_of_a_key_counts();
   test_any_packet_size_is_refused_or_works();
   test_a_packet_size_needs_room_for_each_message();
+  test_any_id_is_refused_or_withdrawn();
   puts("The C tests passed.");
 }
