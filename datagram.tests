@@ -649,6 +649,21 @@ test "a message is unanswered from when it was first sent, through a loss and a 
   expect sender.stats().unanswered_since is none
 }
 
+test "a message isn't unanswered while it waits for a resend, and a probe doesn't move its time" {
+  var sender = default_sender()
+  sender.queue_many(0, 1, 1184)
+  _ = sender.flush(5)
+  sender.queue_many(0, 3, 1184)
+  _ = sender.flush(10)
+  sender.ack(90, 1, 3)
+  expect sender.drain().last() == "lost 0" and sender.stats().unanswered_since is none
+
+  expect sender.flush(590) == ["4: 0"] and sender.stats().unanswered_since == at(505)
+  expect sender.next_timer() == at(855)
+  sender.on_timer(at(855))
+  expect sender.flush(855) == ["5: 0"] and sender.stats().unanswered_since == at(505)
+}
+
 test "a player who refuses one message stays unanswered, and one whose download waits doesn't" {
   refuses = each(true, false)
   var sender = Sender.new(Settings { max_burst: 4 }, at(0))
