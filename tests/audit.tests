@@ -20,6 +20,7 @@ pub data MessageRecord {
   fate: Fate = :open,
   reported: Fate = :open,
   last_packet: Int? = none,
+  time_in_flight: Duration = 0s,
 }
 
 pub data Audit {
@@ -252,8 +253,13 @@ fn Audit.message(self, id: Int) -> Message {
 }
 
 fn Audit.pass_time(edit self, now: Moment) {
-  if now > @now { @now = now }
+  elapsed = max(now - @now, 0s)
+  @now += elapsed
   for edit message in @messages {
+    if message.last_packet is some(number) and @packets[number].fate == :open {
+      message.time_in_flight += elapsed
+    }
+
     if message.fate == :open and message.expires_at is some(time) and time <= @now {
       message.fate = :expired
     }
@@ -337,6 +343,16 @@ fn Audit.unanswered_since(self) -> Moment? {
   )
 
   unanswered.map(packet => packet.time).min()
+}
+
+// The most time that any packet or message that's now in flight has spent in flight.
+fn Audit.longest_in_flight(self) -> Duration? {
+  var times = @packets.filter(packet => packet.fate == :open).map(packet => @now - packet.time)
+  for message in @messages {
+    if message.fate == :open and not @is_waiting(message) { times.push(message.time_in_flight) }
+  }
+
+  times.max()
 }
 
 // The first time at which there's something to do.
@@ -441,6 +457,9 @@ fn Audit.check(edit self, before: Stats, expected: [Event]) {
     expect stats.slowdowns == before.slowdowns + 1
     expect stats.window <= max(before.window / 2, 2 * @settings.max_packet_size)
   }
+
+  // The peer is blamed for all the time that it has had to answer something, and for no other.
+  expect stats.unanswered_since.map(since => @now - since) == @longest_in_flight()
 
   // The sender never falls asleep with work to do, and never keeps a timer without any.
   has_work = stats.pending_messages > 0 or stats.bytes_in_flight > 0
