@@ -23,8 +23,8 @@
    That's `max_probe_wait`, or the shortest probe timeout that the sender has had, counting its first,
    if that's longer. A probe is due no sooner than the shorter of one probe timeout and the longest wait,
    unless the clock ends first.
-10. While a packet is in flight, or a message that was sent is still pending, `unanswered_since` is no
-    later than when it was first sent.
+10. While a packet is in flight, `unanswered_since` is no later than when it was sent. While a message is
+    in flight, `unanswered_since` is at least as old as all the time that it has spent in flight.
 11. No channel starves. While two channels both have messages waiting and keep their weights, the bytes
     that each sends, divided by its weight, differ by at most two full packets. An empty message counts
     as one byte. When the packet size changes, the count starts again, by the new size.
@@ -104,9 +104,10 @@
 - The pacing counts in nanoseconds, and rounds up. However short the round trip, even 0, at most
   `max_burst` full packets go in one microsecond, so a server whose clock is coarse needs a larger one.
 - A pending message remembers every packet that carried it, so its memory grows with each resend.
-- `unanswered_since` is the earliest of when each packet in flight was sent and when each pending
-  message was first sent, or none. A message that has never been sent doesn't count. One that waits for
-  a resend does, and neither a loss nor a resend moves its time.
+- `unanswered_since` is the earliest of when each packet in flight was sent and when each message in
+  flight was first sent, or none. A message that's waiting, for a first send or a resend, doesn't count.
+- A resend, even in a probe, moves a message's time later by as long as it waited, from the call that
+  declared its last packet lost. A probe that repeats a message in flight moves nothing.
 - Queuing, replacing, withdrawing, sending, and reading the statistics or a channel stay cheap with a
   backlog of a million. So does setting the packet size, unless it's smaller, which looks at each pending
   message.

@@ -86,8 +86,9 @@ pub data Stats {
   waiting_messages: Int,
   // The probes since the peer last acknowledged anything in flight.
   unanswered_probes: Int,
-  // The earliest time at which a packet in flight was sent, or a pending message was first sent, or
-  // none if there's neither. Drop the peer when this is too long ago, such as 30 s.
+  // The earliest time at which a packet or a message that's in flight was first sent, or none if
+  // nothing is in flight. A message's time is later by as long as it has waited for resends. Drop
+  // the peer when this is too long ago, such as 30 s.
   unanswered_since: Moment?,
   // The largest packet that may be sent now, with its header.
   max_packet_size: Int,
@@ -156,11 +157,11 @@ pub type Sender {
       and identical(@round_trip, old @round_trip)
   }
 
-  // **No stale resend.** A settled message never comes back, and a pending one stays as it is. The
-  // methods that are left out have claims of their own.
+  // **No stale resend.** A settled message never comes back, and a pending one stays as it is,
+  // apart from its stopwatch. The methods that are left out have claims of their own.
   claim every method except [queue, queue_on, withdraw, next_packet] {
     @outbox.next_id == old @outbox.next_id
-      and every id, entry in @outbox.pending { (old @outbox.pending).get(id) == entry }
+      and every id, entry in @outbox.pending { entry.is_kept((old @outbox.pending).get(id), @now) }
   }
 
   // **Nothing forgotten.** Without an acknowledgment, a newer message or a withdrawal, one is only
@@ -201,11 +202,25 @@ pub type Sender {
   }
   claim every method except [next_packet, on_ack, on_timer] { @probes == old @probes }
 
-  // **Stuck peers.** The messages' first times are in the same order as their first packets.
-  claim @outbox.is_in_time_order()
+  // **Stuck peers.** A message's stopwatch shows all the time that it has spent in flight, and no
+  // other.
+  claim every method {
+    every id, entry in @outbox.pending {
+      entry.stopwatch.reading(@now) == (old self).time_in_flight(id, @now)
+    }
+  }
+
   claim every _, entry in @outbox.pending {
-    (entry.first_sent else @now) <= @now
+    (entry.stopwatch is :running(_)) == @is_in_flight(entry)
+      and 0 <= entry.stopwatch.reading(@now) <= @now.micros() - clock_start
       and every number in entry.packets { number < @flight.next_number }
+  }
+
+  // On a message's first trip, its packet stands for it in the statistics.
+  claim every _, entry in @outbox.pending {
+    if entry.stopwatch is :running(since) and entry.packets.size == 1 {
+      @flight.packets.get(entry.packets[0])?.time == since
+    }
   }
 
   // **Told once.** No payload leaks, is freed twice, or is freed while it may still be sent.
@@ -232,6 +247,14 @@ pub type Sender {
 // Whether the last packet that carried this message is in flight.
 spec fn Sender.is_in_flight(self, entry: Pending) -> Bool {
   entry.packets.last() is some(number) and @flight.packets.has(number)
+}
+
+// How many microseconds this message will have spent in flight by a later time, with no call before
+// then. One that hasn't been queued yet has spent none.
+spec fn Sender.time_in_flight(self, id: Int, later: Moment) -> Int {
+  entry = @outbox.pending.get(id) else return 0
+  entry.stopwatch.reading(@now)
+    + if @is_in_flight(entry) { later.micros() - @now.micros() } else { 0 }
 }
 
 spec fn Sender.is_outdated_and_lost(self, entry: Pending) -> Bool {
@@ -848,22 +871,25 @@ export fn Sender.stats(self) -> Stats {
   claim result.unanswered_probes == @probes.unanswered
   claim result.max_packet_size == @settings.max_packet_size
 
-  // **Stuck peers.** Nothing that's unanswered was first sent before `unanswered_since`.
+  // **Stuck peers.** `unanswered_since` is at least as old as the time that any packet or message
+  // that's in flight has spent there.
   claim every entry in @flight.packets.entries() {
     result.unanswered_since is some(since) and since <= entry.value.time
   }
 
   claim every _, entry in @outbox.pending {
-    entry.packets.is_empty()
-      or (entry.first_sent is some(time)
-        and result.unanswered_since is some(since)
-        and since <= time)
+    if @is_in_flight(entry) {
+      result.unanswered_since is some(since)
+        and (@now - since).micros() >= entry.stopwatch.reading(@now)
+    }
   }
 
-  // And something was first sent just then, so a peer that has answered everything is never blamed.
+  // And one of them has spent just that long, so a peer is never blamed for a wait in line.
   claim if result.unanswered_since is some(since) {
     (any entry in @flight.packets.entries() { entry.value.time == since })
-      or any _, entry in @outbox.pending { entry.packets.size > 0 and entry.first_sent == since }
+      or any _, entry in @outbox.pending {
+        @is_in_flight(entry) and (@now - since).micros() == entry.stopwatch.reading(@now)
+      }
   }
 
   Stats {
@@ -874,7 +900,7 @@ export fn Sender.stats(self) -> Stats {
     pending_messages: @outbox.pending.size,
     waiting_messages: @outbox.waiting.size(),
     unanswered_probes: @probes.unanswered,
-    unanswered_since: earlier(@flight.oldest_time(), @outbox.oldest_time()),
+    unanswered_since: earlier(@flight.oldest_time(), @outbox.oldest_resent()),
     max_packet_size: @settings.max_packet_size,
   }
 }
@@ -912,7 +938,14 @@ fn Sender.declare_losses(edit self) {
   @window.on_lost(lost, @flight.next_number, outage)
   for at, packet in lost {
     invariant @outbox.keeps_waiting(old @outbox) and @outbox.next_id == old @outbox.next_id
-    invariant every id, entry in @outbox.pending { (old @outbox.pending).get(id) == entry }
+    invariant every id, entry in @outbox.pending {
+      if any done in lost[..at] { entry.packets.last() == done.number } {
+        entry.stopwatch is :stopped(_) and entry.is_kept((old @outbox.pending).get(id), @now)
+      } else {
+        (old @outbox.pending).get(id) == entry
+      }
+    }
+
     invariant every id, entry in old @outbox.pending {
       if any done in lost[..at] { entry.packets.last() == done.number } {
         if entry.is_outdated {
@@ -940,7 +973,7 @@ fn Sender.declare_losses(edit self) {
       @events.items().count_of(event) == (old @events).items().count_of(event) + Int(is_new)
     }
 
-    @outbox.resend(packet.number)
+    @outbox.resend(packet.number, @now)
     @events.push_back(:packet_lost(packet.number))
     @outbox.replace_lost(packet.number, edit @events)
   }

@@ -633,7 +633,7 @@ test "a player who has gone is unanswered from the first packet, though the game
   expect sender.stats().unanswered_since is none
 }
 
-test "a message is unanswered from when it was first sent, through a loss and a resend" {
+test "a message is unanswered from when it was first sent, if it's resent as soon as it's lost" {
   var sender = Sender.new(Settings {}, at(0))
   _ = sender.queue(0, 1184, none)
   expect sender.stats().unanswered_since is none
@@ -643,7 +643,7 @@ test "a message is unanswered from when it was first sent, through a loss and a 
 
   sender.ack(90, 1, 3)
   expect sender.drain().last() == "lost 0" and sender.stats().bytes_in_flight == 0
-  expect sender.stats().unanswered_since == at(5)
+  expect sender.stats().unanswered_since is none
   expect sender.flush(90) == ["4: 0"] and sender.stats().unanswered_since == at(5)
   sender.ack(170, 4, 4)
   expect sender.stats().unanswered_since is none
@@ -666,7 +666,7 @@ test "a message isn't unanswered while it waits for a resend, and a probe doesn'
 
 test "a player who refuses one message stays unanswered, and one whose download waits doesn't" {
   refuses = each(true, false)
-  var sender = Sender.new(Settings { max_burst: 4 }, at(0))
+  var sender = Sender.new(Settings { max_burst: 4 }, at(0)), waited_ms = 0
   for _ in 0..2000 { _ = sender.queue(0, 1184, none) }
   for ms in 0..40_000 by 100 {
     var arrived = List<Range>()
@@ -676,10 +676,16 @@ test "a player who refuses one message stays unanswered, and one whose download 
       arrived.push(Range { first: packet.number, last: packet.number })
     }
 
-    expect sender.stats().unanswered_since == at(if refuses { 0 } else { ms })
+    expect sender.stats().unanswered_since == at(if refuses { waited_ms } else { ms })
+    _ = sender.drain()
     sender.on_ack(at(ms + 80), arrived, 0)
     expect sender.stats().unanswered_probes == 0 and sender.stats().waiting_messages > 0
+
+    // A loss that this finds waits for the next tick. One that the timer finds is resent at once.
+    if sender.drain().any(event => event.starts_with("lost")) { waited_ms += 20 }
   }
+
+  expect waited_ms == if refuses { 40 } else { 0 }
 }
 
 test "channels share a packet by their weights" {

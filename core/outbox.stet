@@ -4,6 +4,7 @@ import sorted
 import ./flight { PacketSize, Range }
 import ./lines { Lines, Spot, Waiter }
 import ./shares { Channel, Shares, Weight, share }
+import ./stopwatch { Stopwatch }
 
 // A message, without its payload, which stays with the server.
 pub data Message {
@@ -41,8 +42,8 @@ pub data Pending {
   is_outdated: Bool = false,
   // The packets that have carried it, oldest first.
   packets: List<Int> = [],
-  // When the first of those was sent.
-  first_sent: Moment? = none,
+  // It runs while the last of those is in flight.
+  stopwatch: Stopwatch = :stopped(0s),
 }
 
 pub fn Pending.spot(self) -> Spot { Spot { channel: @channel, place: @place } }
@@ -85,8 +86,16 @@ pub spec fn Pending.follows(
     and @key == before.key
     and @is_outdated == before.is_outdated
     and @packets == if is_carried { before.packets + [packet] } else { before.packets }
-    and @first_sent
-      == if is_carried and before.packets.is_empty() { time } else { before.first_sent }
+    and @stopwatch
+      == if is_carried { :running(before.stopwatch.since(time)) } else { before.stopwatch }
+}
+
+// Whether this is `before`, or is that with its stopwatch stopped at this time.
+pub spec fn Pending.is_kept(self, before: Pending?, now: Moment) -> Bool {
+  before is some(entry)
+    and (self == entry
+      or (entry.stopwatch is :running(since)
+        and self == Pending { ..entry, stopwatch: :stopped(now - since) }))
 }
 
 // One trip of a message: the number of the packet that carried it, and its id.
@@ -107,10 +116,13 @@ pub type Outbox {
   newest: Map<(Int, u64), Int> = Map(),
   // The time and the id of each pending message that may expire.
   expiries: sorted.SortedMap<(Moment, Int), ()>,
+  // The stopwatch's time and the id of each message that's in flight, and has been sent more than
+  // once. One that's on its first trip has its packet's time, so most never need an entry.
+  resent: sorted.SortedMap<(Moment, Int), ()>,
   pub readonly next_id: Int = 0,
 }
   claim @trips.is_valid() and @outdated_trips.is_valid() and @expiries.is_valid()
-  claim @next_id >= 0
+  claim @resent.is_valid() and @next_id >= 0
   claim every id, entry in @pending { entry.message.id == id and 0 <= id < @next_id }
 
   // No two messages share a place, so the one that's waiting at a message's spot is that message.
@@ -164,22 +176,18 @@ pub type Outbox {
     @pending.get(expiry.key.1) is some(entry) and entry.expires_at == expiry.key.0
   }
 
+  claim every id, entry in @pending {
+    if entry.stopwatch is :running(since) { entry.packets.size == 1 or @resent.has((since, id)) }
+  }
+
+  claim every resend in @resent.entries() {
+    @pending.get(resend.key.1) is some(entry) and entry.stopwatch == :running(resend.key.0)
+  }
+
 // Whether each message that was waiting still is, unless it has been settled.
 pub spec fn Outbox.keeps_waiting(self, before: Outbox) -> Bool {
   every _, entry in @pending {
     @waiting.has(entry.spot()) or not before.waiting.has(entry.spot())
-  }
-}
-
-// Whether each message that has been sent has a time, and one with an earlier time was in a packet
-// before any that carried the other.
-pub spec fn Outbox.is_in_time_order(self) -> Bool {
-  every _, entry in @pending {
-    (entry.first_sent is none) == entry.packets.is_empty() and every _, other in @pending {
-      if entry.first_sent is some(time) and other.first_sent is some(later) and time < later {
-        entry.packets.first() is some(first) and every packet in other.packets { first < packet }
-      }
-    }
   }
 }
 
@@ -292,6 +300,7 @@ pub fn Outbox.new() -> Outbox {
     trips: sorted.SortedMap.new(),
     outdated_trips: sorted.SortedMap.new(),
     expiries: sorted.SortedMap.new(),
+    resent: sorted.SortedMap.new(),
   }
 }
 
@@ -315,7 +324,7 @@ pub fn Outbox.add(
     and not entry.is_outdated
     and @waiting.has(entry.spot())
     and entry.packets.is_empty()
-    and entry.first_sent is none
+    and entry.stopwatch == :stopped(0s)
   claim @has_outdated(old self, channel, key)
   claim every id: Int {
     id == result or (old @pending).has(id) or not @pending.has(id)
@@ -464,7 +473,9 @@ pub fn Outbox.fill(
     left -= entry.message.size
     chosen.push(entry.message)
     shares.charge(channel, entry.message.size)
-    if entry.packets.is_empty() { entry.first_sent = now }
+    since = entry.stopwatch.since(now)
+    entry.stopwatch = :running(since)
+    if not entry.packets.is_empty() { _ = @resent.put((since, id), ()) }
     entry.packets.push(packet)
     _ = @trips.put((packet, id), ())
     @waiting.leave_first(entry.spot())
@@ -547,39 +558,57 @@ pub fn Outbox.expire(edit self, now: Moment, edit events: Deque<Event>) {
 
 pub fn Outbox.next_expiry(self) -> Moment? { @expiries.first().map(entry => entry.key.0) }
 
-// The earliest time at which a pending message was first sent. Packets are numbered in the order
-// that they're sent, so the first trip gives it without a search.
-pub fn Outbox.oldest_time(self) -> Moment? {
-  proved require @is_in_time_order()
-
+// The earliest time on any running stopwatch, leaving out messages that are on their first trip.
+pub fn Outbox.oldest_resent(self) -> Moment? {
   claim every _, entry in @pending {
-    if entry.first_sent is some(sent) { result is some(time) and time <= sent }
+    if entry.stopwatch is :running(since) and entry.packets.size != 1 {
+      result is some(time) and time <= since
+    }
   }
 
-  claim result is none or any _, entry in @pending { result == entry.first_sent }
+  claim if result is some(time) {
+    any _, entry in @pending { entry.stopwatch == :running(time) }
+  }
 
-  (_, id) = try @first_trip_from(Int.min_value())
-  entry = @pending.get(id) else never
-  entry.first_sent
+  @resent.first().map(entry => entry.key.0)
 }
 
-// Queues the messages of a lost packet again, apart from any that are outdated, or that a later
-// packet has carried.
-pub fn Outbox.resend(edit self, packet: Int) {
-  claim @keeps_waiting(old self)
-  claim every _, entry in @pending {
-    entry.is_outdated or entry.packets.last() != packet or @waiting.has(entry.spot())
+// Queues the messages of a lost packet again, and stops their stopwatches, apart from any that are
+// outdated, or that a later packet has carried.
+pub fn Outbox.resend(edit self, packet: Int, now: Moment) {
+  claim @keeps_waiting(old self) and @next_id == old @next_id
+  claim every id: Int { @pending.has(id) == (old @pending).has(id) }
+  claim every id, entry in @pending {
+    if not entry.is_outdated and entry.packets.last() == packet {
+      @waiting.has(entry.spot())
+        and entry.stopwatch is :stopped(_)
+        and entry.is_kept((old @pending).get(id), now)
+    } else {
+      (old @pending).get(id) == entry
+    }
   }
 
   ids = carried_by(@trips, packet)
   for at, id in ids {
-    invariant @keeps_waiting(old self)
-    invariant every done in ids[..at] {
-      @pending[done].packets.last() != packet or @waiting.has(@pending[done].spot())
+    invariant @keeps_waiting(old self) and @next_id == old @next_id
+    invariant every key: Int { @pending.has(key) == (old @pending).has(key) }
+    invariant every key, each in @pending {
+      if ids[..at].has(key) and each.packets.last() == packet {
+        @waiting.has(each.spot())
+          and each.stopwatch is :stopped(_)
+          and each.is_kept((old @pending).get(key), now)
+      } else {
+        (old @pending).get(key) == each
+      }
     }
 
-    entry = @pending.get(id) else never
-    if entry.packets.last() == packet { @waiting.join(entry.spot(), entry.waiter()) }
+    edit entry = @pending.get(id) else never
+    if entry.packets.last() != packet { continue }
+    @waiting.join(entry.spot(), entry.waiter())
+    if entry.stopwatch is :running(since) {
+      entry.stopwatch = :stopped(now - since)
+      _ = @resent.remove((since, id))
+    }
   }
 }
 
@@ -658,6 +687,7 @@ fn Outbox.settle(edit self, id: Int) -> Message {
   entry = @pending.swap_remove(id) else never
   @waiting.leave(entry.spot())
   if entry.expires_at is some(time) { _ = @expiries.remove((time, id)) }
+  if entry.stopwatch is :running(since) { _ = @resent.remove((since, id)) }
   if entry.is_outdated {
     remove_trips(edit @outdated_trips, entry.packets, id)
   } else {

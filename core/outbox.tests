@@ -24,7 +24,7 @@ fn Outbox.update(edit self, key: u64) -> List<Text> {
 
 fn Outbox.lose(edit self, packet: Int) -> List<Text> {
   var events = Deque<Event>()
-  @resend(packet)
+  @resend(packet, Moment.epoch())
   @replace_lost(packet, edit events)
   events.map(describe)
 }
@@ -66,6 +66,7 @@ fn Outbox.holds_nothing(self) -> Bool {
     and @expiries.is_empty()
     and @outdated_trips.is_empty()
     and @newest.is_empty()
+    and @resent.is_empty()
 }
 
 test "a packet is filled in order, to its last byte" {
@@ -93,7 +94,7 @@ test "a lost message goes back to its own line, ahead of newer ones" {
   var outbox = Outbox.new()
   for channel in [3, 3, 3, 1] { _ = outbox.queue(0, 50, none, u8(channel)) }
   expect ids(outbox.send(0, 100)) == [3, 0]
-  outbox.resend(0)
+  outbox.resend(0, Moment.epoch())
   expect outbox.waiting.counts() == [0, 1, 0, 3, 0, 0, 0, 0]
   expect outbox.waiting.bytes(1) == 50 and outbox.waiting.bytes(3) == 150
   expect ids(outbox.send(1, 200)) == [3, 0, 1, 2]
@@ -111,7 +112,7 @@ test "an acknowledgment settles just the messages of its packets, once" {
 test "a lost message goes ahead of newer ones" {
   var outbox = outbox_of([50, 50, 100, 50])
   _ = outbox.send(0, 100)
-  outbox.resend(0)
+  outbox.resend(0, Moment.epoch())
   expect ids(outbox.send(1, 200)) == [0, 1, 2]
 }
 
@@ -119,7 +120,7 @@ test "a message is settled by any packet that carried it" {
   var outbox = outbox_of([100])
   for packet in 0..3 {
     expect ids(outbox.send(packet, 100)) == [0]
-    outbox.resend(packet)
+    outbox.resend(packet, Moment.epoch())
   }
 
   arrived = each(0..3)
@@ -130,9 +131,9 @@ test "a message is settled by any packet that carried it" {
 test "losing an earlier copy doesn't resend a message that's on its way again" {
   var outbox = outbox_of([100])
   _ = outbox.send(0, 100)
-  outbox.resend(0)
+  outbox.resend(0, Moment.epoch())
   _ = outbox.send(1, 100)
-  outbox.resend(0)
+  outbox.resend(0, Moment.epoch())
   expect outbox.waiting.is_empty()
 }
 

@@ -8,7 +8,13 @@ import ./model { Debts, Estimate, Throttle }
 
 pub type Fate = open | acknowledged | lost | expired | replaced
 
-pub data PacketRecord { size: Int, time: Moment, ids: List<Int>, fate: Fate = :open }
+pub data PacketRecord {
+  size: Int,
+  time: Moment,
+  ids: List<Int>,
+  fate: Fate = :open,
+  lost_at: Moment? = none,
+}
 
 pub data MessageRecord {
   size: Int,
@@ -20,6 +26,8 @@ pub data MessageRecord {
   fate: Fate = :open,
   reported: Fate = :open,
   last_packet: Int? = none,
+  // When it was first sent, and later by each wait for a resend.
+  sent_at: Moment? = none,
   time_in_flight: Duration = 0s,
 }
 
@@ -154,6 +162,8 @@ pub fn Audit.next_packet(edit self, now: Moment) -> Packet? {
       expect record.fate == :open and record.size == message.size
       expect message.tag == u64(message.id) + 1000 and not record.is_outdated
       expect packet.is_probe or @is_waiting(record)
+      lost_at = if record.last_packet is some(last) { @packets[last].lost_at } else { none }
+      @messages[message.id].sent_at = (record.sent_at else @now) + (@now - (lost_at else @now))
       @messages[message.id].last_packet = packet.number
     }
 
@@ -336,13 +346,11 @@ fn Audit.send_time(self) -> Moment? {
   min(paced, @latest_send() else paced)
 }
 
-// When the first packet was sent that's still in flight, or has a message that's still pending.
+// The earliest time of a packet in flight, or of a pending message that isn't waiting.
 fn Audit.unanswered_since(self) -> Moment? {
-  unanswered = @packets.filter(
-    packet => packet.fate == :open or packet.ids.any(id => @messages[id].fate == :open)
-  )
-
-  unanswered.map(packet => packet.time).min()
+  packets = @packets.filter(packet => packet.fate == :open)
+  messages = @messages.filter(message => message.fate == :open and not @is_waiting(message))
+  (packets.map(packet => packet.time) + messages.filter_map(message => message.sent_at)).min()
 }
 
 // The most time that any packet or message that's now in flight has spent in flight.
@@ -375,7 +383,7 @@ fn Audit.find_losses(edit self) -> List<Int> {
     edit packet = @packets[number]
     if packet.fate != :open { continue }
     if number + 3 <= @highest_acknowledged or @now >= packet.time + @estimate.patience() {
-      packet.fate = :lost
+      (packet.fate, packet.lost_at) = (:lost, @now)
       lost.push(number)
     }
   }

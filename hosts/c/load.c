@@ -252,6 +252,36 @@ static void withdrawn_backlog(void) {
   datagram_drop_Sender(&sender);
 }
 
+// A million empty messages go in one packet, which is lost, and then they're all resent. Reading the
+// statistics would take hours if it searched them, either while they wait or afterward.
+static void resent_backlog(void) {
+  enum { MESSAGES = 1000000 };
+  datagram_Sender sender = new_sender();
+  clock_t start = clock();
+  for (int i = 0; i < MESSAGES; i++) {
+    datagram_Sender_queue(&sender, 0, 0, (datagram_IntOrNone){.is_some = false});
+  }
+
+  flush(&sender, 0);
+  update(&sender, 0, 1);
+  datagram_Range sent = flush(&sender, 20 * MS);
+  ack(&sender, 70 * MS, &sent, 1);
+  for (int i = 0; i < MESSAGES; i++) {
+    check(!datagram_Sender_stats(&sender).unanswered_since.is_some, "a waiting resend doesn't count");
+  }
+
+  sent = flush(&sender, 500 * MS);
+  for (int i = 0; i < MESSAGES; i++) {
+    datagram_MomentOrNone since = datagram_Sender_stats(&sender).unanswered_since;
+    check(since.is_some && since.value == 430 * MS, "a resend counts its time in flight");
+  }
+
+  ack(&sender, 550 * MS, &sent, 1);
+  check(drain(&sender) == MESSAGES + 1, "every message is settled");
+  report("A million messages, lost and resent", start, MESSAGES);
+  datagram_drop_Sender(&sender);
+}
+
 int main(void) {
   many_players();
   huge_backlog();
@@ -259,4 +289,5 @@ int main(void) {
   probes_past_outdated_messages();
   resized_backlog();
   withdrawn_backlog();
+  resent_backlog();
 }
