@@ -206,22 +206,11 @@ pub type Sender {
   // other.
   claim every method {
     every id, entry in @outbox.pending {
-      entry.stopwatch.reading(@now) == (old self).time_in_flight(id, @now)
+      entry.stopwatch.elapsed(@now).micros() == (old self).time_in_flight(id, @now)
     }
   }
 
-  claim every _, entry in @outbox.pending {
-    (entry.stopwatch is :running(_)) == @is_in_flight(entry)
-      and 0 <= entry.stopwatch.reading(@now) <= @now.micros() - clock_start
-      and every number in entry.packets { number < @flight.next_number }
-  }
-
-  // On a message's first trip, its packet stands for it in the statistics.
-  claim every _, entry in @outbox.pending {
-    if entry.stopwatch is :running(since) and entry.packets.size == 1 {
-      @flight.packets.get(entry.packets[0])?.time == since
-    }
-  }
+  claim every _, entry in @outbox.pending { entry.is_timed_by(@flight, @now) }
 
   // **Told once.** No payload leaks, is freed twice, or is freed while it may still be sent.
   claim every id: Int {
@@ -253,7 +242,7 @@ spec fn Sender.is_in_flight(self, entry: Pending) -> Bool {
 // then. One that hasn't been queued yet has spent none.
 spec fn Sender.time_in_flight(self, id: Int, later: Moment) -> Int {
   entry = @outbox.pending.get(id) else return 0
-  entry.stopwatch.reading(@now)
+  entry.stopwatch.elapsed(@now).micros()
     + if @is_in_flight(entry) { later.micros() - @now.micros() } else { 0 }
 }
 
@@ -651,6 +640,12 @@ export fn Sender.next_packet(edit self, now: Moment) -> Packet? {
       not @probes.is_due and (@outbox.waiting.is_empty() or not @has_room() or @now < paced_until)
   }
 
+  // **No long freeze.** After the longest wait, only a packet in flight can hold a message back,
+  // and then `on_timer` makes a probe due.
+  claim if result is none and @now >= @latest_send() {
+    @outbox.waiting.is_empty() or @flight.packets.size > 0
+  }
+
   // **No flooding.** Each packet starts the wait for a probe again, and each probe is counted.
   claim match result {
     some(packet) => @probes.last_sent == @now
@@ -861,7 +856,19 @@ export fn Sender.pending_messages(self) -> List<Message> {
     result.count_of(message) == Int(@outbox.pending.get(message.id)?.message == message)
   }
 
-  @outbox.pending.map((_, entry) => entry.message).sorted_by(message => message.id)
+  messages = @outbox.pending.map((_, entry) => entry.message)
+  prove every i in 0..messages.size { messages[i].id == @outbox.pending.keys()[i] }
+  prove every i in 0..messages.size {
+    every j in 0..i { messages[i] != messages[j] }
+  }
+
+  prove every message: Message { messages.count_of(message) <= 1 }
+  prove every message: Message {
+    messages.has(message) == (@outbox.pending.get(message.id)?.message == message)
+  }
+
+  prove every message: Message { messages.count_of(message) == Int(messages.has(message)) }
+  messages.sorted_by(message => message.id)
 }
 
 export fn Sender.stats(self) -> Stats {
@@ -879,8 +886,7 @@ export fn Sender.stats(self) -> Stats {
 
   claim every _, entry in @outbox.pending {
     if @is_in_flight(entry) {
-      result.unanswered_since is some(since)
-        and (@now - since).micros() >= entry.stopwatch.reading(@now)
+      result.unanswered_since is some(since) and @now - since >= entry.stopwatch.elapsed(@now)
     }
   }
 
@@ -888,7 +894,7 @@ export fn Sender.stats(self) -> Stats {
   claim if result.unanswered_since is some(since) {
     (any entry in @flight.packets.entries() { entry.value.time == since })
       or any _, entry in @outbox.pending {
-        @is_in_flight(entry) and (@now - since).micros() == entry.stopwatch.reading(@now)
+        @is_in_flight(entry) and @now - since == entry.stopwatch.elapsed(@now)
       }
   }
 
@@ -938,23 +944,16 @@ fn Sender.declare_losses(edit self) {
   @window.on_lost(lost, @flight.next_number, outage)
   for at, packet in lost {
     invariant @outbox.keeps_waiting(old @outbox) and @outbox.next_id == old @outbox.next_id
-    invariant every id, entry in @outbox.pending {
-      if any done in lost[..at] { entry.packets.last() == done.number } {
-        entry.stopwatch is :stopped(_) and entry.is_kept((old @outbox.pending).get(id), @now)
-      } else {
-        (old @outbox.pending).get(id) == entry
-      }
-    }
-
+    invariant every id: Int { (old @outbox.pending).has(id) or not @outbox.pending.has(id) }
     invariant every id, entry in old @outbox.pending {
       if any done in lost[..at] { entry.packets.last() == done.number } {
         if entry.is_outdated {
           not @outbox.pending.has(id)
         } else {
-          @outbox.pending.has(id) and @outbox.waiting.has(entry.spot())
+          @outbox.pending.get(id) == entry.stopped_at(@now) and @outbox.waiting.has(entry.spot())
         }
       } else {
-        @outbox.pending.has(id)
+        @outbox.pending.get(id) == entry
       }
     }
 
@@ -977,6 +976,23 @@ fn Sender.declare_losses(edit self) {
     @events.push_back(:packet_lost(packet.number))
     @outbox.replace_lost(packet.number, edit @events)
   }
+
+  prove every id, entry in old @outbox.pending {
+    if entry.packets.last() is some(number)
+        and (old @flight).packets.has(number)
+        and not @flight.packets.has(number) {
+      if entry.is_outdated {
+        not @outbox.pending.has(id)
+      } else {
+        @outbox.pending.get(id) == entry.stopped_at(@now) and @outbox.waiting.has(entry.spot())
+      }
+    } else {
+      @outbox.pending.get(id) == entry
+    }
+  }
+
+  prove every id, entry in @outbox.pending { entry.is_kept((old @outbox.pending).get(id), @now) }
+  prove every _, entry in @outbox.pending { entry.is_timed_by(@flight, @now) }
 }
 
 // When the next packet may go, if there's a message for it and the window has room.

@@ -1,7 +1,7 @@
 // Keeps each message from when it's queued until it's settled, and chooses those for each packet.
 
 import sorted
-import ./flight { PacketSize, Range }
+import ./flight { Flight, PacketSize, Range }
 import ./lines { Lines, Spot, Waiter }
 import ./shares { Channel, Shares, Weight, share }
 import ./stopwatch { Stopwatch }
@@ -90,12 +90,27 @@ pub spec fn Pending.follows(
       == if is_carried { :running(before.stopwatch.since(time)) } else { before.stopwatch }
 }
 
-// Whether this is `before`, or is that with its stopwatch stopped at this time.
+// Whether its stopwatch runs just if its last packet is in flight, and shows a time that the clock
+// has had room for. On its first trip, it agrees with that packet.
+pub spec fn Pending.is_timed_by(self, flight: Flight, now: Moment) -> Bool {
+  last = if @packets.last() is some(number) { flight.packets.get(number) } else { none }
+  (@packets.last() else -1) < flight.next_number and match @stopwatch {
+    :running(since) =>
+      last is some(packet) and since <= now and (@packets.size > 1 or since == packet.time)
+    :stopped(elapsed) => last is none
+      and 0 <= elapsed.micros() <= now.micros() + (1 << 59)
+      and (@packets.size > 0 or elapsed == 0s)
+  }
+}
+
+// This message, with its stopwatch stopped at this time.
+pub spec fn Pending.stopped_at(self, now: Moment) -> Pending {
+  Pending { ..self, stopwatch: :stopped(@stopwatch.elapsed(now)) }
+}
+
+// Whether this is `before`, apart from a stopwatch that may have stopped.
 pub spec fn Pending.is_kept(self, before: Pending?, now: Moment) -> Bool {
-  before is some(entry)
-    and (self == entry
-      or (entry.stopwatch is :running(since)
-        and self == Pending { ..entry, stopwatch: :stopped(now - since) }))
+  before is some(entry) and (self == entry or self == entry.stopped_at(now))
 }
 
 // One trip of a message: the number of the packet that carried it, and its id.
@@ -578,13 +593,11 @@ pub fn Outbox.oldest_resent(self) -> Moment? {
 pub fn Outbox.resend(edit self, packet: Int, now: Moment) {
   claim @keeps_waiting(old self) and @next_id == old @next_id
   claim every id: Int { @pending.has(id) == (old @pending).has(id) }
-  claim every id, entry in @pending {
+  claim every id, entry in old @pending {
     if not entry.is_outdated and entry.packets.last() == packet {
-      @waiting.has(entry.spot())
-        and entry.stopwatch is :stopped(_)
-        and entry.is_kept((old @pending).get(id), now)
+      @pending.get(id) == entry.stopped_at(now) and @waiting.has(entry.spot())
     } else {
-      (old @pending).get(id) == entry
+      @pending.get(id) == entry
     }
   }
 
@@ -592,23 +605,19 @@ pub fn Outbox.resend(edit self, packet: Int, now: Moment) {
   for at, id in ids {
     invariant @keeps_waiting(old self) and @next_id == old @next_id
     invariant every key: Int { @pending.has(key) == (old @pending).has(key) }
-    invariant every key, each in @pending {
+    invariant every key, each in old @pending {
       if ids[..at].has(key) and each.packets.last() == packet {
-        @waiting.has(each.spot())
-          and each.stopwatch is :stopped(_)
-          and each.is_kept((old @pending).get(key), now)
+        @pending.get(key) == each.stopped_at(now) and @waiting.has(each.spot())
       } else {
-        (old @pending).get(key) == each
+        @pending.get(key) == each
       }
     }
 
     edit entry = @pending.get(id) else never
     if entry.packets.last() != packet { continue }
     @waiting.join(entry.spot(), entry.waiter())
-    if entry.stopwatch is :running(since) {
-      entry.stopwatch = :stopped(now - since)
-      _ = @resent.remove((since, id))
-    }
+    if entry.stopwatch is :running(since) { _ = @resent.remove((since, id)) }
+    entry.stopwatch = :stopped(entry.stopwatch.elapsed(now))
   }
 }
 

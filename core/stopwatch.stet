@@ -3,11 +3,11 @@
 // While it runs, it holds when it would have started had it never stopped.
 pub type Stopwatch = stopped(Duration) | running(Moment)
 
-// The time that it has run for, in microseconds.
-pub spec fn Stopwatch.reading(self, now: Moment) -> Int {
+// The time that it has run for.
+pub fn Stopwatch.elapsed(self, now: Moment) -> Duration {
   match self {
-    :stopped(elapsed) => elapsed.micros()
-    :running(since) => now.micros() - since.micros()
+    :stopped(elapsed) => elapsed
+    :running(since) => now - since
   }
 }
 
