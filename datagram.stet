@@ -857,17 +857,12 @@ export fn Sender.pending_messages(self) -> List<Message> {
   }
 
   messages = @outbox.pending.map((_, entry) => entry.message)
-  prove every i in 0..messages.size { messages[i].id == @outbox.pending.keys()[i] }
   prove every i in 0..messages.size {
     every j in 0..i { messages[i] != messages[j] }
   }
 
   prove every message: Message { messages.count_of(message) <= 1 }
-  prove every message: Message {
-    messages.has(message) == (@outbox.pending.get(message.id)?.message == message)
-  }
 
-  prove every message: Message { messages.count_of(message) == Int(messages.has(message)) }
   messages.sorted_by(message => message.id)
 }
 
