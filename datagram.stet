@@ -762,6 +762,12 @@ export fn Sender.on_ack(edit self, now: Moment, ranges: [Range], delay_micros: u
     @probes.on_new_timeout(@round_trip.probe_timeout(promised))
   }
 
+  // This keeps the proof of which messages are settled quick.
+  prove every id, entry in old @outbox.pending {
+    is_settled = entry.was_in_any(ranges) or entry.has_expired(@now)
+    @outbox.pending.get(id) == if is_settled { none } else { entry }
+  }
+
   // Losses come first, so that packets from a burst that has just been found don't grow the window.
   @declare_losses()
   spec after_losses = @window

@@ -613,6 +613,10 @@ pub fn Outbox.resend(edit self, packet: Int, now: Moment) {
       }
     }
 
+    // This keeps the proof that its spot is free quick.
+    prove @waiting.at(@pending[id].spot()) is none
+      or @waiting.at(@pending[id].spot()) == @pending[id].waiter()
+
     edit entry = @pending.get(id) else never
     if entry.packets.last() != packet { continue }
     @waiting.join(entry.spot(), entry.waiter())
