@@ -85,6 +85,7 @@
 - The silence counts from the last packet of any kind. While a packet that has been overtaken is still
   in flight, a probe is due only after the longest wait.
 - `on_timer` finds losses first. If they leave nothing in flight, it brings no probe, however late it is.
+  But a probe that's already due stays due until it's sent or answered.
 - A probe carries waiting messages. With none, it repeats the pending messages of the oldest packet
   that carried any, ignoring outdated ones throughout. With none of those, it's empty.
 - A probe that repeats messages takes them in the usual order, until one doesn't fit. The rest stay in

@@ -52,7 +52,7 @@ int main(void) {
 }
 ```
 
-After each `queue`, `queue_on`, `set_max_packet_size`, `on_ack` or `on_timer`, or a batch of them:
+After each `queue`, `queue_on`, `withdraw`, `set_max_packet_size`, `on_ack` or `on_timer`, or a batch of them:
 1. Call `next_packet` until it returns none, and send each packet at once.
 2. Call `next_event` until it returns none. Free a payload when its message is `acknowledged`,
    `expired` or `replaced`.
@@ -63,13 +63,18 @@ Also:
   order, so send the message's `id` with it.
 - A peer that acknowledges a packet that was sent, but that it never got, is believed. Its messages
   count as acknowledged, and the window can grow past what the path carries.
-- A silent peer gets probes, further and further apart, up to the setting `max_probe_wait` (1 s by
-  default), or one probe timeout if that's longer. That's about how long a player can go without a
-  packet after an outage ends.
-- The sender never gives up on a peer, so that's up to you. On each tick, read `unanswered_since` in
-  `stats`, and drop the peer if it's too long ago, such as 30 s. It's when the oldest thing that still
-  awaits an answer was first sent. So it shows a peer that has gone, and one that refuses some messages,
-  which would make the sender's memory grow for ever. A message that hasn't had its turn doesn't count.
+- While a packet is in flight or a message is waiting, you never go longer than the *longest wait* without
+  sending. That's the setting `max_probe_wait` (1 s by default), or the shortest probe timeout that this
+  sender has had, if that's longer. Its first timeout counts, which is 1,024 ms by default.
+- So a silent peer gets probes, further and further apart, up to the longest wait. That's about how long a
+  player can go without a packet after an outage or a stall. The sender can't tell a stall from a path
+  that has become slow, so such a path gets those probes too. The pacing holds a message no longer either,
+  and then forgets the rest of its wait.
+- The sender never gives up on a peer, so that's up to you. On each tick, after sending, read
+  `unanswered_since` in `stats`, and drop the peer if it's too long ago, such as 30 s. Its age is the most
+  time that any packet or message that's now in flight has spent in flight, over all its resends. So it
+  shows a peer that has gone, and one that refuses some messages, which would make the sender's memory
+  grow for ever. A message doesn't count while it waits its turn, for a first send or a resend.
 - The queue has no limit, so watch `pending_messages` in `stats`.
 - When you drop a peer, read its remaining events first. The function `pending_messages` then lists the
   payloads that are left to free.
@@ -82,8 +87,8 @@ Also:
 - Use each sender from one thread at a time.
 
 A message costs about a microsecond in all, with a thousand players or with a backlog of a million
-([load.c](hosts/c/load.c)). Replacing one at random in such a backlog takes a few. `stats` and
-`channel_stats` search nothing, so they're cheap to read on each tick.
+([load.c](hosts/c/load.c)). Replacing or withdrawing one at random in such a backlog takes a few.
+`stats` and `channel_stats` search nothing, so they're cheap to read on each tick.
 
 ## Channels and keys
 
@@ -110,6 +115,13 @@ the same channel and key, which is never sent again, even if the newer one expir
 - A replaced message no longer counts for `unanswered_since`. So a player who refuses just the packets
   with one object's updates may not show there, as long as you keep replacing them.
 
+## Withdrawing a message
+
+`withdraw` takes the id that `queue` or `queue_on` returned. The message is then outdated, as if a newer one
+with its key had been queued, except that nothing takes its place. So it's `replaced` at once if it's
+waiting, and otherwise is settled like any outdated message in flight. Withdrawing one that's already
+outdated succeeds, and an id that isn't pending is refused with `not_pending`. Neither changes anything.
+
 ## Changing the packet size
 
 When you learn what the path carries, set it on the running sender. Nothing that's pending is lost.
@@ -124,12 +136,33 @@ its bytes, but rises to two full packets. A refusal changes nothing, and says wh
 - `too_small`: it's no more than the header's size.
 - `too_large`: it's over 65,535.
 - `message_would_not_fit`: it has no room for a message that may still be sent, whether that's waiting
-  or in flight. The sender can't split that message, and won't give it up. Try again once it's
-  acknowledged, has expired or is outdated. `pending_messages` lists the sizes.
+  or in flight. The sender can't split that message, and won't give it up. Withdraw it, or try again once
+  it's acknowledged, has expired or is outdated.
 
-If the path has really shrunk, such a message may never arrive, and the old size then stays. So keep a
-message that must arrive within the smallest size that you'd fall back to, or give it a key, so that a
-smaller one can outdate it.
+If the path has really shrunk, such a message may never arrive. To follow the path down to `size`, withdraw
+each message that doesn't fit, and queue it again in pieces. The last two functions here are yours:
+
+```c
+int64_t room = size - settings.header_size;
+datagram_MessageList pending = datagram_Sender_pending_messages(sender);
+for (size_t i = 0; i < pending.size; i++) {
+  if (pending.data[i].size > room) datagram_Sender_withdraw(sender, pending.data[i].id);
+}
+
+datagram_Sender_set_max_packet_size(sender, size);  // Now only a size that's out of range is refused.
+for (size_t i = 0; i < pending.size; i++) {
+  datagram_Message message = pending.data[i];
+  if (message.size > room && is_still_wanted(message.tag)) queue_in_pieces(sender, message.tag, room);
+}
+
+datagram_drop_MessageList(&pending);
+```
+
+- The list includes outdated messages that are still in flight. So don't split one that a newer state has
+  outdated, or that you've already split.
+- A withdrawn message still gets its event, so free its payload then, and give the pieces their own.
+- It may have arrived after all, so the player can get both it and its pieces.
+- Pieces that share a key would outdate each other.
 
 A smaller size looks at each pending message, which takes milliseconds with a backlog of a million. A
 size that's no smaller searches nothing.
@@ -153,13 +186,13 @@ Packets:
 Messages:
 - A message is never sent at or after its expiry, or after any packet that carried it was
   acknowledged, even one that had been declared lost.
-- A message is outdated just when a later one is queued with its channel and key, and it's never sent
-  after that. If it's waiting, it's settled at once, and the newer one takes its place in line. Otherwise
-  it stays pending until it's acknowledged, it expires or its last packet is lost.
+- A message is outdated just when it's withdrawn, or a later one is queued with its channel and key, and
+  it's never sent after that. If it's waiting, it's settled at once, and any newer one takes its place in
+  line. Otherwise it stays pending until it's acknowledged, it expires or its last packet is lost.
 - No message is forgotten. Until it's acknowledged, it expires or it's outdated, it's waiting or in flight.
   `next_timer` always gives a time while one is pending, and doesn't let you sleep past its expiry.
-- While a message is waiting, `next_packet` gives a packet, unless the pacing holds it back or the window
-  has no room for a full one.
+- While a message is waiting, `next_packet` gives a packet, unless the window has no room for a full one,
+  or the pacing holds it back and the longest wait isn't over.
 - Two channels that both stay waiting share the link by weight: the bytes that each sends, divided by its
   weight, differ by at most two full packets. The count starts again at a new weight or packet size.
 
@@ -187,30 +220,32 @@ A new packet size:
 
 A silent peer:
 - A probe goes only once the sender has sent nothing for a probe timeout, doubled for each probe that's
-  unanswered, however often you call `on_timer`. The doubling stops at `max_probe_wait`, but the wait is
-  never less than one probe timeout, unless the clock ends first.
-- While packets are in flight, and nothing sent after any of them has been acknowledged, a probe is due no
-  later than `max_probe_wait` after the last packet, or one probe timeout if that's longer. `next_timer`
-  doesn't let you sleep past that.
+  unanswered, or for the longest wait if that's shorter, unless the clock ends first. That's so however
+  often you call `on_timer`.
+- While a packet is in flight or a message is waiting, `next_timer` doesn't let you sleep past the longest
+  wait after the last packet. From then on, `on_timer` and `next_packet` give a packet, unless they leave
+  nothing in flight or waiting. No acknowledgment makes the longest wait longer, however late it is.
 - Only an acknowledgment of a packet in flight resets `unanswered_probes` or moves the round trip.
-- `unanswered_since` is the earliest time at which a packet that's in flight was sent, or a message
-  that's still pending was first sent. It's none just if there's neither. No loss or resend moves a
-  message's time.
+- The age of `unanswered_since` is the most time that any packet or message that's now in flight has spent
+  in flight. A message's time adds up over its resends, and leaves out each wait from a loss to a resend.
+  It's none just if nothing is in flight.
 
 Bad input:
 - An acknowledgment is refused just if it has a backward range or names a packet that was never sent.
   Settings, messages, channels and weights are refused just if they're out of range, and no expiry or key
-  is. A refused call changes nothing. `Sender_new` never panics, whatever the settings.
+  is. A withdrawal is refused just if its id isn't pending, and one of an outdated message changes nothing.
+  A refused call changes nothing. `Sender_new` never panics, whatever the settings.
 - No call that changes a sender loops forever. Lookups, indexes and arithmetic are safe, apart from
   counters that would have to pass 2^63, which are checked at run time. So is the range of the current
   time that C passes.
 
 Where the proofs stop:
 - They take the estimate of the round trip and the pacing's times as given. Working those out is only
-  tested. So nothing proves that a probe timeout is short, or that a player hears from you soon after an
-  outage. One very late acknowledgment can stretch it to many seconds ([REVIEWS.md](REVIEWS.md)).
+  tested, and so is forgetting the rest of a wait for the pacing.
+- They limit the time between packets, and not the time until a loss is found. After one very late
+  acknowledgment, an overtaken packet can take about as long again to count as lost, while probes go on.
 - They don't say that `next_timer` wakes you in time for a loss, or for a probe that's due before the
-  limit. So that a lost message is resent promptly is only tested.
+  longest wait. So that a lost message is resent promptly is only tested.
 - No channel may starve, but that's proved only between channels that both still have messages waiting
   after each packet, and is counted in whole packets. That a channel which keeps emptying and refilling,
   as one for positions does, can't crowd out another is only tested.
@@ -227,7 +262,7 @@ that's added later, but not a plain function that edits a Sender, and there's no
 
 An [audit](tests/audit.tests) predicts each packet, event, timer and statistic from a plain record and
 [a second copy of the arithmetic](tests/model.tests). It runs under generated calls and settings, and on
-a simulated path with loss, copies, reordering and outages. Along with examples, that covers:
+a simulated path with loss, copies, reordering, outages and stalls. Along with examples, that covers:
 - The round trip's estimate, the pacing, the window's first size and exactly how it grows.
 - That a loss only halves the window unless there was an outage, and what counts as one.
 - That a message is resent only when its last packet is lost, or in a probe.
@@ -236,11 +271,13 @@ a simulated path with loss, copies, reordering and outages. Along with examples,
   doesn't become waiting.
 - The round trip and the counts of messages in `stats`, and the counts in `channel_stats`.
 - Which failure a refused call names.
-- That messages do get through, soon after an outage too, or once the packet size follows a path that has
-  shrunk, and that a large transfer fills a link.
+- That messages do get through, soon after an outage or a stall too, or once the packet size follows a path
+  that has shrunk, and that a large transfer fills a link.
 - That state gets through beside a download, and that every object is updated on a link that's too slow.
 
 [Another test](tests/pacing.tests) measures the pacing from outside, on round trips from 0 to 255 ms.
-[A third](tests/fairness.tests) measures each channel's share from outside, after every message. The
-programs in hosts/c test the C interface, with expiries, settings, packet sizes, channels, weights and keys
-of every size, and time the library and its statistics under load.
+[A third](tests/fairness.tests) measures each channel's share from outside, after every message.
+[A fourth](tests/bottleneck.tests) checks that a healthy player stays under 30 s on two links that slow down.
+Time in a link's buffer is time in flight, so a deep enough buffer can still pass that. The programs in
+hosts/c test the C interface, with expiries, settings, packet sizes, channels, weights, keys and ids of every
+size, and time the library and its statistics under load.

@@ -1,5 +1,8 @@
 # Reviews
 
+The ticket "Stop freezing and dropping healthy players" has since fixed both bugs below, and three of the gaps:
+the path that shrinks, the wait for the pacing, and the resends that wait their turn.
+
 ## 2027-01-07, at 7e166dc
 One bug was found. Everything here was seen through the C interface of a release build.
 
