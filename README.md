@@ -52,7 +52,8 @@ int main(void) {
 }
 ```
 
-After each `queue`, `queue_on`, `withdraw`, `set_max_packet_size`, `on_ack` or `on_timer`, or a batch of them:
+After each `queue`, `queue_on`, `withdraw`, `set_max_packet_size`, `on_ack` or `on_timer`, or a batch
+of them:
 1. Call `next_packet` until it returns none, and send each packet at once.
 2. Call `next_event` until it returns none. Free a payload when its message is `acknowledged`,
    `expired` or `replaced`.
