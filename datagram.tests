@@ -1037,3 +1037,111 @@ test "a waiting message can be withdrawn until its expiry is noticed" {
   expect sender.flush(0).is_empty() and sender.drain() == ["replaced 0", "expired 1"]
   expect sender.withdraw(1) fails :not_pending
 }
+
+test "a probe doesn't repeat a withdrawn message, which is replaced when its packet is lost" {
+  var sender = default_sender()
+  sender.queue_many(0, 1, 100)
+  expect sender.flush(0) == ["0: 0"]
+  sender.withdraw(0)
+  expect sender.follow(1024)
+    == [(at(1024), Packet { number: 1, size: 16, messages: [], is_probe: true })]
+
+  sender.ack(1104, 1, 1)
+  expect sender.drain() == ["lost 0", "replaced 0"] and sender.next_timer() is none
+}
+
+test "a withdrawn message in flight can still expire, and its packet stays unanswered" {
+  var sender = default_sender()
+  _ = sender.queue(0, 100, 50_000)
+  expect sender.flush(0) == ["0: 0"]
+  sender.withdraw(0)
+  expect sender.next_timer() == at(50)
+
+  sender.on_timer(at(50))
+  expect sender.drain() == ["expired 0"]
+  expect sender.stats().bytes_in_flight == 116 and sender.stats().unanswered_since == at(0)
+}
+
+test "a message that's withdrawn while it waits for a resend is replaced at once, and for good" {
+  var sender = default_sender()
+  sender.queue_many(0, 4, 1184)
+  expect sender.flush(0).size == 4
+  sender.ack(80, 1, 3)
+  expect sender.drain().last() == "lost 0"
+  sender.withdraw(0)
+  expect sender.drain() == ["replaced 0"]
+
+  sender.ack(85, 0, 0)
+  expect sender.drain().is_empty() and sender.flush(85).is_empty() and sender.next_timer() is none
+}
+
+test "a message that's lost twice isn't unanswered during either wait" {
+  var sender = default_sender()
+  sender.queue_many(0, 4, 1184)
+  expect sender.flush(0).size == 4
+  sender.ack(80, 1, 3)
+  sender.queue_many(0, 3, 1184)
+  expect sender.flush(180) == ["4: 0", "5: 4", "6: 5", "7: 6"]
+  expect sender.stats().unanswered_since == at(100)
+
+  sender.ack(260, 5, 7)
+  expect sender.flush(460) == ["8: 0"] and sender.stats().unanswered_since == at(300)
+}
+
+test "a probe that's already due stays due when the last packet in flight is lost" {
+  was_due = each(true, false)
+  var sender = after_round_trip()
+  sender.queue_many(0, 2, 1184)
+  expect sender.flush(100) == ["1: 1", "2: 2"]
+  sender.ack(10_100, 2, 2)
+  if was_due { sender.on_timer(at(10_100)) }
+
+  sender.on_timer(at(11_350))
+  expect sender.drain().last() == "lost 1" and sender.stats().bytes_in_flight == 0
+  messages: List<Message> = [Message { id: 1, tag: 0, size: 1184 }]
+  expect sender.next_packet(at(11_350))
+    == Packet { number: 3, size: 1200, messages, is_probe: was_due }
+}
+
+test "probes that are cut short take the channels in turn, and leave nothing waiting" {
+  var sender = default_sender()
+  sender.queue_many(0, 1, 300)
+  sender.queue_many(1, 2, 100)
+  expect sender.flush(0) == ["0: 0 1 2"]
+  sender.set_max_packet_size(416)
+
+  for (ms, first, second, size) in [(1024, 1, 0, 416), (2048, 1, 2, 216)] {
+    [(time, probe)] = sender.follow(ms) else panic("just a probe goes")
+    expect time == at(ms) and probe.is_probe and probe.size == size
+    expect probe.messages.map(message => message.id) == [first, second]
+    for channel in 0..2 {
+      expect sender.channel_stats(channel)
+        == ChannelStats { weight: 1, waiting_messages: 0, waiting_bytes: 0 }
+    }
+  }
+}
+
+test "an update passes on its place in line only until its expiry is noticed" {
+  var sender = default_sender()
+  _ = sender.queue_on(0, 1, 0, 100, 10_000)
+  _ = sender.queue_on(0, 2, 0, 100, none)
+  if each(true, false) {
+    sender.on_timer(at(10))
+    expect sender.drain() == ["expired 0"]
+    _ = sender.queue_on(0, 1, 0, 100, none)
+    expect sender.flush(10) == ["0: 1 2"] and sender.drain().is_empty()
+  } else {
+    _ = sender.queue_on(0, 1, 0, 100, none)
+    expect sender.flush(10) == ["0: 2 1"] and sender.drain() == ["replaced 0"]
+  }
+}
+
+test "a larger size that's only tried leaves its window behind" {
+  var sender = default_sender()
+  sender.set_max_packet_size(65_535)
+  sender.set_max_packet_size(1200)
+  expect sender.stats().window == 131_070 and sender.stats().slowdowns == 0
+
+  sender.queue_many(0, 20, 1184)
+  expect sender.flush(0).size == 10 and sender.next_timer() == at(0) + 1525us
+}
