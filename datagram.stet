@@ -4,9 +4,11 @@
 // A panic would abort the server, so every index and sum has to be proved safe.
 must only panic explicitly
 
+import ./core/events { Event, Message, releases }
 import ./core/flight { BadAck, Flight, PacketSize, Range, covers }
-import ./core/outbox { Event, Message, Outbox, Pending, releases }
+import ./core/outbox { Outbox }
 import ./core/pacer { Pacer, Rate }
+import ./core/pending { Pending }
 import ./core/probes { Probes }
 import ./core/round_trip { RoundTrip }
 import ./core/shares { Channel, Shares, Weight }

@@ -1,8 +1,8 @@
 // Checks a Sender against the rules in NOTES.md after every call. It sees only what a server would,
 // and keeps its own record of all that has happened, in plain lists.
 
+import ../core/events { Event, Message }
 import ../core/flight { Range }
-import ../core/outbox { Event, Message }
 import ../datagram { ChannelStats, Packet, Sender, Settings, Stats }
 import ./model { Debts, Estimate, Throttle }
 
