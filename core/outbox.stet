@@ -6,21 +6,14 @@ import ./flight { PacketSize, Range }
 import ./lines { Lines, Spot }
 import ./pending { Pending }
 import ./shares { Channel, Shares, Weight, share }
-
-// One trip of a message: the number of the packet that carried it, and its id.
-type Trip = (Int, Int)
-type Trips = sorted.SortedMap<Trip, ()>
+import ./trips { Trip, Trips }
 
 pub type Outbox {
   // The messages that aren't settled, by id.
   pub readonly pending: Map<Int, Pending> = Map(),
   // Those that need to be sent.
   pub readonly waiting: Lines,
-  // Every trip of every pending message. Those in lost packets are kept too, since such a packet
-  // may only have been late, and its acknowledgment then has to stop the resend. The trips of
-  // outdated messages are kept apart, so that a probe never has to search past them.
   trips: Trips,
-  outdated_trips: Trips,
   // The id of each pending message that has a key and isn't outdated, by its channel and key.
   newest: Map<(Int, u64), Int> = Map(),
   // The time and the id of each pending message that may expire.
@@ -30,8 +23,7 @@ pub type Outbox {
   resent: sorted.SortedMap<(Moment, Int), ()>,
   pub readonly next_id: Int = 0,
 }
-  claim @trips.is_valid() and @outdated_trips.is_valid() and @expiries.is_valid()
-  claim @resent.is_valid() and @next_id >= 0
+  claim @expiries.is_valid() and @resent.is_valid() and @next_id >= 0
   claim every id, entry in @pending { entry.message.id == id and 0 <= id < @next_id }
 
   // No two messages share a place, so the one that's waiting at a message's spot is that message.
@@ -50,22 +42,7 @@ pub type Outbox {
   }
 
   // Each index agrees with `pending`, both ways.
-  claim every id, entry in @pending {
-    every packet in entry.packets {
-      if entry.is_outdated { @outdated_trips.has((packet, id)) } else { @trips.has((packet, id)) }
-    }
-  }
-
-  claim every trip in @trips.entries() {
-    @pending.get(trip.key.1) is some(entry)
-      and entry.packets.has(trip.key.0)
-      and not entry.is_outdated
-  }
-
-  claim every trip in @outdated_trips.entries() {
-    @pending.get(trip.key.1) is some(entry) and entry.packets.has(trip.key.0) and entry.is_outdated
-  }
-
+  claim @trips.agree_with(@pending)
   claim every id, entry in @pending {
     if entry.key is some(key) { entry.is_outdated or @newest.get((entry.channel, key)) == id }
   }
@@ -206,8 +183,7 @@ spec fn Outbox.reports(
 pub fn Outbox.new() -> Outbox {
   Outbox {
     waiting: Lines.new(),
-    trips: sorted.SortedMap.new(),
-    outdated_trips: sorted.SortedMap.new(),
+    trips: Trips.new(),
     expiries: sorted.SortedMap.new(),
     resent: sorted.SortedMap.new(),
   }
@@ -297,8 +273,7 @@ pub fn Outbox.withdraw(edit self, id: Int, edit events: Deque<Event>) -> Int? {
 
   entry.is_outdated = true
   if entry.key is some(key) { _ = @newest.swap_remove((entry.channel, key)) }
-  remove_trips(edit @trips, entry.packets, id)
-  add_trips(edit @outdated_trips, entry.packets, id)
+  @trips.outdate(entry)
   none
 }
 
@@ -386,7 +361,7 @@ pub fn Outbox.fill(
     entry.stopwatch = :running(since)
     if not entry.packets.is_empty() { _ = @resent.put((since, id), ()) }
     entry.packets.push(packet)
-    _ = @trips.put((packet, id), ())
+    @trips.add(packet, id)
     @waiting.leave_first(entry.spot())
     proof shares_agree(before, self, chosen)
   }
@@ -495,7 +470,7 @@ pub fn Outbox.resend(edit self, packet: Int, now: Moment) {
     }
   }
 
-  ids = carried_by(@trips, packet)
+  ids = @trips.current_in(packet)
   for at, id in ids {
     invariant @keeps_waiting(old self) and @next_id == old @next_id
     invariant every key: Int { @pending.has(key) == (old @pending).has(key) }
@@ -530,7 +505,7 @@ pub fn Outbox.replace_lost(edit self, packet: Int, edit events: Deque<Event>) {
   claim @next_id == old @next_id
   claim @reports(old self, old events.items(), events.items(), :replaced)
 
-  ids = carried_by(@outdated_trips, packet)
+  ids = @trips.outdated_in(packet)
   for at, id in ids {
     invariant every key, entry in @pending { (old @pending).get(key) == entry }
     invariant every key, entry in old @pending {
@@ -550,8 +525,8 @@ pub fn Outbox.replace_lost(edit self, packet: Int, edit events: Deque<Event>) {
 pub fn Outbox.repeat_oldest(edit self) {
   claim @keeps_waiting(old self)
 
-  (packet, _) = @trips.first()?.key else return
-  for id in carried_by(@trips, packet) {
+  packet = @trips.oldest_packet() else return
+  for id in @trips.current_in(packet) {
     entry = @pending.get(id) else never
     @waiting.join(entry.spot(), entry.waiter())
   }
@@ -576,8 +551,7 @@ fn Outbox.first_trip_from(self, packet: Int) -> Trip? {
     }
   }
 
-  (current, outdated) = (first_from(@trips, packet), first_from(@outdated_trips, packet))
-  if current is some(a) and outdated is some(b) { min(a, b) } else { current else outdated }
+  @trips.first_from(packet)
 }
 
 // Forgets a message, so that nothing can send it again.
@@ -595,62 +569,10 @@ fn Outbox.settle(edit self, id: Int) -> Message {
   @waiting.leave(entry.spot())
   if entry.expires_at is some(time) { _ = @expiries.remove((time, id)) }
   if entry.stopwatch is :running(since) { _ = @resent.remove((since, id)) }
-  if entry.is_outdated {
-    remove_trips(edit @outdated_trips, entry.packets, id)
-  } else {
-    remove_trips(edit @trips, entry.packets, id)
-    if entry.key is some(key) { _ = @newest.swap_remove((entry.channel, key)) }
+  if entry.key is some(key) and not entry.is_outdated {
+    _ = @newest.swap_remove((entry.channel, key))
   }
 
+  @trips.remove(entry)
   entry.message
-}
-
-// It's usually the first of all, which takes no search.
-fn first_from(trips: Trips, packet: Int) -> Trip? {
-  proved require trips.is_valid()
-
-  claim if result is some(trip) { trips.has(trip) and trip.0 >= packet }
-  claim every trip: Trip {
-    if trips.has(trip) and trip.0 >= packet and trip.1 >= 0 {
-      result is some(found) and found.0 <= trip.0
-    }
-  }
-
-  first = try trips.first()?.key
-  if first.0 >= packet { first } else { trips.iter().at_least((packet, 0)).first()?.key }
-}
-
-// The ids of the messages that have a trip in this packet, in order.
-fn carried_by(trips: Trips, packet: Int) -> List<Int> {
-  proved require trips.is_valid()
-
-  claim every id: Int { id < 0 or not trips.has((packet, id)) or result.has(id) }
-  claim every id in result { trips.has((packet, id)) }
-  claim every i in 0..result.size {
-    every j in 0..i { result[j] < result[i] }
-  }
-
-  trips.iter().at_least((packet, 0)).at_most((packet, Int.max_value())).map((trip, _) => trip.1)
-}
-
-fn add_trips(edit trips: Trips, packets: [Int], id: Int) {
-  proved require trips.is_valid()
-
-  claim trips.is_valid()
-  claim every trip: Trip {
-    trips.has(trip) == ((old trips).has(trip) or (trip.1 == id and packets.has(trip.0)))
-  }
-
-  for packet in packets { _ = trips.put((packet, id), ()) }
-}
-
-fn remove_trips(edit trips: Trips, packets: [Int], id: Int) {
-  proved require trips.is_valid()
-
-  claim trips.is_valid()
-  claim every trip: Trip {
-    trips.has(trip) == ((old trips).has(trip) and not (trip.1 == id and packets.has(trip.0)))
-  }
-
-  for packet in packets { _ = trips.remove((packet, id)) }
 }

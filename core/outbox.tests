@@ -64,7 +64,6 @@ fn Outbox.holds_nothing(self) -> Bool {
     and @waiting.is_empty()
     and @trips.is_empty()
     and @expiries.is_empty()
-    and @outdated_trips.is_empty()
     and @newest.is_empty()
     and @resent.is_empty()
 }
