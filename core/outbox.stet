@@ -1,29 +1,22 @@
 // Keeps each message from when it's queued until it's settled, and chooses those for each packet.
 
-import sorted
 import ./events { Event, Message, releases }
 import ./flight { PacketSize, Range }
+import ./index { Index }
 import ./lines { Lines, Spot }
 import ./pending { Pending }
 import ./shares { Channel, Shares, Weight, share }
-import ./trips { Trip, Trips }
+import ./trips { Trip }
 
 pub type Outbox {
   // The messages that aren't settled, by id.
   pub readonly pending: Map<Int, Pending> = Map(),
   // Those that need to be sent.
   pub readonly waiting: Lines,
-  trips: Trips,
-  // The id of each pending message that has a key and isn't outdated, by its channel and key.
-  newest: Map<(Int, u64), Int> = Map(),
-  // The time and the id of each pending message that may expire.
-  expiries: sorted.SortedMap<(Moment, Int), ()>,
-  // The stopwatch's time and the id of each message that's in flight, and has been sent more than
-  // once. One that's on its first trip has its packet's time, so most never need an entry.
-  resent: sorted.SortedMap<(Moment, Int), ()>,
+  index: Index,
   pub readonly next_id: Int = 0,
 }
-  claim @expiries.is_valid() and @resent.is_valid() and @next_id >= 0
+  claim @index.agrees_with(@pending) and @next_id >= 0
   claim every id, entry in @pending { entry.message.id == id and 0 <= id < @next_id }
 
   // No two messages share a place, so the one that's waiting at a message's spot is that message.
@@ -39,35 +32,6 @@ pub type Outbox {
         and entry.waiter() == waiter
         and not entry.is_outdated
     }
-  }
-
-  // Each index agrees with `pending`, both ways.
-  claim @trips.agree_with(@pending)
-  claim every id, entry in @pending {
-    if entry.key is some(key) { entry.is_outdated or @newest.get((entry.channel, key)) == id }
-  }
-
-  claim every name, id in @newest {
-    @pending.get(id) is some(entry)
-      and entry.channel == name.0
-      and entry.key == name.1
-      and not entry.is_outdated
-  }
-
-  claim every id, entry in @pending {
-    if entry.expires_at is some(time) { @expiries.has((time, id)) }
-  }
-
-  claim every expiry in @expiries.entries() {
-    @pending.get(expiry.key.1) is some(entry) and entry.expires_at == expiry.key.0
-  }
-
-  claim every id, entry in @pending {
-    if entry.stopwatch is :running(since) { entry.packets.size == 1 or @resent.has((since, id)) }
-  }
-
-  claim every resend in @resent.entries() {
-    @pending.get(resend.key.1) is some(entry) and entry.stopwatch == :running(resend.key.0)
   }
 
 // Whether each message that was waiting still is, unless it has been settled.
@@ -180,14 +144,7 @@ spec fn Outbox.reports(
   }
 }
 
-pub fn Outbox.new() -> Outbox {
-  Outbox {
-    waiting: Lines.new(),
-    trips: Trips.new(),
-    expiries: sorted.SortedMap.new(),
-    resent: sorted.SortedMap.new(),
-  }
-}
+pub fn Outbox.new() -> Outbox { Outbox { waiting: Lines.new(), index: Index.new() } }
 
 // Queues a message, and returns its id.
 pub fn Outbox.add(
@@ -223,9 +180,8 @@ pub fn Outbox.add(
   place = @outdate(channel, key, edit events) else id
   entry = Pending { message: Message { id, tag, size }, expires_at, channel, place, key }
   @waiting.join(entry.spot(), entry.waiter())
+  @index.add(entry)
   @pending[id] = entry
-  if expires_at is some(time) { _ = @expiries.put((time, id), ()) }
-  if key is some(number) { @newest[(channel, number)] = id }
   @next_id += 1
   id
 }
@@ -244,8 +200,7 @@ fn Outbox.outdate(edit self, channel: Channel, key: u64?, edit events: Deque<Eve
 
   claim every _, entry in @pending { entry.is_outdated or not entry.is_named(channel, key) }
 
-  name: (Int, u64) = (channel, try key)
-  @withdraw(try @newest.get(name), edit events)
+  @withdraw(try @index.find(channel, key), edit events)
 }
 
 // Outdates a message. If it was waiting, it's settled, and its place is returned.
@@ -271,9 +226,7 @@ pub fn Outbox.withdraw(edit self, id: Int, edit events: Deque<Event>) -> Int? {
     return place
   }
 
-  entry.is_outdated = true
-  if entry.key is some(key) { _ = @newest.swap_remove((entry.channel, key)) }
-  @trips.outdate(entry)
+  @index.mark_outdated(edit entry)
   none
 }
 
@@ -357,11 +310,7 @@ pub fn Outbox.fill(
     left -= entry.message.size
     chosen.push(entry.message)
     shares.charge(channel, entry.message.size)
-    since = entry.stopwatch.since(now)
-    entry.stopwatch = :running(since)
-    if not entry.packets.is_empty() { _ = @resent.put((since, id), ()) }
-    entry.packets.push(packet)
-    @trips.add(packet, id)
+    @index.mark_sent(edit entry, packet, now)
     @waiting.leave_first(entry.spot())
     proof shares_agree(before, self, chosen)
   }
@@ -428,7 +377,7 @@ pub fn Outbox.expire(edit self, now: Moment, edit events: Deque<Event>) {
   claim @next_id == old @next_id
   claim @reports(old self, old events.items(), events.items(), :expired)
 
-  while @expiries.first()?.key is some((time, id)) {
+  while @index.first_expiry() is some((time, id)) {
     decreases @pending.size
     invariant every key, entry in @pending { (old @pending).get(key) == entry }
     invariant every key, entry in old @pending { @pending.has(key) or entry.has_expired(now) }
@@ -440,7 +389,7 @@ pub fn Outbox.expire(edit self, now: Moment, edit events: Deque<Event>) {
   }
 }
 
-pub fn Outbox.next_expiry(self) -> Moment? { @expiries.first().map(entry => entry.key.0) }
+pub fn Outbox.next_expiry(self) -> Moment? { @index.first_expiry()?.0 }
 
 // The earliest time on any running stopwatch, leaving out messages that are on their first trip.
 pub fn Outbox.oldest_resent(self) -> Moment? {
@@ -454,7 +403,7 @@ pub fn Outbox.oldest_resent(self) -> Moment? {
     any _, entry in @pending { entry.stopwatch == :running(time) }
   }
 
-  @resent.first().map(entry => entry.key.0)
+  @index.oldest_resent()
 }
 
 // Queues the messages of a lost packet again, and stops their stopwatches, apart from any that are
@@ -470,7 +419,7 @@ pub fn Outbox.resend(edit self, packet: Int, now: Moment) {
     }
   }
 
-  ids = @trips.current_in(packet)
+  ids = @index.trips.current_in(packet)
   for at, id in ids {
     invariant @keeps_waiting(old self) and @next_id == old @next_id
     invariant every key: Int { @pending.has(key) == (old @pending).has(key) }
@@ -489,8 +438,7 @@ pub fn Outbox.resend(edit self, packet: Int, now: Moment) {
     edit entry = @pending.get(id) else never
     if entry.packets.last() != packet { continue }
     @waiting.join(entry.spot(), entry.waiter())
-    if entry.stopwatch is :running(since) { _ = @resent.remove((since, id)) }
-    entry.stopwatch = :stopped(entry.stopwatch.elapsed(now))
+    @index.mark_lost(edit entry, now)
   }
 }
 
@@ -505,7 +453,7 @@ pub fn Outbox.replace_lost(edit self, packet: Int, edit events: Deque<Event>) {
   claim @next_id == old @next_id
   claim @reports(old self, old events.items(), events.items(), :replaced)
 
-  ids = @trips.outdated_in(packet)
+  ids = @index.trips.outdated_in(packet)
   for at, id in ids {
     invariant every key, entry in @pending { (old @pending).get(key) == entry }
     invariant every key, entry in old @pending {
@@ -525,8 +473,8 @@ pub fn Outbox.replace_lost(edit self, packet: Int, edit events: Deque<Event>) {
 pub fn Outbox.repeat_oldest(edit self) {
   claim @keeps_waiting(old self)
 
-  packet = @trips.oldest_packet() else return
-  for id in @trips.current_in(packet) {
+  packet = @index.trips.oldest_packet() else return
+  for id in @index.trips.current_in(packet) {
     entry = @pending.get(id) else never
     @waiting.join(entry.spot(), entry.waiter())
   }
@@ -551,7 +499,7 @@ fn Outbox.first_trip_from(self, packet: Int) -> Trip? {
     }
   }
 
-  @trips.first_from(packet)
+  @index.trips.first_from(packet)
 }
 
 // Forgets a message, so that nothing can send it again.
@@ -567,12 +515,6 @@ fn Outbox.settle(edit self, id: Int) -> Message {
 
   entry = @pending.swap_remove(id) else never
   @waiting.leave(entry.spot())
-  if entry.expires_at is some(time) { _ = @expiries.remove((time, id)) }
-  if entry.stopwatch is :running(since) { _ = @resent.remove((since, id)) }
-  if entry.key is some(key) and not entry.is_outdated {
-    _ = @newest.swap_remove((entry.channel, key))
-  }
-
-  @trips.remove(entry)
+  @index.remove(entry)
   entry.message
 }

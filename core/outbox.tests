@@ -60,12 +60,7 @@ fn describe(event: Event) -> Text {
 }
 
 fn Outbox.holds_nothing(self) -> Bool {
-  @pending.is_empty()
-    and @waiting.is_empty()
-    and @trips.is_empty()
-    and @expiries.is_empty()
-    and @newest.is_empty()
-    and @resent.is_empty()
+  @pending.is_empty() and @waiting.is_empty() and @index.is_empty()
 }
 
 test "a packet is filled in order, to its last byte" {
