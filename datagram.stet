@@ -451,7 +451,7 @@ export fn Sender.queue_on(
 
   // **No stale state.** It outdates just the messages with its channel and key. One that was
   // waiting is replaced, and hands over its place. Otherwise the new message goes last.
-  claim if succeeds { @outbox.has_outdated(old @outbox, channel, key) }
+  claim if succeeds { @outbox.has_outdated_key(old @outbox, channel, key) }
   claim every id: Int {
     id == old @outbox.next_id or (old @outbox.pending).has(id) or not @outbox.pending.has(id)
   }
@@ -489,9 +489,7 @@ export fn Sender.withdraw(edit self, id: Int) fails BadId {
   claim if fails or (old @outbox.pending).get(id)?.is_outdated == true { identical(self, old self) }
 
   // **No stale state.** It outdates just this message, and any other that was waiting still is.
-  claim if (old @outbox.pending).get(id) is some(entry) {
-    @outbox.has_withdrawn(old @outbox, entry)
-  }
+  claim if (old @outbox.pending).get(id) is some(entry) { @outbox.has_outdated(old @outbox, entry) }
 
   claim every other: Int {
     other == id or @outbox.pending.get(other) == (old @outbox.pending).get(other)
@@ -506,7 +504,7 @@ export fn Sender.withdraw(edit self, id: Int) fails BadId {
   }
 
   if not @outbox.pending.has(id) { fail :not_pending }
-  _ = @outbox.withdraw(id, edit @events)
+  _ = @outbox.outdate(id, edit @events)
 }
 
 // Sets a channel's weight, which is from 1 to 16, and is 1 at first. The channels that have

@@ -48,10 +48,10 @@ pub spec fn Outbox.has_settled(self, before: Outbox, message: Message) -> Bool {
 
 // Whether just the messages with this channel and key were outdated, and just those of them that
 // were waiting were settled.
-pub spec fn Outbox.has_outdated(self, before: Outbox, channel: Int, key: u64?) -> Bool {
+pub spec fn Outbox.has_outdated_key(self, before: Outbox, channel: Int, key: u64?) -> Bool {
   every id, entry in before.pending {
     if entry.is_named(channel, key) {
-      @has_withdrawn(before, entry)
+      @has_outdated(before, entry)
     } else {
       @pending.get(id) == entry
     }
@@ -59,7 +59,7 @@ pub spec fn Outbox.has_outdated(self, before: Outbox, channel: Int, key: u64?) -
 }
 
 // Whether this message was settled if it was waiting, and otherwise was only marked as outdated.
-pub spec fn Outbox.has_withdrawn(self, before: Outbox, entry: Pending) -> Bool {
+pub spec fn Outbox.has_outdated(self, before: Outbox, entry: Pending) -> Bool {
   if before.waiting.has(entry.spot()) {
     not @pending.has(entry.message.id)
   } else {
@@ -146,7 +146,7 @@ spec fn Outbox.reports(
 
 pub fn Outbox.new() -> Outbox { Outbox { waiting: Lines.new(), index: Index.new() } }
 
-// Queues a message, and returns its id.
+// Queues a message, outdates any with its channel and key, and returns its id.
 pub fn Outbox.add(
   edit self,
   tag: u64,
@@ -167,7 +167,7 @@ pub fn Outbox.add(
     and @waiting.has(entry.spot())
     and entry.packets.is_empty()
     and entry.stopwatch == :stopped(0s)
-  claim @has_outdated(old self, channel, key)
+  claim @has_outdated_key(old self, channel, key)
   claim every id: Int {
     id == result or (old @pending).has(id) or not @pending.has(id)
   }
@@ -177,7 +177,8 @@ pub fn Outbox.add(
     and (old self).hands_over(channel, key, if entry.place == result { none } else { entry.place })
 
   id = @next_id
-  place = @outdate(channel, key, edit events) else id
+  older = @index.find(channel, key)
+  place = if older is some(other) { @outdate(other, edit events) else id } else { id }
   entry = Pending { message: Message { id, tag, size }, expires_at, channel, place, key }
   @waiting.join(entry.spot(), entry.waiter())
   @index.add(entry)
@@ -186,29 +187,12 @@ pub fn Outbox.add(
   id
 }
 
-// Outdates the message with this channel and key, if there is one. If it was waiting, it's settled,
-// and its place is returned.
-fn Outbox.outdate(edit self, channel: Channel, key: u64?, edit events: Deque<Event>) -> Int? {
-  claim @has_outdated(old self, channel, key)
-  claim every id: Int { (old @pending).has(id) or not @pending.has(id) }
-  claim @keeps_waiting(old self) and @next_id == old @next_id
-  claim @reports(old self, old events.items(), events.items(), :replaced)
-  claim (old self).hands_over(channel, key, result)
-  claim if result is some(place) {
-    place < @next_id and every _, entry in @pending { entry.place != place }
-  }
-
-  claim every _, entry in @pending { entry.is_outdated or not entry.is_named(channel, key) }
-
-  @withdraw(try @index.find(channel, key), edit events)
-}
-
 // Outdates a message. If it was waiting, it's settled, and its place is returned.
-pub fn Outbox.withdraw(edit self, id: Int, edit events: Deque<Event>) -> Int? {
+pub fn Outbox.outdate(edit self, id: Int, edit events: Deque<Event>) -> Int? {
   proved require @pending.has(id)
 
   spec before = old @pending[id]
-  claim @has_withdrawn(old self, before)
+  claim @has_outdated(old self, before)
   claim every other: Int {
     other == id or @pending.get(other) == (old @pending).get(other)
   }
