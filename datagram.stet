@@ -943,57 +943,7 @@ fn Sender.declare_losses(edit self) {
   outage = @probe_timeout() * outage_timeouts
   lost = @flight.declare_losses(@now, @round_trip.loss_delay())
   @window.on_lost(lost, @flight.next_number, outage)
-  for at, packet in lost {
-    invariant @outbox.keeps_waiting(old @outbox) and @outbox.next_id == old @outbox.next_id
-    invariant every id: Int { (old @outbox.pending).has(id) or not @outbox.pending.has(id) }
-    invariant every id, entry in old @outbox.pending {
-      if any done in lost[..at] { entry.packets.last() == done.number } {
-        if entry.is_outdated {
-          not @outbox.pending.has(id)
-        } else {
-          @outbox.pending.get(id) == entry.stopped_at(@now) and @outbox.waiting.has(entry.spot())
-        }
-      } else {
-        @outbox.pending.get(id) == entry
-      }
-    }
-
-    invariant every id: Int {
-      releases(@events.items(), id) + Int(@outbox.pending.has(id))
-        == releases(old @events.items(), id) + Int((old @outbox.pending).has(id))
-    }
-
-    invariant every event: Event {
-      is_new = match event {
-        :packet_lost(number) => any done in lost[..at] { done.number == number }
-        :replaced(message) => @outbox.has_settled(old @outbox, message)
-        :acknowledged(_) | :expired(_) => false
-      }
-
-      @events.items().count_of(event) == (old @events).items().count_of(event) + Int(is_new)
-    }
-
-    @outbox.resend(packet.number, @now)
-    @events.push_back(:packet_lost(packet.number))
-    @outbox.replace_lost(packet.number, edit @events)
-  }
-
-  prove every id, entry in old @outbox.pending {
-    if entry.packets.last() is some(number)
-        and (old @flight).packets.has(number)
-        and not @flight.packets.has(number) {
-      if entry.is_outdated {
-        not @outbox.pending.has(id)
-      } else {
-        @outbox.pending.get(id) == entry.stopped_at(@now) and @outbox.waiting.has(entry.spot())
-      }
-    } else {
-      @outbox.pending.get(id) == entry
-    }
-  }
-
-  prove every id, entry in @outbox.pending { entry.is_kept((old @outbox.pending).get(id), @now) }
-  prove every _, entry in @outbox.pending { entry.is_timed_by(@flight, @now) }
+  @outbox.lose(lost, @now, edit @events)
 }
 
 // When the next packet may go, if there's a message for it and the window has room.

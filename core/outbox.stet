@@ -1,7 +1,7 @@
 // Keeps each message from when it's queued until it's settled, and chooses those for each packet.
 
 import ./events { Event, Message, releases }
-import ./flight { PacketSize, Range }
+import ./flight { PacketSize, Range, Sent }
 import ./index { Index }
 import ./lines { Lines, Spot }
 import ./pending { Pending }
@@ -38,6 +38,23 @@ pub type Outbox {
 pub spec fn Outbox.keeps_waiting(self, before: Outbox) -> Bool {
   every _, entry in @pending {
     @waiting.has(entry.spot()) or not before.waiting.has(entry.spot())
+  }
+}
+
+// Whether no message has been added.
+spec fn Outbox.gained_nothing(self, before: Outbox) -> Bool {
+  @next_id == before.next_id and every id: Int { before.pending.has(id) or not @pending.has(id) }
+}
+
+// Whether this message is as it was, unless it's lost. Then it's settled if it was outdated, and
+// otherwise is back in line, with its stopwatch stopped.
+spec fn Outbox.has_dealt_with(self, entry: Pending, is_lost: Bool, now: Moment) -> Bool {
+  if not is_lost {
+    @pending.get(entry.message.id) == entry
+  } else if entry.is_outdated {
+    not @pending.has(entry.message.id)
+  } else {
+    @pending.get(entry.message.id) == entry.stopped_at(now) and @waiting.has(entry.spot())
   }
 }
 
@@ -127,12 +144,24 @@ spec fn Outbox.reports(
   events: [Event],
   outcome: Outcome,
 ) -> Bool {
+  @reports_with_losses(before, earlier, events, outcome, [])
+}
+
+// The same, but with one more for each of these packets.
+spec fn Outbox.reports_with_losses(
+  self,
+  before: Outbox,
+  earlier: [Event],
+  events: [Event],
+  outcome: Outcome,
+  lost: [Sent],
+) -> Bool {
   has_right_events = every event: Event {
     is_new = match event {
       :acknowledged(message) => outcome == :acknowledged and @has_settled(before, message)
       :expired(message) => outcome == :expired and @has_settled(before, message)
       :replaced(message) => outcome == :replaced and @has_settled(before, message)
-      :packet_lost(_) => false
+      :packet_lost(number) => any packet in lost { packet.number == number }
     }
 
     events.count_of(event) == earlier.count_of(event) + Int(is_new)
@@ -390,65 +419,60 @@ pub fn Outbox.oldest_resent(self) -> Moment? {
   @index.oldest_resent()
 }
 
-// Queues the messages of a lost packet again, and stops their stopwatches, apart from any that are
-// outdated, or that a later packet has carried.
-pub fn Outbox.resend(edit self, packet: Int, now: Moment) {
-  claim @keeps_waiting(old self) and @next_id == old @next_id
-  claim every id: Int { @pending.has(id) == (old @pending).has(id) }
-  claim every id, entry in old @pending {
-    if not entry.is_outdated and entry.packets.last() == packet {
-      @pending.get(id) == entry.stopped_at(now) and @waiting.has(entry.spot())
-    } else {
-      @pending.get(id) == entry
-    }
+// Reports each of these packets as lost, and deals with the messages that it was the last to carry.
+pub fn Outbox.lose(edit self, lost: [Sent], now: Moment, edit events: Deque<Event>) {
+  proved require every i in 0..lost.size {
+    every j in 0..i { lost[j].number < lost[i].number }
   }
 
-  ids = @index.trips.current_in(packet)
-  for at, id in ids {
-    invariant @keeps_waiting(old self) and @next_id == old @next_id
-    invariant every key: Int { @pending.has(key) == (old @pending).has(key) }
-    invariant every key, each in old @pending {
-      if ids[..at].has(key) and each.packets.last() == packet {
-        @pending.get(key) == each.stopped_at(now) and @waiting.has(each.spot())
-      } else {
-        @pending.get(key) == each
-      }
+  claim every _, entry in old @pending { @has_dealt_with(entry, entry.was_last_in(lost), now) }
+  claim @gained_nothing(old self) and @keeps_waiting(old self)
+  claim @reports_with_losses(old self, old events.items(), events.items(), :replaced, lost)
+
+  for at, packet in lost {
+    invariant every _, entry in old @pending {
+      @has_dealt_with(entry, entry.was_last_in(lost[..at]), now)
     }
 
-    // This keeps the proof that its spot is free quick.
-    prove @waiting.at(@pending[id].spot()) is none
-      or @waiting.at(@pending[id].spot()) == @pending[id].waiter()
+    invariant @gained_nothing(old self) and @keeps_waiting(old self)
+    invariant @reports_with_losses(
+      old self,
+      old events.items(),
+      events.items(),
+      :replaced,
+      lost[..at],
+    )
 
-    edit entry = @pending.get(id) else never
-    if entry.packets.last() != packet { continue }
-    @waiting.join(entry.spot(), entry.waiter())
-    @index.mark_lost(edit entry, now)
+    events.push_back(:packet_lost(packet.number))
+    @lose_messages(packet.number, now, edit events)
   }
 }
 
-// Settles the outdated messages of a lost packet, apart from any that a later packet has carried.
-pub fn Outbox.replace_lost(edit self, packet: Int, edit events: Deque<Event>) {
-  claim every id, entry in @pending { (old @pending).get(id) == entry }
-  claim every id, entry in old @pending {
-    @pending.has(id) == not (entry.is_outdated and entry.packets.last() == packet)
+fn Outbox.lose_messages(edit self, packet: Int, now: Moment, edit events: Deque<Event>) {
+  claim every _, entry in old @pending {
+    @has_dealt_with(entry, entry.packets.last() == packet, now)
   }
 
-  claim @keeps_waiting(old self)
-  claim @next_id == old @next_id
+  claim @gained_nothing(old self) and @keeps_waiting(old self)
   claim @reports(old self, old events.items(), events.items(), :replaced)
 
-  ids = @index.trips.outdated_in(packet)
+  ids = @index.trips.all_in(packet)
   for at, id in ids {
-    invariant every key, entry in @pending { (old @pending).get(key) == entry }
-    invariant every key, entry in old @pending {
-      @pending.has(key) == not (ids[..at].has(key) and entry.packets.last() == packet)
+    invariant every key, each in old @pending {
+      @has_dealt_with(each, ids[..at].has(key) and each.packets.last() == packet, now)
     }
 
-    invariant @keeps_waiting(old self) and @next_id == old @next_id
+    invariant @gained_nothing(old self) and @keeps_waiting(old self)
     invariant @reports(old self, old events.items(), events.items(), :replaced)
 
-    entry = @pending.get(id) else never
-    if entry.packets.last() == packet { events.push_back(:replaced(@settle(id))) }
+    edit entry = @pending.get(id) else never
+    if entry.packets.last() != packet { continue }
+    if entry.is_outdated {
+      events.push_back(:replaced(@settle(id)))
+    } else {
+      @index.mark_lost(edit entry, now)
+      @waiting.join(entry.spot(), entry.waiter())
+    }
   }
 }
 

@@ -22,10 +22,10 @@ fn Outbox.update(edit self, key: u64) -> List<Text> {
   events.map(describe)
 }
 
-fn Outbox.lose(edit self, packet: Int) -> List<Text> {
+// Returns the events, as in "lost 3".
+fn Outbox.lose_packet(edit self, number: Int) -> List<Text> {
   var events = Deque<Event>()
-  @resend(packet, Moment.epoch())
-  @replace_lost(packet, edit events)
+  @lose([Sent { number, size: 0, time: Moment.epoch() }], Moment.epoch(), edit events)
   events.map(describe)
 }
 
@@ -88,7 +88,7 @@ test "a lost message goes back to its own line, ahead of newer ones" {
   var outbox = Outbox.new()
   for channel in [3, 3, 3, 1] { _ = outbox.queue(0, 50, none, u8(channel)) }
   expect ids(outbox.send(0, 100)) == [3, 0]
-  outbox.resend(0, Moment.epoch())
+  _ = outbox.lose_packet(0)
   expect outbox.waiting.counts() == [0, 1, 0, 3, 0, 0, 0, 0]
   expect outbox.waiting.bytes(1) == 50 and outbox.waiting.bytes(3) == 150
   expect ids(outbox.send(1, 200)) == [3, 0, 1, 2]
@@ -106,7 +106,7 @@ test "an acknowledgment settles just the messages of its packets, once" {
 test "a lost message goes ahead of newer ones" {
   var outbox = outbox_of([50, 50, 100, 50])
   _ = outbox.send(0, 100)
-  outbox.resend(0, Moment.epoch())
+  _ = outbox.lose_packet(0)
   expect ids(outbox.send(1, 200)) == [0, 1, 2]
 }
 
@@ -114,7 +114,7 @@ test "a message is settled by any packet that carried it" {
   var outbox = outbox_of([100])
   for packet in 0..3 {
     expect ids(outbox.send(packet, 100)) == [0]
-    outbox.resend(packet, Moment.epoch())
+    _ = outbox.lose_packet(packet)
   }
 
   arrived = each(0..3)
@@ -125,9 +125,9 @@ test "a message is settled by any packet that carried it" {
 test "losing an earlier copy doesn't resend a message that's on its way again" {
   var outbox = outbox_of([100])
   _ = outbox.send(0, 100)
-  outbox.resend(0, Moment.epoch())
+  _ = outbox.lose_packet(0)
   _ = outbox.send(1, 100)
-  outbox.resend(0, Moment.epoch())
+  _ = outbox.lose_packet(0)
   expect outbox.waiting.is_empty()
 }
 
@@ -156,14 +156,14 @@ test "a newer message takes the place of one that's waiting, for a first send or
   for key in 0..3 { _ = outbox.update(u64(key)) }
   if each(true, false) {
     _ = outbox.send(0, 100)
-    expect outbox.lose(0).is_empty()
+    expect outbox.lose_packet(0) == ["lost 0"]
   }
 
   expect outbox.update(1) == ["replaced 1"] and outbox.update(1) == ["replaced 3"]
   expect ids(outbox.send(1, 100)) == [0, 4, 2]
 
   // It keeps that place for its own resend.
-  expect outbox.lose(1).is_empty() and ids(outbox.send(2, 100)) == [0, 4, 2]
+  expect outbox.lose_packet(1) == ["lost 1"] and ids(outbox.send(2, 100)) == [0, 4, 2]
   expect outbox.ack(0, 2).size == 3 and outbox.holds_nothing()
 }
 
@@ -175,7 +175,7 @@ test "an outdated message in flight passes on no place, and is replaced only wit
   expect ids(outbox.send(1, 100)) == [0]
 
   expect outbox.update(8).is_empty() and outbox.update(7).is_empty()
-  expect outbox.lose(0).is_empty() and outbox.lose(1) == ["replaced 0"]
+  expect outbox.lose_packet(0) == ["lost 0"] and outbox.lose_packet(1) == ["lost 1", "replaced 0"]
   expect ids(outbox.send(2, 100)) == [1, 2]
   expect outbox.ack(0, 2) == ["acknowledged 1", "acknowledged 2"] and outbox.holds_nothing()
 }
@@ -189,7 +189,7 @@ test "a packet's messages are settled in order of id, whatever their order in it
   if each(true, false) {
     expect outbox.ack(0, 0) == ["acknowledged 1", "acknowledged 2", "acknowledged 3"]
   } else {
-    expect outbox.lose(0) == ["replaced 1", "replaced 3"]
+    expect outbox.lose_packet(0) == ["lost 0", "replaced 1", "replaced 3"]
   }
 }
 
@@ -220,5 +220,5 @@ test "what a probe has no room to repeat stays in flight, and is resent if its p
   outbox.end_repeat()
   expect outbox.waiting.is_empty() and outbox.waiting.bytes(0) == 0 and outbox.pending.size == 3
 
-  expect outbox.lose(0).is_empty() and ids(outbox.send(2, 50)) == [1, 2]
+  expect outbox.lose_packet(0) == ["lost 0"] and ids(outbox.send(2, 50)) == [1, 2]
 }

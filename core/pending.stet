@@ -1,7 +1,7 @@
 // All that the sender knows of one message, from when it's queued until it's settled.
 
 import ./events { Message }
-import ./flight { Flight, Range }
+import ./flight { Flight, Range, Sent }
 import ./lines { Spot, Waiter }
 import ./shares { Channel }
 import ./stopwatch { Stopwatch }
@@ -43,6 +43,11 @@ pub spec fn Pending.was_in(self, range: Range) -> Bool {
 
 pub spec fn Pending.was_in_any(self, ranges: [Range]) -> Bool {
   any range in ranges { @was_in(range) }
+}
+
+// Whether one of these is the last packet that carried it.
+pub spec fn Pending.was_last_in(self, packets: [Sent]) -> Bool {
+  any packet in packets { @packets.last() == packet.number }
 }
 
 // Whether this is `before`, with the packet added to its record just if it's one of those messages.

@@ -68,8 +68,10 @@ pub fn Trips.oldest_packet(self) -> Int? { @current.first().map(entry => entry.k
 // The ids of the messages in this packet that aren't outdated, in order.
 pub fn Trips.current_in(self, packet: Int) -> List<Int> { ids_in(@current, packet) }
 
-// The ids of the outdated messages in this packet, in order.
-pub fn Trips.outdated_in(self, packet: Int) -> List<Int> { ids_in(@outdated, packet) }
+// Those ids, and then the outdated messages' in order.
+pub fn Trips.all_in(self, packet: Int) -> List<Int> {
+  ids_in(@current, packet) + ids_in(@outdated, packet)
+}
 
 // The first trip in this packet or a later one. It's usually the first of all, which takes no
 // search.
