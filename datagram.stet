@@ -12,6 +12,7 @@ import ./core/pending { Pending }
 import ./core/probes { Probes }
 import ./core/round_trip { RoundTrip }
 import ./core/shares { Channel, Shares, Weight }
+import ./core/turns { charged_fairly }
 import ./core/window { Window }
 
 // Losing every packet for this many probe timeouts is an outage, and not just congestion.
@@ -618,7 +619,8 @@ export fn Sender.next_packet(edit self, now: Moment) -> Packet? {
 
   // **No starving.**
   claim match result {
-    some(packet) => @outbox.charged_fairly(packet.messages, old @shares, @shares)
+    some(packet) =>
+      charged_fairly(@outbox.waiting, @outbox.pending, packet.messages, old @shares, @shares)
     none => @shares.debts == old @shares.debts
   }
 

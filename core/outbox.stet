@@ -1,12 +1,13 @@
-// Keeps each message from when it's queued until it's settled, and chooses those for each packet.
+// Keeps each message from when it's queued until it's settled.
 
 import ./events { Event, Message, releases }
 import ./flight { PacketSize, Range, Sent }
 import ./index { Index }
-import ./lines { Lines, Spot }
+import ./lines { Lines }
 import ./pending { Pending }
-import ./shares { Channel, Shares, Weight, share }
+import ./shares { Channel, Shares }
 import ./trips { Trip }
+import ./turns { are_distinct, are_lined_up, charged_fairly, shares_agree, take_turns }
 
 pub type Outbox {
   // The messages that aren't settled, by id.
@@ -25,20 +26,26 @@ pub type Outbox {
       and every other_id, other in @pending { entry.place != other.place or id == other_id }
   }
 
-  claim every spot: Spot {
-    if @waiting.at(spot) is some(waiter) {
-      @pending.get(waiter.id) is some(entry)
-        and entry.spot() == spot
-        and entry.waiter() == waiter
-        and not entry.is_outdated
-    }
-  }
+  claim are_lined_up(@waiting, @pending)
 
 // Whether each message that was waiting still is, unless it has been settled.
 pub spec fn Outbox.keeps_waiting(self, before: Outbox) -> Bool {
   every _, entry in @pending {
     @waiting.has(entry.spot()) or not before.waiting.has(entry.spot())
   }
+}
+
+// Whether this message is pending, and isn't outdated.
+spec fn Outbox.can_send(self, message: Message) -> Bool {
+  @pending.get(message.id) is some(entry) and entry.message == message and not entry.is_outdated
+}
+
+// Whether just these messages record that this packet carries them, and each could be sent.
+spec fn Outbox.has_sent(self, before: Outbox, sent: [Message], packet: Int, now: Moment) -> Bool {
+  @next_id == before.next_id
+    and (every message in sent { @can_send(message) })
+    and (every id: Int { @pending.has(id) == before.pending.has(id) })
+    and every id, entry in @pending { entry.follows(before.pending[id], packet, now, sent) }
 }
 
 // Whether no message has been added.
@@ -93,43 +100,6 @@ pub spec fn Outbox.hands_over(self, channel: Int, key: u64?, place: Int?) -> Boo
     }
     none => every _, entry in @pending {
       not (entry.is_named(channel, key) and @waiting.has(entry.spot()))
-    }
-  }
-}
-
-// The bytes of these messages that are on this channel, over its weight.
-pub spec fn Outbox.share_of(self, messages: [Message], channel: Channel, weight: Weight) -> Int {
-  messages.sum(message => if @pending.get(message.id)?.channel == channel {
-    share(message.size, weight)
-  } else {
-    0
-  })
-}
-
-// Whether, of any two channels that are left waiting, one's lead over the other moved by just the
-// difference in what they sent, each over its weight.
-pub spec fn Outbox.charged_fairly(self, sent: [Message], earlier: Shares, shares: Shares) -> Bool {
-  opaque
-
-  every a: Channel {
-    every b: Channel {
-      if @waiting.is_waiting_on(a) and @waiting.is_waiting_on(b) {
-        shares.lead(a, b) - earlier.lead(a, b)
-          == @share_of(sent, a, earlier.weights[a]) - @share_of(sent, b, earlier.weights[b])
-      }
-    }
-  }
-}
-
-// What some messages count for depends only on their channels.
-proof fn shares_agree(a: Outbox, b: Outbox, messages: [Message]) {
-  require every message in messages {
-    a.pending.get(message.id)?.channel == b.pending.get(message.id)?.channel
-  }
-
-  claim every channel: Channel {
-    every weight: Weight {
-      a.share_of(messages, channel, weight) == b.share_of(messages, channel, weight)
     }
   }
 }
@@ -256,8 +226,7 @@ pub fn Outbox.each_fits(self, room: PacketSize, now: Moment) -> Bool {
   )
 }
 
-// Chooses the messages for a packet that has `room` bytes for them. None jumps its turn to fill a
-// gap, since a stream of small ones could then starve a large one.
+// Takes the waiting messages for a packet that has `room` bytes for them.
 pub fn Outbox.fill(
   edit self,
   packet: Int,
@@ -266,23 +235,18 @@ pub fn Outbox.fill(
   edit shares: Shares,
 ) -> List<Message> {
   claim result.sum(message => message.size) <= room
-  claim every message in result { @pending.get(message.id)?.message == message }
-  claim every id: Int { @pending.has(id) == (old @pending).has(id) }
-  claim every id, entry in @pending { entry.follows((old @pending)[id], packet, now, result) }
+  claim @has_sent(old self, result, packet, now)
   claim every id, entry in @pending {
     (old @waiting).has(entry.spot())
       == (@waiting.has(entry.spot()) or result.any(each => each.id == id))
   }
 
-  claim @next_id == old @next_id
-  claim every message in result { @pending.get(message.id)?.is_outdated == false }
-
   claim shares.weights == old shares.weights
   claim if (old shares).owe_at_most(max(room, 1)) { shares.owe_at_most(max(room, 1)) }
-  claim @charged_fairly(result, old shares, shares)
+  claim charged_fairly(@waiting, @pending, result, old shares, shares)
 
   // It takes the first waiting messages of each line, and stops only at one that doesn't fit.
-  claim every message in result { @is_ahead_of_its_line(@pending[message.id]) }
+  claim every message in result { @pending[message.id].is_ahead_of(@waiting) }
   claim if shares.choose(@waiting.counts()) is some(channel) {
     @waiting.first(channel) is some(id)
       and result.sum(message => message.size) + @pending[id].message.size > room
@@ -293,48 +257,25 @@ pub fn Outbox.fill(
     result.size > 0
   }
 
-  var chosen = List<Message>(), left = room
-  while shares.choose(@waiting.counts()) is some(channel) {
-    decreases @waiting.size()
-    invariant every key: Int { @pending.has(key) == (old @pending).has(key) }
-    invariant every key, each in @pending { each.follows((old @pending)[key], packet, now, chosen) }
-    invariant every key, each in @pending {
-      (old @waiting).has(each.spot())
-        == (@waiting.has(each.spot()) or chosen.any(message => message.id == key))
-    }
-
-    invariant every message in chosen {
-      @pending.get(message.id) is some(each)
-        and each.message == message
-        and not each.is_outdated
-        and @is_ahead_of_its_line(each)
-    }
-
-    invariant chosen.size > 0 or identical(self, old self)
-    invariant shares.weights == old shares.weights
-    invariant if (old shares).owe_at_most(max(room, 1)) { shares.owe_at_most(max(room, 1)) }
-    invariant @charged_fairly(chosen, old shares, shares)
-
-    spec before = self
-    id = @waiting.first(channel) else never
-    edit entry = @pending.get(id) else never
-    if entry.message.size > left { break }
-
-    left -= entry.message.size
-    chosen.push(entry.message)
-    shares.charge(channel, entry.message.size)
-    @index.mark_sent(edit entry, packet, now)
-    @waiting.leave_first(entry.spot())
-    proof shares_agree(before, self, chosen)
-  }
-
-  chosen
+  messages = take_turns(edit @waiting, @pending, room, edit shares)
+  @mark_sent(messages, packet, now)
+  proof shares_agree(old @pending, @pending, messages)
+  messages
 }
 
-// Whether every message that's waiting on this one's channel stands behind it.
-spec fn Outbox.is_ahead_of_its_line(self, entry: Pending) -> Bool {
-  every spot: Spot {
-    spot.channel != entry.channel or spot.place > entry.place or not @waiting.has(spot)
+// Records that this packet carries these messages.
+fn Outbox.mark_sent(edit self, messages: [Message], packet: Int, now: Moment) {
+  proved require are_distinct(messages) and every message in messages { @can_send(message) }
+
+  claim @has_sent(old self, messages, packet, now)
+  claim identical(@waiting, old @waiting)
+
+  for at, message in messages {
+    invariant @has_sent(old self, messages[..at], packet, now)
+    invariant identical(@waiting, old @waiting)
+
+    edit entry = @pending.get(message.id) else never
+    @index.mark_sent(edit entry, packet, now)
   }
 }
 

@@ -2,7 +2,7 @@
 
 import ./events { Message }
 import ./flight { Flight, Range, Sent }
-import ./lines { Spot, Waiter }
+import ./lines { Lines, Spot, Waiter }
 import ./shares { Channel }
 import ./stopwatch { Stopwatch }
 
@@ -23,6 +23,13 @@ pub data Pending {
 
 pub fn Pending.spot(self) -> Spot { Spot { channel: @channel, place: @place } }
 pub fn Pending.waiter(self) -> Waiter { Waiter { id: @message.id, size: @message.size } }
+
+// Whether every message in its channel's line stands behind it.
+pub spec fn Pending.is_ahead_of(self, lines: Lines) -> Bool {
+  every spot: Spot {
+    spot.channel != @channel or spot.place > @place or not lines.has(spot)
+  }
+}
 
 pub spec fn Pending.has_expired(self, now: Moment) -> Bool {
   @expires_at is some(time) and time <= now
