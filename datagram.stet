@@ -675,10 +675,12 @@ export fn Sender.next_packet(edit self, now: Moment) -> Packet? {
   // A wait that the pacing was made to cut short mustn't hold up the next packets instead.
   if @end_of_wait() <= @now { @pacer.end_wait_by(@end_of_wait()) }
 
-  is_repeat = @outbox.waiting.is_empty()
-  if is_repeat { @outbox.repeat_oldest() }
-  messages = @outbox.fill(@flight.next_number, @now, @room(), edit @shares)
-  if is_repeat { @outbox.end_repeat() }
+  // Only a probe goes with nothing waiting.
+  messages = if @outbox.waiting.is_empty() {
+    @outbox.repeat_oldest(@flight.next_number, @now, @room(), edit @shares)
+  } else {
+    @outbox.fill(@flight.next_number, @now, @room(), edit @shares)
+  }
 
   size = @settings.header_size + total_size(messages)
   number = @flight.send(size, @now)

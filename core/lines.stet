@@ -91,14 +91,6 @@ pub fn Lines.leave(edit self, spot: Spot) {
   if line.waiters.remove(spot.place) is some(waiter) { line.bytes -= waiter.size }
 }
 
-// Takes every message out of line.
-pub fn Lines.clear(edit self) {
-  claim every channel: Channel { not @is_waiting_on(channel) }
-  claim every spot: Spot { not @has(spot) }
-
-  if not @is_empty() { self = Lines.new() }
-}
-
 // Does what `leave` does, for a message that's first in its line, and so needs no search.
 pub fn Lines.leave_first(edit self, spot: Spot) {
   proved require @is_first(spot)

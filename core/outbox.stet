@@ -28,6 +28,11 @@ pub type Outbox {
 
   claim are_lined_up(@waiting, @pending)
 
+  // A message that's in flight is never waiting too.
+  claim every _, entry in @pending {
+    entry.stopwatch is :stopped(_) or not @waiting.has(entry.spot())
+  }
+
 // Whether each message that was waiting still is, unless it has been settled.
 pub spec fn Outbox.keeps_waiting(self, before: Outbox) -> Bool {
   every _, entry in @pending {
@@ -263,9 +268,44 @@ pub fn Outbox.fill(
   messages
 }
 
+// Chooses the messages for a probe when none is waiting. It repeats those that have gone longest
+// without an acknowledgment, ignoring any that are outdated. They take turns in lines of their own,
+// so those that it has no room for just stay in flight.
+pub fn Outbox.repeat_oldest(
+  edit self,
+  packet: Int,
+  now: Moment,
+  room: PacketSize,
+  edit shares: Shares,
+) -> List<Message> {
+  proved require @waiting.is_empty()
+
+  claim result.sum(message => message.size) <= room
+  claim @has_sent(old self, result, packet, now)
+  claim identical(@waiting, old @waiting)
+  claim shares.weights == old shares.weights
+  claim if (old shares).owe_at_most(max(room, 1)) { shares.owe_at_most(max(room, 1)) }
+
+  oldest = @index.trips.oldest_packet() else return []
+  var repeats = Lines.new()
+  for id in @index.trips.current_in(oldest) {
+    invariant are_lined_up(repeats, @pending)
+
+    entry = @pending.get(id) else never
+    repeats.join(entry.spot(), entry.waiter())
+  }
+
+  messages = take_turns(edit repeats, @pending, room, edit shares)
+  @mark_sent(messages, packet, now)
+  messages
+}
+
 // Records that this packet carries these messages.
 fn Outbox.mark_sent(edit self, messages: [Message], packet: Int, now: Moment) {
-  proved require are_distinct(messages) and every message in messages { @can_send(message) }
+  proved require are_distinct(messages)
+  proved require every message in messages {
+    @can_send(message) and not @waiting.has(@pending[message.id].spot())
+  }
 
   claim @has_sent(old self, messages, packet, now)
   claim identical(@waiting, old @waiting)
@@ -415,25 +455,6 @@ fn Outbox.lose_messages(edit self, packet: Int, now: Moment, edit events: Deque<
       @waiting.join(entry.spot(), entry.waiter())
     }
   }
-}
-
-// Queues the messages that have gone longest without an acknowledgment, though they aren't lost
-// yet. It ignores those that are outdated.
-pub fn Outbox.repeat_oldest(edit self) {
-  claim @keeps_waiting(old self)
-
-  packet = @index.trips.oldest_packet() else return
-  for id in @index.trips.current_in(packet) {
-    entry = @pending.get(id) else never
-    @waiting.join(entry.spot(), entry.waiter())
-  }
-}
-
-// Takes the messages that a probe had no room to repeat back out of line. They're still in flight.
-pub fn Outbox.end_repeat(edit self) {
-  claim @waiting.is_empty()
-
-  @waiting.clear()
 }
 
 // The first trip of any pending message, outdated or not, in this packet or a later one.

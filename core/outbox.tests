@@ -35,6 +35,12 @@ fn Outbox.send(edit self, packet: Int, room: PacketSize) -> List<Message> {
   @fill(packet, Moment.epoch(), room, edit shares)
 }
 
+fn Outbox.probe(edit self, packet: Int, room: PacketSize) -> List<Message> {
+  var shares = Shares.new()
+  if not @waiting.is_empty() { panic("a probe repeats only when nothing is waiting") }
+  @repeat_oldest(packet, Moment.epoch(), room, edit shares)
+}
+
 fn ids(messages: [Message]) -> List<Int> { messages.map(message => message.id) }
 
 // Returns the events, as in "acknowledged 3".
@@ -171,8 +177,7 @@ test "an outdated message in flight passes on no place, and is replaced only wit
   var outbox = Outbox.new()
   _ = outbox.update(7)
   _ = outbox.send(0, 100)
-  outbox.repeat_oldest()
-  expect ids(outbox.send(1, 100)) == [0]
+  expect ids(outbox.probe(1, 100)) == [0]
 
   expect outbox.update(8).is_empty() and outbox.update(7).is_empty()
   expect outbox.lose_packet(0) == ["lost 0"] and outbox.lose_packet(1) == ["lost 1", "replaced 0"]
@@ -208,16 +213,13 @@ test "a probe repeats the oldest packet that has a message that isn't outdated" 
   for key in 0..2 { _ = outbox.update(u64(key)) }
   _ = outbox.send(3, 100)
 
-  outbox.repeat_oldest()
-  expect ids(outbox.send(4, 100)) == [2]
+  expect ids(outbox.probe(4, 100)) == [2]
 }
 
 test "what a probe has no room to repeat stays in flight, and is resent if its packet is lost" {
   var outbox = outbox_of([40, 40, 10])
   _ = outbox.send(0, 100)
-  outbox.repeat_oldest()
-  expect ids(outbox.send(1, 50)) == [0]
-  outbox.end_repeat()
+  expect ids(outbox.probe(1, 50)) == [0]
   expect outbox.waiting.is_empty() and outbox.waiting.bytes(0) == 0 and outbox.pending.size == 3
 
   expect outbox.lose_packet(0) == ["lost 0"] and ids(outbox.send(2, 50)) == [1, 2]
