@@ -58,7 +58,9 @@ spec fn Index.has_resends_of(self, pending: Map<Int, Pending>) -> Bool {
   }
 
   has_each and every resend in @resent.entries() {
-    pending.get(resend.key.1) is some(entry) and entry.stopwatch == :running(resend.key.0)
+    pending.get(resend.key.1) is some(entry)
+      and entry.stopwatch == :running(resend.key.0)
+      and entry.packets.size != 1
   }
 }
 
@@ -116,6 +118,7 @@ pub fn Index.remove(edit self, entry: Pending) {
 }
 
 fn Index.forget_resend(edit self, entry: Pending) {
+  if entry.packets.size == 1 { return }
   if entry.stopwatch is :running(since) { _ = @resent.remove((since, entry.message.id)) }
 }
 

@@ -5,6 +5,7 @@ import ./flight { PacketSize, Range, Sent }
 import ./index { Index }
 import ./lines { Lines }
 import ./pending { Pending }
+import ./repeats { Repeat, choose_repeats }
 import ./shares { Channel, Shares }
 import ./trips { Trip }
 import ./turns { are_distinct, are_lined_up, charged_fairly, shares_agree, take_turns }
@@ -269,8 +270,8 @@ pub fn Outbox.fill(
 }
 
 // Chooses the messages for a probe when none is waiting. It repeats those that have gone longest
-// without an acknowledgment, ignoring any that are outdated. They take turns in lines of their own,
-// so those that it has no room for just stay in flight.
+// without an acknowledgment, ignoring any that are outdated. Those that it has no room for just
+// stay in flight.
 pub fn Outbox.repeat_oldest(
   edit self,
   packet: Int,
@@ -287,15 +288,13 @@ pub fn Outbox.repeat_oldest(
   claim if (old shares).owe_at_most(max(room, 1)) { shares.owe_at_most(max(room, 1)) }
 
   oldest = @index.trips.oldest_packet() else return []
-  var repeats = Lines.new()
-  for id in @index.trips.current_in(oldest) {
-    invariant are_lined_up(repeats, @pending)
-
+  var repeats = @index.trips.current_in(oldest).map(id => {
     entry = @pending.get(id) else never
-    repeats.join(entry.spot(), entry.waiter())
-  }
+    Repeat { message: entry.message, spot: entry.spot() }
+  })
 
-  messages = take_turns(edit repeats, @pending, room, edit shares)
+  repeats.sort_by(repeat => repeat.spot.place)
+  messages = choose_repeats(repeats, room, edit shares)
   @mark_sent(messages, packet, now)
   messages
 }
@@ -484,7 +483,7 @@ fn Outbox.settle(edit self, id: Int) -> Message {
   }
 
   entry = @pending.swap_remove(id) else never
-  @waiting.leave(entry.spot())
+  if entry.stopwatch is :stopped(_) { @waiting.leave(entry.spot()) }
   @index.remove(entry)
   entry.message
 }

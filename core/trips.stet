@@ -70,7 +70,8 @@ pub fn Trips.current_in(self, packet: Int) -> List<Int> { ids_in(@current, packe
 
 // Those ids, and then the outdated messages' in order.
 pub fn Trips.all_in(self, packet: Int) -> List<Int> {
-  ids_in(@current, packet) + ids_in(@outdated, packet)
+  (current, outdated) = (ids_in(@current, packet), ids_in(@outdated, packet))
+  if current.is_empty() { outdated } else { current + outdated }
 }
 
 // The first trip in this packet or a later one. It's usually the first of all, which takes no
