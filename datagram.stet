@@ -6,6 +6,7 @@ must only panic explicitly
 
 import ./core/events { Event, Message, releases }
 import ./core/flight { BadAck, Flight, PacketSize, Range, covers }
+import ./core/longest_wait { LongestWait }
 import ./core/outbox { Outbox }
 import ./core/pacer { Pacer, Rate }
 import ./core/pending { Pending }
@@ -18,9 +19,9 @@ import ./core/window { Window }
 // Losing every packet for this many probe timeouts is an outage, and not just congestion.
 const outage_timeouts = 3
 
-// The first Moment and the longest Duration, in microseconds.
+// The first Moment and the greatest Duration, in microseconds.
 const clock_start = -(1 << 59)
-const longest = 1 << 60
+const max_duration = 1 << 60
 
 // Its durations are in microseconds. They're plain numbers so that any value can be refused, since
 // a Duration that's out of range would abort the server on its way in.
@@ -122,6 +123,7 @@ pub type Sender {
   flight: Flight,
   outbox: Outbox,
   shares: Shares,
+  longest_wait: LongestWait,
   probes: Probes,
   window: Window,
   pacer: Pacer,
@@ -131,8 +133,10 @@ pub type Sender {
 }
   claim @window.packet_size == @settings.max_packet_size
   claim @pacer.packet_size == @settings.max_packet_size
-  claim 0 <= @settings.max_ack_delay <= longest and 0 < @settings.max_probe_wait <= longest
-  claim @probes.last_sent == @flight.last_sent <= @now
+  claim 0 <= @settings.max_ack_delay <= max_duration
+    and 0 < @settings.max_probe_wait <= max_duration
+  claim @longest_wait.limit == @settings.max_probe_wait * 1us and @longest_wait.start <= @now
+  claim every entry in @flight.packets.entries() { entry.value.time <= @longest_wait.start }
   claim every method except [set_max_packet_size] { @settings == old @settings }
   claim every pub method except [next_packet, on_ack, on_timer] {
     @now == old @now and identical(@flight, old @flight)
@@ -192,18 +196,20 @@ pub type Sender {
   claim every method except [set_weight] { @shares.weights == old @shares.weights }
 
   // **No long freeze.** The longest wait goes by the shortest probe timeout that there has been.
-  claim 1ms <= @probes.shortest_timeout <= @probe_timeout()
+  claim 1ms <= @longest_wait.shortest_timeout <= @probe_timeout()
   claim every pub method {
-    @probes.shortest_timeout == min(old @probes.shortest_timeout, @probe_timeout())
+    @longest_wait.shortest_timeout == min(old @longest_wait.shortest_timeout, @probe_timeout())
   }
 
   // **No flooding.** A probe is due only once its wait is over, and never before a probe timeout or
   // the longest wait, whichever is shorter.
   claim if @probes.is_due { @now >= @probe_deadline() }
   claim if @probes.is_due {
-    @now >= @probes.last_sent + min(@probe_timeout(), @longest_wait())
+    @now >= @longest_wait.start + min(@probe_timeout(), @longest_wait_length())
   }
-  claim every method except [next_packet, on_ack, on_timer] { @probes == old @probes }
+  claim every method except [next_packet, on_ack, on_timer] {
+    @probes == old @probes and @longest_wait == old @longest_wait
+  }
 
   // **Stuck peers.** A message's stopwatch shows all the time that it has spent in flight, and no
   // other.
@@ -268,7 +274,7 @@ spec fn Sender.has_room(self) -> Bool { @flight.bytes + @settings.max_packet_siz
 
 spec fn Sender.probe_deadline(self) -> Moment {
   timeout = @round_trip.probe_timeout(@settings.max_ack_delay * 1us)
-  @probes.deadline(timeout, @settings.max_probe_wait * 1us)
+  min(@probes.ready_at(@longest_wait.start, timeout), @longest_wait_end())
 }
 
 // Whether there are packets in flight, and none has been overtaken.
@@ -277,12 +283,13 @@ spec fn Sender.is_silent(self) -> Bool {
     and every entry in @flight.packets.entries() { entry.key >= @flight.largest_acknowledged }
 }
 
-spec fn Sender.longest_wait(self) -> Duration {
-  max(@settings.max_probe_wait * 1us, @probes.shortest_timeout)
+spec fn Sender.longest_wait_length(self) -> Duration {
+  max(@settings.max_probe_wait * 1us, @longest_wait.shortest_timeout)
 }
 
-// The latest that the next packet may fall due, whatever the sender is waiting for.
-spec fn Sender.latest_send(self) -> Moment { @probes.last_sent + @longest_wait() }
+// The latest that the next packet may fall due, whatever the sender is waiting for. The code's
+// `@longest_wait.end()` is checked against this.
+spec fn Sender.longest_wait_end(self) -> Moment { @longest_wait.start + @longest_wait_length() }
 
 // Whether the unread events were all kept, and gained just one for each thing that has happened.
 spec fn Sender.tells_what_happened(self, before: Sender, acknowledged: [Range]) -> Bool {
@@ -351,7 +358,10 @@ export fn Sender.new(settings: Settings, now: Moment) -> Sender fails BadSetting
       and 0 < settings.max_probe_wait <= 1 << 60)
 
   claim if succeeds { result.settings == settings and result.now == now }
-  claim if succeeds { result.probes.shortest_timeout == result.probe_timeout() }
+  claim if succeeds {
+    result.longest_wait.shortest_timeout == result.probe_timeout()
+  }
+
   claim if succeeds {
     result.flight.packets.size == 0 and result.outbox.pending.is_empty()
   }
@@ -372,20 +382,22 @@ export fn Sender.new(settings: Settings, now: Moment) -> Sender fails BadSetting
 
   if not 1 <= settings.max_packet_size <= 65_535 { fail :max_packet_size }
   if not 1 <= settings.header_size < settings.max_packet_size { fail :header_size }
-  if not 1 <= settings.initial_round_trip <= longest { fail :initial_round_trip }
-  if not 0 <= settings.max_ack_delay <= longest { fail :max_ack_delay }
+  if not 1 <= settings.initial_round_trip <= max_duration { fail :initial_round_trip }
+  if not 0 <= settings.max_ack_delay <= max_duration { fail :max_ack_delay }
   if settings.max_burst < 1 { fail :max_burst }
-  if not 1 <= settings.max_probe_wait <= longest { fail :max_probe_wait }
+  if not 1 <= settings.max_probe_wait <= max_duration { fail :max_probe_wait }
 
   round_trip = RoundTrip.new(settings.initial_round_trip * 1us)
+  timeout = round_trip.probe_timeout(settings.max_ack_delay * 1us)
   Sender {
     settings,
     now,
     round_trip,
-    flight: Flight.new(now),
+    flight: Flight.new(),
     outbox: Outbox.new(),
     shares: Shares.new(),
-    probes: Probes.new(now, round_trip.probe_timeout(settings.max_ack_delay * 1us)),
+    longest_wait: LongestWait.new(now, settings.max_probe_wait * 1us, timeout),
+    probes: Probes.new(),
     window: Window.new(settings.max_packet_size),
     pacer: Pacer.new(settings.max_packet_size, settings.max_burst),
   }
@@ -635,7 +647,7 @@ export fn Sender.next_packet(edit self, now: Moment) -> Packet? {
   // **Nothing forgotten.** Only the window or the pacing holds a waiting message back, and nothing
   // holds back a probe. Any other packet has a message, and keeps to the pacing, for up to the
   // longest wait.
-  spec paced_until = old min(@pacer.ready_at(), @latest_send())
+  spec paced_until = old min(@pacer.ready_at(), @longest_wait_end())
   claim match result {
     some(packet) => packet.is_probe or (packet.messages.size > 0 and @now >= paced_until)
     none =>
@@ -644,22 +656,22 @@ export fn Sender.next_packet(edit self, now: Moment) -> Packet? {
 
   // **No long freeze.** After the longest wait, only a packet in flight can hold a message back,
   // and then `on_timer` makes a probe due.
-  claim if result is none and @now >= @latest_send() {
+  claim if result is none and @now >= @longest_wait_end() {
     @outbox.waiting.is_empty() or @flight.packets.size > 0
   }
 
   // **No flooding.** Each packet starts the wait for a probe again, and each probe is counted.
   claim match result {
-    some(packet) => @probes.last_sent == @now
+    some(packet) => @longest_wait.start == @now
       and @flight.packets.get(packet.number)?.time == @now
       and @probes.unanswered == old @probes.unanswered + Int(packet.is_probe)
-    none => @probes == old @probes
+    none => @probes == old @probes and @longest_wait == old @longest_wait
   }
 
   // However the server calls it, the least gap before a probe keeps doubling, until it reaches the
   // limit or the clock ends.
   claim if result is some(packet) and packet.is_probe and @now.micros() < 1 << 59 {
-    (@now - old @probes.last_sent).micros()
+    (@now - old @longest_wait.start).micros()
       >= max(min(1000 * (1 << old @probes.unanswered), @settings.max_probe_wait), 1000)
   }
 
@@ -673,7 +685,7 @@ export fn Sender.next_packet(edit self, now: Moment) -> Packet? {
   if not is_probe and not may_send { return none }
 
   // A wait that the pacing was made to cut short mustn't hold up the next packets instead.
-  if @end_of_wait() <= @now { @pacer.end_wait_by(@end_of_wait()) }
+  if @longest_wait.end() <= @now { @pacer.end_wait_by(@longest_wait.end()) }
 
   // Only a probe goes with nothing waiting.
   messages = if @outbox.waiting.is_empty() {
@@ -684,7 +696,8 @@ export fn Sender.next_packet(edit self, now: Moment) -> Packet? {
 
   size = @settings.header_size + total_size(messages)
   number = @flight.send(size, @now)
-  @probes.on_sent(@now)
+  @longest_wait.on_sent(@now)
+  @probes.on_sent()
   @window.on_sent(number, @flight.bytes)
   @pacer.on_sent(@now, size, @rate())
   Packet { number, size, messages, is_probe }
@@ -731,11 +744,11 @@ export fn Sender.on_ack(edit self, now: Moment, ranges: [Range], delay_micros: u
   }
 
   // **No flooding, and bad peers.** Only news of a packet in flight answers the probes.
-  claim @probes.last_sent == old @probes.last_sent
+  claim @longest_wait.start == old @longest_wait.start
   claim if succeeds and (old @flight).is_answered_by(ranges) {
     @probes.unanswered == 0 and not @probes.is_due
   } else {
-    @probes == old @probes and @round_trip == old @round_trip
+    @probes == old @probes and @longest_wait == old @longest_wait and @round_trip == old @round_trip
   }
 
   // **Told which.**
@@ -763,7 +776,7 @@ export fn Sender.on_ack(edit self, now: Moment, ranges: [Range], delay_micros: u
   if newest is some(packet) and packet.number > largest_before {
     promised = @max_ack_delay()
     @round_trip.add_sample(@now - packet.time, believed(delay_micros, promised))
-    @probes.on_new_timeout(@round_trip.probe_timeout(promised))
+    @longest_wait.on_new_timeout(@round_trip.probe_timeout(promised))
   }
 
   // This keeps the proof of which messages are settled quick.
@@ -800,14 +813,18 @@ export fn Sender.on_timer(edit self, now: Moment) {
 
   // **No flooding.** A probe becomes due just when its wait is over, if a packet is still in
   // flight. That's the longest wait if one had been overtaken.
-  claim @probes.last_sent == old @probes.last_sent and @probes.unanswered == old @probes.unanswered
-  spec due_at = old (if @is_silent() { @probe_deadline() } else { @latest_send() })
+  claim @longest_wait.start == old @longest_wait.start
+    and @probes.unanswered == old @probes.unanswered
+  spec due_at = old (if @is_silent() { @probe_deadline() } else { @longest_wait_end() })
   claim @probes.is_due == (old @probes.is_due or (@flight.packets.size > 0 and @now >= due_at))
 
   // **No long freeze.**
-  claim if @flight.packets.size > 0 and @now >= @latest_send() { @probes.is_due }
+  claim if @flight.packets.size > 0 and @now >= @longest_wait_end() { @probes.is_due }
 
   @advance(now)
+
+  // The deadline is read before any loss, since an overtaken packet puts it off. Without that
+  // packet it could be long past, and then the resend would go as a probe, past the window.
   deadline = @probe_time() else return
   if @loss_time() is not none { @declare_losses() }
   if not @flight.packets.is_empty() { @probes.on_timer(@now, deadline) }
@@ -834,7 +851,7 @@ export fn Sender.next_timer(self) -> Moment? {
 
   // **No long freeze.** Nor past the longest wait.
   claim if @flight.packets.size > 0 or not @outbox.waiting.is_empty() {
-    result is some(time) and time <= max(@latest_send(), @now)
+    result is some(time) and time <= max(@longest_wait_end(), @now)
   }
 
   recovery_time = earlier(@loss_time(), @probe_time())
@@ -953,10 +970,8 @@ fn Sender.declare_losses(edit self) {
 // When the next packet may go, if there's a message for it and the window has room.
 fn Sender.send_time(self) -> Moment? {
   if @outbox.waiting.is_empty() or not @window.has_room(@flight.bytes) { return none }
-  min(@pacer.ready_at(), @end_of_wait())
+  min(@pacer.ready_at(), @longest_wait.end())
 }
-
-fn Sender.end_of_wait(self) -> Moment { @probes.end_of_wait(@max_probe_wait()) }
 
 // A window is sent in less than a round trip, so that pacing doesn't keep it from growing.
 fn Sender.rate(self) -> Rate {
@@ -973,16 +988,15 @@ fn Sender.probe_time(self) -> Moment? {
   if @flight.packets.is_empty() {
     none
   } else if @loss_time() is not none {
-    @end_of_wait()
+    @longest_wait.end()
   } else {
-    @probes.deadline(@probe_timeout(), @max_probe_wait())
+    min(@probes.ready_at(@longest_wait.start, @probe_timeout()), @longest_wait.end())
   }
 }
 
 fn Sender.probe_timeout(self) -> Duration { @round_trip.probe_timeout(@max_ack_delay()) }
 
 fn Sender.max_ack_delay(self) -> Duration { @settings.max_ack_delay * 1us }
-fn Sender.max_probe_wait(self) -> Duration { @settings.max_probe_wait * 1us }
 
 // The bytes that a packet has for messages.
 fn Sender.room(self) -> PacketSize { @settings.max_packet_size - @settings.header_size }

@@ -26,8 +26,6 @@ pub type Flight {
   pub readonly next_number: Int = 0,
   // This is -1 until a packet has been acknowledged.
   pub readonly largest_acknowledged: Int = -1,
-  // When the newest packet was sent.
-  pub readonly last_sent: ProofOnly<Moment>,
 }
   claim @packets.is_valid()
   claim @bytes == @packets.entries().sum(entry => entry.value.size)
@@ -37,7 +35,6 @@ pub type Flight {
   }
 
   // A later packet wasn't sent earlier, so the search for losses can stop at the first that isn't.
-  claim every entry in @packets.entries() { entry.value.time <= @last_sent }
   claim every a in @packets.entries() {
     every b in @packets.entries() { a.key > b.key or a.value.time <= b.value.time }
   }
@@ -66,13 +63,11 @@ pub spec fn Flight.is_answered_by(self, ranges: [Range]) -> Bool {
   any number: Int { @packets.has(number) and covers(ranges, number) }
 }
 
-pub fn Flight.new(now: Moment) -> Flight {
-  Flight { packets: sorted.SortedMap.new(), last_sent: proof_only(now) }
-}
+pub fn Flight.new() -> Flight { Flight { packets: sorted.SortedMap.new() } }
 
 // Records a new packet, and returns its number.
 pub fn Flight.send(edit self, size: PacketSize, now: Moment) -> Int {
-  proved require @last_sent <= now
+  proved require every entry in @packets.entries() { entry.value.time <= now }
 
   claim result == old @next_number and @next_number == result + 1
   claim @packets.get(result) == Sent { number: result, size, time: now }
@@ -80,14 +75,12 @@ pub fn Flight.send(edit self, size: PacketSize, now: Moment) -> Int {
     other == result or @packets.get(other) == (old @packets).get(other)
   }
 
-  claim @last_sent == now
   claim @bytes == old @bytes + size and @largest_acknowledged == old @largest_acknowledged
 
   number = @next_number
   _ = @packets.put(number, Sent { number, size, time: now })
   @bytes = add_bytes(@bytes, size)
   @next_number += 1
-  @last_sent = proof_only(now)
   number
 }
 

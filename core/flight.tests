@@ -1,6 +1,6 @@
 // Packet n is sent at n ms, and has 100 + n bytes.
 fn flight_of(count: Int) -> Flight {
-  var flight = Flight.new(Moment.epoch())
+  var flight = Flight.new()
   for n in 0..count { _ = flight.send(100 + n, Moment.from_ms(n)) }
   flight
 }

@@ -167,7 +167,7 @@ pub fn Audit.next_packet(edit self, now: Moment) -> Packet? {
       @messages[message.id].last_packet = packet.number
     }
 
-    if @latest_send() is some(time) and time <= @now { @throttle.forget_after(time) }
+    if @longest_wait_end() is some(time) and time <= @now { @throttle.forget_after(time) }
     @packets.push(PacketRecord { size: packet.size, time: @now, ids })
     if packet.is_probe { @unanswered_probes += 1 }
     @is_probe_due = false
@@ -242,7 +242,7 @@ pub fn Audit.check_pending(self) {
 // of its last packet. This tries that on a copy, so it doesn't matter what the sender is waiting
 // for.
 pub fn Audit.check_no_freeze(self) {
-  limit = max(@latest_send() else @now, @now)
+  limit = max(@longest_wait_end() else @now, @now)
   var sender = copy @sender
   while sender.stats().bytes_in_flight > 0 or sender.stats().waiting_messages > 0 {
     time = sender.next_timer() else panic("there's work to do")
@@ -253,7 +253,7 @@ pub fn Audit.check_no_freeze(self) {
 }
 
 // The longest wait after the last packet, if there has been one.
-fn Audit.latest_send(self) -> Moment? {
+fn Audit.longest_wait_end(self) -> Moment? {
   longest_wait = max(@settings.max_probe_wait * 1us, @timeouts.min() else never)
   @packets.last().map(packet => packet.time + longest_wait)
 }
@@ -322,7 +322,7 @@ fn Audit.take_turns(edit self) -> List<Int> {
 // When a probe is due. While a packet has been overtaken, that's only after the longest wait.
 fn Audit.probe_time(self) -> Moment? {
   oldest = try @packets.find_where(packet => packet.fate == :open)
-  latest = try @latest_send()
+  latest = try @longest_wait_end()
   if oldest < @highest_acknowledged { return latest }
 
   var wait = @probe_timeout()
@@ -343,7 +343,7 @@ fn Audit.bytes_in_flight(self) -> Int {
 fn Audit.send_time(self) -> Moment? {
   if not @messages.any(message => @is_waiting(message)) { return none }
   paced = try @throttle.send_time(@now, @bytes_in_flight())
-  min(paced, @latest_send() else paced)
+  min(paced, @longest_wait_end() else paced)
 }
 
 // The earliest time of a packet in flight, or of a pending message that isn't waiting.
