@@ -1,7 +1,7 @@
 # Notes
 
 ## Rules that must always hold
-The claims in datagram.stet are labeled with these names.
+The labels on the claims in datagram.stet are these names.
 
 1. **Rising numbers.** No packet number is used twice. They only rise, even when a message is sent again.
 2. **Bytes in flight.** They're the total size of the packets that are neither acknowledged nor lost.

@@ -1,5 +1,7 @@
 // The sending half of a reliable datagram protocol. The server keeps the socket, the payloads and
 // the clock, and a Sender says what to send and when.
+//
+// A label in bold names a rule in NOTES.md, and covers the claims up to the next label.
 
 // A panic would abort the server, so every index and sum has to be proved safe.
 must only panic explicitly
@@ -135,22 +137,9 @@ pub type Sender {
   claim @pacer.packet_size == @settings.max_packet_size
   claim 0 <= @settings.max_ack_delay <= max_duration
     and 0 < @settings.max_probe_wait <= max_duration
-  claim @longest_wait.limit == @settings.max_probe_wait * 1us and @longest_wait.start <= @now
-  claim every entry in @flight.packets.entries() { entry.value.time <= @longest_wait.start }
   claim every method except [set_max_packet_size] { @settings == old @settings }
   claim every pub method except [next_packet, on_ack, on_timer] {
     @now == old @now and identical(@flight, old @flight)
-  }
-
-  // **Nothing forgotten.** Each pending message is waiting to be sent, or else is in flight.
-  claim every _, entry in @outbox.pending {
-    @outbox.waiting.has(entry.spot()) or @is_in_flight(entry)
-  }
-
-  // **Nothing forgotten.** Each that may be sent fits in a packet, so none can block the queue.
-  claim every _, entry in @outbox.pending {
-    entry.message.size <= @settings.max_packet_size - @settings.header_size
-      or not entry.may_be_sent(@now)
   }
 
   // **Rising numbers.** Only sending a packet moves the count, or puts anything in flight.
@@ -171,38 +160,65 @@ pub type Sender {
       and every id, entry in @outbox.pending { entry.is_kept((old @outbox.pending).get(id), @now) }
   }
 
-  // **Nothing forgotten.** Without an acknowledgment, a newer message or a withdrawal, one is only
-  // given up when it expires, or when it's outdated and lost.
+  // **One slowdown.**
+  claim every method except [on_ack] { @slows_once_a_burst(old self, []) }
+
+  // **One fate.** Each pending message is waiting to be sent, or else is in flight.
+  claim every _, entry in @outbox.pending {
+    @outbox.waiting.has(entry.spot()) or @is_in_flight(entry)
+  }
+
+  // Each that may be sent fits in a packet, so none can block the queue.
+  claim every _, entry in @outbox.pending {
+    entry.message.size <= @settings.max_packet_size - @settings.header_size
+      or not entry.may_be_sent(@now)
+  }
+
+  // Without an acknowledgment, a newer message or a withdrawal, one is only given up when it
+  // expires, or when it's outdated and lost.
   claim every method except [on_ack, queue_on, withdraw] {
     every id, entry in old @outbox.pending {
       @outbox.pending.has(id) or entry.has_expired(@now) or @is_outdated_and_lost(entry)
     }
   }
 
-  // **No stale state.** Of two messages for one object, the older is outdated.
+  // Of two messages for one object, the older is outdated.
   claim every id, entry in @outbox.pending {
     every later_id, later in @outbox.pending {
       entry.is_outdated or later_id <= id or not later.is_named(entry.channel, entry.key)
     }
   }
 
-  // **No starving.** No channel's debt is over one packet, so its lead over another can't move by
-  // more than two. Only sending or a smaller packet size moves it, and their claims say by how
-  // much.
-  claim @shares.owe_at_most(@settings.max_packet_size - @settings.header_size)
-  claim every method except [next_packet, set_max_packet_size] {
-    @shares.debts == old @shares.debts
+  // No payload leaks, is freed twice, or is freed while it may still be sent.
+  claim every id: Int {
+    releases(@told, id) + releases(@events.items(), id) + Int(@outbox.pending.has(id))
+      == Int(0 <= id < @outbox.next_id)
   }
-  claim every method except [set_weight] { @shares.weights == old @shares.weights }
 
-  // **No long freeze.** The longest wait goes by the shortest probe timeout that there has been.
+  // The events say what happened, and each stays until the server reads it.
+  claim every method except [on_ack, queue_on, withdraw, next_event] {
+    @tells_what_happened(old self, [])
+  }
+  claim every method except [next_event] { @told == old @told }
+
+  // **No flooding.** Only an acknowledgment grows the window, or earns credit toward that. A new
+  // packet size only raises it to two packets.
+  claim every method except [on_ack, set_max_packet_size] {
+    @window.bytes <= old @window.bytes and @window.credit <= old @window.credit
+  }
+
+  // **The longest wait.** It starts at the last packet, and goes by the server's limit and the
+  // shortest probe timeout that there has been.
+  claim @longest_wait.start <= @now
+  claim every entry in @flight.packets.entries() { entry.value.time <= @longest_wait.start }
+  claim @longest_wait.limit == @settings.max_probe_wait * 1us
   claim 1ms <= @longest_wait.shortest_timeout <= @probe_timeout()
   claim every pub method {
     @longest_wait.shortest_timeout == min(old @longest_wait.shortest_timeout, @probe_timeout())
   }
 
-  // **No flooding.** A probe is due only once its wait is over, and never before a probe timeout or
-  // the longest wait, whichever is shorter.
+  // A probe is due only once its wait is over, and never before a probe timeout or the longest
+  // wait, whichever is shorter.
   claim if @probes.is_due { @now >= @probe_deadline() }
   claim if @probes.is_due {
     @now >= @longest_wait.start + min(@probe_timeout(), @longest_wait_length())
@@ -221,26 +237,14 @@ pub type Sender {
 
   claim every _, entry in @outbox.pending { entry.is_timed_by(@flight, @now) }
 
-  // **Told once.** No payload leaks, is freed twice, or is freed while it may still be sent.
-  claim every id: Int {
-    releases(@told, id) + releases(@events.items(), id) + Int(@outbox.pending.has(id))
-      == Int(0 <= id < @outbox.next_id)
+  // **No starving.** No channel's debt is over one packet, so its lead over another can't move by
+  // more than two. Only sending or a smaller packet size moves it, and their claims say by how
+  // much.
+  claim @shares.owe_at_most(@settings.max_packet_size - @settings.header_size)
+  claim every method except [next_packet, set_max_packet_size] {
+    @shares.debts == old @shares.debts
   }
-
-  // **Told which.** The events say what happened, and each stays until the server reads it.
-  claim every method except [on_ack, queue_on, withdraw, next_event] {
-    @tells_what_happened(old self, [])
-  }
-  claim every method except [next_event] { @told == old @told }
-
-  // **One slowdown.**
-  claim every method except [on_ack] { @slows_once_a_burst(old self, []) }
-
-  // **No flooding.** Only an acknowledgment grows the window, or earns credit toward that. A new
-  // packet size only raises it to two packets.
-  claim every method except [on_ack, set_max_packet_size] {
-    @window.bytes <= old @window.bytes and @window.credit <= old @window.credit
-  }
+  claim every method except [set_weight] { @shares.weights == old @shares.weights }
 
 // Whether the last packet that carried this message is in flight.
 spec fn Sender.is_in_flight(self, entry: Pending) -> Bool {
@@ -308,6 +312,14 @@ spec fn Sender.tells_what_happened(self, before: Sender, acknowledged: [Range]) 
     }
 
     @events.items().count_of(event) == before.events.items().count_of(event) + Int(has_happened)
+  }
+}
+
+// Whether the unread events were all kept, and gained just a `replaced` for each settled message.
+spec fn Sender.tells_of_replacements(self, before: Sender) -> Bool {
+  every event: Event {
+    is_new = event is :replaced(message) and @outbox.has_settled(before.outbox, message)
+    @events.items().count_of(event) == before.events.items().count_of(event) + Int(is_new)
   }
 }
 
@@ -462,7 +474,7 @@ export fn Sender.queue_on(
       and is_expiry_for(entry.expires_at, expires_at)
   }
 
-  // **No stale state.** It outdates just the messages with its channel and key. One that was
+  // **One fate.** It outdates just the messages with its channel and key. One that was
   // waiting is replaced, and hands over its place. Otherwise the new message goes last.
   claim if succeeds { @outbox.has_outdated_key(old @outbox, channel, key) }
   claim every id: Int {
@@ -478,11 +490,7 @@ export fn Sender.queue_on(
       )
   }
 
-  // **Told which.**
-  claim every event: Event {
-    is_new = event is :replaced(message) and @outbox.has_settled(old @outbox, message)
-    @events.items().count_of(event) == (old @events).items().count_of(event) + Int(is_new)
-  }
+  claim @tells_of_replacements(old self)
 
   if size < 0 { fail :negative_size }
   if size > @room() { fail :too_large }
@@ -501,7 +509,7 @@ export fn Sender.withdraw(edit self, id: Int) fails BadId {
   claim succeeds == (old @outbox.pending).has(id)
   claim if fails or (old @outbox.pending).get(id)?.is_outdated == true { identical(self, old self) }
 
-  // **No stale state.** It outdates just this message, and any other that was waiting still is.
+  // **One fate.** It outdates just this message, and any other that was waiting still is.
   claim if (old @outbox.pending).get(id) is some(entry) { @outbox.has_outdated(old @outbox, entry) }
 
   claim every other: Int {
@@ -509,12 +517,7 @@ export fn Sender.withdraw(edit self, id: Int) fails BadId {
   }
 
   claim @outbox.next_id == old @outbox.next_id and @outbox.keeps_waiting(old @outbox)
-
-  // **Told which.**
-  claim every event: Event {
-    is_new = event is :replaced(message) and @outbox.has_settled(old @outbox, message)
-    @events.items().count_of(event) == (old @events).items().count_of(event) + Int(is_new)
-  }
+  claim @tells_of_replacements(old self)
 
   if not @outbox.pending.has(id) { fail :not_pending }
   _ = @outbox.outdate(id, edit @events)
@@ -629,11 +632,14 @@ export fn Sender.next_packet(edit self, now: Moment) -> Packet? {
     }
   }
 
-  // **No starving.**
+  // **One fate.** Only the window or the pacing holds a waiting message back, and nothing
+  // holds back a probe. Any other packet has a message, and keeps to the pacing, for up to the
+  // longest wait.
+  spec paced_until = old min(@pacer.ready_at(), @longest_wait_end())
   claim match result {
-    some(packet) =>
-      charged_fairly(@outbox.waiting, @outbox.pending, packet.messages, old @shares, @shares)
-    none => @shares.debts == old @shares.debts
+    some(packet) => packet.is_probe or (packet.messages.size > 0 and @now >= paced_until)
+    none =>
+      not @probes.is_due and (@outbox.waiting.is_empty() or not @has_room() or @now < paced_until)
   }
 
   // **No flooding.** A packet is never too large, and only a probe goes past the window.
@@ -644,23 +650,13 @@ export fn Sender.next_packet(edit self, now: Moment) -> Packet? {
       and not @probes.is_due
   }
 
-  // **Nothing forgotten.** Only the window or the pacing holds a waiting message back, and nothing
-  // holds back a probe. Any other packet has a message, and keeps to the pacing, for up to the
-  // longest wait.
-  spec paced_until = old min(@pacer.ready_at(), @longest_wait_end())
-  claim match result {
-    some(packet) => packet.is_probe or (packet.messages.size > 0 and @now >= paced_until)
-    none =>
-      not @probes.is_due and (@outbox.waiting.is_empty() or not @has_room() or @now < paced_until)
-  }
-
-  // **No long freeze.** After the longest wait, only a packet in flight can hold a message back,
+  // **The longest wait.** After it, only a packet in flight can hold a message back,
   // and then `on_timer` makes a probe due.
   claim if result is none and @now >= @longest_wait_end() {
     @outbox.waiting.is_empty() or @flight.packets.size > 0
   }
 
-  // **No flooding.** Each packet starts the wait for a probe again, and each probe is counted.
+  // Each packet starts the wait for a probe again, and each probe is counted.
   claim match result {
     some(packet) => @longest_wait.start == @now
       and @flight.packets.get(packet.number)?.time == @now
@@ -675,7 +671,14 @@ export fn Sender.next_packet(edit self, now: Moment) -> Packet? {
       >= max(min(1000 * (1 << old @probes.unanswered), @settings.max_probe_wait), 1000)
   }
 
-  // This keeps the proof of that last claim quick.
+  // **No starving.**
+  claim match result {
+    some(packet) =>
+      charged_fairly(@outbox.waiting, @outbox.pending, packet.messages, old @shares, @shares)
+    none => @shares.debts == old @shares.debts
+  }
+
+  // This keeps the proof of the least gap before a probe quick.
   spec doubled = 1 << @probes.unanswered
   prove @probe_timeout().micros() * doubled >= 1000 * doubled
 
@@ -708,11 +711,6 @@ export fn Sender.next_packet(edit self, now: Moment) -> Packet? {
 export fn Sender.on_ack(edit self, now: Moment, ranges: [Range], delay_micros: u64) fails BadAck {
   claim terminates
 
-  // **Bad peers.** Just the acknowledgments that can't be true are refused, and they change
-  // nothing.
-  claim succeeds == every range in ranges { 0 <= range.first <= range.last < @flight.next_number }
-  claim if fails { identical(self, old self) }
-
   // **Bytes in flight.** The packets that it names leave the flight. Any other that leaves was
   // overtaken by one that arrived.
   claim if succeeds {
@@ -733,7 +731,7 @@ export fn Sender.on_ack(edit self, now: Moment, ranges: [Range], delay_micros: u
   claim @flight.largest_acknowledged == old @flight.largest_acknowledged
     or any range in ranges { range.last == @flight.largest_acknowledged }
 
-  // **No stale resend, and nothing forgotten.** It settles just the messages that were ever in a
+  // **No stale resend.** It settles just the messages that were ever in a
   // packet that it names, those that have expired, and those that are outdated and lost.
   claim if succeeds { @now == max(old @now, now) }
   claim if succeeds {
@@ -743,24 +741,29 @@ export fn Sender.on_ack(edit self, now: Moment, ranges: [Range], delay_micros: u
     }
   }
 
-  // **No flooding, and bad peers.** Only news of a packet in flight answers the probes.
+  // **One slowdown.**
+  claim @slows_once_a_burst(old self, ranges)
+
+  // **One fate.**
+  claim @tells_what_happened(old self, ranges)
+
+  // **No flooding.** The window gains no more than the bytes that left the flight,
+  // so a peer earns nothing by repeating or splitting its acknowledgments.
+  claim @window.bytes + @window.credit + @flight.bytes
+    <= old (@window.bytes + @window.credit + @flight.bytes)
+
+  // **Bad peers.** Just the acknowledgments that can't be true are refused, and they change
+  // nothing.
+  claim succeeds == every range in ranges { 0 <= range.first <= range.last < @flight.next_number }
+  claim if fails { identical(self, old self) }
+
+  // **The longest wait.** Only news of a packet in flight answers the probes.
   claim @longest_wait.start == old @longest_wait.start
   claim if succeeds and (old @flight).is_answered_by(ranges) {
     @probes.unanswered == 0 and not @probes.is_due
   } else {
     @probes == old @probes and @longest_wait == old @longest_wait and @round_trip == old @round_trip
   }
-
-  // **Told which.**
-  claim @tells_what_happened(old self, ranges)
-
-  // **One slowdown.**
-  claim @slows_once_a_burst(old self, ranges)
-
-  // **No flooding, and bad peers.** The window gains no more than the bytes that left the flight,
-  // so a peer earns nothing by repeating or splitting its acknowledgments.
-  claim @window.bytes + @window.credit + @flight.bytes
-    <= old (@window.bytes + @window.credit + @flight.bytes)
 
   largest_before = @flight.largest_acknowledged
   acknowledged = @flight.acknowledge(ranges)
@@ -811,14 +814,14 @@ export fn Sender.on_timer(edit self, now: Moment) {
 
   claim @drops_just_the_lost(old self, [])
 
-  // **No flooding.** A probe becomes due just when its wait is over, if a packet is still in
+  // **The longest wait.** A probe becomes due just when its wait is over, if a packet is still in
   // flight. That's the longest wait if one had been overtaken.
   claim @longest_wait.start == old @longest_wait.start
     and @probes.unanswered == old @probes.unanswered
   spec due_at = old (if @is_silent() { @probe_deadline() } else { @longest_wait_end() })
   claim @probes.is_due == (old @probes.is_due or (@flight.packets.size > 0 and @now >= due_at))
 
-  // **No long freeze.**
+  // So one is always due by the end of the longest wait.
   claim if @flight.packets.size > 0 and @now >= @longest_wait_end() { @probes.is_due }
 
   @advance(now)
@@ -835,7 +838,7 @@ export fn Sender.on_timer(edit self, now: Moment) {
 export fn Sender.next_timer(self) -> Moment? {
   claim terminates
 
-  // **Nothing forgotten.** The sender doesn't fall asleep with work to do.
+  // **One fate.** The sender doesn't fall asleep with work to do.
   claim if @outbox.pending.size > 0 or @flight.bytes > 0 { result is not none }
 
   // Nor does it sleep past an expiry, or past the time when a waiting message may go.
@@ -849,7 +852,7 @@ export fn Sender.next_timer(self) -> Moment? {
     result is some(time) and time <= max(@pacer.ready_at(), @now)
   }
 
-  // **No long freeze.** Nor past the longest wait.
+  // **The longest wait.** Nor does it sleep past the end of that.
   claim if @flight.packets.size > 0 or not @outbox.waiting.is_empty() {
     result is some(time) and time <= max(@longest_wait_end(), @now)
   }
@@ -863,7 +866,7 @@ export fn Sender.next_timer(self) -> Moment? {
 export fn Sender.next_event(edit self) -> Event? {
   claim terminates
 
-  // **Told once.**
+  // **One fate.**
   claim result == (old @events).items().first()
   claim @told == if result is some(event) { old @told + [event] } else { old @told }
   claim @told + @events.items() == old @told + old @events.items()
@@ -878,7 +881,7 @@ export fn Sender.next_event(edit self) -> Event? {
 export fn Sender.pending_messages(self) -> List<Message> {
   claim terminates
 
-  // **Told once.** It lists each message that no event has settled, once.
+  // **One fate.** It lists each message that no event has settled, once.
   claim every message: Message {
     result.count_of(message) == Int(@outbox.pending.get(message.id)?.message == message)
   }
