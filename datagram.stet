@@ -210,7 +210,7 @@ pub type Sender {
   // **The longest wait.** It starts at the last packet, and goes by the server's limit and the
   // shortest probe timeout that there has been.
   claim @longest_wait.start <= @now
-  claim every entry in @flight.packets.entries() { entry.value.time <= @longest_wait.start }
+  claim @flight.was_sent_by(@longest_wait.start)
   claim @longest_wait.limit == @settings.max_probe_wait * 1us
   claim 1ms <= @longest_wait.shortest_timeout <= @probe_timeout()
   claim every pub method {
@@ -697,6 +697,12 @@ export fn Sender.next_packet(edit self, now: Moment) -> Packet? {
     @outbox.fill(@flight.next_number, @now, @room(), edit @shares)
   }
 
+  prove every _, entry in @outbox.pending {
+    @outbox.waiting.has(entry.spot())
+      or entry.packets.last() == @flight.next_number
+      or @is_in_flight(entry)
+  }
+
   size = @settings.header_size + total_size(messages)
   number = @flight.send(size, @now)
   @longest_wait.on_sent(@now)
@@ -968,6 +974,13 @@ fn Sender.declare_losses(edit self) {
   lost = @flight.declare_losses(@now, @round_trip.loss_delay())
   @window.on_lost(lost, @flight.next_number, outage)
   @outbox.lose(lost, @now, edit @events)
+
+  prove every _, entry in old @outbox.pending {
+    entry.was_last_in(lost) == ((old self).is_in_flight(entry) and not @is_in_flight(entry))
+  }
+
+  prove every id, entry in @outbox.pending { entry.is_kept((old @outbox.pending).get(id), @now) }
+  prove every _, entry in @outbox.pending { entry.is_timed_by(@flight, @now) }
 }
 
 // When the next packet may go, if there's a message for it and the window has room.

@@ -58,6 +58,13 @@ pub spec fn Flight.only_shrank_from(self, before: Flight) -> Bool {
   }
 }
 
+// Whether no packet in flight was sent after this time.
+pub spec fn Flight.was_sent_by(self, time: Moment) -> Bool {
+  every number: Int {
+    if @packets.get(number) is some(packet) { packet.time <= time }
+  }
+}
+
 // Whether these ranges name a packet that's in flight.
 pub spec fn Flight.is_answered_by(self, ranges: [Range]) -> Bool {
   any number: Int { @packets.has(number) and covers(ranges, number) }
@@ -67,7 +74,7 @@ pub fn Flight.new() -> Flight { Flight { packets: sorted.SortedMap.new() } }
 
 // Records a new packet, and returns its number.
 pub fn Flight.send(edit self, size: PacketSize, now: Moment) -> Int {
-  proved require every entry in @packets.entries() { entry.value.time <= now }
+  proved require @was_sent_by(now)
 
   claim result == old @next_number and @next_number == result + 1
   claim @packets.get(result) == Sent { number: result, size, time: now }
@@ -76,6 +83,9 @@ pub fn Flight.send(edit self, size: PacketSize, now: Moment) -> Int {
   }
 
   claim @bytes == old @bytes + size and @largest_acknowledged == old @largest_acknowledged
+
+  prove every entry in @packets.entries() { @packets.get(entry.key) == entry.value }
+  prove every entry in @packets.entries() { entry.value.time <= now }
 
   number = @next_number
   _ = @packets.put(number, Sent { number, size, time: now })

@@ -47,8 +47,10 @@ spec fn Index.has_expiries_of(self, pending: Map<Int, Pending>) -> Bool {
     if entry.expires_at is some(time) { @expiries.has((time, id)) }
   }
 
-  has_each and every expiry in @expiries.entries() {
-    pending.get(expiry.key.1) is some(entry) and entry.expires_at == expiry.key.0
+  has_each and every expiry: (Moment, Int) {
+    if @expiries.has(expiry) {
+      pending.get(expiry.1) is some(entry) and entry.expires_at == expiry.0
+    }
   }
 }
 
@@ -57,10 +59,12 @@ spec fn Index.has_resends_of(self, pending: Map<Int, Pending>) -> Bool {
     if entry.stopwatch is :running(since) { entry.packets.size == 1 or @resent.has((since, id)) }
   }
 
-  has_each and every resend in @resent.entries() {
-    pending.get(resend.key.1) is some(entry)
-      and entry.stopwatch == :running(resend.key.0)
-      and entry.packets.size != 1
+  has_each and every resend: (Moment, Int) {
+    if @resent.has(resend) {
+      pending.get(resend.1) is some(entry)
+        and entry.stopwatch == :running(resend.0)
+        and entry.packets.size > 1
+    }
   }
 }
 

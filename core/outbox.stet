@@ -424,11 +424,11 @@ pub fn Outbox.lose(edit self, lost: [Sent], now: Moment, edit events: Deque<Even
     )
 
     events.push_back(:packet_lost(packet.number))
-    @lose_messages(packet.number, now, edit events)
+    @lose_trips(packet.number, now, edit events)
   }
 }
 
-fn Outbox.lose_messages(edit self, packet: Int, now: Moment, edit events: Deque<Event>) {
+fn Outbox.lose_trips(edit self, packet: Int, now: Moment, edit events: Deque<Event>) {
   claim every _, entry in old @pending {
     @has_dealt_with(entry, entry.packets.last() == packet, now)
   }
@@ -445,14 +445,30 @@ fn Outbox.lose_messages(edit self, packet: Int, now: Moment, edit events: Deque<
     invariant @gained_nothing(old self) and @keeps_waiting(old self)
     invariant @reports(old self, old events.items(), events.items(), :replaced)
 
-    edit entry = @pending.get(id) else never
-    if entry.packets.last() != packet { continue }
-    if entry.is_outdated {
-      events.push_back(:replaced(@settle(id)))
-    } else {
-      @index.mark_lost(edit entry, now)
-      @waiting.join(entry.spot(), entry.waiter())
-    }
+    @lose_trip(packet, id, now, edit events)
+  }
+}
+
+// A message is lost only with the last packet that carried it.
+fn Outbox.lose_trip(edit self, packet: Int, id: Int, now: Moment, edit events: Deque<Event>) {
+  proved require @pending.has(id)
+
+  spec before = old @pending[id]
+  claim @has_dealt_with(before, before.packets.last() == packet, now)
+  claim every other: Int {
+    other == id or @pending.get(other) == (old @pending).get(other)
+  }
+
+  claim @keeps_waiting(old self) and @next_id == old @next_id
+  claim @reports(old self, old events.items(), events.items(), :replaced)
+
+  edit entry = @pending.get(id) else never
+  if entry.packets.last() != packet { return }
+  if entry.is_outdated {
+    events.push_back(:replaced(@settle(id)))
+  } else {
+    @waiting.join(entry.spot(), entry.waiter())
+    @index.mark_lost(edit entry, now)
   }
 }
 

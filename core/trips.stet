@@ -14,21 +14,23 @@ pub type Trips { current: TripSet, outdated: TripSet }
 
 // Whether these are just the trips of these messages.
 pub spec fn Trips.agree_with(self, pending: Map<Int, Pending>) -> Bool {
-  has_every_trip = every id, entry in pending {
+  has_each = every id, entry in pending {
     every packet in entry.packets {
       if entry.is_outdated { @outdated.has((packet, id)) } else { @current.has((packet, id)) }
     }
   }
 
-  has_every_trip and are_made_by(@current, pending, false) and are_made_by(@outdated, pending, true)
+  has_each and are_made_by(@current, pending, false) and are_made_by(@outdated, pending, true)
 }
 
 // Whether each of these is a trip of a pending message, which is outdated or not as this says.
 spec fn are_made_by(trips: TripSet, pending: Map<Int, Pending>, is_outdated: Bool) -> Bool {
-  every trip in trips.entries() {
-    pending.get(trip.key.1) is some(entry)
-      and entry.packets.has(trip.key.0)
-      and entry.is_outdated == is_outdated
+  every trip: Trip {
+    if trips.has(trip) {
+      pending.get(trip.1) is some(entry)
+        and entry.packets.has(trip.0)
+        and entry.is_outdated == is_outdated
+    }
   }
 }
 
