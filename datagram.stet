@@ -7,6 +7,7 @@
 must only panic explicitly
 
 import ./core/events { Event, Message, releases }
+import ./core/fairness { charged_fairly }
 import ./core/flight { BadAck, Flight, PacketSize, Range, covers }
 import ./core/longest_wait { LongestWait }
 import ./core/outbox { Outbox }
@@ -15,7 +16,6 @@ import ./core/pending { Pending }
 import ./core/probes { Probes }
 import ./core/round_trip { RoundTrip }
 import ./core/shares { Channel, Shares, Weight }
-import ./core/turns { charged_fairly }
 import ./core/window { Window }
 
 // Losing every packet for this many probe timeouts is an outage, and not just congestion.

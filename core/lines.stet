@@ -26,6 +26,15 @@ pub spec fn Lines.is_first(self, spot: Spot) -> Bool {
 
 pub spec fn Lines.is_waiting_on(self, channel: Channel) -> Bool { @lines[channel].waiters.size > 0 }
 
+// Whether just the message at this spot has left.
+pub spec fn Lines.has_left(self, before: Lines, spot: Spot) -> Bool {
+  @size() < before.size()
+    and (every other: Spot {
+      @at(other) == if other == spot { none } else { before.at(other) }
+    })
+    and every channel: Channel { before.is_waiting_on(channel) or not @is_waiting_on(channel) }
+}
+
 pub fn Lines.new() -> Lines {
   claim every spot: Spot { not result.has(spot) }
 
@@ -53,18 +62,18 @@ pub fn Lines.is_empty(self) -> Bool {
 pub fn Lines.at(self, spot: Spot) -> Waiter? { @lines[spot.channel].waiters.get(spot.place) }
 pub fn Lines.has(self, spot: Spot) -> Bool { @at(spot) is not none }
 
-// The id of the first message in this channel's line.
-pub fn Lines.first(self, channel: Channel) -> Int? {
+// The first message in this channel's line.
+pub fn Lines.first(self, channel: Channel) -> Waiter? {
   claim (result is not none) == @is_waiting_on(channel)
-  claim if result is some(id) {
+  claim if result is some(waiter) {
     any spot: Spot {
-      spot.channel == channel and @is_first(spot) and @at(spot)?.id == id
+      spot.channel == channel and @is_first(spot) and @at(spot) == waiter
     }
   }
 
   entry = try @lines[channel].waiters.first()
   prove @is_first(Spot { channel, place: entry.key })
-  entry.value.id
+  entry.value
 }
 
 // Puts a message in line at this spot, where it may be already.
@@ -95,14 +104,7 @@ pub fn Lines.leave(edit self, spot: Spot) {
 pub fn Lines.leave_first(edit self, spot: Spot) {
   proved require @is_first(spot)
 
-  claim every other: Spot {
-    @at(other) == if other == spot { none } else { (old self).at(other) }
-  }
-
-  claim @size() < (old self).size()
-  claim every channel: Channel {
-    (old self).is_waiting_on(channel) or not @is_waiting_on(channel)
-  }
+  claim @has_left(old self, spot)
 
   edit line = @lines[spot.channel]
   entry = line.waiters.pop_first() else never

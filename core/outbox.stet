@@ -1,14 +1,14 @@
 // Keeps each message from when it's queued until it's settled.
 
 import ./events { Event, Message, releases }
+import ./fairness { charged_fairly, shares_agree }
 import ./flight { PacketSize, Range, Sent }
 import ./index { Index }
-import ./lines { Lines }
+import ./lines { Lines, Spot }
 import ./pending { Pending }
-import ./repeats { Repeat, choose_repeats }
+import ./repeats { Repeat, are_distinct, choose_repeats }
 import ./shares { Channel, Shares }
 import ./trips { Trip }
-import ./turns { are_distinct, are_lined_up, charged_fairly, shares_agree, take_turns }
 
 pub type Outbox {
   // The messages that aren't settled, by id.
@@ -27,7 +27,14 @@ pub type Outbox {
       and every other_id, other in @pending { entry.place != other.place or id == other_id }
   }
 
-  claim are_lined_up(@waiting, @pending)
+  claim every spot: Spot {
+    if @waiting.at(spot) is some(waiter) {
+      @pending.get(waiter.id) is some(entry)
+        and entry.spot() == spot
+        and entry.waiter() == waiter
+        and not entry.is_outdated
+    }
+  }
 
   // A message that's in flight is never waiting too.
   claim every _, entry in @pending {
@@ -232,7 +239,8 @@ pub fn Outbox.each_fits(self, room: PacketSize, now: Moment) -> Bool {
   )
 }
 
-// Takes the waiting messages for a packet that has `room` bytes for them.
+// Takes the waiting messages for a packet that has `room` bytes for them. None jumps its turn to
+// fill a gap, since a stream of small ones could then starve a large one.
 pub fn Outbox.fill(
   edit self,
   packet: Int,
@@ -254,8 +262,8 @@ pub fn Outbox.fill(
   // It takes the first waiting messages of each line, and stops only at one that doesn't fit.
   claim every message in result { @pending[message.id].is_ahead_of(@waiting) }
   claim if shares.choose(@waiting.counts()) is some(channel) {
-    @waiting.first(channel) is some(id)
-      and result.sum(message => message.size) + @pending[id].message.size > room
+    @waiting.first(channel) is some(waiter)
+      and result.sum(message => message.size) + @pending[waiter.id].message.size > room
   }
 
   claim if not (old @waiting).is_empty()
@@ -263,10 +271,48 @@ pub fn Outbox.fill(
     result.size > 0
   }
 
-  messages = take_turns(edit @waiting, @pending, room, edit shares)
-  @mark_sent(messages, packet, now)
-  proof shares_agree(old @pending, @pending, messages)
-  messages
+  var chosen = List<Message>(), left = room
+  while shares.choose(@waiting.counts()) is some(channel) {
+    decreases @waiting.size()
+    invariant chosen.sum(message => message.size) + left == room
+    invariant @has_sent(old self, chosen, packet, now)
+    invariant every key, each in @pending {
+      (old @waiting).has(each.spot())
+        == (@waiting.has(each.spot()) or chosen.any(message => message.id == key))
+    }
+
+    invariant every message in chosen { @pending[message.id].is_ahead_of(@waiting) }
+    invariant chosen.size > 0 or identical(self, old self)
+    invariant shares.weights == old shares.weights
+    invariant if (old shares).owe_at_most(max(room, 1)) { shares.owe_at_most(max(room, 1)) }
+    invariant charged_fairly(@waiting, @pending, chosen, old shares, shares)
+
+    spec before = @pending
+    waiter = @waiting.first(channel) else never
+    if waiter.size > left { break }
+
+    left -= waiter.size
+    shares.charge(channel, waiter.size)
+    chosen.push(@send_first(waiter.id, packet, now))
+    prove charged_fairly(@waiting, before, chosen, old shares, shares)
+    proof shares_agree(before, @pending, chosen)
+  }
+
+  chosen
+}
+
+// Moves a message from the front of its line into this packet.
+fn Outbox.send_first(edit self, id: Int, packet: Int, now: Moment) -> Message {
+  proved require @pending.get(id) is some(entry) and @waiting.is_first(entry.spot())
+
+  spec before = old @pending[id]
+  claim result == before.message and @has_sent(old self, [result], packet, now)
+  claim @waiting.has_left(old @waiting, before.spot())
+
+  edit entry = @pending.get(id) else never
+  @waiting.leave_first(entry.spot())
+  @index.mark_sent(edit entry, packet, now)
+  entry.message
 }
 
 // Chooses the messages for a probe when none is waiting. It repeats those that have gone longest
@@ -295,12 +341,12 @@ pub fn Outbox.repeat_oldest(
 
   repeats.sort_by(repeat => repeat.spot.place)
   messages = choose_repeats(repeats, room, edit shares)
-  @mark_sent(messages, packet, now)
+  @mark_repeated(messages, packet, now)
   messages
 }
 
-// Records that this packet carries these messages.
-fn Outbox.mark_sent(edit self, messages: [Message], packet: Int, now: Moment) {
+// Records that this packet carries these messages, which are already in flight.
+fn Outbox.mark_repeated(edit self, messages: [Message], packet: Int, now: Moment) {
   proved require are_distinct(messages)
   proved require every message in messages {
     @can_send(message) and not @waiting.has(@pending[message.id].spot())

@@ -5,7 +5,6 @@ import ./events { Message }
 import ./flight { PacketSize }
 import ./lines { Spot }
 import ./shares { Channel, Shares, channel_count }
-import ./turns { are_distinct }
 
 // A message in flight, and where it would stand if it were waiting.
 pub data Repeat { message: Message, spot: Spot }
@@ -63,6 +62,12 @@ pub fn choose_repeats(repeats: [Repeat], room: PacketSize, edit shares: Shares) 
   }
 
   chosen
+}
+
+pub spec fn are_distinct(messages: [Message]) -> Bool {
+  every i in 0..messages.size {
+    every j in 0..i { messages[i].id != messages[j].id }
+  }
 }
 
 spec fn count_on(repeats: [Repeat], channel: Channel) -> Int {
