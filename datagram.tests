@@ -1,111 +1,11 @@
-// A message of this size fills a packet of 1,000 bytes.
-const full = 990
-
-const small_packets = Settings {
-  max_packet_size: 1000,
-  header_size: 10,
-  initial_round_trip: 100_000,
+import ./tests/sender/helpers {
+  ack, after_round_trip, at, contents, default_sender, drain, expect_probes, flush, follow, full,
+  queue_many, send_all, small_packets, small_sender, two_states_in_flight,
 }
-
-fn at(ms: Int) -> Moment { Moment.from_ms(ms) }
-fn new_sender() -> Sender { Sender.new(small_packets, at(0)) }
 
 // Its wait between probes doubles until the clock ends.
 fn patient_sender() -> Sender {
   Sender.new(Settings { ..small_packets, max_probe_wait: 1 << 60 }, at(0))
-}
-
-// Its first packet was acknowledged at 80 ms, so by default a probe timeout is 265 ms.
-fn after_round_trip(settings: Settings = Settings {}) -> Sender {
-  var sender = Sender.new(settings, at(0))
-  _ = sender.queue(0, 100, none)
-  _ = sender.flush(0)
-  sender.ack(80, 0, 0)
-  sender
-}
-
-fn Sender.queue_full(edit self, count: Int) {
-  for _ in 0..count { _ = @queue(0, full, none) }
-}
-
-fn default_sender() -> Sender { Sender.new(Settings {}, at(0)) }
-
-fn Sender.queue_many(edit self, channel: Int, count: Int, size: Int) {
-  for _ in 0..count { _ = @queue_on(channel, none, 0, size, none) }
-}
-
-// It sent message 0 at 0 ms and message 1 at 10 ms, each in its own packet, and both with key 7.
-fn two_states_in_flight(first_expires_at: Int? = none) -> Sender {
-  var sender = default_sender()
-  _ = sender.queue_on(0, 7, 0, 100, first_expires_at)
-  expect sender.flush(0) == ["0: 0"]
-  _ = sender.queue_on(0, 7, 0, 100, none)
-  expect sender.flush(10) == ["1: 1"]
-  expect sender.drain().is_empty() and sender.stats().pending_messages == 2
-  sender
-}
-
-// Sends all that may go, and returns the packets as in "7: 2 3", where packet 7 has messages 2
-// and 3.
-fn Sender.flush(edit self, ms: Int) -> List<Text> {
-  var sent = List<Text>()
-  while @next_packet(at(ms)) is some(packet) {
-    sent.push("{packet.number}:" + packet.messages.map(message => " {message.id}").join(""))
-  }
-
-  sent
-}
-
-// Does as `flush` does, but returns each packet's size and ids.
-fn Sender.flush_sized(edit self, ms: Int) -> List<(Int, List<Int>)> {
-  var sent = List<(Int, List<Int>)>()
-  while @next_packet(at(ms)) is some(packet) {
-    sent.push((packet.size, packet.messages.map(message => message.id)))
-  }
-
-  sent
-}
-
-fn Sender.ack(edit self, ms: Int, first: Int, last: Int, delay_micros: u64 = 0) {
-  @on_ack(at(ms), [Range { first, last }], delay_micros)
-}
-
-// Follows the timer, and returns the times of this many probes.
-fn Sender.probe_times(edit self, count: Int) -> List<Moment> {
-  var times = List<Moment>()
-  for _ in 0..count {
-    time = @next_timer() else panic("a packet is in flight")
-    @on_timer(time)
-    expect @next_packet(time)?.is_probe == true and @next_packet(time) is none
-    times.push(time)
-  }
-
-  times
-}
-
-// Follows the timer up to this time, and returns each packet with when it went.
-fn Sender.follow(edit self, until_ms: Int) -> List<(Moment, Packet)> {
-  var sent = List<(Moment, Packet)>()
-  while @next_timer() is some(time) and time <= at(until_ms) {
-    @on_timer(time)
-    while @next_packet(time) is some(packet) { sent.push((time, packet)) }
-  }
-
-  sent
-}
-
-fn Sender.drain(edit self) -> List<Text> {
-  var seen = List<Text>()
-  while @next_event() is some(event) {
-    seen.push(match event {
-      :acknowledged(message) => "acknowledged {message.id}"
-      :expired(message) => "expired {message.id}"
-      :replaced(message) => "replaced {message.id}"
-      :packet_lost(number) => "lost {number}"
-    })
-  }
-
-  seen
 }
 
 test "a setting that's out of range is named" {
@@ -140,14 +40,14 @@ test "a setting at either end of its range is accepted" {
 }
 
 test "a message has to fit in a packet" {
-  var sender = new_sender()
+  var sender = small_sender()
   expect sender.queue(0, full + 1, none) fails :too_large
   expect sender.queue(0, -1, none) fails :negative_size
   expect sender.queue(0, full, none) == 0
 }
 
 test "messages share a packet, which is in flight until it's acknowledged" {
-  var sender = new_sender()
+  var sender = small_sender()
   _ = sender.queue(71, 30, none)
   _ = sender.queue(72, 40, none)
   messages = [Message { id: 0, tag: 71, size: 30 }, Message { id: 1, tag: 72, size: 40 }]
@@ -155,199 +55,199 @@ test "messages share a packet, which is in flight until it's acknowledged" {
   expect sender.next_packet(at(0)) == packet
   expect sender.next_packet(at(0)) is none and sender.stats().bytes_in_flight == 80
 
-  sender.ack(50, 0, 0)
-  expect sender.drain() == ["acknowledged 0", "acknowledged 1"]
+  ack(edit sender, 50, 0, 0)
+  expect drain(edit sender) == ["acknowledged 0", "acknowledged 1"]
   expect sender.stats().bytes_in_flight == 0 and sender.stats().pending_messages == 0
 }
 
 test "the pending messages are listed in order, whether or not they've been sent" {
-  var sender = new_sender()
-  sender.queue_full(3)
-  _ = sender.flush(0)
-  sender.queue_full(1)
-  sender.ack(50, 0, 0)
+  var sender = small_sender()
+  queue_many(edit sender, 3, full)
+  _ = flush(edit sender, 0)
+  queue_many(edit sender, 1, full)
+  ack(edit sender, 50, 0, 0)
   expect sender.pending_messages().map(message => message.id) == [1, 2, 3]
 }
 
 test "the stats count a message as waiting only until it's sent, and again when it's lost" {
-  var sender = new_sender()
-  sender.queue_full(12)
-  _ = sender.flush(0)
+  var sender = small_sender()
+  queue_many(edit sender, 12, full)
+  _ = flush(edit sender, 0)
   expect sender.stats().pending_messages == 12 and sender.stats().waiting_messages == 2
 
-  sender.ack(80, 1, 3)
+  ack(edit sender, 80, 1, 3)
   expect sender.stats().pending_messages == 9 and sender.stats().waiting_messages == 3
 }
 
 test "events keep until the server reads them, whatever it calls first" {
-  var sender = new_sender()
+  var sender = small_sender()
   _ = sender.queue(0, full, 30_000)
-  sender.queue_full(3)
-  _ = sender.flush(0)
+  queue_many(edit sender, 3, full)
+  _ = flush(edit sender, 0)
   sender.on_timer(at(30))
-  sender.ack(80, 3, 3)
-  sender.queue_full(1)
-  _ = sender.flush(80)
-  expect sender.ack(81, 9, 9) fails :never_sent
-  sender.ack(82, 1, 1)
+  ack(edit sender, 80, 3, 3)
+  queue_many(edit sender, 1, full)
+  _ = flush(edit sender, 80)
+  expect ack(edit sender, 81, 9, 9) fails :never_sent
+  ack(edit sender, 82, 1, 1)
   sender.on_timer(at(83))
-  expect sender.drain() == ["expired 0", "acknowledged 3", "lost 0", "acknowledged 1"]
+  expect drain(edit sender) == ["expired 0", "acknowledged 3", "lost 0", "acknowledged 1"]
 }
 
 test "only the first acknowledgment of the highest packet measures the round trip" {
-  var sender = new_sender()
-  sender.queue_full(2)
-  _ = sender.flush(0)
-  sender.ack(80, 1, 1)
-  sender.ack(85, 0, 0)
-  sender.ack(500, 0, 1)
+  var sender = small_sender()
+  queue_many(edit sender, 2, full)
+  _ = flush(edit sender, 0)
+  ack(edit sender, 80, 1, 1)
+  ack(edit sender, 85, 0, 0)
+  ack(edit sender, 500, 0, 1)
   expect sender.stats().round_trip == 80ms
 }
 
 test "the peer's delay is believed up to what it promised" {
   (delay, round_trip) = each((u64(8000), 84ms), (u64.max_value(), 81_875us))
-  var sender = new_sender()
-  sender.queue_full(2)
-  _ = sender.flush(0)
-  sender.ack(80, 0, 0)
-  sender.ack(120, 1, 1, delay)
+  var sender = small_sender()
+  queue_many(edit sender, 2, full)
+  _ = flush(edit sender, 0)
+  ack(edit sender, 80, 0, 0)
+  ack(edit sender, 120, 1, 1, delay)
   expect sender.stats().round_trip == round_trip
 }
 
 test "a clock that steps back doesn't give a negative round trip" {
-  var sender = new_sender()
-  sender.queue_full(1)
-  _ = sender.flush(100)
-  sender.ack(90, 0, 0)
+  var sender = small_sender()
+  queue_many(edit sender, 1, full)
+  _ = flush(edit sender, 100)
+  ack(edit sender, 90, 0, 0)
   expect sender.stats().round_trip == 0s
 }
 
 test "an acknowledgment of a packet that wasn't sent changes nothing" {
-  var sender = new_sender()
-  sender.queue_full(1)
-  _ = sender.flush(0)
+  var sender = small_sender()
+  queue_many(edit sender, 1, full)
+  _ = flush(edit sender, 0)
   before = sender.stats()
-  expect sender.ack(50, 0, 1) fails :never_sent
-  expect sender.stats() == before and sender.drain().is_empty()
+  expect ack(edit sender, 50, 0, 1) fails :never_sent
+  expect sender.stats() == before and drain(edit sender).is_empty()
 }
 
 test "a lost message is sent again under a new number" {
-  var sender = new_sender()
-  sender.queue_full(4)
-  _ = sender.flush(0)
-  sender.ack(80, 1, 3)
-  expect sender.drain() == ["acknowledged 1", "acknowledged 2", "acknowledged 3", "lost 0"]
+  var sender = small_sender()
+  queue_many(edit sender, 4, full)
+  _ = flush(edit sender, 0)
+  ack(edit sender, 80, 1, 3)
+  expect drain(edit sender) == ["acknowledged 1", "acknowledged 2", "acknowledged 3", "lost 0"]
   expect sender.stats().bytes_in_flight == 0
-  expect sender.flush(80) == ["4: 0"]
+  expect flush(edit sender, 80) == ["4: 0"]
 }
 
 test "a packet that's only a little behind is lost when the timer goes off" {
-  var sender = new_sender()
-  sender.queue_full(2)
-  _ = sender.flush(0)
-  sender.ack(80, 1, 1)
+  var sender = small_sender()
+  queue_many(edit sender, 2, full)
+  _ = flush(edit sender, 0)
+  ack(edit sender, 80, 1, 1)
   expect sender.next_timer() == at(90)
 
   sender.on_timer(at(89))
-  expect sender.flush(89).is_empty()
+  expect flush(edit sender, 89).is_empty()
   sender.on_timer(at(90))
-  expect sender.flush(90) == ["2: 0"]
+  expect flush(edit sender, 90) == ["2: 0"]
 }
 
 test "a probe timeout brings no probe while a packet is about to be lost" {
   var sender = Sender.new(Settings { ..small_packets, max_ack_delay: 400_000 }, at(0))
-  sender.queue_full(1)
-  _ = sender.flush(0)
-  sender.ack(8, 0, 0)
-  sender.queue_full(2)
-  _ = sender.flush(8)
+  queue_many(edit sender, 1, full)
+  _ = flush(edit sender, 0)
+  ack(edit sender, 8, 0, 0)
+  queue_many(edit sender, 2, full)
+  _ = flush(edit sender, 8)
 
   // A probe timeout is now 420 ms, and 9/8 of this round trip is 459 ms.
-  sender.ack(416, 2, 2, 400_000)
+  ack(edit sender, 416, 2, 2, 400_000)
   expect sender.next_timer() == at(8 + 459)
 }
 
 test "a late acknowledgment of a lost packet stops its resend" {
-  var sender = new_sender()
-  sender.queue_full(4)
-  _ = sender.flush(0)
-  sender.ack(80, 1, 3)
-  _ = sender.drain()
+  var sender = small_sender()
+  queue_many(edit sender, 4, full)
+  _ = flush(edit sender, 0)
+  ack(edit sender, 80, 1, 3)
+  _ = drain(edit sender)
 
-  sender.ack(81, 0, 3)
-  expect sender.drain() == ["acknowledged 0"]
-  expect sender.flush(81).is_empty()
+  ack(edit sender, 81, 0, 3)
+  expect drain(edit sender) == ["acknowledged 0"]
+  expect flush(edit sender, 81).is_empty()
 }
 
 test "a lost message is sent again only until it expires" {
-  var sender = new_sender()
+  var sender = small_sender()
   _ = sender.queue(0, full, 100_000)
-  sender.queue_full(3)
-  _ = sender.flush(0)
-  sender.ack(80, 1, 3)
+  queue_many(edit sender, 3, full)
+  _ = flush(edit sender, 0)
+  ack(edit sender, 80, 1, 3)
 
   if each(true, false) {
-    expect sender.flush(99) == ["4: 0"]
+    expect flush(edit sender, 99) == ["4: 0"]
   } else {
-    expect sender.flush(100).is_empty()
-    expect sender.drain().last() == "expired 0"
+    expect flush(edit sender, 100).is_empty()
+    expect drain(edit sender).last() == "expired 0"
   }
 }
 
 test "a packet stays in flight after its message expires" {
-  var sender = new_sender()
+  var sender = small_sender()
   _ = sender.queue(0, full, 30_000)
-  _ = sender.flush(0)
+  _ = flush(edit sender, 0)
   expect sender.next_timer() == at(30)
 
   sender.on_timer(at(30))
-  expect sender.drain() == ["expired 0"] and sender.stats().bytes_in_flight == 1000
-  sender.ack(80, 0, 0)
-  expect sender.drain().is_empty() and sender.stats().bytes_in_flight == 0
+  expect drain(edit sender) == ["expired 0"] and sender.stats().bytes_in_flight == 1000
+  ack(edit sender, 80, 0, 0)
+  expect drain(edit sender).is_empty() and sender.stats().bytes_in_flight == 0
 }
 
 test "an acknowledgment wins over an expiry that hasn't been reported" {
-  var sender = new_sender()
+  var sender = small_sender()
   _ = sender.queue(0, full, 30_000)
-  _ = sender.flush(0)
-  sender.ack(80, 0, 0)
-  expect sender.drain() == ["acknowledged 0"]
+  _ = flush(edit sender, 0)
+  ack(edit sender, 80, 0, 0)
+  expect drain(edit sender) == ["acknowledged 0"]
 }
 
 test "a clock that steps back doesn't revive a message" {
-  var sender = new_sender()
+  var sender = small_sender()
   sender.on_timer(at(50))
   _ = sender.queue(0, full, 30_000)
-  expect sender.flush(10).is_empty() and sender.drain() == ["expired 0"]
+  expect flush(edit sender, 10).is_empty() and drain(edit sender) == ["expired 0"]
 }
 
 test "silence brings a probe, and then another after twice as long" {
-  var sender = new_sender()
+  var sender = small_sender()
   expect sender.next_timer() is none
-  sender.queue_full(2)
-  _ = sender.flush(0)
+  queue_many(edit sender, 2, full)
+  _ = flush(edit sender, 0)
   expect sender.next_timer() == at(325)
 
   sender.on_timer(at(324))
-  expect sender.flush(324).is_empty()
+  expect flush(edit sender, 324).is_empty()
   sender.on_timer(at(325))
   sender.on_timer(at(325))
-  expect sender.flush(325) == ["2: 0"] and sender.drain().is_empty()
+  expect flush(edit sender, 325) == ["2: 0"] and drain(edit sender).is_empty()
   expect sender.stats().unanswered_probes == 1 and sender.next_timer() == at(325 + 650)
 
   // The answer shows that both packets were lost, but message 0 arrived in the probe.
-  sender.ack(405, 2, 2)
-  expect sender.drain() == ["acknowledged 0", "lost 0", "lost 1"]
-  expect sender.flush(405) == ["3: 1"] and sender.stats().unanswered_probes == 0
+  ack(edit sender, 405, 2, 2)
+  expect drain(edit sender) == ["acknowledged 0", "lost 0", "lost 1"]
+  expect flush(edit sender, 405) == ["3: 1"] and sender.stats().unanswered_probes == 0
 }
 
 test "a dead path gets one probe for each doubling of the wait, however often the timer is called" {
   var sender = patient_sender(), probed_at = List<Int>()
-  sender.queue_full(20)
-  _ = sender.flush(0)
+  queue_many(edit sender, 20, full)
+  _ = flush(edit sender, 0)
   for ms in 0..100_000 by 25 {
     sender.on_timer(at(ms))
-    for _ in sender.flush(ms) { probed_at.push(ms) }
+    for _ in flush(edit sender, ms) { probed_at.push(ms) }
   }
 
   expect probed_at == [325, 975, 2275, 4875, 10_075, 20_475, 41_275, 82_875]
@@ -357,79 +257,79 @@ test "a dead path gets one probe for each doubling of the wait, however often th
 test "the wait before a probe stops doubling at a second" {
   var sender = after_round_trip()
   _ = sender.queue(0, 100, none)
-  _ = sender.flush(100)
-  expect sender.probe_times(5) == [365, 895, 1895, 2895, 3895].map(at)
+  _ = flush(edit sender, 100)
+  expect_probes(edit sender, [365, 895, 1895, 2895, 3895])
   expect sender.stats().unanswered_probes == 5 and sender.stats().bytes_in_flight == 696
   expect sender.stats().unanswered_since == at(100)
 
   // The doubling stays at the limit after it would have overflowed.
-  expect sender.probe_times(100).last() == at(103_895)
+  expect_probes(edit sender, List.filled_by(100, i => 4895 + 1000 * i))
 }
 
-test "the wait before a probe stops at the server's limit, but not short of a probe timeout" {
+test "a probe's wait stops at the server's limit, or at the shortest probe timeout if longer" {
   (max_probe_wait, times): (Int, List<Int>) =
     each((3_000_000, [365, 895, 1955, 4075, 7075, 10_075]), (1, [365, 630, 895]))
 
   var sender = after_round_trip(Settings { max_probe_wait })
   _ = sender.queue(0, 100, none)
-  _ = sender.flush(100)
-  expect sender.probe_times(times.size) == times.map(at)
+  _ = flush(edit sender, 100)
+  expect_probes(edit sender, times)
 }
 
 test "a first probe timeout that's over the default limit is kept to" {
-  var sender = Sender.new(Settings {}, at(0))
+  var sender = default_sender()
   _ = sender.queue(0, 100, none)
-  _ = sender.flush(0)
-  expect sender.probe_times(3) == [1024, 2048, 3072].map(at)
+  _ = flush(edit sender, 0)
+  expect_probes(edit sender, [1024, 2048, 3072])
 }
 
 // It queued this many full messages at 100 ms, and has heard nothing since.
 fn in_outage(messages: Int, until_ms: Int) -> Sender {
   var sender = after_round_trip()
-  sender.queue_many(0, messages, 1184)
-  expect sender.flush(100).size == 10
-  expect sender.follow(until_ms).last()?.0 == at(until_ms - 205)
-  _ = sender.drain()
+  queue_many(edit sender, messages, 1184)
+  expect flush(edit sender, 100).size == 10
+  expect follow(edit sender, until_ms).last()?.0 == at(until_ms - 205)
+  _ = drain(edit sender)
   sender
 }
 
 test "an acknowledgment that's repeated after an outage doesn't put off the next probe" {
   var sender = in_outage(30, 15_100)
-  sender.ack(15_100, 0, 1, 14_920_000)
+  ack(edit sender, 15_100, 0, 1, 14_920_000)
   expect sender.stats().round_trip == 1_941_875us
-  expect sender.probe_times(3) == [15_895, 16_895, 17_895].map(at)
+  expect_probes(edit sender, [15_895, 16_895, 17_895])
 }
 
-test "nor does one that overtakes a packet, which is still lost at its own time" {
+test "a late acknowledgment that overtakes a packet moves neither the probes nor its loss" {
   var sender = in_outage(30, 15_100)
   sender.on_ack(at(15_100), [Range { first: 0, last: 0 }, Range { first: 2, last: 2 }], 14_920_000)
-  expect sender.probe_times(2) == [15_895, 16_895].map(at)
-  expect sender.drain() == ["acknowledged 2"] and sender.next_timer() == at(16_975)
+  expect_probes(edit sender, [15_895, 16_895])
+  expect drain(edit sender) == ["acknowledged 2"] and sender.next_timer() == at(16_975)
 
-  expect sender.follow(16_975).is_empty() and sender.drain() == ["lost 1"]
-  [(time, probe)] = sender.follow(17_895) else panic("just a probe goes")
+  expect follow(edit sender, 16_975).is_empty() and drain(edit sender) == ["lost 1"]
+  [(time, probe)] = follow(edit sender, 17_895) else panic("just a probe goes")
   expect time == at(17_895) and probe.is_probe and probe.messages.map(each => each.id) == [1]
 }
 
 test "packets that a stalled link delivers late don't put off the next probe" {
   var sender = in_outage(100, 10_100)
   for last in 1..=4 {
-    sender.ack(10_100, 0, last)
-    expect sender.flush(10_100).is_empty()
+    ack(edit sender, 10_100, 0, last)
+    expect flush(edit sender, 10_100).is_empty()
   }
 
-  expect sender.probe_times(1) == [at(10_895)]
+  expect_probes(edit sender, [10_895])
 }
 
 test "a pause of the server doesn't put off a later message's resend" {
   var sender = after_round_trip()
-  sender.queue_many(0, 4, 1184)
-  expect sender.flush(100).size == 4
-  for last in 1..=4 { sender.ack(10_100, 0, last) }
-  sender.queue_many(0, 1, 100)
-  expect sender.flush(10_100) == ["5: 5"]
+  queue_many(edit sender, 4, 1184)
+  expect flush(edit sender, 100).size == 4
+  for last in 1..=4 { ack(edit sender, 10_100, 0, last) }
+  queue_many(edit sender, 1, 100)
+  expect flush(edit sender, 10_100) == ["5: 5"]
 
-  probes = sender.follow(12_100)
+  probes = follow(edit sender, 12_100)
   expect probes.map(((time, _)) => time) == [11_100, 12_100].map(at)
   expect probes.all(((_, probe)) => probe.is_probe and probe.messages.map(each => each.id) == [5])
 }
@@ -439,33 +339,33 @@ test "the longest wait goes by the shortest probe timeout so far, and the first 
   (round_trip, wait) = each((80, 265), (2000, 1024))
   var sender = Sender.new(Settings { max_probe_wait: 1 }, at(0))
   for number, (sent, answered) in [(0, round_trip), (5000, 15_000)] {
-    sender.queue_many(0, 1, 100)
-    _ = sender.flush(sent)
-    sender.ack(answered, number, number)
+    queue_many(edit sender, 1, 100)
+    _ = flush(edit sender, sent)
+    ack(edit sender, answered, number, number)
   }
 
-  sender.queue_many(0, 1, 100)
-  _ = sender.flush(15_000)
-  expect sender.probe_times(2) == [15_000 + wait, 15_000 + 2 * wait].map(at)
+  queue_many(edit sender, 1, 100)
+  _ = flush(edit sender, 15_000)
+  expect_probes(edit sender, [15_000 + wait, 15_000 + 2 * wait])
 }
 
 test "a late timer that finds the last packet in flight lost brings a resend, and no probe" {
-  var sender = new_sender()
-  sender.queue_full(2)
-  _ = sender.flush(0)
-  sender.ack(80, 1, 1)
+  var sender = small_sender()
+  queue_many(edit sender, 2, full)
+  _ = flush(edit sender, 0)
+  ack(edit sender, 80, 1, 1)
   sender.on_timer(at(5000))
-  expect sender.flush(5000) == ["2: 0"] and sender.stats().unanswered_probes == 0
+  expect flush(edit sender, 5000) == ["2: 0"] and sender.stats().unanswered_probes == 0
 }
 
 test "an acknowledgment that's empty, repeated or of a lost packet doesn't answer a probe" {
-  var sender = new_sender()
-  sender.queue_full(5)
-  _ = sender.flush(0)
-  sender.ack(80, 1, 3)
-  _ = sender.flush(80)
+  var sender = small_sender()
+  queue_many(edit sender, 5, full)
+  _ = flush(edit sender, 0)
+  ack(edit sender, 80, 1, 3)
+  _ = flush(edit sender, 80)
   sender.on_timer(at(345))
-  expect sender.flush(345) == ["6: 0"]
+  expect flush(edit sender, 345) == ["6: 0"]
   sender.on_timer(at(875))
 
   stale: List<Range> = each([], [Range { first: 1, last: 3 }], [Range { first: 0, last: 0 }])
@@ -475,45 +375,45 @@ test "an acknowledgment that's empty, repeated or of a lost packet doesn't answe
 }
 
 test "a clock that steps back doesn't bring a probe forward" {
-  var sender = new_sender()
+  var sender = small_sender()
   sender.on_timer(at(1000))
-  sender.queue_full(1)
-  expect sender.flush(0).size == 1 and sender.next_timer() == at(1325)
+  queue_many(edit sender, 1, full)
+  expect flush(edit sender, 0).size == 1 and sender.next_timer() == at(1325)
 }
 
 test "a probe carries a new message if there is one" {
-  var sender = new_sender()
+  var sender = small_sender()
   _ = sender.queue(0, 10, none)
-  _ = sender.flush(0)
+  _ = flush(edit sender, 0)
   sender.on_timer(at(325))
   _ = sender.queue(0, 10, none)
-  expect sender.flush(325) == ["1: 1"]
+  expect flush(edit sender, 325) == ["1: 1"]
 }
 
 test "a probe is empty if everything has expired, and its answer clears the flight" {
-  var sender = new_sender()
+  var sender = small_sender()
   _ = sender.queue(0, full, 100_000)
-  _ = sender.flush(0)
+  _ = flush(edit sender, 0)
   sender.on_timer(at(325))
   expect sender.next_packet(at(325)) == Packet { number: 1, size: 10, messages: [], is_probe: true }
 
-  sender.ack(405, 1, 1)
+  ack(edit sender, 405, 1, 1)
   expect sender.stats().bytes_in_flight == 0 and sender.next_timer() is none
 }
 
 test "an acknowledgment calls off a probe that hasn't gone yet" {
-  var sender = new_sender()
-  sender.queue_full(1)
-  _ = sender.flush(0)
+  var sender = small_sender()
+  queue_many(edit sender, 1, full)
+  _ = flush(edit sender, 0)
   sender.on_timer(at(325))
-  sender.ack(326, 0, 0)
-  expect sender.flush(326).is_empty()
+  ack(edit sender, 326, 0, 0)
+  expect flush(edit sender, 326).is_empty()
 }
 
 test "a silence that lasts to the end of time overflows nothing" {
   var sender = patient_sender()
-  sender.queue_full(1)
-  _ = sender.flush(0)
+  queue_many(edit sender, 1, full)
+  _ = flush(edit sender, 0)
   for _ in 0..100 {
     time = sender.next_timer() else panic("a packet is in flight")
     sender.on_timer(time)
@@ -522,98 +422,98 @@ test "a silence that lasts to the end of time overflows nothing" {
 }
 
 test "a full window holds back everything but a probe" {
-  var sender = new_sender()
-  sender.queue_full(20)
-  expect sender.flush(0).size == 10 and sender.flush(300).is_empty()
+  var sender = small_sender()
+  queue_many(edit sender, 20, full)
+  expect flush(edit sender, 0).size == 10 and flush(edit sender, 300).is_empty()
   sender.on_timer(at(325))
-  expect sender.flush(325) == ["10: 10"] and sender.stats().bytes_in_flight == 11_000
+  expect flush(edit sender, 325) == ["10: 10"] and sender.stats().bytes_in_flight == 11_000
 }
 
 test "a burst that's found bit by bit slows the sender once, and the next burst again" {
-  var sender = new_sender()
-  sender.queue_full(10)
-  _ = sender.flush(0)
-  for arrived in [4, 7, 9] { sender.ack(80, arrived, arrived) }
+  var sender = small_sender()
+  queue_many(edit sender, 10, full)
+  _ = flush(edit sender, 0)
+  for arrived in [4, 7, 9] { ack(edit sender, 80, arrived, arrived) }
   sender.on_timer(at(90))
-  expect sender.drain().count(event => event.starts_with("lost")) == 7
+  expect drain(edit sender).count(event => event.starts_with("lost")) == 7
   expect sender.stats().window == 5000 and sender.stats().slowdowns == 1
 
-  expect sender.flush(90) == ["10: 0", "11: 1", "12: 2", "13: 3", "14: 5"]
-  sender.ack(170, 11, 14)
+  expect flush(edit sender, 90) == ["10: 0", "11: 1", "12: 2", "13: 3", "14: 5"]
+  ack(edit sender, 170, 11, 14)
   expect sender.stats().window == 2500 and sender.stats().slowdowns == 2
 }
 
 test "probes don't slow the sender, and the outage behind them does so once" {
-  var sender = new_sender()
-  sender.queue_full(1)
-  _ = sender.flush(0)
+  var sender = small_sender()
+  queue_many(edit sender, 1, full)
+  _ = flush(edit sender, 0)
   for ms in [325, 975, 2275] {
     sender.on_timer(at(ms))
-    expect sender.flush(ms).size == 1 and sender.stats().window == 10_000
+    expect flush(edit sender, ms).size == 1 and sender.stats().window == 10_000
   }
 
-  sender.ack(2355, 3, 3)
+  ack(edit sender, 2355, 3, 3)
   expect sender.stats().window == 2000 and sender.stats().slowdowns == 1
 }
 
 test "losses are an outage only if they span more than three probe timeouts" {
   // The round trip turns out to be 80 ms, so a probe timeout is 265 ms.
   (span, window) = each((795, 5000), (796, 2000))
-  var sender = new_sender()
+  var sender = small_sender()
   for ms in [0, span, span + 20] {
-    sender.queue_full(1)
-    _ = sender.flush(ms)
+    queue_many(edit sender, 1, full)
+    _ = flush(edit sender, ms)
   }
 
-  sender.ack(span + 100, 2, 2)
-  expect sender.drain() == ["acknowledged 2", "lost 0", "lost 1"]
+  ack(edit sender, span + 100, 2, 2)
+  expect drain(edit sender) == ["acknowledged 2", "lost 0", "lost 1"]
   expect sender.stats().window == window
 }
 
 test "a window is paced over half a round trip at first, and four fifths after a loss" {
   var sender = Sender.new(Settings { ..small_packets, max_burst: 1 }, at(0))
-  sender.queue_full(20)
+  queue_many(edit sender, 20, full)
   expect sender.next_timer() == at(0)
   for ms in 0..=15 by 5 {
-    expect sender.flush(ms).size == 1 and sender.next_timer() == at(ms + 5)
-    expect sender.flush(ms + 4).is_empty()
+    expect flush(edit sender, ms).size == 1 and sender.next_timer() == at(ms + 5)
+    expect flush(edit sender, ms + 4).is_empty()
   }
 
-  sender.ack(115, 1, 3)
+  ack(edit sender, 115, 1, 3)
   expect sender.stats().window == 5000
-  expect sender.flush(115) == ["4: 0"] and sender.next_timer() == at(115 + 16)
+  expect flush(edit sender, 115) == ["4: 0"] and sender.next_timer() == at(115 + 16)
 }
 
 test "a small packet is paced by its own size" {
   var sender = Sender.new(Settings { ..small_packets, max_burst: 1 }, at(0))
   _ = sender.queue(0, 190, none)
-  sender.queue_full(1)
-  expect sender.flush(0) == ["0: 0"] and sender.next_timer() == at(1)
+  queue_many(edit sender, 1, full)
+  expect flush(edit sender, 0) == ["0: 0"] and sender.next_timer() == at(1)
 }
 
 test "a wait for the pacing that came from a bad guess ends at the longest wait, and is forgotten" {
   var sender = Sender.new(Settings { initial_round_trip: 1 << 60 }, at(0))
-  sender.queue_many(0, 30, 1184)
-  expect sender.flush(0).size == 10
-  sender.ack(50, 0, 9)
-  expect sender.next_timer() == at(1000) and sender.flush(999).is_empty()
+  queue_many(edit sender, 30, 1184)
+  expect flush(edit sender, 0).size == 10
+  ack(edit sender, 50, 0, 9)
+  expect sender.next_timer() == at(1000) and flush(edit sender, 999).is_empty()
 
-  sent = sender.follow(1100)
+  sent = follow(edit sender, 1100)
   expect sent.map(((time, _)) => time) == List.filled_by(20, i => at(1000) + i * 1250us)
   expect not sent.any(((_, packet)) => packet.is_probe)
 }
 
 test "the pacing's limit counts from the last packet, even if that's a probe" {
   var sender = Sender.new(Settings { initial_round_trip: 1 << 60 }, at(0))
-  sender.queue_many(0, 30, 1184)
-  _ = sender.flush(0)
-  sender.ack(50, 0, 8)
-  expect sender.probe_times(1) == [at(175)]
-  sender.ack(225, 0, 10)
+  queue_many(edit sender, 30, 1184)
+  _ = flush(edit sender, 0)
+  ack(edit sender, 50, 0, 8)
+  expect_probes(edit sender, [175])
+  ack(edit sender, 225, 0, 10)
   expect sender.next_timer() == at(1175)
 
   // The time after that is a rest, which saves up a burst as usual.
-  expect sender.flush(2000).size == 10
+  expect flush(edit sender, 2000).size == 10
 }
 
 test "a player who has gone is unanswered from the first packet, though the game keeps sending" {
@@ -623,45 +523,45 @@ test "a player who has gone is unanswered from the first packet, though the game
     _ = sender.queue(0, 60, (ms + 100) * 1000)
     sender.on_timer(at(ms))
     number = (ms - 80) / 20
-    expect sender.flush(ms) == ["{number}: {number}"]
+    expect flush(edit sender, ms) == ["{number}: {number}"]
   }
 
   expect sender.stats().unanswered_probes == 0 and sender.stats().unanswered_since == at(100)
-  sender.ack(2010, 0, 0)
+  ack(edit sender, 2010, 0, 0)
   expect sender.stats().unanswered_since == at(100)
-  sender.ack(2080, 96, 96)
+  ack(edit sender, 2080, 96, 96)
   expect sender.stats().unanswered_since is none
 }
 
 test "a message is unanswered from when it was first sent, if it's resent as soon as it's lost" {
-  var sender = Sender.new(Settings {}, at(0))
+  var sender = default_sender()
   _ = sender.queue(0, 1184, none)
   expect sender.stats().unanswered_since is none
-  expect sender.flush(5) == ["0: 0"]
+  expect flush(edit sender, 5) == ["0: 0"]
   for _ in 0..3 { _ = sender.queue(0, 1184, none) }
-  expect sender.flush(10) == ["1: 1", "2: 2", "3: 3"]
+  expect flush(edit sender, 10) == ["1: 1", "2: 2", "3: 3"]
 
-  sender.ack(90, 1, 3)
-  expect sender.drain().last() == "lost 0" and sender.stats().bytes_in_flight == 0
+  ack(edit sender, 90, 1, 3)
+  expect drain(edit sender).last() == "lost 0" and sender.stats().bytes_in_flight == 0
   expect sender.stats().unanswered_since is none
-  expect sender.flush(90) == ["4: 0"] and sender.stats().unanswered_since == at(5)
-  sender.ack(170, 4, 4)
+  expect flush(edit sender, 90) == ["4: 0"] and sender.stats().unanswered_since == at(5)
+  ack(edit sender, 170, 4, 4)
   expect sender.stats().unanswered_since is none
 }
 
 test "a message isn't unanswered while it waits for a resend, and a probe doesn't move its time" {
   var sender = default_sender()
-  sender.queue_many(0, 1, 1184)
-  _ = sender.flush(5)
-  sender.queue_many(0, 3, 1184)
-  _ = sender.flush(10)
-  sender.ack(90, 1, 3)
-  expect sender.drain().last() == "lost 0" and sender.stats().unanswered_since is none
+  queue_many(edit sender, 1, 1184)
+  _ = flush(edit sender, 5)
+  queue_many(edit sender, 3, 1184)
+  _ = flush(edit sender, 10)
+  ack(edit sender, 90, 1, 3)
+  expect drain(edit sender).last() == "lost 0" and sender.stats().unanswered_since is none
 
-  expect sender.flush(590) == ["4: 0"] and sender.stats().unanswered_since == at(505)
+  expect flush(edit sender, 590) == ["4: 0"] and sender.stats().unanswered_since == at(505)
   expect sender.next_timer() == at(855)
   sender.on_timer(at(855))
-  expect sender.flush(855) == ["5: 0"] and sender.stats().unanswered_since == at(505)
+  expect flush(edit sender, 855) == ["5: 0"] and sender.stats().unanswered_since == at(505)
 }
 
 test "a player who refuses one message stays unanswered, and one whose download waits doesn't" {
@@ -677,12 +577,12 @@ test "a player who refuses one message stays unanswered, and one whose download 
     }
 
     expect sender.stats().unanswered_since == at(if refuses { waited_ms } else { ms })
-    _ = sender.drain()
+    _ = drain(edit sender)
     sender.on_ack(at(ms + 80), arrived, 0)
     expect sender.stats().unanswered_probes == 0 and sender.stats().waiting_messages > 0
 
     // A loss that this finds waits for the next tick. One that the timer finds is resent at once.
-    if sender.drain().any(event => event.starts_with("lost")) { waited_ms += 20 }
+    if drain(edit sender).any(event => event.starts_with("lost")) { waited_ms += 20 }
   }
 
   expect waited_ms == if refuses { 40 } else { 0 }
@@ -691,65 +591,65 @@ test "a player who refuses one message stays unanswered, and one whose download 
 test "channels share a packet by their weights" {
   var sender = default_sender()
   sender.set_weight(1, 3)
-  sender.queue_many(0, 6, 100)
-  sender.queue_many(1, 6, 100)
+  queue_many(edit sender, 6, 100)
+  queue_many(edit sender, 6, 100, channel: 1)
   expect sender.channel_stats(1)
     == ChannelStats { weight: 3, waiting_messages: 6, waiting_bytes: 600 }
 
   packet = sender.next_packet(at(0)) else panic("messages are waiting")
   expect packet.size == 1116
   expect packet.messages.map(message => message.id) == [0, 6, 7, 8, 1, 9, 10, 11, 2, 3, 4]
-  expect sender.flush(0) == ["1: 5"]
+  expect flush(edit sender, 0) == ["1: 5"]
 }
 
 test "a small message doesn't wait behind another channel's download" {
   var sender = default_sender()
-  sender.queue_many(2, 20, 1184)
-  expect sender.flush(0).size == 10
-  sender.queue_many(5, 1, 60)
-  expect sender.flush(10).is_empty()
+  queue_many(edit sender, 20, 1184, channel: 2)
+  expect flush(edit sender, 0).size == 10
+  queue_many(edit sender, 1, 60, channel: 5)
+  expect flush(edit sender, 10).is_empty()
   expect sender.channel_stats(2)
     == ChannelStats { weight: 1, waiting_messages: 10, waiting_bytes: 11_840 }
 
-  sender.ack(80, 0, 0)
-  expect sender.flush(80) == ["10: 20", "11: 10"]
+  ack(edit sender, 80, 0, 0)
+  expect flush(edit sender, 80) == ["10: 20", "11: 10"]
   expect sender.stats().bytes_in_flight == 9 * 1200 + 76 + 1200
 }
 
 test "an idle channel saves nothing up" {
   var sender = default_sender()
-  sender.queue_many(0, 5, 200)
-  expect sender.flush(0) == ["0: 0 1 2 3 4"]
-  sender.queue_many(0, 2, 200)
-  sender.queue_many(1, 3, 200)
-  expect sender.flush(0) == ["1: 7 5 8 6 9"]
+  queue_many(edit sender, 5, 200)
+  expect flush(edit sender, 0) == ["0: 0 1 2 3 4"]
+  queue_many(edit sender, 2, 200)
+  queue_many(edit sender, 3, 200, channel: 1)
+  expect flush(edit sender, 0) == ["1: 7 5 8 6 9"]
 }
 
 test "an empty message takes its channel's turn" {
   var sender = default_sender()
-  sender.queue_many(0, 3, 0)
-  sender.queue_many(7, 1, 10)
-  expect sender.flush(0) == ["0: 0 3 1 2"]
+  queue_many(edit sender, 3, 0)
+  queue_many(edit sender, 1, 10, channel: 7)
+  expect flush(edit sender, 0) == ["0: 0 3 1 2"]
 }
 
 test "what a probe repeats is chosen and charged by debt" {
   var sender = default_sender()
-  sender.queue_many(0, 1, 300)
-  sender.queue_many(1, 2, 100)
-  expect sender.flush(0) == ["0: 0 1 2"]
+  queue_many(edit sender, 1, 300)
+  queue_many(edit sender, 2, 100, channel: 1)
+  expect flush(edit sender, 0) == ["0: 0 1 2"]
   sender.on_timer(at(1024))
-  expect sender.flush(1024) == ["1: 1 0 2"]
+  expect flush(edit sender, 1024) == ["1: 1 0 2"]
 
   // Channel 0 is now 200 bytes ahead, where it was 100 before the probe.
-  sender.queue_many(0, 1, 100)
-  sender.queue_many(1, 3, 100)
-  expect sender.flush(1024) == ["2: 4 5 3 6"]
+  queue_many(edit sender, 1, 100)
+  queue_many(edit sender, 3, 100, channel: 1)
+  expect flush(edit sender, 1024) == ["2: 4 5 3 6"]
 }
 
 test "every object gets its turn, with its newest state" {
   var sender = default_sender()
   for round in 0..4 {
-    if round > 0 { sender.ack(80 * round, round - 1, round - 1) }
+    if round > 0 { ack(edit sender, 80 * round, round - 1, round - 1) }
     for key in 0..100 { _ = sender.queue_on(1, u64(key), u64(key), 40, none) }
 
     // The last packet has keys 87 to 99 and 0 to 15, so its ids are 387 to 399 and 300 to 315.
@@ -757,50 +657,50 @@ test "every object gets its turn, with its newest state" {
     expect sender.next_packet(at(80 * round))?.messages
       == keys.map(key => Message { id: 100 * round + key, tag: u64(key), size: 40 })
 
-    replaced = sender.drain().count(event => event.starts_with("replaced"))
+    replaced = drain(edit sender).count(event => event.starts_with("replaced"))
     expect replaced == if round == 0 { 0 } else { 71 }
   }
 }
 
 test "an outdated message in flight can still be acknowledged" {
   var sender = two_states_in_flight()
-  sender.ack(90, 0, 1)
-  expect sender.drain() == ["acknowledged 0", "acknowledged 1"]
+  ack(edit sender, 90, 0, 1)
+  expect drain(edit sender) == ["acknowledged 0", "acknowledged 1"]
 }
 
 test "an outdated message is replaced when its packet is lost, and isn't sent again" {
   var sender = two_states_in_flight()
-  sender.ack(90, 1, 1)
-  expect sender.drain() == ["acknowledged 1", "lost 0", "replaced 0"]
-  expect sender.flush(90).is_empty() and sender.next_timer() is none
-  sender.ack(100, 0, 0)
-  expect sender.drain().is_empty()
+  ack(edit sender, 90, 1, 1)
+  expect drain(edit sender) == ["acknowledged 1", "lost 0", "replaced 0"]
+  expect flush(edit sender, 90).is_empty() and sender.next_timer() is none
+  ack(edit sender, 100, 0, 0)
+  expect drain(edit sender).is_empty()
 }
 
 test "an outdated message in flight can still expire" {
   var sender = two_states_in_flight(50_000)
   expect sender.next_timer() == at(50)
   sender.on_timer(at(50))
-  expect sender.drain() == ["expired 0"]
+  expect drain(edit sender) == ["expired 0"]
 }
 
 test "an outdated message expires if one call finds both its expiry and its loss" {
   var sender = two_states_in_flight(90_000)
-  sender.ack(90, 1, 1)
-  expect sender.drain() == ["acknowledged 1", "expired 0", "lost 0"]
+  ack(edit sender, 90, 1, 1)
+  expect drain(edit sender) == ["acknowledged 1", "expired 0", "lost 0"]
 }
 
 test "a waiting message is replaced even if its expiry has passed unnoticed" {
   var sender = default_sender()
   _ = sender.queue_on(0, 7, 0, 100, -1)
   _ = sender.queue_on(0, 7, 0, 100, none)
-  expect sender.flush(0) == ["0: 1"] and sender.drain() == ["replaced 0"]
+  expect flush(edit sender, 0) == ["0: 1"] and drain(edit sender) == ["replaced 0"]
 }
 
 test "an outdated message is unanswered until it's settled" {
   var sender = two_states_in_flight()
   expect sender.stats().unanswered_since == at(0)
-  sender.ack(90, 0, 0)
+  ack(edit sender, 90, 0, 0)
   expect sender.stats().unanswered_since == at(10)
 }
 
@@ -808,29 +708,29 @@ test "a probe doesn't repeat an outdated message" {
   var sender = two_states_in_flight()
   expect sender.next_timer() == at(1034)
   sender.on_timer(at(1034))
-  expect sender.flush(1034) == ["2: 1"]
+  expect flush(edit sender, 1034) == ["2: 1"]
 }
 
 test "a message stays outdated when the newer one expires" {
   var sender = default_sender()
   _ = sender.queue_on(0, 7, 0, 100, none)
-  _ = sender.flush(0)
+  _ = flush(edit sender, 0)
   _ = sender.queue_on(0, 7, 0, 100, 5000)
   sender.on_timer(at(10))
-  expect sender.flush(10).is_empty() and sender.drain() == ["expired 1"]
+  expect flush(edit sender, 10).is_empty() and drain(edit sender) == ["expired 1"]
 
   expect sender.next_timer() == at(1024)
   sender.on_timer(at(1024))
-  expect sender.flush(1024) == ["1:"]
-  sender.ack(1104, 1, 1)
-  expect sender.drain() == ["lost 0", "replaced 0"]
+  expect flush(edit sender, 1024) == ["1:"]
+  ack(edit sender, 1104, 1, 1)
+  expect drain(edit sender) == ["lost 0", "replaced 0"]
 }
 
 test "a key belongs to its channel, and a refused call changes nothing" {
   var sender = default_sender()
   _ = sender.queue_on(0, 0, 0, 10, none)
   _ = sender.queue_on(1, 0, 0, 10, none)
-  sender.queue_many(0, 2, 10)
+  queue_many(edit sender, 2, 10)
 
   expect sender.queue_on(0, 0, 0, 1185, none) fails :too_large
   expect sender.queue_on(8, none, 0, 1185, none) fails :too_large
@@ -839,7 +739,7 @@ test "a key belongs to its channel, and a refused call changes nothing" {
   expect sender.set_weight(0, each(0, 17)) fails :bad_weight
   expect sender.set_weight(8, 0) fails :no_such_channel
   expect sender.channel_stats(8) fails :no_such_channel
-  expect sender.drain().is_empty() and sender.flush(0) == ["0: 0 1 2 3"]
+  expect drain(edit sender).is_empty() and flush(edit sender, 0) == ["0: 0 1 2 3"]
 }
 
 test "a larger packet size takes larger messages, and the window has to have room for it" {
@@ -850,52 +750,55 @@ test "a larger packet size takes larger messages, and the window has to have roo
   sender.set_max_packet_size(1400)
   expect sender.stats().max_packet_size == 1400 and sender.stats().window == 12_000
   expect sender.queue(0, 1385, none) fails :too_large
-  sender.queue_many(0, 10, 1384)
-  expect sender.flush(0).size == 8 and sender.stats().bytes_in_flight == 11_200
+  queue_many(edit sender, 10, 1384)
+  expect flush(edit sender, 0).size == 8 and sender.stats().bytes_in_flight == 11_200
 }
 
 test "a smaller packet size applies to the messages that are already waiting" {
   var sender = default_sender()
-  sender.queue_many(0, 5, 200)
+  queue_many(edit sender, 5, 200)
   sender.set_max_packet_size(600)
   expect sender.queue(0, 585, none) fails :too_large
-  expect sender.flush_sized(0) == [(416, [0, 1]), (416, [2, 3]), (216, [4])]
-  expect sender.drain().is_empty()
+  sent = send_all(edit sender, at(0))
+  expect sent.map(contents) == ["0: 0 1", "1: 2 3", "2: 4"]
+  expect sent.map(packet => packet.size) == [416, 416, 216]
+  expect drain(edit sender).is_empty()
 }
 
 test "a probe repeats what fits in a smaller packet, and the rest stay in flight" {
   var sender = default_sender()
-  sender.queue_many(0, 5, 200)
-  expect sender.flush(0) == ["0: 0 1 2 3 4"]
+  queue_many(edit sender, 5, 200)
+  expect flush(edit sender, 0) == ["0: 0 1 2 3 4"]
   sender.set_max_packet_size(500)
   expect sender.stats().bytes_in_flight == 1016 and sender.next_timer() == at(1024)
 
   sender.on_timer(at(1024))
-  expect sender.flush_sized(1024) == [(416, [0, 1])]
+  [probe] = send_all(edit sender, at(1024)) else panic("just a probe goes")
+  expect contents(probe) == "1: 0 1" and probe.size == 416
   expect sender.stats().unanswered_probes == 1 and sender.stats().waiting_messages == 0
 
-  sender.ack(1104, 1, 1)
-  expect sender.drain() == ["acknowledged 0", "acknowledged 1", "lost 0"]
-  expect sender.stats().window == 6000 and sender.flush(1104) == ["2: 2 3", "3: 4"]
+  ack(edit sender, 1104, 1, 1)
+  expect drain(edit sender) == ["acknowledged 0", "acknowledged 1", "lost 0"]
+  expect sender.stats().window == 6000 and flush(edit sender, 1104) == ["2: 2 3", "3: 4"]
 }
 
 test "a message that a probe had no room for is outdated as one in flight is" {
   var sender = default_sender()
   for key in 0..2 { _ = sender.queue_on(0, u64(key), 0, 200, none) }
-  _ = sender.flush(0)
+  _ = flush(edit sender, 0)
   sender.set_max_packet_size(300)
   sender.on_timer(at(1024))
-  expect sender.flush(1024) == ["1: 0"]
+  expect flush(edit sender, 1024) == ["1: 0"]
 
   _ = sender.queue_on(0, 1, 0, 200, none)
-  expect sender.drain().is_empty() and sender.stats().pending_messages == 3
+  expect drain(edit sender).is_empty() and sender.stats().pending_messages == 3
 }
 
 test "the pacing and its burst count by the new packet size" {
   var sender = default_sender()
   sender.set_max_packet_size(600)
-  sender.queue_many(0, 20, 584)
-  expect sender.flush(0).size == 10
+  queue_many(edit sender, 20, 584)
+  expect flush(edit sender, 0).size == 10
   expect sender.stats().window == 12_000 and sender.stats().bytes_in_flight == 6000
   expect sender.next_timer() == at(0) + 8325us
 }
@@ -910,13 +813,13 @@ test "a loss doesn't cut the window below two of the new packets" {
   var sender = default_sender()
   sender.set_max_packet_size(5000)
   for number in 0..4 {
-    sender.queue_many(0, 1, 100)
-    expect sender.flush(0) == ["{number}: {number}"]
+    queue_many(edit sender, 1, 100)
+    expect flush(edit sender, 0) == ["{number}: {number}"]
   }
 
   expect sender.stats().window == 12_000
-  sender.ack(80, 1, 3)
-  expect sender.drain().last() == "lost 0"
+  ack(edit sender, 80, 1, 3)
+  expect drain(edit sender).last() == "lost 0"
   expect sender.stats().window == 10_000 and sender.stats().slowdowns == 1
 }
 
@@ -933,14 +836,15 @@ test "a packet size is more than the header's, and at most 65,535" {
   sender.set_max_packet_size(17)
   expect sender.queue(0, 2, none) fails :too_large
   _ = sender.queue(0, 1, none)
-  expect sender.flush_sized(0) == [(17, [0])]
+  [packet] = send_all(edit sender, at(0)) else panic("one packet goes")
+  expect contents(packet) == "0: 0" and packet.size == 17
   sender.set_max_packet_size(65_535)
   expect sender.stats().window == 131_070
 }
 
 test "a size with no room for a message is refused, until that message is settled" {
   var sender = default_sender()
-  sender.queue_many(0, 1, 1000)
+  queue_many(edit sender, 1, 1000)
   before = sender.stats()
   expect sender.set_max_packet_size(1015) fails :message_would_not_fit
   expect sender.set_max_packet_size(16) fails :too_small
@@ -948,23 +852,23 @@ test "a size with no room for a message is refused, until that message is settle
 
   // It's in flight, and may have to be sent again.
   sender.set_max_packet_size(1016)
-  expect sender.flush(0) == ["0: 0"]
+  expect flush(edit sender, 0) == ["0: 0"]
   expect sender.set_max_packet_size(1015) fails :message_would_not_fit
 
-  sender.ack(80, 0, 0)
+  ack(edit sender, 80, 0, 0)
   expect sender.set_max_packet_size(17) succeeds
 }
 
 test "an outdated message doesn't hold the packet size up" {
   var sender = default_sender()
   _ = sender.queue_on(0, 7, 0, 1000, none)
-  _ = sender.flush(0)
+  _ = flush(edit sender, 0)
   _ = sender.queue_on(0, 7, 0, 100, none)
   sender.set_max_packet_size(116)
-  expect sender.drain().is_empty() and sender.flush(10) == ["1: 1"]
+  expect drain(edit sender).is_empty() and flush(edit sender, 10) == ["1: 1"]
 
-  sender.ack(90, 1, 1)
-  expect sender.drain() == ["acknowledged 1", "lost 0", "replaced 0"]
+  ack(edit sender, 90, 1, 1)
+  expect drain(edit sender) == ["acknowledged 1", "lost 0", "replaced 0"]
 }
 
 test "a message holds the packet size up only until its expiry, even if that's unnoticed" {
@@ -972,45 +876,45 @@ test "a message holds the packet size up only until its expiry, even if that's u
   _ = sender.queue(0, 1000, 1)
   expect sender.set_max_packet_size(600) fails :message_would_not_fit
   sender.on_timer(at(1))
-  expect sender.drain() == ["expired 0"]
+  expect drain(edit sender) == ["expired 0"]
 
   _ = sender.queue(0, 1000, 1000)
   _ = sender.queue(0, 100, none)
   sender.set_max_packet_size(600)
-  expect sender.drain().is_empty()
-  expect sender.flush(0) == ["0: 2"] and sender.drain() == ["expired 1"]
+  expect drain(edit sender).is_empty()
+  expect flush(edit sender, 0) == ["0: 2"] and drain(edit sender) == ["expired 1"]
 }
 
 test "withdrawing the messages that don't fit lets the packet size shrink" {
   var sender = Sender.new(Settings { max_packet_size: 1400 }, at(0))
-  sender.queue_many(0, 1, 1384)
-  expect sender.flush(0) == ["0: 0"]
-  sender.queue_many(0, 1, 1384)
-  sender.queue_many(0, 1, 100)
+  queue_many(edit sender, 1, 1384)
+  expect flush(edit sender, 0) == ["0: 0"]
+  queue_many(edit sender, 1, 1384)
+  queue_many(edit sender, 1, 100)
   expect sender.set_max_packet_size(1200) fails :message_would_not_fit
 
   sender.withdraw(1)
-  expect sender.drain() == ["replaced 1"]
+  expect drain(edit sender) == ["replaced 1"]
   expect sender.set_max_packet_size(1200) fails :message_would_not_fit
   sender.withdraw(0)
-  expect sender.drain().is_empty() and sender.stats().bytes_in_flight == 1400
+  expect drain(edit sender).is_empty() and sender.stats().bytes_in_flight == 1400
   sender.set_max_packet_size(1200)
 
   before = sender.stats()
   sender.withdraw(0)
   for id in [1, 3, -1, Int.max_value()] { expect sender.withdraw(id) fails :not_pending }
-  expect sender.stats() == before and sender.drain().is_empty()
+  expect sender.stats() == before and drain(edit sender).is_empty()
 
-  expect sender.flush(10) == ["1: 2"]
+  expect flush(edit sender, 10) == ["1: 2"]
   if each(true, false) {
-    sender.ack(90, 1, 1)
-    expect sender.drain() == ["acknowledged 2", "lost 0", "replaced 0"]
+    ack(edit sender, 90, 1, 1)
+    expect drain(edit sender) == ["acknowledged 2", "lost 0", "replaced 0"]
   } else {
-    sender.ack(90, 0, 1)
-    expect sender.drain() == ["acknowledged 0", "acknowledged 2"]
+    ack(edit sender, 90, 0, 1)
+    expect drain(edit sender) == ["acknowledged 0", "acknowledged 2"]
   }
 
-  expect sender.flush(90).is_empty() and sender.next_timer() is none
+  expect flush(edit sender, 90).is_empty() and sender.next_timer() is none
 }
 
 test "a withdrawn message leaves no place in line to a later one with its key" {
@@ -1018,86 +922,88 @@ test "a withdrawn message leaves no place in line to a later one with its key" {
   for key in 0..2 { _ = sender.queue_on(0, u64(key), 0, 100, none) }
   sender.withdraw(0)
   _ = sender.queue_on(0, 0, 0, 100, none)
-  expect sender.flush(0) == ["0: 1 2"] and sender.drain() == ["replaced 0"]
+  expect flush(edit sender, 0) == ["0: 1 2"] and drain(edit sender) == ["replaced 0"]
 }
 
 test "withdrawing an outdated message leaves its key with the newer one" {
   var sender = two_states_in_flight()
   sender.withdraw(0)
   _ = sender.queue_on(0, 7, 0, 100, none)
-  expect sender.flush(20) == ["2: 2"]
-  sender.ack(100, 2, 2)
-  expect sender.drain() == ["acknowledged 2", "lost 0", "replaced 0", "lost 1", "replaced 1"]
+  expect flush(edit sender, 20) == ["2: 2"]
+  ack(edit sender, 100, 2, 2)
+  expect drain(edit sender) == ["acknowledged 2", "lost 0", "replaced 0", "lost 1", "replaced 1"]
 }
 
 test "a waiting message can be withdrawn until its expiry is noticed" {
   var sender = default_sender()
   for _ in 0..2 { _ = sender.queue(0, 100, -1) }
   sender.withdraw(0)
-  expect sender.flush(0).is_empty() and sender.drain() == ["replaced 0", "expired 1"]
+  expect flush(edit sender, 0).is_empty() and drain(edit sender) == ["replaced 0", "expired 1"]
   expect sender.withdraw(1) fails :not_pending
 }
 
 test "a probe doesn't repeat a withdrawn message, which is replaced when its packet is lost" {
   var sender = default_sender()
-  sender.queue_many(0, 1, 100)
-  expect sender.flush(0) == ["0: 0"]
+  queue_many(edit sender, 1, 100)
+  expect flush(edit sender, 0) == ["0: 0"]
   sender.withdraw(0)
-  expect sender.follow(1024)
+  expect follow(edit sender, 1024)
     == [(at(1024), Packet { number: 1, size: 16, messages: [], is_probe: true })]
 
-  sender.ack(1104, 1, 1)
-  expect sender.drain() == ["lost 0", "replaced 0"] and sender.next_timer() is none
+  ack(edit sender, 1104, 1, 1)
+  expect drain(edit sender) == ["lost 0", "replaced 0"] and sender.next_timer() is none
 }
 
 test "a withdrawn message in flight can still expire, and its packet stays unanswered" {
   var sender = default_sender()
   _ = sender.queue(0, 100, 50_000)
-  expect sender.flush(0) == ["0: 0"]
+  expect flush(edit sender, 0) == ["0: 0"]
   sender.withdraw(0)
   expect sender.next_timer() == at(50)
 
   sender.on_timer(at(50))
-  expect sender.drain() == ["expired 0"]
+  expect drain(edit sender) == ["expired 0"]
   expect sender.stats().bytes_in_flight == 116 and sender.stats().unanswered_since == at(0)
 }
 
 test "a message that's withdrawn while it waits for a resend is replaced at once, and for good" {
   var sender = default_sender()
-  sender.queue_many(0, 4, 1184)
-  expect sender.flush(0).size == 4
-  sender.ack(80, 1, 3)
-  expect sender.drain().last() == "lost 0"
+  queue_many(edit sender, 4, 1184)
+  expect flush(edit sender, 0).size == 4
+  ack(edit sender, 80, 1, 3)
+  expect drain(edit sender).last() == "lost 0"
   sender.withdraw(0)
-  expect sender.drain() == ["replaced 0"]
+  expect drain(edit sender) == ["replaced 0"]
 
-  sender.ack(85, 0, 0)
-  expect sender.drain().is_empty() and sender.flush(85).is_empty() and sender.next_timer() is none
+  ack(edit sender, 85, 0, 0)
+  expect drain(edit sender).is_empty()
+    and flush(edit sender, 85).is_empty()
+    and sender.next_timer() is none
 }
 
 test "a message that's lost twice isn't unanswered during either wait" {
   var sender = default_sender()
-  sender.queue_many(0, 4, 1184)
-  expect sender.flush(0).size == 4
-  sender.ack(80, 1, 3)
-  sender.queue_many(0, 3, 1184)
-  expect sender.flush(180) == ["4: 0", "5: 4", "6: 5", "7: 6"]
+  queue_many(edit sender, 4, 1184)
+  expect flush(edit sender, 0).size == 4
+  ack(edit sender, 80, 1, 3)
+  queue_many(edit sender, 3, 1184)
+  expect flush(edit sender, 180) == ["4: 0", "5: 4", "6: 5", "7: 6"]
   expect sender.stats().unanswered_since == at(100)
 
-  sender.ack(260, 5, 7)
-  expect sender.flush(460) == ["8: 0"] and sender.stats().unanswered_since == at(300)
+  ack(edit sender, 260, 5, 7)
+  expect flush(edit sender, 460) == ["8: 0"] and sender.stats().unanswered_since == at(300)
 }
 
 test "a probe that's already due stays due when the last packet in flight is lost" {
   was_due = each(true, false)
   var sender = after_round_trip()
-  sender.queue_many(0, 2, 1184)
-  expect sender.flush(100) == ["1: 1", "2: 2"]
-  sender.ack(10_100, 2, 2)
+  queue_many(edit sender, 2, 1184)
+  expect flush(edit sender, 100) == ["1: 1", "2: 2"]
+  ack(edit sender, 10_100, 2, 2)
   if was_due { sender.on_timer(at(10_100)) }
 
   sender.on_timer(at(11_350))
-  expect sender.drain().last() == "lost 1" and sender.stats().bytes_in_flight == 0
+  expect drain(edit sender).last() == "lost 1" and sender.stats().bytes_in_flight == 0
   messages: List<Message> = [Message { id: 1, tag: 0, size: 1184 }]
   expect sender.next_packet(at(11_350))
     == Packet { number: 3, size: 1200, messages, is_probe: was_due }
@@ -1105,13 +1011,13 @@ test "a probe that's already due stays due when the last packet in flight is los
 
 test "probes that are cut short take the channels in turn, and leave nothing waiting" {
   var sender = default_sender()
-  sender.queue_many(0, 1, 300)
-  sender.queue_many(1, 2, 100)
-  expect sender.flush(0) == ["0: 0 1 2"]
+  queue_many(edit sender, 1, 300)
+  queue_many(edit sender, 2, 100, channel: 1)
+  expect flush(edit sender, 0) == ["0: 0 1 2"]
   sender.set_max_packet_size(416)
 
   for (ms, first, second, size) in [(1024, 1, 0, 416), (2048, 1, 2, 216)] {
-    [(time, probe)] = sender.follow(ms) else panic("just a probe goes")
+    [(time, probe)] = follow(edit sender, ms) else panic("just a probe goes")
     expect time == at(ms) and probe.is_probe and probe.size == size
     expect probe.messages.map(message => message.id) == [first, second]
     for channel in 0..2 {
@@ -1127,12 +1033,12 @@ test "an update passes on its place in line only until its expiry is noticed" {
   _ = sender.queue_on(0, 2, 0, 100, none)
   if each(true, false) {
     sender.on_timer(at(10))
-    expect sender.drain() == ["expired 0"]
+    expect drain(edit sender) == ["expired 0"]
     _ = sender.queue_on(0, 1, 0, 100, none)
-    expect sender.flush(10) == ["0: 1 2"] and sender.drain().is_empty()
+    expect flush(edit sender, 10) == ["0: 1 2"] and drain(edit sender).is_empty()
   } else {
     _ = sender.queue_on(0, 1, 0, 100, none)
-    expect sender.flush(10) == ["0: 2 1"] and sender.drain() == ["replaced 0"]
+    expect flush(edit sender, 10) == ["0: 2 1"] and drain(edit sender) == ["replaced 0"]
   }
 }
 
@@ -1142,6 +1048,6 @@ test "a larger size that's only tried leaves its window behind" {
   sender.set_max_packet_size(1200)
   expect sender.stats().window == 131_070 and sender.stats().slowdowns == 0
 
-  sender.queue_many(0, 20, 1184)
-  expect sender.flush(0).size == 10 and sender.next_timer() == at(0) + 1525us
+  queue_many(edit sender, 20, 1184)
+  expect flush(edit sender, 0).size == 10 and sender.next_timer() == at(0) + 1525us
 }

@@ -1,3 +1,5 @@
+import ./events { describe }
+
 fn outbox_of(sizes: [PacketSize]) -> Outbox {
   var outbox = Outbox.new()
   for size in sizes { _ = outbox.queue(u64(size), size, none) }
@@ -54,15 +56,6 @@ fn Outbox.expire_at(edit self, ms: Int) -> List<Text> {
   var events = Deque<Event>()
   @expire(Moment.from_ms(ms), edit events)
   events.map(describe)
-}
-
-fn describe(event: Event) -> Text {
-  match event {
-    :acknowledged(message) => "acknowledged {message.id}"
-    :expired(message) => "expired {message.id}"
-    :replaced(message) => "replaced {message.id}"
-    :packet_lost(number) => "lost {number}"
-  }
 }
 
 fn Outbox.holds_nothing(self) -> Bool {
