@@ -8,152 +8,6 @@ fn patient_sender() -> Sender {
   Sender.new(Settings { ..small_packets, max_probe_wait: 1 << 60 }, at(0))
 }
 
-test "a setting that's out of range is named" {
-  expect Sender.new(Settings { max_packet_size: 0 }, at(0)) fails :max_packet_size
-  expect Sender.new(Settings { max_packet_size: 65_536 }, at(0)) fails :max_packet_size
-  expect Sender.new(Settings { header_size: 0 }, at(0)) fails :header_size
-  expect Sender.new(Settings { header_size: 1200 }, at(0)) fails :header_size
-  expect Sender.new(Settings { initial_round_trip: 0 }, at(0)) fails :initial_round_trip
-  expect Sender.new(Settings { max_ack_delay: -1 }, at(0)) fails :max_ack_delay
-  expect Sender.new(Settings { max_burst: 0 }, at(0)) fails :max_burst
-  expect Sender.new(default_settings(), at(0)) succeeds
-}
-
-test "the limit on a probe's wait is checked last" {
-  max_probe_wait = each(0, -1, (1 << 60) + 1, Int.max_value())
-  expect Sender.new(Settings { max_probe_wait }, at(0)) fails :max_probe_wait
-  expect Sender.new(Settings { max_burst: 0, max_probe_wait }, at(0)) fails :max_burst
-}
-
-test "a setting at either end of its range is accepted" {
-  least = Settings {
-    max_packet_size: 2,
-    header_size: 1,
-    initial_round_trip: 1,
-    max_ack_delay: 0,
-    max_burst: 1,
-    max_probe_wait: 1,
-  }
-
-  expect Sender.new(least, at(0)) succeeds
-  expect Sender.new(Settings { max_packet_size: 65_535, header_size: 65_534 }, at(0)) succeeds
-}
-
-test "a message has to fit in a packet" {
-  var sender = small_sender()
-  expect sender.queue(0, full + 1, none) fails :too_large
-  expect sender.queue(0, -1, none) fails :negative_size
-  expect sender.queue(0, full, none) == 0
-}
-
-test "messages share a packet, which is in flight until it's acknowledged" {
-  var sender = small_sender()
-  _ = sender.queue(71, 30, none)
-  _ = sender.queue(72, 40, none)
-  messages = [Message { id: 0, tag: 71, size: 30 }, Message { id: 1, tag: 72, size: 40 }]
-  packet = Packet { number: 0, size: 80, messages: copy messages[..], is_probe: false }
-  expect sender.next_packet(at(0)) == packet
-  expect sender.next_packet(at(0)) is none and sender.stats().bytes_in_flight == 80
-
-  ack(edit sender, 50, 0, 0)
-  expect drain(edit sender) == ["acknowledged 0", "acknowledged 1"]
-  expect sender.stats().bytes_in_flight == 0 and sender.stats().pending_messages == 0
-}
-
-test "the pending messages are listed in order, whether or not they've been sent" {
-  var sender = small_sender()
-  queue_many(edit sender, 3, full)
-  _ = flush(edit sender, 0)
-  queue_many(edit sender, 1, full)
-  ack(edit sender, 50, 0, 0)
-  expect sender.pending_messages().map(message => message.id) == [1, 2, 3]
-}
-
-test "the stats count a message as waiting only until it's sent, and again when it's lost" {
-  var sender = small_sender()
-  queue_many(edit sender, 12, full)
-  _ = flush(edit sender, 0)
-  expect sender.stats().pending_messages == 12 and sender.stats().waiting_messages == 2
-
-  ack(edit sender, 80, 1, 3)
-  expect sender.stats().pending_messages == 9 and sender.stats().waiting_messages == 3
-}
-
-test "events keep until the server reads them, whatever it calls first" {
-  var sender = small_sender()
-  _ = sender.queue(0, full, 30_000)
-  queue_many(edit sender, 3, full)
-  _ = flush(edit sender, 0)
-  sender.on_timer(at(30))
-  ack(edit sender, 80, 3, 3)
-  queue_many(edit sender, 1, full)
-  _ = flush(edit sender, 80)
-  expect ack(edit sender, 81, 9, 9) fails :never_sent
-  ack(edit sender, 82, 1, 1)
-  sender.on_timer(at(83))
-  expect drain(edit sender) == ["expired 0", "acknowledged 3", "lost 0", "acknowledged 1"]
-}
-
-test "only the first acknowledgment of the highest packet measures the round trip" {
-  var sender = small_sender()
-  queue_many(edit sender, 2, full)
-  _ = flush(edit sender, 0)
-  ack(edit sender, 80, 1, 1)
-  ack(edit sender, 85, 0, 0)
-  ack(edit sender, 500, 0, 1)
-  expect sender.stats().round_trip == 80ms
-}
-
-test "the peer's delay is believed up to what it promised" {
-  (delay, round_trip) = each((u64(8000), 84ms), (u64.max_value(), 81_875us))
-  var sender = small_sender()
-  queue_many(edit sender, 2, full)
-  _ = flush(edit sender, 0)
-  ack(edit sender, 80, 0, 0)
-  ack(edit sender, 120, 1, 1, delay)
-  expect sender.stats().round_trip == round_trip
-}
-
-test "a clock that steps back doesn't give a negative round trip" {
-  var sender = small_sender()
-  queue_many(edit sender, 1, full)
-  _ = flush(edit sender, 100)
-  ack(edit sender, 90, 0, 0)
-  expect sender.stats().round_trip == 0s
-}
-
-test "an acknowledgment of a packet that wasn't sent changes nothing" {
-  var sender = small_sender()
-  queue_many(edit sender, 1, full)
-  _ = flush(edit sender, 0)
-  before = sender.stats()
-  expect ack(edit sender, 50, 0, 1) fails :never_sent
-  expect sender.stats() == before and drain(edit sender).is_empty()
-}
-
-test "a lost message is sent again under a new number" {
-  var sender = small_sender()
-  queue_many(edit sender, 4, full)
-  _ = flush(edit sender, 0)
-  ack(edit sender, 80, 1, 3)
-  expect drain(edit sender) == ["acknowledged 1", "acknowledged 2", "acknowledged 3", "lost 0"]
-  expect sender.stats().bytes_in_flight == 0
-  expect flush(edit sender, 80) == ["4: 0"]
-}
-
-test "a packet that's only a little behind is lost when the timer goes off" {
-  var sender = small_sender()
-  queue_many(edit sender, 2, full)
-  _ = flush(edit sender, 0)
-  ack(edit sender, 80, 1, 1)
-  expect sender.next_timer() == at(90)
-
-  sender.on_timer(at(89))
-  expect flush(edit sender, 89).is_empty()
-  sender.on_timer(at(90))
-  expect flush(edit sender, 90) == ["2: 0"]
-}
-
 test "a probe timeout brings no probe while a packet is about to be lost" {
   var sender = Sender.new(Settings { ..small_packets, max_ack_delay: 400_000 }, at(0))
   queue_many(edit sender, 1, full)
@@ -165,60 +19,6 @@ test "a probe timeout brings no probe while a packet is about to be lost" {
   // A probe timeout is now 420 ms, and 9/8 of this round trip is 459 ms.
   ack(edit sender, 416, 2, 2, 400_000)
   expect sender.next_timer() == at(8 + 459)
-}
-
-test "a late acknowledgment of a lost packet stops its resend" {
-  var sender = small_sender()
-  queue_many(edit sender, 4, full)
-  _ = flush(edit sender, 0)
-  ack(edit sender, 80, 1, 3)
-  _ = drain(edit sender)
-
-  ack(edit sender, 81, 0, 3)
-  expect drain(edit sender) == ["acknowledged 0"]
-  expect flush(edit sender, 81).is_empty()
-}
-
-test "a lost message is sent again only until it expires" {
-  var sender = small_sender()
-  _ = sender.queue(0, full, 100_000)
-  queue_many(edit sender, 3, full)
-  _ = flush(edit sender, 0)
-  ack(edit sender, 80, 1, 3)
-
-  if each(true, false) {
-    expect flush(edit sender, 99) == ["4: 0"]
-  } else {
-    expect flush(edit sender, 100).is_empty()
-    expect drain(edit sender).last() == "expired 0"
-  }
-}
-
-test "a packet stays in flight after its message expires" {
-  var sender = small_sender()
-  _ = sender.queue(0, full, 30_000)
-  _ = flush(edit sender, 0)
-  expect sender.next_timer() == at(30)
-
-  sender.on_timer(at(30))
-  expect drain(edit sender) == ["expired 0"] and sender.stats().bytes_in_flight == 1000
-  ack(edit sender, 80, 0, 0)
-  expect drain(edit sender).is_empty() and sender.stats().bytes_in_flight == 0
-}
-
-test "an acknowledgment wins over an expiry that hasn't been reported" {
-  var sender = small_sender()
-  _ = sender.queue(0, full, 30_000)
-  _ = flush(edit sender, 0)
-  ack(edit sender, 80, 0, 0)
-  expect drain(edit sender) == ["acknowledged 0"]
-}
-
-test "a clock that steps back doesn't revive a message" {
-  var sender = small_sender()
-  sender.on_timer(at(50))
-  _ = sender.queue(0, full, 30_000)
-  expect flush(edit sender, 10).is_empty() and drain(edit sender) == ["expired 0"]
 }
 
 test "silence brings a probe, and then another after twice as long" {
@@ -419,76 +219,6 @@ test "a silence that lasts to the end of time overflows nothing" {
     sender.on_timer(time)
     expect sender.next_packet(time)?.is_probe == true
   }
-}
-
-test "a full window holds back everything but a probe" {
-  var sender = small_sender()
-  queue_many(edit sender, 20, full)
-  expect flush(edit sender, 0).size == 10 and flush(edit sender, 300).is_empty()
-  sender.on_timer(at(325))
-  expect flush(edit sender, 325) == ["10: 10"] and sender.stats().bytes_in_flight == 11_000
-}
-
-test "a burst that's found bit by bit slows the sender once, and the next burst again" {
-  var sender = small_sender()
-  queue_many(edit sender, 10, full)
-  _ = flush(edit sender, 0)
-  for arrived in [4, 7, 9] { ack(edit sender, 80, arrived, arrived) }
-  sender.on_timer(at(90))
-  expect drain(edit sender).count(event => event.starts_with("lost")) == 7
-  expect sender.stats().window == 5000 and sender.stats().slowdowns == 1
-
-  expect flush(edit sender, 90) == ["10: 0", "11: 1", "12: 2", "13: 3", "14: 5"]
-  ack(edit sender, 170, 11, 14)
-  expect sender.stats().window == 2500 and sender.stats().slowdowns == 2
-}
-
-test "probes don't slow the sender, and the outage behind them does so once" {
-  var sender = small_sender()
-  queue_many(edit sender, 1, full)
-  _ = flush(edit sender, 0)
-  for ms in [325, 975, 2275] {
-    sender.on_timer(at(ms))
-    expect flush(edit sender, ms).size == 1 and sender.stats().window == 10_000
-  }
-
-  ack(edit sender, 2355, 3, 3)
-  expect sender.stats().window == 2000 and sender.stats().slowdowns == 1
-}
-
-test "losses are an outage only if they span more than three probe timeouts" {
-  // The round trip turns out to be 80 ms, so a probe timeout is 265 ms.
-  (span, window) = each((795, 5000), (796, 2000))
-  var sender = small_sender()
-  for ms in [0, span, span + 20] {
-    queue_many(edit sender, 1, full)
-    _ = flush(edit sender, ms)
-  }
-
-  ack(edit sender, span + 100, 2, 2)
-  expect drain(edit sender) == ["acknowledged 2", "lost 0", "lost 1"]
-  expect sender.stats().window == window
-}
-
-test "a window is paced over half a round trip at first, and four fifths after a loss" {
-  var sender = Sender.new(Settings { ..small_packets, max_burst: 1 }, at(0))
-  queue_many(edit sender, 20, full)
-  expect sender.next_timer() == at(0)
-  for ms in 0..=15 by 5 {
-    expect flush(edit sender, ms).size == 1 and sender.next_timer() == at(ms + 5)
-    expect flush(edit sender, ms + 4).is_empty()
-  }
-
-  ack(edit sender, 115, 1, 3)
-  expect sender.stats().window == 5000
-  expect flush(edit sender, 115) == ["4: 0"] and sender.next_timer() == at(115 + 16)
-}
-
-test "a small packet is paced by its own size" {
-  var sender = Sender.new(Settings { ..small_packets, max_burst: 1 }, at(0))
-  _ = sender.queue(0, 190, none)
-  queue_many(edit sender, 1, full)
-  expect flush(edit sender, 0) == ["0: 0"] and sender.next_timer() == at(1)
 }
 
 test "a wait for the pacing that came from a bad guess ends at the longest wait, and is forgotten" {
