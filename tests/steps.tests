@@ -129,24 +129,198 @@ test "a stall doesn't leave the sender waiting long, for a loss or for the pacin
   run(steps, Server { max_burst: 1, max_probe_wait_ms: 1 })
 }
 
+type Call =
+  | queue
+  | queue_expiring
+  | withdraw
+  | set_weight
+  | set_max_packet_size
+  | send
+  | flush
+  | ack
+  | wait
+  | stall
+  | tick
+  | wait_for_timer
+
+// How a long run draws its calls. A pair is a range that leaves out its end, and one of a list's
+// ranges is chosen for each draw.
+data Mix {
+  length: Int,
+  // Each call, and how often it comes beside the others.
+  odds: List<(Call, Int)>,
+  channels: Int = 1,
+  // How many messages in four have a key, and how many keys there are.
+  keyed: Int = 0,
+  keys: Int = 3,
+  message_sizes: List<(Int, Int)> = [(0, 91)],
+  lifetimes_ms: (Int, Int) = (0, 200),
+  packet_sizes: List<(Int, Int)> = [],
+  // An acknowledgment ends at one of this many of the newest packets, and names up to so many.
+  ack_reach: Int,
+  ack_width: Int = 3,
+  ack_delays: (Int, Int) = (0, 1),
+  waits_ms: (Int, Int) = (-5, 45),
+}
+
 // Generated lists are mostly too short to fill the window, or to lose a message twice.
+fn Mix.steps(self, edit rng: random.Rng) -> List<Step> {
+  calls = @odds.flat_map(((call, count)) => List.filled(count, call))
+  List.filled_by(@length, _ => @step(calls[rng.below(calls.size)], edit rng))
+}
+
+fn Mix.step(self, call: Call, edit rng: random.Rng) -> Step {
+  match call {
+    :queue | :queue_expiring => {
+      key: FewKeys? = if rng.below(4) < @keyed { u64(rng.below(@keys)) } else { none }
+      lifetime: Millis? = if call == :queue { none } else { draw(edit rng, [@lifetimes_ms]) }
+      size = draw(edit rng, @message_sizes)
+      :queue_on(rng.below(@channels), key, size, lifetime)
+    }
+    :withdraw => :withdraw(rng.below(8) - 1)
+    :set_weight => :set_weight(rng.below(@channels), rng.below(18))
+    :set_max_packet_size => :set_max_packet_size(draw(edit rng, @packet_sizes))
+    :send => :send
+    :flush => :flush
+    :ack => {
+      last = rng.below(@ack_reach)
+      first = last + rng.below(@ack_width)
+      :ack([(first, last)], u64(draw(edit rng, [@ack_delays])))
+    }
+    :wait => :wait(draw(edit rng, [@waits_ms]))
+    :stall => :stall(1 + rng.below(30))
+    :tick => :tick
+    :wait_for_timer => :wait_for_timer
+  }
+}
+
+fn draw(edit rng: random.Rng, ranges: [(Int, Int)]) -> Int {
+  (start, end) = ranges[rng.below(ranges.size)]
+  start + rng.below(end - start)
+}
+
 test "long runs of calls keep the rules" (seed: u64, server: Server) {
-  var rng = random.new(seed), steps = List<Step>()
-  for _ in 0..300 {
-    back = rng.below(10)
-    steps.push(match rng.below(16) {
-      0..=3 => :queue(rng.below(91), none)
-      4..=5 => :queue(rng.below(91), rng.below(200))
-      6..=7 => :send
-      8..=9 => :flush
-      10..=11 => :ack([(back + rng.below(3), back)], u64(rng.below(30_000)))
-      12..=13 => :wait(rng.below(50) - 5)
-      14 => :tick
-      else => :wait_for_timer
-    })
+  mix = Mix {
+    length: 300,
+    odds: [
+      (:queue, 4),
+      (:queue_expiring, 2),
+      (:send, 2),
+      (:flush, 2),
+      (:ack, 2),
+      (:wait, 2),
+      (:tick, 1),
+      (:wait_for_timer, 1),
+    ],
+    ack_reach: 10,
+    ack_delays: (0, 30_000),
   }
 
-  run(steps, server)
+  var rng = random.new(seed)
+  run(mix.steps(edit rng), server)
+}
+
+// The messages are small, so that a packet has several and debts often tie.
+test "long runs with channels and keys keep the rules" (seed: u64, server: Server) {
+  var rng = random.new(seed)
+  mix = Mix {
+    length: 300,
+    odds: [
+      (:queue, 8),
+      (:queue_expiring, 3),
+      (:set_weight, 1),
+      (:send, 2),
+      (:flush, 1),
+      (:ack, 2),
+      (:wait, 1),
+      (:wait_for_timer, 2),
+    ],
+    channels: 1 + rng.below(8),
+    keyed: rng.below(5),
+    keys: 6,
+    message_sizes: [(0, if rng.below(2) == 0 { 7 } else { 91 })],
+    lifetimes_ms: (-10, 190),
+    ack_reach: 6,
+  }
+
+  run(mix.steps(edit rng), server)
+}
+
+// Most messages are small, so that a smaller size is often accepted, and a probe is often cut
+// short.
+test "long runs with changes of packet size keep the rules" (seed: u64, server: Server) {
+  mix = Mix {
+    length: 300,
+    odds: [
+      (:queue, 6),
+      (:queue_expiring, 3),
+      (:set_max_packet_size, 3),
+      (:send, 1),
+      (:flush, 2),
+      (:ack, 2),
+      (:wait, 1),
+      (:wait_for_timer, 2),
+    ],
+    channels: 3,
+    keyed: 2,
+    message_sizes: List.filled(9, (0, 16)) + [(0, 91)],
+    lifetimes_ms: (-20, 180),
+    packet_sizes: [(10, 40), (10, 40), (10, 110), (10, 601)],
+    ack_reach: 4,
+    ack_width: 6,
+  }
+
+  var rng = random.new(seed)
+  run(mix.steps(edit rng), server)
+}
+
+// A late answer stretches the probe timeout and the pacing, and often leaves a packet overtaken.
+test "long runs with stalls keep the rules" (seed: u64, server: Server) {
+  mix = Mix {
+    length: 200,
+    odds: [
+      (:queue, 4),
+      (:queue_expiring, 1),
+      (:flush, 4),
+      (:ack, 2),
+      (:wait, 1),
+      (:stall, 1),
+      (:wait_for_timer, 3),
+    ],
+    ack_reach: 6,
+    ack_delays: (0, 30_000_000),
+    waits_ms: (0, 50),
+  }
+
+  var rng = random.new(seed)
+  run(mix.steps(edit rng), server)
+}
+
+test "long runs with withdrawals keep the rules" (seed: u64, server: Server) {
+  mix = Mix {
+    length: 200,
+    odds: [
+      (:queue, 5),
+      (:queue_expiring, 2),
+      (:withdraw, 4),
+      (:set_max_packet_size, 1),
+      (:send, 1),
+      (:flush, 2),
+      (:ack, 2),
+      (:wait, 1),
+      (:wait_for_timer, 2),
+    ],
+    channels: 2,
+    keyed: 2,
+    message_sizes: [(0, 50)],
+    lifetimes_ms: (-20, 180),
+    packet_sizes: [(30, 100)],
+    ack_reach: 4,
+    ack_width: 2,
+  }
+
+  var rng = random.new(seed)
+  run(mix.steps(edit rng), server)
 }
 
 // The runs above lose so much that the window stays small. Here the peer names most of the last
@@ -158,92 +332,6 @@ test "long runs with few losses keep the rules" (seed: u64, server: Server) {
     steps.extend([:wait(rng.below(20) - 10), :flush, :wait(rng.below(40)), :flush])
     steps.push(:ack([(if rng.below(8) == 0 { 2 } else { 12 }, rng.below(3))], 0))
     steps.extend([:wait(rng.below(20) - 10), :tick])
-  }
-
-  run(steps, server)
-}
-
-// The messages are small, so that a packet has several and debts often tie.
-test "long runs with channels and keys keep the rules" (seed: u64, server: Server) {
-  var rng = random.new(seed), steps = List<Step>()
-  keyed = rng.below(5)
-  (channels, largest) = (1 + rng.below(8), if rng.below(2) == 0 { 6 } else { 90 })
-  for _ in 0..300 {
-    (back, channel, size) = (rng.below(6), rng.below(channels), rng.below(largest + 1))
-    key: FewKeys? = if rng.below(4) < keyed { u64(rng.below(6)) } else { none }
-    steps.push(match rng.below(20) {
-      0..=7 => :queue_on(channel, key, size, none)
-      8..=10 => :queue_on(channel, key, size, rng.below(200) - 10)
-      11 => :set_weight(channel, rng.below(18))
-      12..=13 => :send
-      14 => :flush
-      15..=16 => :ack([(back + rng.below(3), back)], 0)
-      17 => :wait(rng.below(50) - 5)
-      else => :wait_for_timer
-    })
-  }
-
-  run(steps, server)
-}
-
-// Most messages are small, so that a smaller size is often accepted, and a probe is often cut
-// short.
-test "long runs with changes of packet size keep the rules" (seed: u64, server: Server) {
-  var rng = random.new(seed), steps = List<Step>()
-  for _ in 0..300 {
-    (back, channel) = (rng.below(4), rng.below(3))
-    size = rng.below(if rng.below(10) == 0 { 91 } else { 16 })
-    key: FewKeys? = if rng.below(2) == 0 { u64(rng.below(3)) } else { none }
-    steps.push(match rng.below(20) {
-      0..=5 => :queue_on(channel, key, size, none)
-      6..=8 => :queue_on(channel, key, size, rng.below(200) - 20)
-      9..=11 => :set_max_packet_size(10 + rng.below([30, 30, 100, 591][rng.below(4)]))
-      12 => :send
-      13..=14 => :flush
-      15..=16 => :ack([(back + rng.below(6), back)], 0)
-      17 => :wait(rng.below(50) - 5)
-      else => :wait_for_timer
-    })
-  }
-
-  run(steps, server)
-}
-
-// A late answer stretches the probe timeout and the pacing, and often leaves a packet overtaken.
-test "long runs with stalls keep the rules" (seed: u64, server: Server) {
-  var rng = random.new(seed), steps = List<Step>()
-  for _ in 0..200 {
-    back = rng.below(6)
-    steps.push(match rng.below(16) {
-      0..=3 => :queue(rng.below(91), none)
-      4 => :queue(rng.below(91), rng.below(200))
-      5..=8 => :flush
-      9..=10 => :ack([(back + rng.below(3), back)], u64(rng.below(30_000_000)))
-      11 => :wait(rng.below(50))
-      12 => :stall(1 + rng.below(30))
-      else => :wait_for_timer
-    })
-  }
-
-  run(steps, server)
-}
-
-test "long runs with withdrawals keep the rules" (seed: u64, server: Server) {
-  var rng = random.new(seed), steps = List<Step>()
-  for _ in 0..200 {
-    (back, channel, size) = (rng.below(4), rng.below(2), rng.below(50))
-    key: FewKeys? = if rng.below(2) == 0 { u64(rng.below(3)) } else { none }
-    steps.push(match rng.below(20) {
-      0..=4 => :queue_on(channel, key, size, none)
-      5..=6 => :queue_on(channel, key, size, rng.below(200) - 20)
-      7..=10 => :withdraw(rng.below(8) - 1)
-      11 => :set_max_packet_size(30 + rng.below(70))
-      12 => :send
-      13..=14 => :flush
-      15..=16 => :ack([(back + rng.below(2), back)], 0)
-      17 => :wait(rng.below(50) - 5)
-      else => :wait_for_timer
-    })
   }
 
   run(steps, server)
