@@ -1,60 +1,36 @@
 // Measures the pacing from outside, by when the packets leave. It never works out a gap, so it
 // can't share a mistake in rounding one with the library, as the audit's model could.
 
-import ../core/flight { Range }
-import ../datagram { Packet, Sender, Settings }
-
-// A path with room for any speed, which acknowledges each packet just a round trip later.
-type Link { sender: Sender, round_trip: Duration, now: Moment = Moment.epoch() }
-
-fn Link.new(max_burst: Int, round_trip: Duration) -> Link {
-  Link { sender: Sender.new(Settings { max_burst }, Moment.epoch()), round_trip }
-}
+import ../datagram { Packet, Settings }
+import ./link { Link }
 
 // Grows the window by sending this many full packets, and then rests.
-fn Link.download(edit self, packets: Int, loses_last: Bool = false) {
-  for _ in 0..packets { _ = @sender.queue(0, 1184, none) }
-
-  var acks = Deque<(Moment, Int)>()
-  while @sender.next_timer() is some(timer) {
-    if acks.first() is some((time, number)) and time <= timer {
-      @now = time
-      @sender.on_ack(@now, [Range { first: number, last: number }], 0)
-      _ = acks.pop_front()
-    } else {
-      @now = timer
-      @sender.on_timer(@now)
-    }
-
-    while @sender.next_packet(@now) is some(packet) {
-      if loses_last and packet.number == packets - 1 { continue }
-      acks.push_back((@now + @round_trip, packet.number))
-    }
-  }
-
-  @now += 1h
+fn warm_up(edit link: Link, packets: Int) {
+  for _ in 0..packets { _ = link.sender.queue(0, 1184, none) }
+  link.run_until(link.now + 1h)
+  expect link.sender.next_timer() is none
 }
 
 // Fills the window, waking just when the sender asks. Returns the packets that went at each time.
-fn Link.fill_window(edit self, message_size: Int) -> List<(Moment, List<Packet>)> {
-  window = @sender.stats().window
-  for _ in 0..=window / message_size { _ = @sender.queue(0, message_size, none) }
+fn fill_window(edit link: Link, message_size: Int) -> List<(Moment, List<Packet>)> {
+  window = link.sender.stats().window
+  for _ in 0..=window / message_size { _ = link.sender.queue(0, message_size, none) }
 
   var bursts = List<(Moment, List<Packet>)>()
-  while @sender.stats().bytes_in_flight + 1200 <= window {
+  while link.sender.stats().bytes_in_flight + 1200 <= window {
     var packets = List<Packet>()
-    while @sender.next_packet(@now) is some(packet) { packets.push(packet) }
+    while link.sender.next_packet(link.now) is some(packet) { packets.push(packet) }
     expect not packets.is_empty()
-    bursts.push((@now, packets))
-    @now = @sender.next_timer() else panic("packets are in flight")
+    bursts.push((link.now, packets))
+    link.now = link.sender.next_timer() else panic("packets are in flight")
   }
 
   bursts
 }
 
 test "a large window on a short round trip still goes only a burst at once" {
-  var link = Link.new(10, 200us), sent = 0
-  link.download(200)
+  var link = Link.new(Settings { max_burst: 10 }, 200us), sent = 0
+  warm_up(edit link, 200)
   expect link.sender.stats().window >= 200 * 1200
 
   for _ in 0..200 { _ = link.sender.queue(0, 1184, none) }
@@ -78,8 +54,9 @@ test "at any speed, a window keeps to its burst and is spread over its share of 
   message_size: MessageSize,
 ) {
   round_trip = Int(digits) * 10.pow(decade) * 1us
-  var link = Link.new(max_burst, round_trip)
-  link.download(download, has_loss)
+  var link = Link.new(Settings { max_burst }, round_trip)
+  if has_loss { link.lost_packet = download - 1 }
+  warm_up(edit link, download)
 
   start = link.now
   stats = link.sender.stats()
@@ -87,7 +64,7 @@ test "at any speed, a window keeps to its burst and is spread over its share of 
   spread = if stats.slowdowns == 0 { round_trip / 2 } else { round_trip * 4 / 5 }
 
   var bytes = 0, count = 0
-  for (time, packets) in link.fill_window(message_size) {
+  for (time, packets) in fill_window(edit link, message_size) {
     // The clock counts whole microseconds, so each burst may be up to one late.
     expect time - start <= spread * bytes / stats.window + (count / max_burst + 2) * 1us
 
