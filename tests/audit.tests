@@ -1,5 +1,5 @@
-// Checks a Sender against the rules in NOTES.md after every call. It sees only what a server would,
-// and keeps its own record of all that has happened, in plain lists.
+// Checks a Sender against the rules in NOTES.md and README.md after every call. It sees only what a
+// server would, and keeps its own record of all that has happened, in plain lists.
 
 import ../core/events { Event, Message }
 import ../core/flight { Range }
@@ -252,10 +252,13 @@ pub fn Audit.check_no_freeze(self) {
   }
 }
 
+fn Audit.longest_wait(self) -> Duration {
+  max(@settings.max_probe_wait * 1us, @timeouts.min() else never)
+}
+
 // The longest wait after the last packet, if there has been one.
 fn Audit.longest_wait_end(self) -> Moment? {
-  longest_wait = max(@settings.max_probe_wait * 1us, @timeouts.min() else never)
-  @packets.last().map(packet => packet.time + longest_wait)
+  @packets.last().map(packet => packet.time + @longest_wait())
 }
 
 fn Audit.message(self, id: Int) -> Message {
@@ -322,16 +325,12 @@ fn Audit.take_turns(edit self) -> List<Int> {
 // When a probe is due. While a packet has been overtaken, that's only after the longest wait.
 fn Audit.probe_time(self) -> Moment? {
   oldest = try @packets.find_where(packet => packet.fate == :open)
-  latest = try @longest_wait_end()
-  if oldest < @highest_acknowledged { return latest }
+  if oldest < @highest_acknowledged { return @longest_wait_end() }
 
-  var wait = @probe_timeout()
-  limit = @settings.max_probe_wait * 1us
-  for _ in 0..@unanswered_probes {
-    if wait < limit { wait = min(wait + wait, limit) }
-  }
-
-  min(@packets[@packets.size - 1].time + wait, latest)
+  longest = @longest_wait()
+  var wait = min(@probe_timeout(), longest)
+  for _ in 0..@unanswered_probes { wait = min(wait + wait, longest) }
+  @packets.last().map(packet => packet.time + wait)
 }
 
 fn Audit.probe_timeout(self) -> Duration { @estimate.probe_timeout(@settings.max_ack_delay * 1us) }

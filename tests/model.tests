@@ -1,5 +1,5 @@
-// The sender's arithmetic, written again from NOTES.md and RFC 9002 for the audit to compare with.
-// It shares no code with the library, so that one slip can't change both.
+// The sender's arithmetic, written again from NOTES.md, README.md and RFC 9002 for the audit to
+// compare with. It shares no code with the library, so that one slip can't change both.
 
 pub data Estimate { smoothed: Duration, variation: Duration, samples: List<Duration> = [] }
 
