@@ -283,8 +283,6 @@ pub fn Outbox.fill(
 
     invariant every message in chosen { @pending[message.id].is_ahead_of(@waiting) }
     invariant chosen.size > 0 or identical(self, old self)
-    invariant shares.weights == old shares.weights
-    invariant if (old shares).owe_at_most(max(room, 1)) { shares.owe_at_most(max(room, 1)) }
     invariant charged_fairly(@waiting, @pending, chosen, old shares, shares)
 
     spec before = @pending

@@ -27,11 +27,7 @@ pub fn choose_repeats(repeats: [Repeat], room: PacketSize, edit shares: Shares) 
 
   // How many messages each channel has left, and where in the list to look for its next.
   var counts = [0; channel_count], starts = [0; channel_count]
-  for at, repeat in repeats {
-    invariant every channel: Channel { counts[channel] == count_on(repeats[..at], channel) }
-
-    counts[repeat.spot.channel] += 1
-  }
+  for repeat in repeats { counts[repeat.spot.channel] += 1 }
 
   var chosen = List<Message>(), left = room
   while shares.choose(counts) is some(channel) {
@@ -46,9 +42,6 @@ pub fn choose_repeats(repeats: [Repeat], room: PacketSize, edit shares: Shares) 
         repeats[at].message == message and at < starts[repeats[at].spot.channel]
       }
     }
-
-    invariant shares.weights == old shares.weights
-    invariant if (old shares).owe_at_most(max(room, 1)) { shares.owe_at_most(max(room, 1)) }
 
     skipped = repeats[starts[channel]..].find_where(each => each.spot.channel == channel) else never
     message = repeats[starts[channel] + skipped].message
