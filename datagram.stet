@@ -774,6 +774,9 @@ export fn Sender.on_ack(edit self, now: Moment, ranges: [Range], delay_micros: u
   largest_before = @flight.largest_acknowledged
   acknowledged = @flight.acknowledge(ranges)
 
+  // This keeps the proof that the longest wait starts after every packet quick.
+  prove @flight.was_sent_by(@longest_wait.start)
+
   // This comes before expiry, so that a message that's known to have arrived is reported that way.
   @outbox.acknowledge(ranges, edit @events)
   @advance(now)

@@ -6,7 +6,7 @@ import ./flight { PacketSize, Range, Sent }
 import ./index { Index }
 import ./lines { Lines, Spot }
 import ./pending { Pending }
-import ./repeats { Repeat, are_distinct, choose_repeats }
+import ./repeats { Repeat, choose_repeats }
 import ./shares { Channel, Shares }
 import ./trips { Trip }
 
@@ -339,27 +339,25 @@ pub fn Outbox.repeat_oldest(
 
   repeats.sort_by(repeat => repeat.spot.place)
   messages = choose_repeats(repeats, room, edit shares)
-  @mark_repeated(messages, packet, now)
-  messages
-}
-
-// Records that this packet carries these messages, which are already in flight.
-fn Outbox.mark_repeated(edit self, messages: [Message], packet: Int, now: Moment) {
-  proved require are_distinct(messages)
-  proved require every message in messages {
-    @can_send(message) and not @waiting.has(@pending[message.id].spot())
-  }
-
-  claim @has_sent(old self, messages, packet, now)
-  claim identical(@waiting, old @waiting)
-
   for at, message in messages {
     invariant @has_sent(old self, messages[..at], packet, now)
     invariant identical(@waiting, old @waiting)
 
-    edit entry = @pending.get(message.id) else never
-    @index.mark_sent(edit entry, packet, now)
+    @send_again(message, packet, now)
   }
+
+  messages
+}
+
+// Records that this packet carries a message that's already in flight.
+fn Outbox.send_again(edit self, message: Message, packet: Int, now: Moment) {
+  proved require @can_send(message) and @waiting.is_empty()
+
+  claim @has_sent(old self, [message], packet, now)
+  claim identical(@waiting, old @waiting)
+
+  edit entry = @pending.get(message.id) else never
+  @index.mark_sent(edit entry, packet, now)
 }
 
 // Settles each message that was ever in one of these packets.

@@ -57,7 +57,7 @@ pub fn choose_repeats(repeats: [Repeat], room: PacketSize, edit shares: Shares) 
   chosen
 }
 
-pub spec fn are_distinct(messages: [Message]) -> Bool {
+spec fn are_distinct(messages: [Message]) -> Bool {
   every i in 0..messages.size {
     every j in 0..i { messages[i].id != messages[j].id }
   }
